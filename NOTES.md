@@ -1,0 +1,14 @@
+# Notes
+
+## Open questions
+- **What is "sufficient accuracy"?** Taken to mean exact for every polynomial up to a degree that the user gives, with an optional limit on the error one degree higher. Without that limit, the least noise usually comes from sensors that are far apart, which may smooth over a sharp change in the canopy.
+- **What is "noise gain"?** Taken to be the sum of the squares of the exact weights, which suits sensors whose noise is independent and equally large.
+- **Is derivative 0 wanted?** Its weights total one and not zero, so it's refused.
+
+## Rules that always hold
+1. The exact weights differentiate every polynomial up to the stated degree without error.
+2. The integer weights total zero, so a tower at one temperature never shows a gradient.
+3. Among the tested subsets that are accurate enough, the one with the least noise gain is chosen.
+4. A sensor that has failed is never used.
+5. Each integer weight fits the logger's word, and is less than one step from its exact weight.
+6. An accumulator of the printed width never overflows, whatever the sensors read.
