@@ -1,0 +1,131 @@
+// Exact fractions of multiword integers, and how they're read and written.
+import big { Integer, Nat }
+import system
+
+// A fraction isn't kept in lowest terms, because a gcd costs more than all the other work on a
+// subset of sensors. So use `compare`, and not `==`.
+pub type Fraction { pub readonly numerator: Integer, pub readonly denominator: Integer }
+  where not denominator.negative and denominator.magnitude.limbs.size > 0
+
+pub fn Fraction.new(take numerator: Integer, take denominator: Integer) -> Fraction {
+  require not denominator.is_zero()
+
+  if denominator.negative {
+    Fraction { numerator: numerator.neg(), denominator: denominator.neg() }
+  } else {
+    Fraction { numerator, denominator }
+  }
+}
+
+// Returns -1, 0 or 1, as this is less than, equal to or greater than `other`.
+pub fn Fraction.compare(self, other: Fraction) -> Int {
+  @numerator.mul(other.denominator).compare(other.numerator.mul(@denominator))
+}
+
+pub fn Fraction.abs(self) -> Fraction { Fraction(@numerator.abs(), @denominator) }
+
+pub fn Fraction.sub(self, other: Fraction) -> Fraction {
+  difference = @numerator.mul(other.denominator).sub(other.numerator.mul(@denominator))
+  Fraction(difference, @denominator.mul(other.denominator))
+}
+
+pub fn Fraction.midpoint(self, other: Fraction) -> Fraction {
+  sum = @numerator.mul(other.denominator).add(other.numerator.mul(@denominator))
+  Fraction(sum, @denominator.mul(other.denominator).mul_int(2))
+}
+
+pub fn Fraction.in_lowest_terms(self) -> Fraction {
+  common = @numerator.magnitude.gcd(@denominator.magnitude).to_integer()
+  Fraction(divide_exactly(@numerator, common), divide_exactly(@denominator, common))
+}
+
+pub fn divide_exactly(multiple: Integer, factor: Integer) -> Integer {
+  division = multiple.div_rem_floor(factor) else panic("zero isn't a factor")
+  if not division.remainder.is_zero() { panic("a factor left a remainder") }
+  division.quotient
+}
+
+pub Fraction is Shown {
+  // Writes the fraction in lowest terms, as in -3/4 or 2.
+  fn text(self) -> Text {
+    Fraction { numerator, denominator } = @in_lowest_terms()
+    if denominator.to_int() == 1 { "{numerator}" } else { "{numerator}/{denominator}" }
+  }
+}
+
+pub Fraction is FromText {
+  misfit = "has to be a number, such as 12, -0.75 or 10/3"
+
+  fn read(text: Str) -> Fraction? { parse(text) }
+}
+
+// Reads a whole number, a decimal or a ratio of whole numbers, each with an optional sign.
+pub fn parse(text: Str) -> Fraction? {
+  unsigned = text.strip_prefix("-") else text.trim_prefix("+")
+  (magnitude, denominator) = if unsigned.cut('/') is (above, some(below)) {
+    (try parse_digits(above), (try parse_digits(below)).to_integer())
+  } else {
+    (whole, after_point) = unsigned.cut('.')
+    places = after_point else ""
+    (try parse_digits("{whole}{places}"), power_of_ten(places.size))
+  }
+
+  if denominator.is_zero() { return none }
+  Fraction(Integer.from_sign_and_magnitude(text.starts_with("-"), magnitude), denominator)
+}
+
+fn parse_digits(text: Str) -> Nat? { Nat.parse_decimal(text, system.no_limit) }
+
+fn power_of_ten(exponent: Size) -> Integer { Integer.from_int(10).pow(exponent) }
+
+// Writes the exact value, as a decimal if it has one, and otherwise as a ratio.
+pub fn Fraction.decimal_or_ratio(self) -> Text {
+  // A denominator has fewer factors of 2, or of 5, than it has bits.
+  places = @denominator.magnitude.bit_length()
+  shifted = @times_ten_to(places).in_lowest_terms()
+  if shifted.denominator.to_int() == 1 { with_point(shifted.numerator, places) } else { "{self}" }
+}
+
+const significant_digits = 4
+
+// Writes the value to four significant digits, as in 0.01235 or -1.5e-7. A float would overflow on
+// the gains of high derivatives.
+pub fn Fraction.approximate(self) -> Text {
+  if @numerator.is_zero() { return "0" }
+
+  // The exponent starts at or below that of the leading digit.
+  var exponent = @numerator.magnitude.decimal().size - @denominator.decimal().size - 1
+  loop {
+    places = significant_digits - 1 - exponent
+    digits = @times_ten_to(places).rounded()
+    if digits.magnitude.decimal().size <= significant_digits {
+      if -4 <= exponent < significant_digits { return with_point(digits, places) }
+      return "{with_point(digits, significant_digits - 1)}e{exponent}"
+    }
+
+    exponent += 1
+  }
+}
+
+fn Fraction.times_ten_to(self, exponent: Int) -> Fraction {
+  if exponent >= 0 {
+    Fraction(@numerator.mul(power_of_ten(exponent)), @denominator)
+  } else {
+    Fraction(@numerator, @denominator.mul(power_of_ten(-exponent)))
+  }
+}
+
+fn Fraction.rounded(self) -> Integer {
+  @numerator.div_rounded(@denominator, :half_even) else panic("a denominator is never zero")
+}
+
+// Writes `digits` / 10^`places`, with no zeros at the end of its fractional part.
+fn with_point(digits: Integer, places: Size) -> Text {
+  sign = if digits.negative { "-" } else { "" }
+  padded = digits.magnitude.decimal().pad_start(places + 1, '0')
+  point = padded.size - places
+  var end = padded.size
+  while end > point and padded[end - 1] == '0' { end -= 1 }
+  whole = "{sign}{padded[..point]}"
+  if end == point { whole } else { "{whole}.{padded[point..end]}" }
+}
