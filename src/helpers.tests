@@ -1,0 +1,20 @@
+import ./fraction { Fraction }
+import ./grid { Grid }
+
+// A position in quarters. The range is narrow, so that symmetric layouts and ties are common.
+pub type Quarters = Int where -12 <= it <= 12
+pub type Layout = List<Quarters> where it.size <= 7
+pub type LowOrder = Int where 1 <= it <= 3
+
+pub fn number(text: Str) -> Fraction { fraction.parse(text) else panic("not a number") }
+
+pub fn grid_of(positions: Str, at: Str) -> Grid {
+  Grid(positions.words().map(word => number(word)), number(at))
+}
+
+// Leaves out repeated positions, which the command refuses.
+pub fn grid_in_quarters(layout: [Quarters], at: Quarters) -> Grid {
+  Grid(Set.of(layout).keys().map(quarters => number("{quarters}/4")), number("{at}/4"))
+}
+
+pub fn all_sensors(grid: Grid) -> List<Size> { List.filled_by(grid.nodes.size, i => Size(i)) }
