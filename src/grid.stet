@@ -2,8 +2,13 @@
 import big { Integer }
 import ./fraction { Fraction, divide_exactly }
 
-// Sensor i is nodes[i] / steps_per_unit from that point, in the unit of the positions.
-pub type Grid { pub readonly nodes: List<Integer>, pub readonly steps_per_unit: Integer }
+// Sensor i is at positions[i], which is at + nodes[i] / steps_per_unit.
+pub type Grid {
+  pub readonly positions: List<Fraction>,
+  pub readonly at: Fraction,
+  pub readonly nodes: List<Integer>,
+  pub readonly steps_per_unit: Integer,
+}
 
 pub fn Grid.new(positions: [Fraction], at: Fraction) -> Grid {
   offsets = positions.map(position => position.sub(at))
@@ -19,5 +24,5 @@ pub fn Grid.new(positions: [Fraction], at: Fraction) -> Grid {
     divide_exactly(offset.numerator.mul(steps_per_unit), offset.denominator)
   })
 
-  Grid { nodes, steps_per_unit }
+  Grid { positions, at, nodes, steps_per_unit }
 }
