@@ -2,16 +2,20 @@
 import cli
 import io
 import system
+import ./fixed_point { Logger, SampleBits, WeightBits }
 import ./formula { Formula, Order }
 import ./fraction { Fraction }
 import ./grid { Grid }
 import ./report
 
-// Derives exact weights that estimate a derivative from unevenly spaced sensors.
+// Derives exact weights that estimate a derivative from unevenly spaced sensors, and converts them
+// to small integers for a fixed-point logger.
 data Options {
-  positions: Positions,   // where each sensor is, as in 12, -0.75 or 10/3
-  at: Fraction?,          // where to estimate (default: midway between the outermost sensors)
+  positions: Positions,  // where each sensor is, as in 12, -0.75 or 10/3
+  at: Fraction?,  // where to estimate (default: midway between the outermost sensors)
   derivative: Order = 1,  // which derivative to estimate
+  weight_bits: WeightBits = 16,  // the width of the logger's signed weights
+  sample_bits: SampleBits = 16,  // the width of its readings, signed or unsigned
 }
 
 type Positions = List<Fraction> where it.size >= 2, "give at least two"
@@ -20,6 +24,8 @@ Options is cli.Cli {
   positions as "POSITION"
   at as "--at POSITION"
   derivative as "-d --derivative N"
+  weight_bits as "--weight-bits N"
+  sample_bits as "--sample-bits N"
 }
 
 type Refusal = repeated_position(Fraction) | too_few_sensors
@@ -59,7 +65,8 @@ fn run(options: Options) -> Text {
 
   grid = Grid(positions, options.at else middle(positions))
   sensors = List.filled_by(positions.size, i => Size(i))
-  report.describe(grid, Formula(grid, options.derivative, sensors))
+  logger = Logger { weight_bits: options.weight_bits, sample_bits: options.sample_bits }
+  report.describe(grid, Formula(grid, options.derivative, sensors), logger)
 }
 
 fn main() -> u8 {

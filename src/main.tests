@@ -11,17 +11,31 @@ test "two sensors give the slope midway between them" with scenarios {
   expected = """
     Derivative 1 at 1, from 2 of 2 sensors
 
-    position  exact weight  roughly
-         2.5           1/3   0.3333
-        -0.5          -1/3  -0.3333
+    position  exact weight  roughly  integer
+         2.5           1/3   0.3333    21845
+        -0.5          -1/3  -0.3333   -21845
 
     Exact to degree  2
     Leading error    0.375 f^(3)
     Noise gain       0.2222
+    Fixed point      sum(integer * sample) / 2^16
+    Rounding error   -1.526e-5 f^(1)
+    Accumulator      32 bits, signed, for 16-bit weights and 16-bit samples
 
     """
   with_tool(() => {
     expect run_command("5/2 -.5") == CommandResult { stdout: expected }
+  })
+}
+
+test "weights that are too large for the word are scaled down" with scenarios {
+  expected = """
+    Fixed point      sum(integer * sample) * 2^3
+    Rounding error   none
+    Accumulator      20 bits, signed, for 8-bit weights and 12-bit samples
+    """
+  with_tool(() => {
+    expect run_command("0 0.001 --weight-bits 8 --sample-bits 12").stdout.contains(expected)
   })
 }
 
@@ -46,5 +60,7 @@ test "an invalid argument is named" with scenarios {
     expect_invalid("1 2m", "has to be a number")
     expect_invalid("1 2 --at 1/0", "--at has to be a number")
     expect_invalid("1 2 --derivative 0", "--derivative")
+    expect_invalid("1 2 --weight-bits 2", "--weight-bits")
+    expect_invalid("1 2 --sample-bits 65", "--sample-bits")
   })
 }

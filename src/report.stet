@@ -1,11 +1,19 @@
 // The text that the command prints.
 import unicode
+import ./fixed_point { FixedPoint, Logger }
 import ./formula { Formula }
 import ./fraction { Fraction }
 import ./grid { Grid }
 
-pub fn describe(grid: Grid, formula: Formula) -> Text {
-  [heading(grid, formula), weight_table(grid, formula), properties(formula)].join("\n")
+pub fn describe(grid: Grid, formula: Formula, logger: Logger) -> Text {
+  fixed = FixedPoint(formula.weights(), logger.weight_bits)
+  sections = [
+    heading(grid, formula),
+    weight_table(grid, formula, fixed),
+    properties(formula, fixed, logger),
+  ]
+
+  sections.join("\n")
 }
 
 fn heading(grid: Grid, formula: Formula) -> Text {
@@ -13,27 +21,43 @@ fn heading(grid: Grid, formula: Formula) -> Text {
   "Derivative {formula.order} at {grid.at.decimal_or_ratio()}, from {sensors}\n"
 }
 
-fn weight_table(grid: Grid, formula: Formula) -> Text {
-  var rows: List<List<Text>> = [["position", "exact weight", "roughly"]]
+fn weight_table(grid: Grid, formula: Formula, fixed: FixedPoint) -> Text {
+  var rows: List<List<Text>> = [["position", "exact weight", "roughly", "integer"]]
   for i, weight in formula.weights().fractions() {
     position = grid.positions[formula.sensors[i]].decimal_or_ratio()
-    rows.push([position, "{weight}", weight.approximate()])
+    rows.push([position, "{weight}", weight.approximate(), "{fixed.integers[i]}"])
   }
 
-  unicode.format_table(rows, [:right, :right, :right])
+  unicode.format_table(rows, [:right, :right, :right, :right])
 }
 
-fn properties(formula: Formula) -> Text {
+fn properties(formula: Formula, fixed: FixedPoint, logger: Logger) -> Text {
+  scale = if fixed.shift >= 0 { "/ 2^{fixed.shift}" } else { "* 2^{-fixed.shift}" }
+  widths = "{logger.weight_bits}-bit weights and {logger.sample_bits}-bit samples"
   rows: List<List<Text>> = [
     ["Exact to degree", "{formula.degree()}"],
     ["Leading error", leading_error(formula)],
     ["Noise gain", formula.weights().noise_gain().approximate()],
+    ["Fixed point", "sum(integer * sample) {scale}"],
+    ["Rounding error", rounding_error(formula, fixed)],
+    ["Accumulator", "{fixed.accumulator_bits(logger.sample_bits)} bits, signed, for {widths}"],
   ]
 
   unicode.format_table(rows, [])
 }
 
 fn leading_error(formula: Formula) -> Text { term(formula.leading_error(), formula.degree() + 1) }
+
+// The errors that the integers make up to the degree at which the exact weights make none.
+fn rounding_error(formula: Formula, fixed: FixedPoint) -> Text {
+  var terms = List<Text>()
+  for power in 1..=formula.degree() {
+    coefficient = formula.error_term(fixed.weights(), power)
+    if not coefficient.numerator.is_zero() { terms.push(term(coefficient, power)) }
+  }
+
+  if terms.is_empty() { "none" } else { terms.join(" + ").replace("+ -", "- ") }
+}
 
 // Writes a multiple of a derivative of the measured profile f.
 fn term(coefficient: Fraction, order: Int) -> Text { "{coefficient.approximate()} f^({order})" }
