@@ -1,0 +1,82 @@
+// Tests the subsets of the sensors, to find the quietest that are accurate enough.
+import ./contest { Candidate, Category, Contest }
+import ./formula { Formula, Order }
+import ./fraction { Fraction }
+import ./grid { Grid }
+
+// A formula has to be exact up to `degree`, and its error term for the next degree has to be no
+// larger than `max_error`.
+pub data Accuracy { degree: Int, max_error: Fraction? = none }
+
+fn Accuracy.is_met_by(self, formula: Formula) -> Bool {
+  if not formula.has_enough_sensors() { return false }
+  if formula.degree() != @degree { return formula.degree() > @degree }
+  limit = @max_error else return true
+  formula.leading_error().abs().compare(limit) <= 0
+}
+
+pub data Search {
+  grid: Grid,
+  order: Order,
+  accuracy: Accuracy,
+  working: List<Size>,  // Only these sensors are used.
+  max_sensors: Size,
+}
+
+pub type Standings {
+  pub readonly tested_count: Int = 0,
+  pub readonly accurate_count: Int = 0,
+  contests: List<Contest>,
+}
+
+fn Standings.new(sensor_count: Size) -> Standings {
+  var contests: List<Contest> = [Contest(:overall)]
+  for size in 1..=sensor_count { contests.push(Contest(:of_size(size))) }
+  for sensor in 0..sensor_count { contests.push(Contest(:without(sensor))) }
+  Standings { contests }
+}
+
+// Returns none if no tested subset in the category was accurate enough.
+pub fn Standings.winner(self, category: Category) -> Candidate? {
+  contest = @contests.first_where(contest => contest.category == category)
+    else panic("there's a contest for each size and each sensor")
+  contest.winner
+}
+
+fn Standings.judge(edit self, formula: Formula, accuracy: Accuracy) {
+  @tested_count += 1
+  if not accuracy.is_met_by(formula) { return }
+
+  @accurate_count += 1
+  candidate = Candidate { sensors: formula.sensors, noise_gain: formula.weights().noise_gain() }
+  for edit contest in @contests { contest.enter(candidate) }
+}
+
+// Smaller subsets aren't tested, since n sensors are never exact beyond degree n.
+pub fn fewest_sensors(order: Order, accuracy: Accuracy) -> Int { max(order + 1, accuracy.degree) }
+
+// Tests every subset of the working sensors, from `fewest_sensors` up to `max_sensors` of them.
+pub fn Search.run(self) -> Standings {
+  var standings = Standings(@grid.nodes.size)
+  @extend(Formula(@grid, @order, []), @working, edit standings)
+  standings
+}
+
+// Tests each way to add one or more of `spare` to the formula. Subsets that start alike share those
+// steps of the recurrence, so each costs about one step.
+fn Search.extend(self, take start: Formula, spare: [Size], edit standings: Standings) {
+  fewest = fewest_sensors(@order, @accuracy)
+  var formula = start
+  for i, sensor in spare {
+    if formula.sensors.size >= @max_sensors { return }
+
+    // The subsets that leave this sensor out need a copy of the table, and the rest reuse it.
+    later = spare[i + 1..]
+    if not later.is_empty() and formula.sensors.size + later.size >= fewest {
+      @extend(formula, later, edit standings)
+    }
+
+    formula.add(@grid, sensor)
+    if formula.sensors.size >= fewest { standings.judge(formula, @accuracy) }
+  }
+}
