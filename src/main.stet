@@ -7,6 +7,7 @@ import ./formula { Formula, Order }
 import ./fraction { Fraction }
 import ./grid { Grid }
 import ./report
+import ./search { Accuracy, Search }
 
 // Derives exact weights that estimate a derivative from unevenly spaced sensors, and converts them
 // to small integers for a fixed-point logger.
@@ -14,29 +15,46 @@ data Options {
   positions: Positions,  // where each sensor is, as in 12, -0.75 or 10/3
   at: Fraction?,  // where to estimate (default: midway between the outermost sensors)
   derivative: Order = 1,  // which derivative to estimate
+  degree: Int?,  // be exact up to this degree (default: one above the derivative)
+  max_error: ErrorLimit?,  // limit the error's coefficient for the next degree
+  max_sensors: SensorCount?,  // use at most N sensors
   weight_bits: WeightBits = 16,  // the width of the logger's signed weights
   sample_bits: SampleBits = 16,  // the width of its readings, signed or unsigned
-}
+} where (degree else derivative) >= derivative, "--degree is below --derivative"
 
 type Positions = List<Fraction> where it.size >= 2, "give at least two"
+type ErrorLimit = Fraction where not it.numerator.negative, "can't be negative"
+type SensorCount = Int where it >= 2
 
 Options is cli.Cli {
   positions as "POSITION"
   at as "--at POSITION"
   derivative as "-d --derivative N"
+  degree as "--degree N"
+  max_error as "--max-error NUMBER"
+  max_sensors as "--max-sensors N"
   weight_bits as "--weight-bits N"
   sample_bits as "--sample-bits N"
 }
 
-type Refusal = repeated_position(Fraction) | too_few_sensors
+type Refusal = repeated_position(Fraction) | too_few_sensors | not_accurate(Accuracy)
 
 Refusal is Shown {
   fn text(self) -> Text {
     match self {
       :repeated_position(position) => "two sensors are at {position.decimal_or_ratio()}"
       :too_few_sensors => "a derivative needs more sensors than its order"
+      :not_accurate(accuracy) => {
+        error = if accuracy.max_error is none { "" } else { " and within --max-error" }
+        "no tested subset is exact to --degree {accuracy.degree}{error}"
+      }
     }
   }
+}
+
+table Refusal.exit_code(self) -> u8 {
+  :too_few_sensors or :not_accurate(_) => 1
+  :repeated_position(_)                => 2
 }
 
 fn find_position(positions: [Fraction], wanted: Fraction) -> Size? {
@@ -53,7 +71,7 @@ fn middle(positions: Positions) -> Fraction {
   lowest.midpoint(highest)
 }
 
-fn run(options: Options) -> Text {
+fn plan(options: Options) -> Search {
   positions = options.positions
   for i, position in positions {
     if find_position(positions[..i], position) is not none {
@@ -61,18 +79,28 @@ fn run(options: Options) -> Text {
     }
   }
 
-  if positions.size <= options.derivative { fail Refusal.too_few_sensors }
+  working = List.filled_by(positions.size, i => Size(i))
+  order = options.derivative
+  if working.size <= order { fail Refusal.too_few_sensors }
 
   grid = Grid(positions, options.at else middle(positions))
-  sensors = List.filled_by(positions.size, i => Size(i))
+  accuracy = Accuracy { degree: options.degree else (order + 1), max_error: options.max_error }
+  max_sensors = options.max_sensors else positions.size
+  Search { grid, order, accuracy, working, max_sensors }
+}
+
+fn run(options: Options) -> Text {
+  search = plan(options)
+  standings = search.run()
+  chosen = standings.winner(:overall) else fail Refusal.not_accurate(search.accuracy)
   logger = Logger { weight_bits: options.weight_bits, sample_bits: options.sample_bits }
-  report.describe(grid, Formula(grid, options.derivative, sensors), logger)
+  report.describe(search, standings, Formula(search.grid, search.order, chosen.sensors), logger)
 }
 
 fn main() -> u8 {
   options = cli.read<Options>("weights") catch e { return cli.report(e) }
   output = run(options) catch refusal {
-    return io.report(2, "weights: {system.unquoted_line(refusal.text())}")
+    return io.report(refusal.exit_code(), "weights: {system.unquoted_line(refusal.text())}")
   }
 
   io.with_stdout(add => add(output)) catch e {

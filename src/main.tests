@@ -22,6 +22,11 @@ test "two sensors give the slope midway between them" with scenarios {
     Rounding error   -1.526e-5 f^(1)
     Accumulator      32 bits, signed, for 16-bit weights and 16-bit samples
 
+    Tested 1 subset of 2 sensors, and found 1 accurate enough.
+    The quietest of each size:
+    sensors  noise gain  degree  leading error  positions
+    2        0.2222      2       0.375 f^(3)    2.5 -0.5
+
     """
   with_tool(() => {
     expect run_command("5/2 -.5") == CommandResult { stdout: expected }
@@ -40,11 +45,36 @@ test "weights that are too large for the word are scaled down" with scenarios {
 }
 
 test "a layout that has no weights is refused" with scenarios {
-  too_few = refused(2, "a derivative needs more sensors than its order")
+  too_few = refused(1, "a derivative needs more sensors than its order")
   with_tool(() => {
     expect run_command("0.5 3 1/2") == refused(2, "two sensors are at 0.5")
     expect run_command("1 2 -d 2") == too_few
     expect run_command("1 2 -d {Int.max_value()}") == too_few
+  })
+}
+
+// Returns the positions in the table of weights.
+fn chosen(arguments: Str) -> Text {
+  output = run_command(arguments).stdout
+  table = output.split_text("\n\n").get(1) else panic("there's no table")
+  table.lines()[1..].map(line => line.trim().cut(' ').0).join(" ")
+}
+
+test "the accuracy that's asked for decides which sensors are chosen" with scenarios {
+  with_tool(() => {
+    expect chosen("0 1 2 3 4") == "0 4"
+    expect chosen("0 1 2 3 4 --max-error 1/6") == "1 3"
+    expect chosen("0 1 2 3 4 --max-error 0.16") == "0 1 3 4"
+    expect chosen("4 3 2 1 0 --degree 4 --max-sensors {Int.max_value()}") == "4 3 1 0"
+  })
+}
+
+test "accuracy that's out of reach is refused" with scenarios {
+  with_tool(() => {
+    expect run_command("0 1 --at 0") == refused(1, "no tested subset is exact to --degree 2")
+    expect run_command("0 1 2 3 4 --max-error 0.16 --max-sensors 3")
+      == refused(1, "no tested subset is exact to --degree 2 and within --max-error")
+    expect run_command("0 1 --degree {Int.max_value()}").exit_code == 1
   })
 }
 
@@ -60,6 +90,9 @@ test "an invalid argument is named" with scenarios {
     expect_invalid("1 2m", "has to be a number")
     expect_invalid("1 2 --at 1/0", "--at has to be a number")
     expect_invalid("1 2 --derivative 0", "--derivative")
+    expect_invalid("1 2 3 -d 2 --degree 1", "--degree is below --derivative")
+    expect_invalid("1 2 --max-error -1", "can't be negative")
+    expect_invalid("1 2 --max-sensors 1", "--max-sensors")
     expect_invalid("1 2 --weight-bits 2", "--weight-bits")
     expect_invalid("1 2 --sample-bits 65", "--sample-bits")
   })

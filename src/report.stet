@@ -4,13 +4,15 @@ import ./fixed_point { FixedPoint, Logger }
 import ./formula { Formula }
 import ./fraction { Fraction }
 import ./grid { Grid }
+import ./search { Search, Standings, fewest_sensors }
 
-pub fn describe(grid: Grid, formula: Formula, logger: Logger) -> Text {
+pub fn describe(search: Search, standings: Standings, formula: Formula, logger: Logger) -> Text {
   fixed = FixedPoint(formula.weights(), logger.weight_bits)
   sections = [
-    heading(grid, formula),
-    weight_table(grid, formula, fixed),
+    heading(search.grid, formula),
+    weight_table(search.grid, formula, fixed),
     properties(formula, fixed, logger),
+    size_table(search, standings),
   ]
 
   sections.join("\n")
@@ -57,6 +59,33 @@ fn rounding_error(formula: Formula, fixed: FixedPoint) -> Text {
   }
 
   if terms.is_empty() { "none" } else { terms.join(" + ").replace("+ -", "- ") }
+}
+
+fn size_table(search: Search, standings: Standings) -> Text {
+  fewest = fewest_sensors(search.order, search.accuracy)
+  most = min(search.max_sensors, search.working.size)
+  var rows: List<List<Text>> = [comparison_header("sensors")]
+  for size in fewest..=most {
+    if standings.winner(:of_size(size)) is some(winner) {
+      rows.push(comparison_row("{size}", search, winner.sensors))
+    }
+  }
+
+  sizes = if fewest == most { "{most}" } else { "{fewest} to {most}" }
+  tested = "Tested {standings.tested_count.with_noun("subset", "subsets")} of {sizes} sensors"
+  accurate = "found {standings.accurate_count.with_commas()} accurate enough"
+  "{tested}, and {accurate}.\nThe quietest of each size:\n{unicode.format_table(rows, [])}"
+}
+
+fn comparison_header(label: Str) -> List<Text> {
+  [label, "noise gain", "degree", "leading error", "positions"]
+}
+
+fn comparison_row(label: Str, search: Search, sensors: [Size]) -> List<Text> {
+  formula = Formula(search.grid, search.order, sensors)
+  noise_gain = formula.weights().noise_gain().approximate()
+  positions = sensors.map(sensor => search.grid.positions[sensor].decimal_or_ratio()).join(" ")
+  [label, noise_gain, "{formula.degree()}", leading_error(formula), positions]
 }
 
 // Writes a multiple of a derivative of the measured profile f.

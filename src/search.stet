@@ -20,7 +20,7 @@ pub data Search {
   order: Order,
   accuracy: Accuracy,
   working: List<Size>,  // Only these sensors are used.
-  max_sensors: Size,
+  max_sensors: Int,
 }
 
 pub type Standings {
