@@ -18,6 +18,7 @@ data Options {
   degree: Int?,  // be exact up to this degree (default: one above the derivative)
   max_error: ErrorLimit?,  // limit the error's coefficient for the next degree
   max_sensors: SensorCount?,  // use at most N sensors
+  failed: List<Fraction>,  // leave out the sensor at this position
   weight_bits: WeightBits = 16,  // the width of the logger's signed weights
   sample_bits: SampleBits = 16,  // the width of its readings, signed or unsigned
 } where (degree else derivative) >= derivative, "--degree is below --derivative"
@@ -33,17 +34,23 @@ Options is cli.Cli {
   degree as "--degree N"
   max_error as "--max-error NUMBER"
   max_sensors as "--max-sensors N"
+  failed as "--failed POSITION"
   weight_bits as "--weight-bits N"
   sample_bits as "--sample-bits N"
 }
 
-type Refusal = repeated_position(Fraction) | too_few_sensors | not_accurate(Accuracy)
+type Refusal =
+  | repeated_position(Fraction)
+  | no_such_sensor(Fraction)
+  | too_few_sensors
+  | not_accurate(Accuracy)
 
 Refusal is Shown {
   fn text(self) -> Text {
     match self {
       :repeated_position(position) => "two sensors are at {position.decimal_or_ratio()}"
-      :too_few_sensors => "a derivative needs more sensors than its order"
+      :no_such_sensor(position) => "--failed: there's no sensor at {position.decimal_or_ratio()}"
+      :too_few_sensors => "a derivative needs more working sensors than its order"
       :not_accurate(accuracy) => {
         error = if accuracy.max_error is none { "" } else { " and within --max-error" }
         "no tested subset is exact to --degree {accuracy.degree}{error}"
@@ -53,12 +60,12 @@ Refusal is Shown {
 }
 
 table Refusal.exit_code(self) -> u8 {
-  :too_few_sensors or :not_accurate(_) => 1
-  :repeated_position(_)                => 2
+  :too_few_sensors or :not_accurate(_)        => 1
+  :repeated_position(_) or :no_such_sensor(_) => 2
 }
 
-fn find_position(positions: [Fraction], wanted: Fraction) -> Size? {
-  positions.find_where(position => position.compare(wanted) == 0)
+fn has_position(positions: [Fraction], wanted: Fraction) -> Bool {
+  positions.any(position => position.compare(wanted) == 0)
 }
 
 fn middle(positions: Positions) -> Fraction {
@@ -71,15 +78,28 @@ fn middle(positions: Positions) -> Fraction {
   lowest.midpoint(highest)
 }
 
+fn working_sensors(positions: [Fraction], failed: [Fraction]) -> List<Size> {
+  for position in failed {
+    if not has_position(positions, position) { fail Refusal.no_such_sensor(position) }
+  }
+
+  var working = List<Size>()
+  for sensor, position in positions {
+    if not has_position(failed, position) { working.push(sensor) }
+  }
+
+  working
+}
+
+// The defaults count the failed sensors too, so that --failed gives the very subset that was
+// offered for that failure.
 fn plan(options: Options) -> Search {
   positions = options.positions
   for i, position in positions {
-    if find_position(positions[..i], position) is not none {
-      fail Refusal.repeated_position(position)
-    }
+    if has_position(positions[..i], position) { fail Refusal.repeated_position(position) }
   }
 
-  working = List.filled_by(positions.size, i => Size(i))
+  working = working_sensors(positions, options.failed)
   order = options.derivative
   if working.size <= order { fail Refusal.too_few_sensors }
 

@@ -27,6 +27,11 @@ test "two sensors give the slope midway between them" with scenarios {
     sensors  noise gain  degree  leading error  positions
     2        0.2222      2       0.375 f^(3)    2.5 -0.5
 
+    The quietest if a chosen sensor fails (--failed gives its weights):
+    failed  noise gain  degree  leading error  positions
+    2.5     -           -       -              none accurate enough
+    -0.5    -           -       -              none accurate enough
+
     """
   with_tool(() => {
     expect run_command("5/2 -.5") == CommandResult { stdout: expected }
@@ -45,9 +50,11 @@ test "weights that are too large for the word are scaled down" with scenarios {
 }
 
 test "a layout that has no weights is refused" with scenarios {
-  too_few = refused(1, "a derivative needs more sensors than its order")
+  too_few = refused(1, "a derivative needs more working sensors than its order")
   with_tool(() => {
     expect run_command("0.5 3 1/2") == refused(2, "two sensors are at 0.5")
+    expect run_command("1 2 --failed 3") == refused(2, "--failed: there's no sensor at 3")
+    expect run_command("1 2 --failed 2") == too_few
     expect run_command("1 2 -d 2") == too_few
     expect run_command("1 2 -d {Int.max_value()}") == too_few
   })
@@ -66,6 +73,26 @@ test "the accuracy that's asked for decides which sensors are chosen" with scena
     expect chosen("0 1 2 3 4 --max-error 1/6") == "1 3"
     expect chosen("0 1 2 3 4 --max-error 0.16") == "0 1 3 4"
     expect chosen("4 3 2 1 0 --degree 4 --max-sensors {Int.max_value()}") == "4 3 1 0"
+  })
+}
+
+test "--failed gives the subset that was offered for that failure" with scenarios {
+  tower = "0.5 2.3 7.85 16.2 24.75 33.1 41.6"
+  with_tool(() => {
+    output = run_command(tower).stdout
+    table = output.split_text("\n\n").last() else panic("there's no output")
+    rows = table.lines()[2..].map(line => line.words().list())
+    expect rows.map(row => row[0]).join(" ") == chosen(tower)
+    for row in rows {
+      expect not row[5..].has(row[0])
+      expect chosen("{tower} --failed {row[0]}") == row[5..].join(" ")
+    }
+  })
+}
+
+test "several sensors may fail, and each is known by its value" with scenarios {
+  with_tool(() => {
+    expect chosen("0 1 2 3 4 5 6 --failed 6.0 --failed 2/2 --failed 1") == "0 2 5"
   })
 }
 

@@ -13,6 +13,7 @@ pub fn describe(search: Search, standings: Standings, formula: Formula, logger: 
     weight_table(search.grid, formula, fixed),
     properties(formula, fixed, logger),
     size_table(search, standings),
+    failure_table(search, standings, formula),
   ]
 
   sections.join("\n")
@@ -75,6 +76,21 @@ fn size_table(search: Search, standings: Standings) -> Text {
   tested = "Tested {standings.tested_count.with_noun("subset", "subsets")} of {sizes} sensors"
   accurate = "found {standings.accurate_count.with_commas()} accurate enough"
   "{tested}, and {accurate}.\nThe quietest of each size:\n{unicode.format_table(rows, [])}"
+}
+
+// Losing a sensor that wasn't chosen changes nothing, so those have no rows.
+fn failure_table(search: Search, standings: Standings, chosen: Formula) -> Text {
+  var rows: List<List<Text>> = [comparison_header("failed")]
+  for sensor in chosen.sensors {
+    position = search.grid.positions[sensor].decimal_or_ratio()
+    if standings.winner(:without(sensor)) is some(winner) {
+      rows.push(comparison_row(position, search, winner.sensors))
+    } else {
+      rows.push([position, "-", "-", "-", "none accurate enough"])
+    }
+  }
+
+  "The quietest if a chosen sensor fails (--failed gives its weights):\n{unicode.format_table(rows, [])}"
 }
 
 fn comparison_header(label: Str) -> List<Text> {
