@@ -32,3 +32,9 @@ pub fn Contest.enter(edit self, candidate: Candidate) {
   if @winner is some(winner) and not candidate.beats(winner) { return }
   @winner = candidate
 }
+
+pub fn Contest.merge(edit self, other: Contest) {
+  require other.category == @category
+
+  if other.winner is some(winner) { @enter(winner) }
+}

@@ -19,8 +19,18 @@ pub fn Fraction.new(take numerator: Integer, take denominator: Integer) -> Fract
 
 // Returns -1, 0 or 1, as this is less than, equal to or greater than `other`.
 pub fn Fraction.compare(self, other: Fraction) -> Int {
+  // The lengths of the cross products usually settle it, which saves working them out.
+  if @is_positive() and other.is_positive() {
+    left_bits = @numerator.magnitude.bit_length() + other.denominator.magnitude.bit_length()
+    right_bits = other.numerator.magnitude.bit_length() + @denominator.magnitude.bit_length()
+    if left_bits + 2 <= right_bits { return -1 }
+    if right_bits + 2 <= left_bits { return 1 }
+  }
+
   @numerator.mul(other.denominator).compare(other.numerator.mul(@denominator))
 }
+
+fn Fraction.is_positive(self) -> Bool { not @numerator.negative and not @numerator.is_zero() }
 
 pub fn Fraction.abs(self) -> Fraction { Fraction(@numerator.abs(), @denominator) }
 

@@ -1,4 +1,5 @@
 // Tests the subsets of the sensors, to find the quietest that are accurate enough.
+import parallel
 import ./contest { Candidate, Category, Contest }
 import ./formula { Formula, Order }
 import ./fraction { Fraction }
@@ -52,13 +53,44 @@ fn Standings.judge(edit self, formula: Formula, accuracy: Accuracy) {
   for edit contest in @contests { contest.enter(candidate) }
 }
 
+fn Standings.merge(edit self, other: Standings) {
+  @tested_count += other.tested_count
+  @accurate_count += other.accurate_count
+  for i in 0..@contests.size { @contests[i].merge(other.contests[i]) }
+}
+
 // Smaller subsets aren't tested, since n sensors are never exact beyond degree n.
 pub fn fewest_sensors(order: Order, accuracy: Accuracy) -> Int { max(order + 1, accuracy.degree) }
 
 // Tests every subset of the working sensors, from `fewest_sensors` up to `max_sensors` of them.
+//
+// The cores share the work, as one part for each subset of the first few sensors.
 pub fn Search.run(self) -> Standings {
+  split = min(@working.size / 2, max_split_sensors)
+  parts = parallel.map(subsets_of(@working[..split]), first => @run_part(first, @working[split..]))
   var standings = Standings(@grid.nodes.size)
-  @extend(Formula(@grid, @order, []), @working, edit standings)
+  for part in parts { standings.merge(part) }
+  standings
+}
+
+// This makes 1,024 parts, which is enough to keep the cores evenly loaded.
+const max_split_sensors = 10
+
+fn subsets_of(sensors: [Size]) -> List<List<Size>> {
+  var subsets: List<List<Size>> = [[]]
+  for sensor in sensors { subsets.append(subsets.map(subset => subset + [sensor])) }
+  subsets
+}
+
+// Tests the subsets that have all of `first`, and any of `spare`.
+fn Search.run_part(self, first: [Size], spare: [Size]) -> Standings {
+  fewest = fewest_sensors(@order, @accuracy)
+  var standings = Standings(@grid.nodes.size)
+  if first.size > @max_sensors or first.size + spare.size < fewest { return standings }
+
+  formula = Formula(@grid, @order, first)
+  if first.size >= fewest { standings.judge(formula, @accuracy) }
+  @extend(formula, spare, edit standings)
   standings
 }
 
