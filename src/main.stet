@@ -7,7 +7,7 @@ import ./formula { Formula, Order }
 import ./fraction { Fraction }
 import ./grid { Grid }
 import ./report
-import ./search { Accuracy, Search }
+import ./search { Accuracy, Search, default_max_sensors }
 
 // Derives exact weights that estimate a derivative from unevenly spaced sensors, and converts them
 // to small integers for a fixed-point logger.
@@ -17,7 +17,7 @@ data Options {
   derivative: Order = 1,  // which derivative to estimate
   degree: Int?,  // be exact up to this degree (default: one above the derivative)
   max_error: ErrorLimit?,  // limit the error's coefficient for the next degree
-  max_sensors: SensorCount?,  // use at most N sensors
+  max_sensors: SensorCount?,  // use at most N sensors (default: all, if there are up to 20)
   failed: List<Fraction>,  // leave out the sensor at this position
   weight_bits: WeightBits = 16,  // the width of the logger's signed weights
   sample_bits: SampleBits = 16,  // the width of its readings, signed or unsigned
@@ -105,7 +105,7 @@ fn plan(options: Options) -> Search {
 
   grid = Grid(positions, options.at else middle(positions))
   accuracy = Accuracy { degree: options.degree else (order + 1), max_error: options.max_error }
-  max_sensors = options.max_sensors else positions.size
+  max_sensors = options.max_sensors else default_max_sensors(positions.size, accuracy.degree)
   Search { grid, order, accuracy, working, max_sensors }
 }
 

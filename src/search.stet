@@ -62,6 +62,25 @@ fn Standings.merge(edit self, other: Standings) {
 // Smaller subsets aren't tested, since n sensors are never exact beyond degree n.
 pub fn fewest_sensors(order: Order, accuracy: Accuracy) -> Int { max(order + 1, accuracy.degree) }
 
+// A search of this many subsets takes a few seconds.
+const default_subsets = 1 << 20
+
+// Each sensor doubles the number of subsets. So unless the user chooses a size, this returns the
+// largest that keeps within `default_subsets`, or else the smallest that's sure to reach `degree`.
+pub fn default_max_sensors(sensor_count: Size, degree: Int) -> Size {
+  var subsets_of_size = 1, subsets = 1
+  for size in 0..sensor_count {
+    if subsets <= default_subsets {
+      subsets_of_size = subsets_of_size * (sensor_count - size) / (size + 1)
+      subsets += subsets_of_size
+    }
+
+    if subsets > default_subsets and size > degree { return size }
+  }
+
+  sensor_count
+}
+
 // Tests every subset of the working sensors, from `fewest_sensors` up to `max_sensors` of them.
 //
 // The cores share the work, as one part for each subset of the first few sensors.
@@ -73,7 +92,7 @@ pub fn Search.run(self) -> Standings {
   standings
 }
 
-// This makes 1,024 parts, which is enough to keep the cores evenly loaded.
+// This makes 1,024 parts, which keeps the cores busy on towers of up to about 40 sensors.
 const max_split_sensors = 10
 
 fn subsets_of(sensors: [Size]) -> List<List<Size>> {
