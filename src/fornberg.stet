@@ -14,30 +14,50 @@
 // multiple of every divisor above, so a step needs no division and no gcd.
 import big { Integer }
 
+part proofs/recurrence
+
 pub type Table {
+  pub readonly order: Size,
   pub readonly nodes: List<Integer>,
   pub readonly rows: List<List<Integer>>,  // rows[i][k] is the numerator of c[i][k].
   pub readonly denominator: Integer,
   pub readonly node_polynomial: List<Integer>,
 }
+  // The table holds what the recurrence gives, which proofs/recurrence.stet spells out.
+  claim @rows.size == @nodes.size
+  claim every i in 0..@rows.size { is_row(@rows[i], @nodes, i, @order) }
+  claim @denominator.value() == common_denominator(@nodes)
+  claim @node_polynomial.size == @order + 1
+  claim every k in 0..=@order { @node_polynomial[k].value() == derivative(@nodes, k) }
 
 // Returns a table with no nodes, for the derivatives up to `order`.
 pub fn Table.new(order: Size) -> Table {
+  claim result.order == order and result.nodes.size == 0
+
   node_polynomial = List.filled_by(order + 1, k => Integer.from_int(if k == 0 { 1 } else { 0 }))
-  Table { nodes: [], rows: [], denominator: Integer.from_int(1), node_polynomial }
+  Table { order, nodes: [], rows: [], denominator: Integer.from_int(1), node_polynomial }
 }
 
 // Runs one step of the recurrence in place. A repeated node makes the denominator zero.
 pub fn Table.add(edit self, node: Integer) {
-  gaps = @nodes.map(earlier => node.sub(earlier))
-  (product, cofactors) = products(gaps)
+  claim @nodes == old @nodes + [node] and @order == old @order
+
+  spec grown = @nodes + [node]
+  proof one_more_node(@nodes, node)
+  (product, cofactors) = gap_products(@nodes, node)
   for i in 0..@rows.size {
+    invariant @rows.size == @nodes.size
+    invariant every j in 0..i { is_row(@rows[j], grown, j, @order) }
+    invariant every j in i..@rows.size { is_row(@rows[j], @nodes, j, @order) }
+
+    spec before = @rows[i]
     multiply_by_root(edit @rows[i], node)
-    factor = cofactors[i].neg()
-    for edit entry in @rows[i] { entry = entry.mul(factor) }
+    multiply_by(edit @rows[i], cofactors[i].neg())
+    proof row_is_updated(before, @rows[i], @nodes, node, i, @order)
   }
 
   @rows.push(@node_polynomial.map(entry => entry.mul(@denominator)))
+  prove is_row(@rows[@nodes.size], grown, @nodes.size, @order)
   @denominator = @denominator.mul(product)
   multiply_by_root(edit @node_polynomial, node)
   @nodes.push(node)
@@ -45,25 +65,58 @@ pub fn Table.add(edit self, node: Integer) {
 
 // Turns a function's derivatives at 0 into those of the function times (t - root).
 fn multiply_by_root(edit derivatives: [Integer], root: Integer) {
+  claim every k in 0..derivatives.size {
+    derivatives[k].value() == times_root(old derivatives, root, k)
+  }
+
   for k in reverse 1..derivatives.size {
+    invariant every j in 0..min(k, derivatives.size) { derivatives[j] == (old derivatives)[j] }
+    invariant every j in k..derivatives.size {
+      derivatives[j].value() == times_root(old derivatives, root, j)
+    }
+
     derivatives[k] = derivatives[k - 1].mul_int(k).sub(derivatives[k].mul(root))
   }
 
   derivatives[0] = derivatives[0].mul(root).neg()
 }
 
-// Returns the product of the factors, and for each of them the product of the others.
-fn products(factors: [Integer]) -> (Integer, List<Integer>) {
+fn multiply_by(edit row: [Integer], factor: Integer) {
+  claim every k in 0..row.size { row[k].value() == (old row)[k].value() * factor.value() }
+
+  for k in 0..row.size {
+    invariant every j in 0..k { row[j].value() == (old row)[j].value() * factor.value() }
+    invariant every j in k..row.size { row[j] == (old row)[j] }
+
+    row[k] = row[k].mul(factor)
+  }
+}
+
+// Returns the product of the gaps from the nodes to `x`, and for each node that of the other gaps.
+fn gap_products(nodes: [Integer], x: Integer) -> (Integer, List<Integer>) {
+  claim result.0.value() == value_at(nodes, x) and result.1.size == nodes.size
+  claim every i in 0..nodes.size { result.1[i].value() == cofactor(nodes, i, x) }
+
+  gaps = nodes.map(node => x.sub(node))
+  prove every i in 0..nodes.size { gaps[i].value() == x.value() - nodes[i].value() }
   var cofactors = List<Integer>(), before = Integer.from_int(1), after = Integer.from_int(1)
-  for factor in factors {
-    next = before.mul(factor)
+  for i, gap in gaps {
+    invariant before.value() == value_at(nodes[..i], x) and cofactors.size == i
+    invariant every j in 0..i { cofactors[j].value() == value_at(nodes[..j], x) }
+
+    next = before.mul(gap)
     cofactors.push(before)
     before = next
   }
 
-  for i in reverse 0..factors.size {
+  for i in reverse 0..gaps.size {
+    invariant after.value() == value_at(nodes[i..], x) and cofactors.size == nodes.size
+    invariant every j in 0..i { cofactors[j].value() == value_at(nodes[..j], x) }
+    invariant every j in i..nodes.size { cofactors[j].value() == cofactor(nodes, j, x) }
+
+    proof gap_times_cofactor(nodes[i..], 0, x)
     cofactors[i] = cofactors[i].mul(after)
-    after = after.mul(factors[i])
+    after = after.mul(gaps[i])
   }
 
   (before, cofactors)
