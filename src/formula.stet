@@ -53,17 +53,12 @@ pub fn Formula.has_enough_sensors(self) -> Bool { @table.nodes.size > @order }
 pub fn Formula.weights(self) -> Weights {
   per_unit = @steps_per_unit.pow(@order)
   factor = if @table.denominator.negative { per_unit.neg() } else { per_unit }
-  numerators = @table.rows.map(row => row[@order].mul(factor))
+  numerators = @table.numerators(factor)
   Weights { numerators, denominator: @table.denominator.abs() }
 }
 
-// The highest degree up to which the weights differentiate every polynomial without error. With n
-// sensors that's n - 1, or n for a lucky layout such as a central difference.
-pub fn Formula.degree(self) -> Int {
-  require @has_enough_sensors()
-
-  if @table.node_polynomial[@order].is_zero() { @table.nodes.size } else { @table.nodes.size - 1 }
-}
+// The highest degree up to which the weights differentiate every polynomial without error.
+pub fn Formula.degree(self) -> Int { @table.degree() }
 
 // The first term of the estimate's error is this, times the derivative of order `degree() + 1`.
 pub fn Formula.leading_error(self) -> Fraction { @error_term(@weights(), @degree() + 1) }

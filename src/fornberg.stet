@@ -13,15 +13,16 @@
 // All the weights are fractions over one denominator, which each step multiplies by w(x). That's a
 // multiple of every divisor above, so a step needs no division and no gcd.
 import big { Integer }
+import ./polynomial { derivative_at_zero, factorial, total, weighted_sum }
 
-part proofs/recurrence
+part proofs/recurrence, proofs/exactness
 
 pub type Table {
   pub readonly order: Size,
   pub readonly nodes: List<Integer>,
-  pub readonly rows: List<List<Integer>>,  // rows[i][k] is the numerator of c[i][k].
+  rows: List<List<Integer>>,  // rows[i][k] is the numerator of c[i][k].
   pub readonly denominator: Integer,
-  pub readonly node_polynomial: List<Integer>,
+  node_polynomial: List<Integer>,
 }
   // The table holds what the recurrence gives, which proofs/recurrence.stet spells out.
   claim @rows.size == @nodes.size
@@ -61,6 +62,38 @@ pub fn Table.add(edit self, node: Integer) {
   @denominator = @denominator.mul(product)
   multiply_by_root(edit @node_polynomial, node)
   @nodes.push(node)
+}
+
+// The highest degree up to which the weights differentiate every polynomial without error. With n
+// nodes that's n - 1, or n for a lucky layout such as a central difference.
+pub fn Table.degree(self) -> Int {
+  claim result >= @nodes.size - 1
+
+  if @node_polynomial[@order].is_zero() { @nodes.size } else { @nodes.size - 1 }
+}
+
+// Returns the numerators of the weights for the table's order, each times `factor`.
+pub fn Table.numerators(self, factor: Integer) -> List<Integer> {
+  require not @denominator.is_zero()
+  claim result.size == @nodes.size
+  claim if @order >= 1 { total(result) == 0 }
+  claim every p: List<Integer> {
+    if p.size - 1 <= @degree() {
+      weighted_sum(result, @nodes, p)
+        == factor.value() * @denominator.value() * derivative_at_zero(p, @order)
+    }
+  } by {
+    exact_for_polynomial(result, @nodes, @order, factor.value(), p)
+  }
+
+  numerators = @rows.map(row => row[@order].mul(factor))
+  prove is_column(numerators, @nodes, @order, factor.value())
+  proof total_is_estimate_of_one(numerators, @nodes, @order, factor.value())
+  prove if @nodes.size > 0 { error(@nodes, @order, []) == 0 } by {
+    exact_below_size(@nodes, @order, [])
+  }
+
+  numerators
 }
 
 // Turns a function's derivatives at 0 into those of the function times (t - root).
