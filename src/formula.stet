@@ -3,13 +3,14 @@ import big { Integer }
 import ./fornberg { Table }
 import ./fraction { Fraction }
 import ./grid { Grid }
+import ./polynomial { derivative_at_zero, total, weighted_sum }
 
 // Which derivative is wanted. 1 is the slope.
 pub type Order = Int where it >= 1
 
 // One weight for each sensor of a formula, over a common denominator.
 pub data Weights { numerators: List<Integer>, denominator: Integer }
-  where not denominator.negative and denominator.magnitude.limbs.size > 0
+  where not denominator.negative and not denominator.is_zero()
 
 pub fn Weights.fractions(self) -> List<Fraction> {
   @numerators.map(numerator => Fraction(numerator, @denominator))
@@ -28,8 +29,18 @@ pub type Formula {
   steps_per_unit: Integer,
   table: Table,
 }
+  claim @table.order == @order
+
+// Whether the formula's nodes are those of its sensors.
+pub spec fn Formula.is_on(self, grid: Grid) -> Bool {
+  @steps_per_unit == grid.steps_per_unit
+    and @table.nodes.size == @sensors.size
+    and every i, sensor in @sensors { grid.nodes.get(sensor) == @table.nodes[i] }
+}
 
 pub fn Formula.new(grid: Grid, order: Order, sensors: [Size]) -> Formula {
+  claim result.is_on(grid) and result.order == order and result.sensors == sensors
+
   var formula = Formula {
     sensors: [],
     order,
@@ -37,11 +48,19 @@ pub fn Formula.new(grid: Grid, order: Order, sensors: [Size]) -> Formula {
     table: Table(order),
   }
 
-  for sensor in sensors { formula.add(grid, sensor) }
+  for i, sensor in sensors {
+    invariant formula.is_on(grid) and formula.order == order and formula.sensors == sensors[..i]
+
+    formula.add(grid, sensor)
+  }
+
   formula
 }
 
 pub fn Formula.add(edit self, grid: Grid, sensor: Size) {
+  claim @sensors == old @sensors + [sensor] and @order == old @order
+  claim if (old self).is_on(grid) { @is_on(grid) }
+
   @table.add(grid.nodes[sensor])
   @sensors.push(sensor)
 }
@@ -51,6 +70,18 @@ pub fn Formula.has_enough_sensors(self) -> Bool { @table.nodes.size > @order }
 
 // No two of the sensors may be at the same position.
 pub fn Formula.weights(self) -> Weights {
+  // The weights differentiate every polynomial up to the stated degree without error. Here p is a
+  // polynomial in grid steps, so the chain rule gives a factor of steps_per_unit for each order.
+  claim every p: List<Integer> {
+    if p.size - 1 <= @degree() {
+      weighted_sum(result.numerators, @table.nodes, p)
+        == result.denominator.value() * big.power(@steps_per_unit.value(), @order)
+          * derivative_at_zero(p, @order)
+    }
+  }
+
+  claim result.numerators.size == @table.nodes.size and total(result.numerators) == 0
+
   per_unit = @steps_per_unit.pow(@order)
   factor = if @table.denominator.negative { per_unit.neg() } else { per_unit }
   numerators = @table.numerators(factor)

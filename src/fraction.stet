@@ -5,7 +5,7 @@ import system
 // A fraction isn't kept in lowest terms, because a gcd costs more than all the other work on a
 // subset of sensors. So use `compare`, and not `==`.
 pub type Fraction { pub readonly numerator: Integer, pub readonly denominator: Integer }
-  where not denominator.negative and denominator.magnitude.limbs.size > 0
+  where not denominator.negative and not denominator.is_zero()
 
 pub fn Fraction.new(take numerator: Integer, take denominator: Integer) -> Fraction {
   require not denominator.is_zero()
@@ -50,6 +50,8 @@ pub fn Fraction.in_lowest_terms(self) -> Fraction {
 }
 
 pub fn divide_exactly(multiple: Integer, factor: Integer) -> Integer {
+  claim result.value() * factor.value() == multiple.value()
+
   division = multiple.div_rem_floor(factor) else panic("zero isn't a factor")
   if not division.remainder.is_zero() { panic("a factor left a remainder") }
   division.quotient

@@ -9,6 +9,15 @@ pub type Grid {
   pub readonly nodes: List<Integer>,
   pub readonly steps_per_unit: Integer,
 }
+  claim @steps_per_unit.value() > 0 and @nodes.size == @positions.size
+  claim every i, node in @nodes { is_offset(node, @steps_per_unit, @positions[i], @at) }
+
+// Whether node / steps is position - at.
+spec fn is_offset(node: Integer, steps: Integer, position: Fraction, at: Fraction) -> Bool {
+  difference = position.numerator.value() * at.denominator.value()
+    - at.numerator.value() * position.denominator.value()
+  node.value() * position.denominator.value() * at.denominator.value() == difference * steps.value()
+}
 
 pub fn Grid.new(positions: [Fraction], at: Fraction) -> Grid {
   offsets = positions.map(position => position.sub(at))
@@ -16,6 +25,8 @@ pub fn Grid.new(positions: [Fraction], at: Fraction) -> Grid {
   // This is the least common multiple of the offsets' denominators.
   var steps_per_unit = Integer.from_int(1)
   for offset in offsets {
+    invariant steps_per_unit.value() > 0
+
     in_steps = Fraction(offset.numerator.mul(steps_per_unit), offset.denominator)
     steps_per_unit = steps_per_unit.mul(in_steps.in_lowest_terms().denominator)
   }
