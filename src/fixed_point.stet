@@ -1,8 +1,11 @@
 // Turns exact weights into small integers for a fixed-point logger, which computes
 //
 //   estimate = (the sum of integer * sample) / 2^shift
-import big { Integer }
+import big { Integer, Nat, power }
 import ./formula { Weights }
+import ./polynomial { total }
+
+part proofs/rounding
 
 // The width of a signed weight. With only two bits, every weight could round to zero.
 pub type WeightBits = Int where 3 <= it <= 64
@@ -13,13 +16,51 @@ pub type SampleBits = Int where 1 <= it <= 64
 pub data Logger { weight_bits: WeightBits, sample_bits: SampleBits }
 
 pub type FixedPoint { pub readonly integers: List<Integer>, pub readonly shift: Int }
+  claim total(@integers) == 0
 
-// The weights have to total zero, as those of any derivative do.
+// Whether `integer` is less than 1 from numerator / denominator.
+spec fn is_near(integer: Int, numerator: Int, denominator: Int) -> Bool {
+  -denominator < numerator - integer * denominator < denominator
+}
+
+spec fn are_samples(samples: [Integer], lowest: Int, highest: Int) -> Bool {
+  lowest <= 0 <= highest and every sample in samples { lowest <= sample.value() <= highest }
+}
+
+spec fn accumulated(integers: [Integer], samples: [Integer]) -> Int {
+  last = integers.size - 1
+  if not (0 <= last < samples.size) { return 0 }
+  accumulated(integers[..last], samples) + integers[last].value() * samples[last].value()
+}
+
 pub fn FixedPoint.new(weights: Weights, bits: WeightBits) -> FixedPoint {
+  proved require total(weights.numerators) == 0
+  claim result.integers.size == weights.numerators.size
+
+  // Each integer is less than one step from its exact weight. `power` is 1 for a negative exponent.
+  claim every i, integer in result.integers {
+    is_near(
+      integer.value(),
+      weights.numerators[i].value() * power(2, result.shift),
+      weights.denominator.value() * power(2, -result.shift),
+    )
+  }
+
+  // Each fits the logger's word.
+  claim every i, integer in result.integers { integer.value().abs() < power(2, bits - 1) } by {
+    near_is_within(
+      integer.value(),
+      weights.numerators[i].value() * power(2, result.shift),
+      weights.denominator.value() * power(2, -result.shift),
+      power(2, bits - 1) - 1,
+    )
+  }
+
   shift = largest_shift(weights, bits)
-  numerators = weights.numerators.map(numerator => numerator.shl(max(shift, 0)))
+  numerators = weights.numerators.map(numerator => shifted_up(numerator, shift))
+  proof total_is_scaled(weights.numerators, numerators, power(2, shift))
   FixedPoint {
-    integers: round_together(numerators, weights.denominator.shl(max(-shift, 0))),
+    integers: round_together(numerators, shifted_up(weights.denominator, -shift)),
     shift,
   }
 }
@@ -27,22 +68,40 @@ pub fn FixedPoint.new(weights: Weights, bits: WeightBits) -> FixedPoint {
 // Returns the largest shift at which no scaled weight is further from 0 than 2^(bits - 1) - 1, so
 // that each fits whichever way it's rounded.
 fn largest_shift(weights: Weights, bits: WeightBits) -> Int {
+  claim every numerator in weights.numerators {
+    (numerator.value() * power(2, result)).abs()
+      <= weights.denominator.value() * power(2, -result) * (power(2, bits - 1) - 1)
+  }
+
   var largest = Integer.from_int(0)
-  for numerator in weights.numerators {
+  for i, numerator in weights.numerators {
+    invariant every j in 0..i { weights.numerators[j].value().abs() <= largest.value() }
+
     if numerator.abs().compare(largest) > 0 { largest = numerator.abs() }
   }
 
   limit = weights.denominator.mul(all_ones(bits - 1))
   var shift = limit.magnitude.bit_length() - largest.magnitude.bit_length()
-  while largest.shl(max(shift, 0)).compare(limit.shl(max(-shift, 0))) > 0 { shift -= 1 }
+  while shifted_up(largest, shift).compare(shifted_up(limit, -shift)) > 0 { shift -= 1 }
   shift
 }
 
 // Rounds fractions that total zero to integers that do too. It rounds them all down, and then
 // rounds up those with the largest remainders, which leaves the least squared error.
 fn round_together(numerators: [Integer], denominator: Integer) -> List<Integer> {
+  proved require total(numerators) == 0 and denominator.value() > 0
+  claim total(result) == 0 and result.size == numerators.size
+  claim every i, integer in result {
+    is_near(integer.value(), numerators[i].value(), denominator.value())
+  }
+
+  spec unit = denominator.value()
   var integers = List<Integer>(), remainders = List<Integer>(), sum = Integer.from_int(0)
-  for numerator in numerators {
+  for done, numerator in numerators {
+    invariant integers.size == done and are_divided(numerators, unit, integers, remainders)
+    invariant sum.value() == total(integers) and total(remainders) >= 0
+    invariant sum.value() * unit + total(remainders) == total(numerators[..done])
+
     division = numerator.div_rem_floor(denominator) else panic("a denominator is never zero")
     sum = sum.add(division.quotient)
     integers.push(division.quotient)
@@ -50,7 +109,15 @@ fn round_together(numerators: [Integer], denominator: Integer) -> List<Integer> 
   }
 
   while sum.negative {
+    invariant integers.size == numerators.size
+      and are_divided(numerators, unit, integers, remainders)
+    invariant sum.value() == total(integers) and sum.value() <= 0
+    invariant sum.value() * unit + total(remainders) == 0
+
+    prove sum.value() < 0 by { Nat.equals_by_value(sum.magnitude, Nat { limbs: [] }) }
+    prove sum.value() * unit < 0
     at = find_largest(remainders)
+    proof largest_is_positive(remainders, remainders[at].value())
     integers[at] = integers[at].add_int(1)
     remainders[at] = remainders[at].sub(denominator)
     sum = sum.add_int(1)
@@ -61,6 +128,8 @@ fn round_together(numerators: [Integer], denominator: Integer) -> List<Integer> 
 
 fn find_largest(numbers: [Integer]) -> Size {
   require numbers.size > 0
+  claim result < numbers.size
+    and every number in numbers { number.value() <= numbers[result].value() }
 
   var largest: Size = 0
   for i, number in numbers {
@@ -70,13 +139,21 @@ fn find_largest(numbers: [Integer]) -> Size {
   largest
 }
 
+// To scale a fraction by 2^shift, call this on its numerator with shift, and on its denominator
+// with -shift.
+fn shifted_up(number: Integer, shift: Int) -> Integer {
+  claim result.value() == number.value() * power(2, shift)
+
+  if shift > 0 { number.shl(shift) } else { number }
+}
+
 fn all_ones(bits: Size) -> Integer { Integer.from_int(1).shl(bits).sub_int(1) }
 
 // The weights that the integers really stand for.
 pub fn FixedPoint.weights(self) -> Weights {
   Weights {
-    numerators: @integers.map(integer => integer.shl(max(-@shift, 0))),
-    denominator: Integer.from_int(1).shl(max(@shift, 0)),
+    numerators: @integers.map(integer => shifted_up(integer, -@shift)),
+    denominator: shifted_up(Integer.from_int(1), @shift),
   }
 }
 
@@ -85,10 +162,39 @@ pub fn FixedPoint.weights(self) -> Weights {
 // The sum is largest when the positive weights get the highest sample and the negative ones the
 // lowest. The two groups cancel, so only the samples' span matters, and not whether they're signed.
 pub fn FixedPoint.accumulator_bits(self, sample_bits: SampleBits) -> Int {
+  claim positive_total(@integers) * (power(2, sample_bits) - 1) < power(2, result - 1)
+
   var positive = Integer.from_int(0)
-  for integer in @integers {
+  for i, integer in @integers {
+    invariant positive.value() == positive_total(@integers[..i])
+
     if not integer.negative { positive = positive.add(integer) }
   }
 
   positive.mul(all_ones(sample_bits)).magnitude.bit_length() + 1
+}
+
+// The accumulator holds the total after any count of terms. `lowest` is 0 for unsigned samples, and
+// negative for signed ones.
+pub proof fn never_overflows(
+  fixed: FixedPoint,
+  bits: SampleBits,
+  samples: [Integer],
+  lowest: Int,
+  count: Int,
+) {
+  require samples.size == fixed.integers.size, 0 <= count <= samples.size
+  require are_samples(samples, lowest, lowest + power(2, bits) - 1)
+  claim accumulated(fixed.integers[..count], samples).abs()
+    < power(2, fixed.accumulator_bits(bits) - 1)
+
+  between_extremes(fixed.integers, samples, lowest, lowest + power(2, bits) - 1, count)
+}
+
+// A tower at one temperature never shows a gradient.
+pub proof fn equal_samples_give_zero(fixed: FixedPoint, samples: [Integer], reading: Int) {
+  require samples.size == fixed.integers.size, every sample in samples { sample.value() == reading }
+  claim accumulated(fixed.integers, samples) == 0
+
+  equal_samples_scale_total(fixed.integers, samples, reading)
 }
