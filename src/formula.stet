@@ -18,8 +18,16 @@ pub fn Weights.fractions(self) -> List<Fraction> {
 
 // The variance of the estimate, when each reading has independent noise of variance 1.
 pub fn Weights.noise_gain(self) -> Fraction {
+  claim result.numerator.value() == @numerators.sum(n => n.value() * n.value())
+  claim result.denominator.value() == @denominator.value() * @denominator.value()
+
   var squares = Integer.from_int(0)
-  for numerator in @numerators { squares = squares.add(numerator.mul(numerator)) }
+  for i, numerator in @numerators {
+    invariant squares.value() == @numerators[..i].sum(n => n.value() * n.value())
+
+    squares = squares.add(numerator.mul(numerator))
+  }
+
   Fraction(squares, @denominator.mul(@denominator))
 }
 

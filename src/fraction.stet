@@ -1,6 +1,8 @@
 // Exact fractions of multiword integers, and how they're read and written.
-import big { Integer, Nat }
+import big { Integer, Nat, bit_size, power }
 import system
+
+part proofs/ordering
 
 // A fraction isn't kept in lowest terms, because a gcd costs more than all the other work on a
 // subset of sensors. So use `compare`, and not `==`.
@@ -17,12 +19,30 @@ pub fn Fraction.new(take numerator: Integer, take denominator: Integer) -> Fract
   }
 }
 
+pub spec fn Fraction.is_at_most(self, other: Fraction) -> Bool {
+  @numerator.value() * other.denominator.value() <= other.numerator.value() * @denominator.value()
+}
+
 // Returns -1, 0 or 1, as this is less than, equal to or greater than `other`.
 pub fn Fraction.compare(self, other: Fraction) -> Int {
+  claim (result <= 0) == @is_at_most(other) and (result >= 0) == other.is_at_most(self)
+
   // The lengths of the cross products usually settle it, which saves working them out.
   if @is_positive() and other.is_positive() {
     left_bits = @numerator.magnitude.bit_length() + other.denominator.magnitude.bit_length()
     right_bits = other.numerator.magnitude.bit_length() + @denominator.magnitude.bit_length()
+    proof shorter_product_is_less(
+      @numerator.value(),
+      other.denominator.value(),
+      other.numerator.value(),
+      @denominator.value(),
+    )
+    proof shorter_product_is_less(
+      other.numerator.value(),
+      @denominator.value(),
+      @numerator.value(),
+      other.denominator.value(),
+    )
     if left_bits + 2 <= right_bits { return -1 }
     if right_bits + 2 <= left_bits { return 1 }
   }

@@ -1,6 +1,6 @@
 // Tests the subsets of the sensors, to find the quietest that are accurate enough.
 import parallel
-import ./contest { Candidate, Category, Contest }
+import ./contest { Candidate, Category, Contest, is_quietest }
 import ./formula { Formula, Order }
 import ./fraction { Fraction }
 import ./grid { Grid }
@@ -10,6 +10,11 @@ import ./grid { Grid }
 pub data Accuracy { degree: Int, max_error: Fraction? = none }
 
 fn Accuracy.is_met_by(self, formula: Formula) -> Bool {
+  claim if result { formula.degree() >= @degree }
+  claim if formula.has_enough_sensors() and formula.degree() >= @degree and @max_error is none {
+    result
+  }
+
   if not formula.has_enough_sensors() { return false }
   if formula.degree() != @degree { return formula.degree() > @degree }
   limit = @max_error else return true
@@ -27,10 +32,16 @@ pub data Search {
 pub type Standings {
   pub readonly tested_count: Int = 0,
   pub readonly accurate_count: Int = 0,
+  pub readonly accurate: ProofOnly<List<Candidate>> = proof_only([]),
   contests: List<Contest>,
 }
+  // Every tested subset that was accurate enough has been entered in every contest.
+  claim @accurate.size == @accurate_count
+  claim every contest in @contests { contest.entrants == @accurate }
 
 fn Standings.new(sensor_count: Size) -> Standings {
+  claim result.accurate.size == 0
+
   var contests: List<Contest> = [Contest(:overall)]
   for size in 1..=sensor_count { contests.push(Contest(:of_size(size))) }
   for sensor in 0..sensor_count { contests.push(Contest(:without(sensor))) }
@@ -39,24 +50,53 @@ fn Standings.new(sensor_count: Size) -> Standings {
 
 // Returns none if no tested subset in the category was accurate enough.
 pub fn Standings.winner(self, category: Category) -> Candidate? {
+  claim is_quietest(result, category, @accurate)
+
   contest = @contests.first_where(contest => contest.category == category)
     else panic("there's a contest for each size and each sensor")
   contest.winner
 }
 
 fn Standings.judge(edit self, formula: Formula, accuracy: Accuracy) {
+  claim @accurate
+    == if accuracy.is_met_by(formula) {
+      old @accurate + [candidate_for(formula)]
+    } else {
+      old @accurate
+    }
+
   @tested_count += 1
   if not accuracy.is_met_by(formula) { return }
 
   @accurate_count += 1
-  candidate = Candidate { sensors: formula.sensors, noise_gain: formula.weights().noise_gain() }
-  for edit contest in @contests { contest.enter(candidate) }
+  candidate = candidate_for(formula)
+  for i in 0..@contests.size {
+    invariant every j in 0..i { @contests[j].entrants == @accurate + [candidate] }
+    invariant every j in i..@contests.size { @contests[j].entrants == @accurate }
+
+    @contests[i].enter(candidate)
+  }
+
+  @accurate = proof_only(@accurate + [candidate])
+}
+
+fn candidate_for(formula: Formula) -> Candidate {
+  Candidate { sensors: formula.sensors, noise_gain: formula.weights().noise_gain() }
 }
 
 fn Standings.merge(edit self, other: Standings) {
+  claim @accurate == old @accurate + other.accurate
+
   @tested_count += other.tested_count
   @accurate_count += other.accurate_count
-  for i in 0..@contests.size { @contests[i].merge(other.contests[i]) }
+  for i in 0..@contests.size {
+    invariant every j in 0..i { @contests[j].entrants == @accurate + other.accurate }
+    invariant every j in i..@contests.size { @contests[j].entrants == @accurate }
+
+    @contests[i].merge(other.contests[i])
+  }
+
+  @accurate = proof_only(@accurate + other.accurate)
 }
 
 // Smaller subsets aren't tested, since n sensors are never exact beyond degree n.
