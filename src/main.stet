@@ -79,6 +79,12 @@ fn middle(positions: Positions) -> Fraction {
 }
 
 fn working_sensors(positions: [Fraction], failed: [Fraction]) -> List<Size> {
+  claim if succeeds {
+    every sensor in result {
+      sensor < positions.size and not has_position(failed, positions[sensor])
+    }
+  }
+
   for position in failed {
     if not has_position(positions, position) { fail Refusal.no_such_sensor(position) }
   }

@@ -121,14 +121,29 @@ pub fn default_max_sensors(sensor_count: Size, degree: Int) -> Size {
   sensor_count
 }
 
+spec fn Search.all_work(self, sensors: [Size]) -> Bool {
+  every sensor in sensors { @working.has(sensor) }
+}
+
+spec fn Search.uses_only_working(self, standings: Standings) -> Bool {
+  every candidate in standings.accurate { @all_work(candidate.sensors) }
+}
+
 // Tests every subset of the working sensors, from `fewest_sensors` up to `max_sensors` of them.
 //
 // The cores share the work, as one part for each subset of the first few sensors.
 pub fn Search.run(self) -> Standings {
+  claim @uses_only_working(result)
+
   split = min(@working.size / 2, max_split_sensors)
   parts = parallel.map(subsets_of(@working[..split]), first => @run_part(first, @working[split..]))
   var standings = Standings(@grid.nodes.size)
-  for part in parts { standings.merge(part) }
+  for part in parts {
+    invariant @uses_only_working(standings)
+
+    standings.merge(part)
+  }
+
   standings
 }
 
@@ -136,13 +151,22 @@ pub fn Search.run(self) -> Standings {
 const max_split_sensors = 10
 
 fn subsets_of(sensors: [Size]) -> List<List<Size>> {
+  claim every subset in result { subset.all(member => sensors.has(member)) }
+
   var subsets: List<List<Size>> = [[]]
-  for sensor in sensors { subsets.append(subsets.map(subset => subset + [sensor])) }
+  for sensor in sensors {
+    invariant every subset in subsets { subset.all(member => sensors.has(member)) }
+
+    subsets.append(subsets.map(subset => subset + [sensor]))
+  }
+
   subsets
 }
 
 // Tests the subsets that have all of `first`, and any of `spare`.
 fn Search.run_part(self, first: [Size], spare: [Size]) -> Standings {
+  claim if @all_work(first) and @all_work(spare) { @uses_only_working(result) }
+
   fewest = fewest_sensors(@order, @accuracy)
   var standings = Standings(@grid.nodes.size)
   if first.size > @max_sensors or first.size + spare.size < fewest { return standings }
@@ -156,9 +180,15 @@ fn Search.run_part(self, first: [Size], spare: [Size]) -> Standings {
 // Tests each way to add one or more of `spare` to the formula. Subsets that start alike share those
 // steps of the recurrence, so each costs about one step.
 fn Search.extend(self, take start: Formula, spare: [Size], edit standings: Standings) {
+  spec starts_well =
+    @all_work((old start).sensors) and @all_work(spare) and @uses_only_working(old standings)
+  claim if starts_well { @uses_only_working(standings) }
+
   fewest = fewest_sensors(@order, @accuracy)
   var formula = start
   for i, sensor in spare {
+    invariant if starts_well { @all_work(formula.sensors) and @uses_only_working(standings) }
+
     if formula.sensors.size >= @max_sensors { return }
 
     // The subsets that leave this sensor out need a copy of the table, and the rest reuse it.
