@@ -12,3 +12,13 @@
 4. A sensor that has failed is never used.
 5. Each integer weight fits the logger's word, and is less than one step from its exact weight.
 6. An accumulator of the printed width never overflows, whatever the sensors read.
+
+## Other rules
+- A tie in noise gain goes to fewer sensors, and then to those that were listed first.
+- Sensors are printed in the order given. Two at the same position are refused, and so is a `--failed` position that has no sensor.
+- `--at` may be outside the sensors.
+- The defaults for `--at` and `--max-sensors` count failed sensors too, so `--failed` gives the very subset that was offered for that failure.
+- The default `--max-sensors` is never below the degree plus 1, even if that makes far more than a million subsets.
+- The scale is a power of two: the largest at which no exact weight exceeds 2^(bits - 1) - 1 in size. Large weights are scaled down.
+- Weights are rounded down, and then those with the largest remainders are rounded up until the total is zero, the first listed on a tie. So equal exact weights may get integers that differ by 1.
+- The accumulator's width covers the sum of products. A scale that multiplies that sum afterward needs more bits.
