@@ -60,11 +60,6 @@ fn keep_better(edit winner: Candidate?, rival: Candidate) {
   claim winner == rival or winner == old winner
   claim every gain: Fraction {
     if is_within(old winner, gain) or is_within(rival, gain) { is_within(winner, gain) }
-  } by {
-    if (old winner) is some(holder) {
-      fraction.order_is_transitive(rival.noise_gain, holder.noise_gain, gain)
-      fraction.order_is_transitive(holder.noise_gain, rival.noise_gain, gain)
-    }
   }
 
   if winner is some(holder) and not rival.beats(holder) { return }

@@ -115,7 +115,6 @@ fn round_together(numerators: [Integer], denominator: Integer) -> List<Integer> 
     invariant sum.value() * unit + total(remainders) == 0
 
     prove sum.value() < 0 by { Nat.equals_by_value(sum.magnitude, Nat { limbs: [] }) }
-    prove sum.value() * unit < 0
     at = find_largest(remainders)
     proof largest_is_positive(remainders, remainders[at].value())
     integers[at] = integers[at].add_int(1)

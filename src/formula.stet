@@ -22,11 +22,7 @@ pub fn Weights.noise_gain(self) -> Fraction {
   claim result.denominator.value() == @denominator.value() * @denominator.value()
 
   var squares = Integer.from_int(0)
-  for i, numerator in @numerators {
-    invariant squares.value() == @numerators[..i].sum(n => n.value() * n.value())
-
-    squares = squares.add(numerator.mul(numerator))
-  }
+  for numerator in @numerators { squares = squares.add(numerator.mul(numerator)) }
 
   Fraction(squares, @denominator.mul(@denominator))
 }
@@ -56,11 +52,7 @@ pub fn Formula.new(grid: Grid, order: Order, sensors: [Size]) -> Formula {
     table: Table(order),
   }
 
-  for i, sensor in sensors {
-    invariant formula.is_on(grid) and formula.order == order and formula.sensors == sensors[..i]
-
-    formula.add(grid, sensor)
-  }
+  for sensor in sensors { formula.add(grid, sensor) }
 
   formula
 }

@@ -47,9 +47,7 @@ pub fn Table.add(edit self, node: Integer) {
   proof one_more_node(@nodes, node)
   (product, cofactors) = gap_products(@nodes, node)
   for i in 0..@rows.size {
-    invariant @rows.size == @nodes.size
     invariant every j in 0..i { is_row(@rows[j], grown, j, @order) }
-    invariant every j in i..@rows.size { is_row(@rows[j], @nodes, j, @order) }
 
     spec before = @rows[i]
     multiply_by_root(edit @rows[i], node)
@@ -58,7 +56,6 @@ pub fn Table.add(edit self, node: Integer) {
   }
 
   @rows.push(@node_polynomial.map(entry => entry.mul(@denominator)))
-  prove is_row(@rows[@nodes.size], grown, @nodes.size, @order)
   @denominator = @denominator.mul(product)
   multiply_by_root(edit @node_polynomial, node)
   @nodes.push(node)
@@ -87,7 +84,6 @@ pub fn Table.numerators(self, factor: Integer) -> List<Integer> {
   }
 
   numerators = @rows.map(row => row[@order].mul(factor))
-  prove is_column(numerators, @nodes, @order, factor.value())
   proof total_is_estimate_of_one(numerators, @nodes, @order, factor.value())
   prove if @nodes.size > 0 { error(@nodes, @order, []) == 0 } by {
     exact_below_size(@nodes, @order, [])
@@ -117,12 +113,7 @@ fn multiply_by_root(edit derivatives: [Integer], root: Integer) {
 fn multiply_by(edit row: [Integer], factor: Integer) {
   claim every k in 0..row.size { row[k].value() == (old row)[k].value() * factor.value() }
 
-  for k in 0..row.size {
-    invariant every j in 0..k { row[j].value() == (old row)[j].value() * factor.value() }
-    invariant every j in k..row.size { row[j] == (old row)[j] }
-
-    row[k] = row[k].mul(factor)
-  }
+  for k in 0..row.size { row[k] = row[k].mul(factor) }
 }
 
 // Returns the product of the gaps from the nodes to `x`, and for each node that of the other gaps.
@@ -135,7 +126,6 @@ fn gap_products(nodes: [Integer], x: Integer) -> (Integer, List<Integer>) {
   var cofactors = List<Integer>(), before = Integer.from_int(1), after = Integer.from_int(1)
   for i, gap in gaps {
     invariant before.value() == value_at(nodes[..i], x) and cofactors.size == i
-    invariant every j in 0..i { cofactors[j].value() == value_at(nodes[..j], x) }
 
     next = before.mul(gap)
     cofactors.push(before)

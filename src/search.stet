@@ -70,12 +70,7 @@ fn Standings.judge(edit self, formula: Formula, accuracy: Accuracy) {
 
   @accurate_count += 1
   candidate = candidate_for(formula)
-  for i in 0..@contests.size {
-    invariant every j in 0..i { @contests[j].entrants == @accurate + [candidate] }
-    invariant every j in i..@contests.size { @contests[j].entrants == @accurate }
-
-    @contests[i].enter(candidate)
-  }
+  for i in 0..@contests.size { @contests[i].enter(candidate) }
 
   @accurate = proof_only(@accurate + [candidate])
 }
@@ -89,12 +84,7 @@ fn Standings.merge(edit self, other: Standings) {
 
   @tested_count += other.tested_count
   @accurate_count += other.accurate_count
-  for i in 0..@contests.size {
-    invariant every j in 0..i { @contests[j].entrants == @accurate + other.accurate }
-    invariant every j in i..@contests.size { @contests[j].entrants == @accurate }
-
-    @contests[i].merge(other.contests[i])
-  }
+  for i in 0..@contests.size { @contests[i].merge(other.contests[i]) }
 
   @accurate = proof_only(@accurate + other.accurate)
 }
@@ -154,11 +144,7 @@ fn subsets_of(sensors: [Size]) -> List<List<Size>> {
   claim every subset in result { subset.all(member => sensors.has(member)) }
 
   var subsets: List<List<Size>> = [[]]
-  for sensor in sensors {
-    invariant every subset in subsets { subset.all(member => sensors.has(member)) }
-
-    subsets.append(subsets.map(subset => subset + [sensor]))
-  }
+  for sensor in sensors { subsets.append(subsets.map(subset => subset + [sensor])) }
 
   subsets
 }
@@ -187,8 +173,6 @@ fn Search.extend(self, take start: Formula, spare: [Size], edit standings: Stand
   fewest = fewest_sensors(@order, @accuracy)
   var formula = start
   for i, sensor in spare {
-    invariant if starts_well { @all_work(formula.sensors) and @uses_only_working(standings) }
-
     if formula.sensors.size >= @max_sensors { return }
 
     // The subsets that leave this sensor out need a copy of the table, and the rest reuse it.

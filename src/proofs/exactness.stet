@@ -35,22 +35,13 @@ proof fn estimate_step(
     i = count - 1
     estimate_step(nodes, x, k, roots, root, i)
     gap_times_cofactor(nodes, i, x)
-    one_more_node(nodes, x)
-    one_more_node(roots, root)
     value = value_at(roots, nodes[i])
     weight = numerator(nodes + [x], i, k)
     unscaled = x.value() * numerator(nodes, i, k) - k * numerator(nodes, i, k - 1)
     prove weight == unscaled * cofactor(nodes, i, x)
-    prove weight * (x.value() - nodes[i].value()) * value == unscaled * value_at(nodes, x) * value
     prove estimate(nodes + [x], k, roots + [root], count)
       == estimate(nodes + [x], k, roots + [root], i)
         + weight * value * (nodes[i].value() - root.value())
-    prove estimate(nodes + [x], k, roots, count)
-      == estimate(nodes + [x], k, roots, i) + weight * value
-    prove estimate(nodes, k, roots, count)
-      == estimate(nodes, k, roots, i) + numerator(nodes, i, k) * value
-    prove estimate(nodes, k - 1, roots, count)
-      == estimate(nodes, k - 1, roots, i) + numerator(nodes, i, k - 1) * value
   }
 }
 
@@ -62,7 +53,6 @@ proof fn error_step(nodes: [Integer], x: Integer, k: Int, roots: [Integer], root
   n = nodes.size
   estimate_step(nodes, x, k, roots, root, n)
   one_more_node(nodes, x)
-  one_more_node(roots, root)
   last_term = numerator(nodes + [x], n, k) * value_at(roots, x)
   prove estimate(nodes + [x], k, roots, n + 1) == estimate(nodes + [x], k, roots, n) + last_term
   prove estimate(nodes + [x], k, roots + [root], n + 1)
@@ -85,8 +75,6 @@ proof fn exact_for_node_polynomial(nodes: [Integer], x: Integer, k: Int) {
   claim error(nodes + [x], k, nodes) == 0
 
   zero_at_its_roots(nodes, x, k, nodes.size)
-  one_more_node(nodes, x)
-  prove numerator(nodes + [x], nodes.size, k) == derivative(nodes, k) * common_denominator(nodes)
 }
 
 proof fn error_is_proportional(nodes: [Integer], x: Integer, k: Int, roots: [Integer]) {
@@ -96,14 +84,12 @@ proof fn error_is_proportional(nodes: [Integer], x: Integer, k: Int, roots: [Int
 
   if roots.last() is some(root) {
     fewer = roots[..roots.size - 1]
-    prove roots == fewer + [root]
     error_is_proportional(nodes, x, k, fewer)
     exact_below_size(nodes, k, fewer)
-    exact_below_size(nodes, k - 1, fewer)
     error_step(nodes, x, k, fewer, root)
+
+    // The old weights are exact for `fewer`, so only the step's first term is left.
     prove error(nodes + [x], k, roots) == (x.value() - root.value()) * error(nodes + [x], k, fewer)
-  } else {
-    prove roots == []
   }
 }
 
@@ -114,10 +100,10 @@ proof fn exact_below_size(nodes: [Integer], k: Int, roots: [Integer]) {
 
   earlier = nodes[..nodes.size - 1]
   x = nodes[nodes.size - 1]
-  prove nodes == earlier + [x]
-  prove common_denominator(earlier) != 0 and value_at(earlier, x) != 0
   exact_for_node_polynomial(earlier, x, k)
   error_is_proportional(earlier, x, k, earlier)
+
+  // The old node polynomial isn't zero at x, so there's no error on the constant 1.
   prove error(nodes, k, []) == 0
   error_is_proportional(earlier, x, k, roots)
 }
@@ -129,14 +115,10 @@ proof fn error_at_size(nodes: [Integer], k: Int, roots: [Integer]) {
 
   if nodes.size > 0 {
     last = nodes.size - 1
-    prove nodes == nodes[..last] + [nodes[last]] and roots == roots[..last] + [roots[last]]
     exact_below_size(nodes, k, roots[..last])
     error_at_size(nodes[..last], k, roots[..last])
     error_at_size(nodes[..last], k - 1, roots[..last])
     error_step(nodes[..last], nodes[last], k, roots[..last], roots[last])
-    one_more_node(nodes[..last], nodes[last])
-    prove derivative(nodes, k)
-      == k * derivative(nodes[..last], k - 1) - nodes[last].value() * derivative(nodes[..last], k)
   }
 }
 

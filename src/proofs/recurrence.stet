@@ -55,9 +55,6 @@ proof fn gap_times_cofactor(roots: [Integer], i: Int, x: Integer) {
   if i < roots.size - 1 {
     earlier = roots[..roots.size - 1]
     gap_times_cofactor(earlier, i, x)
-    prove earlier[..i] == roots[..i]
-    prove value_at(roots[i + 1..], x)
-      == value_at(earlier[i + 1..], x) * (x.value() - roots[roots.size - 1].value())
   }
 }
 
@@ -80,6 +77,4 @@ proof fn row_is_updated(
   }
 
   claim is_row(after, nodes + [x], i, order)
-
-  one_more_node(nodes, x)
 }
