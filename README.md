@@ -60,13 +60,13 @@ It exits with 1 if no tested subset is accurate enough, with 2 for an invalid ar
 - The exact weights differentiate every polynomial up to the stated degree without error. The claims are for whole coefficients on a grid of whole numbers, and any rational polynomial is a multiple of one of those. That each position lands exactly on the grid is checked on every run.
 - The integer weights total zero, so equal readings give zero. Each fits the word, and is less than one step from its exact weight.
 - An accumulator of the stated width holds every running total, whatever the samples are.
-- Of the tested subsets that were judged accurate enough, none has less noise gain than the winner. That also holds within each size, and without each sensor. A subset is judged so only if it reaches `--degree`, and always then if there's no `--max-error`.
+- Of the tested subsets that were judged accurate enough, none has less noise gain than the winner. That also holds within each size, and without each sensor. A subset is judged so only if it reaches `--degree`. That's enough if it has more sensors than the derivative's order, and there's no `--max-error`.
 - The list of working sensors has no failed one, and the search offers only sensors from that list.
 
 ## What's only tested
-- That the search reaches every subset, applies `--max-error` and breaks ties properly. It's compared with a slow model that uses Lagrange's polynomials.
+- That the search reaches every subset, applies `--max-error`, counts a subset under the right sizes and failures, and breaks ties properly. It's compared with a slow model that uses Lagrange's polynomials.
 - That the stated degree is the highest, the shift the largest and the accumulator the narrowest, and the values of the error terms.
-- Reading the arguments, passing each step's result to the next, and printing, which includes reducing fractions. test/large.py checks the printed weights for 20, 40 and 60 sensors with Python's fractions.
+- Reading the arguments, matching `--failed` to a position, passing each step's result to the next, and printing, which includes reducing fractions. test/large.py checks the printed weights for 20, 40 and 60 sensors with Python's fractions.
 
 ## The code
 src/fornberg.stet is the recurrence, and src/formula.stet gets a subset's weights, error and noise gain from it. src/search.stet walks the subsets, src/contest.stet keeps the winners, and src/fixed_point.stet makes the integers. The lemmas are in src/proofs/.
