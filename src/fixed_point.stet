@@ -23,6 +23,14 @@ spec fn is_near(integer: Int, numerator: Int, denominator: Int) -> Bool {
   -denominator < numerator - integer * denominator < denominator
 }
 
+// Whether no weight, times 2^shift, is further from 0 than 2^(bits - 1) - 1.
+spec fn fits(weights: Weights, shift: Int, bits: Int) -> Bool {
+  every numerator in weights.numerators {
+    numerator.value().abs() * power(2, shift)
+      <= weights.denominator.value() * power(2, -shift) * (power(2, bits - 1) - 1)
+  }
+}
+
 spec fn are_samples(samples: [Integer], lowest: Int, highest: Int) -> Bool {
   lowest <= 0 <= highest and every sample in samples { lowest <= sample.value() <= highest }
 }
@@ -56,33 +64,63 @@ pub fn FixedPoint.new(weights: Weights, bits: WeightBits) -> FixedPoint {
     )
   }
 
+  // The scale is the largest at which the exact weights fit.
+  claim fits(weights, result.shift, bits)
+  claim every larger: Int {
+    if not weights.are_all_zero() and larger > result.shift { not fits(weights, larger, bits) }
+  }
+
+  // The word isn't wasted: some integer is about half as large as it could be, or more. So they're
+  // never all zero.
+  claim if not weights.are_all_zero() {
+    any integer in result.integers { integer.value().abs() >= power(2, bits - 2) - 1 >= 1 }
+  }
+
   shift = largest_shift(weights, bits)
   numerators = weights.numerators.map(numerator => shifted_up(numerator, shift))
   proof total_is_scaled(weights.numerators, numerators, power(2, shift))
-  FixedPoint {
-    integers: round_together(numerators, shifted_up(weights.denominator, -shift)),
-    shift,
+  integers = round_together(numerators, shifted_up(weights.denominator, -shift))
+  prove if not weights.are_all_zero() {
+    any integer in integers { integer.value().abs() >= power(2, bits - 2) - 1 >= 1 }
+  } by {
+    uses_half_the_word(weights, integers, shift, bits)
   }
+
+  FixedPoint { integers, shift }
 }
 
 // Returns the largest shift at which no scaled weight is further from 0 than 2^(bits - 1) - 1, so
 // that each fits whichever way it's rounded.
 fn largest_shift(weights: Weights, bits: WeightBits) -> Int {
-  claim every numerator in weights.numerators {
-    (numerator.value() * power(2, result)).abs()
-      <= weights.denominator.value() * power(2, -result) * (power(2, bits - 1) - 1)
+  claim fits(weights, result, bits)
+  claim every larger: Int {
+    if not weights.are_all_zero() and larger > result { not fits(weights, larger, bits) }
+  } by {
+    smaller_shift_fits(weights, result + 1, larger, bits)
   }
+
+  claim if not weights.are_all_zero() { not fits(weights, result + 1, bits) }
 
   var largest = Integer.from_int(0)
   for i, numerator in weights.numerators {
     invariant every j in 0..i { weights.numerators[j].value().abs() <= largest.value() }
+    invariant largest.value() == 0
+      or any j in 0..i { weights.numerators[j].value().abs() == largest.value() }
 
     if numerator.abs().compare(largest) > 0 { largest = numerator.abs() }
   }
 
   limit = weights.denominator.mul(all_ones(bits - 1))
   var shift = limit.magnitude.bit_length() - largest.magnitude.bit_length()
-  while shifted_up(largest, shift).compare(shifted_up(limit, -shift)) > 0 { shift -= 1 }
+  proof longer_is_larger(largest.value(), limit.value(), shift + 1)
+  while shifted_up(largest, shift).compare(shifted_up(limit, -shift)) > 0 {
+    invariant if largest.value() > 0 {
+      largest.value() * power(2, shift + 1) > limit.value() * power(2, -(shift + 1))
+    }
+
+    shift -= 1
+  }
+
   shift
 }
 

@@ -27,6 +27,12 @@ test "conversions worked by hand" {
   expect converted([-1, 1], 1, 64) == "[-{1 << 62}, {1 << 62}] >> 62"
 }
 
+test "the narrowest word still holds a weight that isn't zero" {
+  expect converted([-3, 3], 1, 3) == "[-3, 3] >> 0"
+  expect converted([-301, 301], 100, 3) == "[-2, 2] >> -1"
+  expect converted([-301, 150, 151], 100, 3) == "[-2, 1, 1] >> -1"
+}
+
 test "the total stays zero where rounding each to the nearest would lose it" {
   // The scaled weights are 2.67, -5.33 and 2.67.
   expect converted([1, -2, 1], 3, 4) == "[3, -5, 2] >> 3"

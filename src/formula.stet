@@ -12,6 +12,10 @@ pub type Order = Int where it >= 1
 pub data Weights { numerators: List<Integer>, denominator: Integer }
   where not denominator.negative and not denominator.is_zero()
 
+pub spec fn Weights.are_all_zero(self) -> Bool {
+  every numerator in @numerators { numerator.value() == 0 }
+}
+
 pub fn Weights.fractions(self) -> List<Fraction> {
   @numerators.map(numerator => Fraction(numerator, @denominator))
 }

@@ -36,6 +36,64 @@ proof fn near_is_within(integer: Int, numerator: Int, denominator: Int, limit: I
   claim integer.abs() <= limit
 }
 
+proof fn longer_is_larger(a: Int, b: Int, shift: Int) {
+  claim if a > 0 and b >= 0 and big.bit_size(a) + shift > big.bit_size(b) {
+    a * power(2, shift) > b * power(2, -shift)
+  }
+
+  if a > 0 and b >= 0 and big.bit_size(a) + shift > big.bit_size(b) {
+    big.bit_size_lower_bound(a)
+    big.bit_size_upper_bound(b)
+    left = big.bit_size(a) - 1 + max(shift, 0)
+    right = big.bit_size(b) + max(-shift, 0)
+    big.exponents_add(2, big.bit_size(a) - 1, max(shift, 0))
+    big.exponents_add(2, big.bit_size(b), max(-shift, 0))
+    big.power_of_two_is_monotonic(right, left)
+    prove a * power(2, shift) >= power(2, left)
+    prove b * power(2, -shift) < power(2, right)
+  }
+}
+
+proof fn smaller_shift_fits(weights: Weights, smaller: Int, larger: Int, bits: Int) {
+  require smaller <= larger
+  claim if fits(weights, larger, bits) { fits(weights, smaller, bits) }
+
+  big.power_of_two_is_monotonic(smaller, larger)
+  big.power_of_two_is_monotonic(-larger, -smaller)
+}
+
+// A weight that wouldn't fit at twice the scale is more than half of the limit.
+proof fn near_is_over_half(integer: Int, numerator: Int, denominator: Int, shift: Int, half: Int) {
+  require denominator > 0
+  require is_near(integer, numerator * power(2, shift), denominator * power(2, -shift))
+  claim if numerator.abs() * power(2, shift + 1)
+      > denominator * power(2, -(shift + 1)) * (2 * half - 1) {
+    integer.abs() >= half - 1
+  }
+
+  cases shift >= 0
+}
+
+proof fn uses_half_the_word(weights: Weights, integers: [Integer], shift: Int, bits: WeightBits) {
+  require not fits(weights, shift + 1, bits), integers.size == weights.numerators.size
+  require every i, integer in integers {
+    is_near(
+      integer.value(),
+      weights.numerators[i].value() * power(2, shift),
+      weights.denominator.value() * power(2, -shift),
+    )
+  }
+
+  claim any integer in integers { integer.value().abs() >= power(2, bits - 2) - 1 >= 1 }
+
+  denominator = weights.denominator.value()
+  limit = denominator * power(2, -(shift + 1)) * (power(2, bits - 1) - 1)
+  if weights.numerators.find_where(n => n.value().abs() * power(2, shift + 1) > limit) is some(i) {
+    numerator = weights.numerators[i].value()
+    near_is_over_half(integers[i].value(), numerator, denominator, shift, power(2, bits - 2))
+  }
+}
+
 spec fn positive_total(integers: [Integer]) -> Int {
   integers.sum(integer => max(integer.value(), 0))
 }
