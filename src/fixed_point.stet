@@ -41,6 +41,10 @@ spec fn accumulated(integers: [Integer], samples: [Integer]) -> Int {
   accumulated(integers[..last], samples) + integers[last].value() * samples[last].value()
 }
 
+spec fn worst_samples(integers: [Integer], lowest: Integer, highest: Integer) -> [Integer] {
+  integers.map(integer => if integer.value() > 0 { highest } else { lowest })
+}
+
 pub fn FixedPoint.new(weights: Weights, bits: WeightBits) -> FixedPoint {
   proved require total(weights.numerators) == 0
   claim result.integers.size == weights.numerators.size
@@ -200,6 +204,9 @@ pub fn FixedPoint.weights(self) -> Weights {
 // lowest. The two groups cancel, so only the samples' span matters, and not whether they're signed.
 pub fn FixedPoint.accumulator_bits(self, sample_bits: SampleBits) -> Int {
   claim positive_total(@integers) * (power(2, sample_bits) - 1) < power(2, result - 1)
+  claim result == 1
+    or (result > 1
+      and positive_total(@integers) * (power(2, sample_bits) - 1) >= power(2, result - 2))
 
   var positive = Integer.from_int(0)
   for i, integer in @integers {
@@ -226,6 +233,26 @@ pub proof fn never_overflows(
     < power(2, fixed.accumulator_bits(bits) - 1)
 
   between_extremes(fixed.integers, samples, lowest, lowest + power(2, bits) - 1, count)
+}
+
+// No bit of the accumulator is spare: the worst samples would overflow one that's a bit narrower.
+pub proof fn needs_every_bit(
+  fixed: FixedPoint,
+  bits: SampleBits,
+  lowest: Integer,
+  highest: Integer,
+) {
+  require highest.value() == lowest.value() + power(2, bits) - 1
+  claim fixed.accumulator_bits(bits) == 1
+    or accumulated(fixed.integers, worst_samples(fixed.integers, lowest, highest))
+      >= power(2, fixed.accumulator_bits(bits) - 2)
+
+  worst_reach_the_extreme(
+    fixed.integers,
+    worst_samples(fixed.integers, lowest, highest),
+    lowest.value(),
+    highest.value(),
+  )
 }
 
 // A tower at one temperature never shows a gradient.

@@ -121,6 +121,29 @@ proof fn between_extremes(
   }
 }
 
+proof fn worst_reach_the_extreme(
+  integers: [Integer],
+  samples: [Integer],
+  lowest: Int,
+  highest: Int,
+) {
+  require integers.size <= samples.size
+  require every i, integer in integers {
+    samples[i].value() == if integer.value() > 0 { highest } else { lowest }
+  }
+
+  claim accumulated(integers, samples)
+    == positive_total(integers) * (highest - lowest) + total(integers) * lowest
+
+  if integers.size > 0 {
+    last = integers.size - 1
+    weight = integers[last].value()
+    worst_reach_the_extreme(integers[..last], samples, lowest, highest)
+    prove total(integers) == total(integers[..last]) + weight
+    prove positive_total(integers) == positive_total(integers[..last]) + max(weight, 0)
+  }
+}
+
 proof fn equal_samples_scale_total(integers: [Integer], samples: [Integer], reading: Int) {
   require integers.size <= samples.size, every sample in samples { sample.value() == reading }
   claim accumulated(integers, samples) == total(integers) * reading
