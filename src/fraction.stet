@@ -1,6 +1,7 @@
 // Exact fractions of multiword integers, and how they're read and written.
 import big { Integer, Nat, bit_size, power }
 import system
+import ./ratio { Ratio, over }
 
 part proofs/ordering
 
@@ -9,8 +10,13 @@ part proofs/ordering
 pub type Fraction { pub readonly numerator: Integer, pub readonly denominator: Integer }
   where not denominator.negative and not denominator.is_zero()
 
+pub spec fn Fraction.value(self) -> Ratio {
+  Ratio { numerator: @numerator.value(), denominator: @denominator.value() }
+}
+
 pub fn Fraction.new(take numerator: Integer, take denominator: Integer) -> Fraction {
   require not denominator.is_zero()
+  claim result.value() == over(numerator.value(), denominator.value())
 
   if denominator.negative {
     Fraction { numerator: numerator.neg(), denominator: denominator.neg() }
@@ -20,8 +26,10 @@ pub fn Fraction.new(take numerator: Integer, take denominator: Integer) -> Fract
 }
 
 pub spec fn Fraction.is_at_most(self, other: Fraction) -> Bool {
-  @numerator.value() * other.denominator.value() <= other.numerator.value() * @denominator.value()
+  @value().is_at_most(other.value())
 }
+
+pub spec fn Fraction.equals(self, other: Fraction) -> Bool { @value().equals(other.value()) }
 
 // Returns -1, 0 or 1, as this is less than, equal to or greater than `other`.
 pub fn Fraction.compare(self, other: Fraction) -> Int {
@@ -52,25 +60,35 @@ pub fn Fraction.compare(self, other: Fraction) -> Int {
 
 fn Fraction.is_positive(self) -> Bool { not @numerator.negative and not @numerator.is_zero() }
 
-pub fn Fraction.abs(self) -> Fraction { Fraction(@numerator.abs(), @denominator) }
+pub fn Fraction.abs(self) -> Fraction {
+  claim result.value() == @value().abs()
+
+  Fraction(@numerator.abs(), @denominator)
+}
 
 pub fn Fraction.sub(self, other: Fraction) -> Fraction {
+  claim result.value() == @value().minus(other.value())
+
   difference = @numerator.mul(other.denominator).sub(other.numerator.mul(@denominator))
   Fraction(difference, @denominator.mul(other.denominator))
 }
 
 pub fn Fraction.midpoint(self, other: Fraction) -> Fraction {
+  claim result.value() == @value().plus(other.value()).times(over(1, 2))
+
   sum = @numerator.mul(other.denominator).add(other.numerator.mul(@denominator))
   Fraction(sum, @denominator.mul(other.denominator).mul_int(2))
 }
 
 pub fn Fraction.in_lowest_terms(self) -> Fraction {
+  claim result.equals(self)
+
   common = @numerator.magnitude.gcd(@denominator.magnitude).to_integer()
   Fraction(divide_exactly(@numerator, common), divide_exactly(@denominator, common))
 }
 
 pub fn divide_exactly(multiple: Integer, factor: Integer) -> Integer {
-  claim result.value() * factor.value() == multiple.value()
+  claim result.value() * factor.value() == multiple.value() and factor.value() != 0
 
   division = multiple.div_rem_floor(factor) else panic("zero isn't a factor")
   if not division.remainder.is_zero() { panic("a factor left a remainder") }

@@ -1,6 +1,7 @@
 // Puts the sensors on a grid of whole numbers, whose 0 is where the derivative is wanted.
 import big { Integer }
 import ./fraction { Fraction, divide_exactly }
+import ./ratio { over }
 
 // Sensor i is at positions[i], which is at + nodes[i] / steps_per_unit.
 pub type Grid {
@@ -14,12 +15,12 @@ pub type Grid {
 
 // Whether node / steps is position - at.
 spec fn is_offset(node: Integer, steps: Integer, position: Fraction, at: Fraction) -> Bool {
-  difference = position.numerator.value() * at.denominator.value()
-    - at.numerator.value() * position.denominator.value()
-  node.value() * position.denominator.value() * at.denominator.value() == difference * steps.value()
+  over(node.value(), steps.value()).equals(position.value().minus(at.value()))
 }
 
 pub fn Grid.new(positions: [Fraction], at: Fraction) -> Grid {
+  claim result.positions == positions and result.at == at
+
   offsets = positions.map(position => position.sub(at))
 
   // This is the least common multiple of the offsets' denominators.

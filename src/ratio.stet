@@ -1,0 +1,64 @@
+// Rational numbers for claims. They share no code with Fraction, whose claims are stated in them.
+//
+// A Ratio isn't in lowest terms, so use `equals`, and not `==`.
+
+pub spec data Ratio { numerator: Int, denominator: Int } where denominator > 0
+
+// A spec function needs a value for every input, so this is 0 if the denominator is.
+pub spec fn over(numerator: Int, denominator: Int) -> Ratio {
+  if denominator > 0 { return Ratio { numerator, denominator } }
+  if denominator < 0 {
+    return Ratio { numerator: -numerator, denominator: -denominator }
+  }
+
+  whole(0)
+}
+
+pub spec fn whole(n: Int) -> Ratio { Ratio { numerator: n, denominator: 1 } }
+
+pub spec fn Ratio.equals(self, other: Ratio) -> Bool {
+  @numerator * other.denominator == other.numerator * @denominator
+}
+
+pub spec fn Ratio.is_at_most(self, other: Ratio) -> Bool {
+  @numerator * other.denominator <= other.numerator * @denominator
+}
+
+pub spec fn Ratio.abs(self) -> Ratio {
+  Ratio { numerator: @numerator.abs(), denominator: @denominator }
+}
+
+pub spec fn Ratio.plus(self, other: Ratio) -> Ratio {
+  Ratio {
+    numerator: @numerator * other.denominator + other.numerator * @denominator,
+    denominator: @denominator * other.denominator,
+  }
+}
+
+pub spec fn Ratio.minus(self, other: Ratio) -> Ratio {
+  @plus(Ratio { numerator: -other.numerator, denominator: other.denominator })
+}
+
+pub spec fn Ratio.times(self, other: Ratio) -> Ratio {
+  Ratio { numerator: @numerator * other.numerator, denominator: @denominator * other.denominator }
+}
+
+pub proof fn equals_is_transitive(a: Ratio, b: Ratio, c: Ratio) {
+  require a.equals(b), b.equals(c)
+  claim a.equals(c)
+}
+
+pub proof fn order_is_transitive(a: Ratio, b: Ratio, c: Ratio) {
+  require a.is_at_most(b), b.is_at_most(c)
+  claim a.is_at_most(c)
+}
+
+pub proof fn equal_sums(a: Ratio, b: Ratio, c: Ratio, d: Ratio) {
+  require a.equals(c), b.equals(d)
+  claim a.plus(b).equals(c.plus(d))
+}
+
+pub proof fn equal_products(a: Ratio, b: Ratio, c: Ratio, d: Ratio) {
+  require a.equals(c), b.equals(d)
+  claim a.times(b).equals(c.times(d))
+}
