@@ -9,6 +9,8 @@ pub spec fn evaluate(polynomial: [Integer], t: Int) -> Int {
 }
 
 pub spec fn factorial(n: Int) -> Int {
+  claim result > 0
+
   if n <= 0 { 1 } else { n * factorial(n - 1) }
 }
 

@@ -1,0 +1,69 @@
+// What accuracy and noise gain mean, for rational weights at rational positions. It's only for
+// claims, and knows nothing of the grid or the recurrence.
+import ./polynomial { factorial }
+import ./ratio { Ratio, equal_products, equal_sums, equals_is_transitive, over, whole }
+
+part proofs/linearity
+
+// One sensor's weight. Its offset is its position minus that at which the derivative is wanted.
+pub spec data Tap { offset: Ratio, weight: Ratio }
+
+// Estimates the derivative of this order, as the sum of each weight times its sensor's reading.
+pub spec data Stencil { taps: List<Tap>, order: Int }
+
+pub spec fn raised(base: Ratio, exponent: Int) -> Ratio {
+  if exponent <= 0 { whole(1) } else { base.times(raised(base, exponent - 1)) }
+}
+
+// The sum of each weight times a power of its offset.
+pub spec fn moment(taps: [Tap], exponent: Int) -> Ratio {
+  tap = taps.last() else return whole(0)
+  moment(taps[..taps.size - 1], exponent).plus(tap.weight.times(raised(tap.offset, exponent)))
+}
+
+// The sum of the squares of the weights.
+pub spec fn squares(taps: [Tap]) -> Ratio {
+  tap = taps.last() else return whole(0)
+  squares(taps[..taps.size - 1]).plus(tap.weight.times(tap.weight))
+}
+
+pub spec fn Stencil.noise_gain(self) -> Ratio { squares(@taps) }
+
+// The estimate minus the true derivative, when the profile is offset^degree / degree!.
+pub spec fn Stencil.error(self, degree: Int) -> Ratio {
+  derivative = whole(if degree == @order { 1 } else { 0 })
+  moment(@taps, degree).times(over(1, factorial(degree))).minus(derivative)
+}
+
+pub spec fn Stencil.is_exact_to(self, highest: Int) -> Bool {
+  every degree in 0..=highest { @error(degree).numerator == 0 }
+}
+
+// A polynomial in the offset is the list of its coefficients, with the constant first.
+spec fn profile(polynomial: [Ratio], offset: Ratio) -> Ratio {
+  leading = polynomial.last() else return whole(0)
+  degree = polynomial.size - 1
+  profile(polynomial[..degree], offset).plus(leading.times(raised(offset, degree)))
+}
+
+spec fn true_derivative(polynomial: [Ratio], order: Int) -> Ratio {
+  if 0 <= order < polynomial.size {
+    polynomial[order].times(whole(factorial(order)))
+  } else {
+    whole(0)
+  }
+}
+
+spec fn estimate(taps: [Tap], polynomial: [Ratio]) -> Ratio {
+  tap = taps.last() else return whole(0)
+  estimate(taps[..taps.size - 1], polynomial)
+    .plus(tap.weight.times(profile(polynomial, tap.offset)))
+}
+
+// `is_exact_to` only tries the powers, but that covers every polynomial with rational coefficients.
+pub proof fn exact_for_every_polynomial(stencil: Stencil, polynomial: [Ratio]) {
+  require stencil.is_exact_to(polynomial.size - 1)
+  claim estimate(stencil.taps, polynomial).equals(true_derivative(polynomial, stencil.order))
+
+  adds_up_the_powers(stencil, polynomial)
+}
