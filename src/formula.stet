@@ -1,9 +1,13 @@
 // The finite-difference formula of one subset of the sensors: its weights, accuracy and noise gain.
-import big { Integer }
-import ./fornberg { Table }
+import big { Integer, power }
+import ./fornberg { Table, column, common_denominator, exact_degree }
 import ./fraction { Fraction }
 import ./grid { Grid }
-import ./polynomial { derivative_at_zero, total, weighted_sum }
+import ./polynomial { derivative_at_zero, factorial, power_sum, total, values, weighted_sum }
+import ./ratio { Ratio, over }
+import ./stencil { Stencil, Tap, moment, raised, squares }
+
+part proofs/units
 
 // Which derivative is wanted. 1 is the slope.
 pub type Order = Int where it >= 1
@@ -17,12 +21,17 @@ pub spec fn Weights.are_all_zero(self) -> Bool {
 }
 
 pub fn Weights.fractions(self) -> List<Fraction> {
+  claim result.size == @numerators.size
+  claim every i, weight in result {
+    weight.value() == over(@numerators[i].value(), @denominator.value())
+  }
+
   @numerators.map(numerator => Fraction(numerator, @denominator))
 }
 
 // The variance of the estimate, when each reading has independent noise of variance 1.
 pub fn Weights.noise_gain(self) -> Fraction {
-  claim result.numerator.value() == @numerators.sum(n => n.value() * n.value())
+  claim result.numerator.value() == values(@numerators).sum(n => n * n)
   claim result.denominator.value() == @denominator.value() * @denominator.value()
 
   var squares = Integer.from_int(0)
@@ -37,7 +46,46 @@ pub type Formula {
   steps_per_unit: Integer,
   table: Table,
 }
-  claim @table.order == @order
+  claim @table.order == @order and @table.nodes.size == @sensors.size
+  claim @steps_per_unit.value() > 0
+
+spec fn on_grid(
+  numerators: [Int],
+  denominator: Int,
+  nodes: [Integer],
+  steps: Int,
+  order: Int,
+) -> Stencil {
+  taps = range_list(0, min(numerators.size, nodes.size)).map(i => {
+    Tap { offset: over(nodes[i].value(), steps), weight: over(numerators[i], denominator) }
+  })
+
+  Stencil { taps, order }
+}
+
+// This turns weights per grid step into weights per unit, over a positive denominator.
+spec fn unit_factor(nodes: [Integer], steps: Int, order: Int) -> Int {
+  if common_denominator(nodes) < 0 { -power(steps, order) } else { power(steps, order) }
+}
+
+// The weights that Fornberg's recurrence defines for these nodes.
+spec fn stencil_at(nodes: [Integer], steps: Int, order: Int) -> Stencil {
+  numerators = column(nodes, order, unit_factor(nodes, steps, order))
+  on_grid(numerators, common_denominator(nodes).abs(), nodes, steps, order)
+}
+
+pub spec fn Formula.stencil(self) -> Stencil {
+  stencil_at(@table.nodes, @steps_per_unit.value(), @order)
+}
+
+// The formula's sensors, with other weights.
+pub spec fn Formula.stencil_with(self, weights: Weights) -> Stencil {
+  numerators = values(weights.numerators)
+  on_grid(numerators, weights.denominator.value(), @table.nodes, @steps_per_unit.value(), @order)
+}
+
+// Whether no two of the sensors are at the same position.
+pub spec fn Formula.has_weights(self) -> Bool { common_denominator(@table.nodes) != 0 }
 
 // Whether the formula's nodes are those of its sensors.
 pub spec fn Formula.is_on(self, grid: Grid) -> Bool {
@@ -79,12 +127,13 @@ pub fn Formula.weights(self) -> Weights {
   claim every p: List<Integer> {
     if p.size - 1 <= @degree() {
       weighted_sum(result.numerators, @table.nodes, p)
-        == result.denominator.value() * big.power(@steps_per_unit.value(), @order)
+        == result.denominator.value() * power(@steps_per_unit.value(), @order)
           * derivative_at_zero(p, @order)
     }
   }
 
   claim result.numerators.size == @table.nodes.size and total(result.numerators) == 0
+  claim @stencil_with(result) == @stencil() and @has_weights()
 
   per_unit = @steps_per_unit.pow(@order)
   factor = if @table.denominator.negative { per_unit.neg() } else { per_unit }
@@ -93,22 +142,75 @@ pub fn Formula.weights(self) -> Weights {
 }
 
 // The highest degree up to which the weights differentiate every polynomial without error.
-pub fn Formula.degree(self) -> Int { @table.degree() }
-
-// The first term of the estimate's error is this, times the derivative of order `degree() + 1`.
-pub fn Formula.leading_error(self) -> Fraction { @error_term(@weights(), @degree() + 1) }
-
-// The error that `weights` make, at this formula's sensors, on (x - at)^power / power!. In the
-// error's Taylor series, that's the coefficient of the derivative of order `power`.
-pub fn Formula.error_term(self, weights: Weights, power: Size) -> Fraction {
-  require weights.numerators.size == @table.nodes.size
-
-  var estimate = Integer.from_int(0)
-  for i, node in @table.nodes {
-    estimate = estimate.add(weights.numerators[i].mul(node.pow(power)))
+pub fn Formula.degree(self) -> Int {
+  claim @sensors.size - 1 <= result <= @sensors.size
+  claim every degree in 0..=@sensors.size {
+    if @has_weights() {
+      (@stencil().error(degree).numerator == 0) == (degree <= result)
+    }
+  } by {
+    error_up_to_size(@table.nodes, @steps_per_unit.value(), @order, degree)
   }
 
-  var denominator = weights.denominator.mul(@steps_per_unit.pow(power))
-  for factor in 2..=power { denominator = denominator.mul_int(factor) }
-  Fraction(if power == @order { estimate.sub(denominator) } else { estimate }, denominator)
+  @table.degree()
+}
+
+pub fn Formula.noise_gain(self) -> Fraction {
+  claim result.value().equals(@stencil().noise_gain())
+
+  weights = @weights()
+  proof squares_on_grid(
+    @stencil().taps,
+    values(weights.numerators),
+    weights.denominator.value(),
+    @table.nodes,
+    @steps_per_unit.value(),
+  )
+  weights.noise_gain()
+}
+
+// The first term of the estimate's error is this, times the derivative of order `degree() + 1`.
+pub fn Formula.leading_error(self) -> Fraction {
+  claim result.value().equals(@stencil().error(@degree() + 1))
+
+  @error_term(@weights(), @degree() + 1)
+}
+
+// The error that `weights` make, at this formula's sensors, on (x - at)^degree / degree!. In the
+// error's Taylor series, that's the coefficient of the derivative of that order.
+pub fn Formula.error_term(self, weights: Weights, degree: Size) -> Fraction {
+  require weights.numerators.size == @table.nodes.size
+  claim result.value().equals(@stencil_with(weights).error(degree))
+
+  spec numerators = values(weights.numerators)
+  var estimate = Integer.from_int(0)
+  for i, node in @table.nodes {
+    invariant estimate.value() == power_sum(numerators[..i], @table.nodes, degree)
+
+    estimate = estimate.add(weights.numerators[i].mul(node.pow(degree)))
+  }
+
+  denominator = weights.denominator.mul(@steps_per_unit.pow(degree)).mul(factorial_of(degree))
+  proof error_on_grid(
+    numerators,
+    weights.denominator.value(),
+    @table.nodes,
+    @steps_per_unit.value(),
+    @order,
+    degree,
+  )
+  Fraction(if degree == @order { estimate.sub(denominator) } else { estimate }, denominator)
+}
+
+fn factorial_of(n: Size) -> Integer {
+  claim result.value() == factorial(n)
+
+  var product = Integer.from_int(1)
+  for done in 0..n {
+    invariant product.value() == factorial(done)
+
+    product = product.mul_int(done + 1)
+  }
+
+  product
 }

@@ -13,7 +13,7 @@
 // All the weights are fractions over one denominator, which each step multiplies by w(x). That's a
 // multiple of every divisor above, so a step needs no division and no gcd.
 import big { Integer }
-import ./polynomial { derivative_at_zero, factorial, total, weighted_sum }
+import ./polynomial { derivative_at_zero, factorial, power_sum, total, values, weighted_sum }
 
 part proofs/recurrence, proofs/exactness
 
@@ -64,7 +64,7 @@ pub fn Table.add(edit self, node: Integer) {
 // The highest degree up to which the weights differentiate every polynomial without error. With n
 // nodes that's n - 1, or n for a lucky layout such as a central difference.
 pub fn Table.degree(self) -> Int {
-  claim result >= @nodes.size - 1
+  claim result >= @nodes.size - 1 and result == exact_degree(@nodes, @order)
 
   if @node_polynomial[@order].is_zero() { @nodes.size } else { @nodes.size - 1 }
 }
@@ -72,7 +72,7 @@ pub fn Table.degree(self) -> Int {
 // Returns the numerators of the weights for the table's order, each times `factor`.
 pub fn Table.numerators(self, factor: Integer) -> List<Integer> {
   require not @denominator.is_zero()
-  claim result.size == @nodes.size
+  claim result.size == @nodes.size and values(result) == column(@nodes, @order, factor.value())
   claim if @order >= 1 { total(result) == 0 }
   claim every p: List<Integer> {
     if p.size - 1 <= @degree() {

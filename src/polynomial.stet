@@ -27,3 +27,12 @@ pub spec fn weighted_sum(weights: [Integer], nodes: [Integer], polynomial: [Inte
 }
 
 pub spec fn total(weights: [Integer]) -> Int { weights.sum(weight => weight.value()) }
+
+// The sum of each weight times a power of its node.
+pub spec fn power_sum(weights: [Int], nodes: [Integer], exponent: Int) -> Int {
+  last = weights.size - 1
+  if not (0 <= last < nodes.size) { return 0 }
+  power_sum(weights[..last], nodes, exponent) + weights[last] * power(nodes[last].value(), exponent)
+}
+
+pub spec fn values(integers: [Integer]) -> [Int] { integers.map(integer => integer.value()) }

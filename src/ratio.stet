@@ -62,3 +62,8 @@ pub proof fn equal_products(a: Ratio, b: Ratio, c: Ratio, d: Ratio) {
   require a.equals(c), b.equals(d)
   claim a.times(b).equals(c.times(d))
 }
+
+pub proof fn zero_is_zero(a: Ratio, b: Ratio) {
+  require a.equals(b)
+  claim (a.numerator == 0) == (b.numerator == 0)
+}

@@ -40,7 +40,7 @@ fn properties(formula: Formula, fixed: FixedPoint, logger: Logger) -> Text {
   rows: List<List<Text>> = [
     ["Exact to degree", "{formula.degree()}"],
     ["Leading error", leading_error(formula)],
-    ["Noise gain", formula.weights().noise_gain().approximate()],
+    ["Noise gain", formula.noise_gain().approximate()],
     ["Fixed point", "sum(integer * sample) {scale}"],
     ["Rounding error", rounding_error(formula, fixed)],
     ["Accumulator", "{fixed.accumulator_bits(logger.sample_bits)} bits, signed, for {widths}"],
@@ -99,7 +99,7 @@ fn comparison_header(label: Str) -> List<Text> {
 
 fn comparison_row(label: Str, search: Search, sensors: [Size]) -> List<Text> {
   formula = Formula(search.grid, search.order, sensors)
-  noise_gain = formula.weights().noise_gain().approximate()
+  noise_gain = formula.noise_gain().approximate()
   positions = sensors.map(sensor => search.grid.positions[sensor].decimal_or_ratio()).join(" ")
   [label, noise_gain, "{formula.degree()}", leading_error(formula), positions]
 }

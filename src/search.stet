@@ -76,7 +76,7 @@ fn Standings.judge(edit self, formula: Formula, accuracy: Accuracy) {
 }
 
 fn candidate_for(formula: Formula) -> Candidate {
-  Candidate { sensors: formula.sensors, noise_gain: formula.weights().noise_gain() }
+  Candidate { sensors: formula.sensors, noise_gain: formula.noise_gain() }
 }
 
 fn Standings.merge(edit self, other: Standings) {

@@ -205,3 +205,37 @@ proof fn total_is_estimate_of_one(weights: [Integer], nodes: [Integer], k: Int, 
     total_is_estimate_of_one(weights[..weights.size - 1], nodes, k, factor)
   }
 }
+
+proof fn power_sum_is_estimate(nodes: [Integer], k: Int, factor: Int, degree: Int, count: Int) {
+  require 0 <= count <= nodes.size
+  claim power_sum(column(nodes, k, factor)[..count], nodes, degree)
+    == factor * estimate(nodes, k, zeros(degree), count)
+
+  if count > 0 {
+    power_sum_is_estimate(nodes, k, factor, degree, count - 1)
+    zeros_are_a_power(degree, nodes[count - 1])
+    prove column(nodes, k, factor)[..count][..count - 1] == column(nodes, k, factor)[..count - 1]
+    prove column(nodes, k, factor)[count - 1] == numerator(nodes, count - 1, k) * factor
+  }
+}
+
+// Among the powers up to the number of nodes, the weights are exact for just those up to
+// `exact_degree`.
+pub proof fn column_on_power(nodes: [Integer], k: Int, factor: Int, degree: Int) {
+  require common_denominator(nodes) != 0, factor != 0, 0 <= degree <= nodes.size
+
+  exact = factor * common_denominator(nodes) * if degree == k { factorial(k) } else { 0 }
+  claim (power_sum(column(nodes, k, factor), nodes, degree) == exact)
+    == (degree <= exact_degree(nodes, k))
+
+  power_sum_is_estimate(nodes, k, factor, degree, nodes.size)
+  derivative_of_power(degree, k)
+  if degree < nodes.size {
+    exact_below_size(nodes, k, zeros(degree))
+  } else {
+    error_at_size(nodes, k, zeros(degree))
+  }
+
+  prove power_sum(column(nodes, k, factor), nodes, degree) - exact
+    == factor * error(nodes, k, zeros(degree))
+}

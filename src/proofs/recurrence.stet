@@ -21,7 +21,7 @@ spec fn cofactor(roots: [Integer], i: Int, x: Integer) -> Int {
   if 0 <= i < roots.size { value_at(roots[..i], x) * value_at(roots[i + 1..], x) } else { 0 }
 }
 
-spec fn common_denominator(nodes: [Integer]) -> Int {
+pub spec fn common_denominator(nodes: [Integer]) -> Int {
   if nodes.size == 0 { return 1 }
   earlier = nodes[..nodes.size - 1]
   common_denominator(earlier) * value_at(earlier, nodes[nodes.size - 1])
@@ -35,6 +35,17 @@ spec fn numerator(nodes: [Integer], i: Int, k: Int) -> Int {
   if i == earlier.size { return derivative(earlier, k) * common_denominator(earlier) }
   (x.value() * numerator(earlier, i, k) - k * numerator(earlier, i, k - 1))
     * cofactor(earlier, i, x)
+}
+
+// The numerators of the weights of order k, each times `factor`.
+pub spec fn column(nodes: [Integer], k: Int, factor: Int) -> [Int] {
+  claim result.size == nodes.size
+
+  range_list(0, nodes.size).map(i => numerator(nodes, i, k) * factor)
+}
+
+pub spec fn exact_degree(nodes: [Integer], k: Int) -> Int {
+  if derivative(nodes, k) == 0 { nodes.size } else { nodes.size - 1 }
 }
 
 spec fn is_row(row: [Integer], nodes: [Integer], i: Int, order: Int) -> Bool {

@@ -1,0 +1,126 @@
+// Why sums of whole numbers on the grid give a stencil's errors and noise gain.
+part of formula
+
+spec fn are_on_grid(
+  taps: [Tap],
+  numerators: [Int],
+  denominator: Int,
+  nodes: [Integer],
+  steps: Int,
+) -> Bool {
+  denominator > 0
+    and steps > 0
+    and taps.size == numerators.size <= nodes.size
+    and every i, tap in taps {
+      tap == Tap { offset: over(nodes[i].value(), steps), weight: over(numerators[i], denominator) }
+    }
+}
+
+proof fn raised_on_grid(node: Int, steps: Int, exponent: Int) {
+  require steps > 0
+  claim raised(over(node, steps), exponent) == over(power(node, exponent), power(steps, exponent))
+
+  if exponent > 0 { raised_on_grid(node, steps, exponent - 1) }
+}
+
+proof fn add_over(sum: Ratio, term: Ratio, a: Int, b: Int, denominator: Int) {
+  require denominator > 0, sum.equals(over(a, denominator)), term == over(b, denominator)
+  claim sum.plus(term).equals(over(a + b, denominator))
+}
+
+proof fn moment_on_grid(
+  taps: [Tap],
+  numerators: [Int],
+  denominator: Int,
+  nodes: [Integer],
+  steps: Int,
+  exponent: Int,
+) {
+  require are_on_grid(taps, numerators, denominator, nodes, steps)
+  claim moment(taps, exponent)
+    .equals(over(power_sum(numerators, nodes, exponent), denominator * power(steps, exponent)))
+
+  if taps.last() is some(tap) {
+    last = taps.size - 1
+    moment_on_grid(taps[..last], numerators[..last], denominator, nodes, steps, exponent)
+    raised_on_grid(nodes[last].value(), steps, exponent)
+    add_over(
+      moment(taps[..last], exponent),
+      tap.weight.times(raised(tap.offset, exponent)),
+      power_sum(numerators[..last], nodes, exponent),
+      numerators[last] * power(nodes[last].value(), exponent),
+      denominator * power(steps, exponent),
+    )
+  }
+}
+
+proof fn error_from_moment(stencil: Stencil, degree: Int, sum: Int, denominator: Int) {
+  require denominator > 0, moment(stencil.taps, degree).equals(over(sum, denominator))
+
+  scaled = denominator * factorial(degree)
+  claim stencil.error(degree)
+    .equals(over(if degree == stencil.order { sum - scaled } else { sum }, scaled))
+}
+
+proof fn error_on_grid(
+  numerators: [Int],
+  denominator: Int,
+  nodes: [Integer],
+  steps: Int,
+  order: Int,
+  degree: Int,
+) {
+  require denominator > 0, steps > 0, numerators.size == nodes.size
+
+  sum = power_sum(numerators, nodes, degree)
+  scaled = denominator * power(steps, degree) * factorial(degree)
+  claim on_grid(numerators, denominator, nodes, steps, order)
+    .error(degree)
+    .equals(over(if degree == order { sum - scaled } else { sum }, scaled))
+
+  stencil = on_grid(numerators, denominator, nodes, steps, order)
+  moment_on_grid(stencil.taps, numerators, denominator, nodes, steps, degree)
+  error_from_moment(stencil, degree, sum, denominator * power(steps, degree))
+}
+
+proof fn squares_on_grid(
+  taps: [Tap],
+  numerators: [Int],
+  denominator: Int,
+  nodes: [Integer],
+  steps: Int,
+) {
+  require are_on_grid(taps, numerators, denominator, nodes, steps)
+  claim squares(taps).equals(over(numerators.sum(n => n * n), denominator * denominator))
+
+  if taps.last() is some(tap) {
+    last = taps.size - 1
+    squares_on_grid(taps[..last], numerators[..last], denominator, nodes, steps)
+    add_over(
+      squares(taps[..last]),
+      tap.weight.times(tap.weight),
+      numerators[..last].sum(n => n * n),
+      numerators[last] * numerators[last],
+      denominator * denominator,
+    )
+  }
+}
+
+proof fn error_up_to_size(nodes: [Integer], steps: Int, order: Int, degree: Int) {
+  require common_denominator(nodes) != 0, steps > 0, 0 <= degree <= nodes.size
+  claim (stencil_at(nodes, steps, order).error(degree).numerator == 0)
+    == (degree <= exact_degree(nodes, order))
+
+  factor = unit_factor(nodes, steps, order)
+  numerators = column(nodes, order, factor)
+  denominator = common_denominator(nodes).abs()
+  error_on_grid(numerators, denominator, nodes, steps, order, degree)
+  fornberg.column_on_power(nodes, order, factor, degree)
+  prove factor * common_denominator(nodes) == denominator * power(steps, order) > 0
+  sum = power_sum(numerators, nodes, degree)
+  scaled = denominator * power(steps, degree) * factorial(degree)
+  prove scaled > 0
+  excess = if degree == order { sum - scaled } else { sum }
+  prove (excess == 0) == (degree <= exact_degree(nodes, order))
+  ratio.zero_is_zero(stencil_at(nodes, steps, order).error(degree), over(excess, scaled))
+}
