@@ -7,7 +7,7 @@ import ./formula { Formula, Order }
 import ./fraction { Fraction }
 import ./grid { Grid }
 import ./report
-import ./search { Accuracy, Search, default_max_sensors }
+import ./search { Accuracy, ErrorLimit, Search, default_max_sensors }
 
 // Derives exact weights that estimate a derivative from unevenly spaced sensors, and converts them
 // to small integers for a fixed-point logger.
@@ -24,7 +24,6 @@ data Options {
 } where (degree else derivative) >= derivative, "--degree is below --derivative"
 
 type Positions = List<Fraction> where it.size >= 2, "give at least two"
-type ErrorLimit = Fraction where not it.numerator.negative, "can't be negative"
 type SensorCount = Int where it >= 2
 
 Options is cli.Cli {

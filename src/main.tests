@@ -76,6 +76,21 @@ test "the accuracy that's asked for decides which sensors are chosen" with scena
   })
 }
 
+test "--max-error limits the error's size exactly, whatever its sign" with scenarios {
+  tower = "0 1 2 -d 2 --degree 2 --at {each(0, 2)}"  // The error is 1 at 0, and -1 at 2.
+  with_tool(() => {
+    expect chosen("{tower} --max-error 1") == "0 1 2"
+    expect run_command("{tower} --max-error 0.{"9".repeat(40)}").exit_code == 1
+  })
+}
+
+test "a subset of a higher degree meets a --max-error of zero" with scenarios {
+  with_tool(() => {
+    expect chosen("0 2 3 --at 1 --degree 1") == "0 3"
+    expect chosen("0 2 3 --at 1 --degree 1 --max-error 0") == "0 2"
+  })
+}
+
 test "--failed gives the subset that was offered for that failure" with scenarios {
   tower = "0.5 2.3 7.85 16.2 24.75 33.1 41.6"
   with_tool(() => {

@@ -67,3 +67,8 @@ pub proof fn zero_is_zero(a: Ratio, b: Ratio) {
   require a.equals(b)
   claim (a.numerator == 0) == (b.numerator == 0)
 }
+
+pub proof fn equal_sizes(a: Ratio, b: Ratio, limit: Ratio) {
+  require a.equals(b)
+  claim a.abs().is_at_most(limit) == b.abs().is_at_most(limit)
+}

@@ -4,10 +4,19 @@ import ./contest { Candidate, Category, Contest, is_quietest }
 import ./formula { Formula, Order }
 import ./fraction { Fraction }
 import ./grid { Grid }
+import ./ratio
+import ./stencil { Stencil }
+
+pub type ErrorLimit = Fraction where not it.numerator.negative, "can't be negative"
 
 // A formula has to be exact up to `degree`, and its error term for the next degree has to be no
 // larger than `max_error`.
-pub data Accuracy { degree: Int, max_error: Fraction? = none }
+pub data Accuracy { degree: Int, max_error: ErrorLimit? = none } where degree >= 0
+
+pub spec fn Accuracy.accepts(self, stencil: Stencil) -> Bool {
+  stencil.is_exact_to(@degree)
+    and if @max_error is some(limit) { stencil.error(@degree + 1).abs().is_at_most(limit.value()) }
+}
 
 fn Accuracy.is_met_by(self, formula: Formula) -> Bool {
   claim if result { formula.degree() >= @degree }
@@ -15,10 +24,17 @@ fn Accuracy.is_met_by(self, formula: Formula) -> Bool {
     result
   }
 
+  // At the sizes that are tested, a subset within the limits is accepted, and no other is.
+  claim if formula.has_weights() and formula.sensors.size >= max(formula.order + 1, @degree) {
+    result == @accepts(formula.stencil())
+  }
+
   if not formula.has_enough_sensors() { return false }
   if formula.degree() != @degree { return formula.degree() > @degree }
   limit = @max_error else return true
-  formula.leading_error().abs().compare(limit) <= 0
+  error = formula.leading_error()
+  proof ratio.equal_sizes(error.value(), formula.stencil().error(@degree + 1), limit.value())
+  error.abs().compare(limit) <= 0
 }
 
 pub data Search {
