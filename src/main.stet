@@ -7,7 +7,7 @@ import ./formula { Formula, Order }
 import ./fraction { Fraction }
 import ./grid { Grid }
 import ./report
-import ./search { Accuracy, ErrorLimit, Search, default_max_sensors }
+import ./search { Accuracy, ErrorLimit, Search, default_max_sensors, is_ascending }
 
 // Derives exact weights that estimate a derivative from unevenly spaced sensors, and converts them
 // to small integers for a fixed-point logger.
@@ -83,6 +83,8 @@ fn working_sensors(positions: [Fraction], failed: [Fraction]) -> List<Size> {
       sensor < positions.size and not has_position(failed, positions[sensor])
     }
   }
+
+  claim if succeeds { is_ascending(result) }
 
   for position in failed {
     if not has_position(positions, position) { fail Refusal.no_such_sensor(position) }

@@ -7,6 +7,8 @@ import ./grid { Grid }
 import ./ratio
 import ./stencil { Stencil }
 
+part proofs/coverage
+
 pub type ErrorLimit = Fraction where not it.numerator.negative, "can't be negative"
 
 // A formula has to be exact up to `degree`, and its error term for the next degree has to be no
@@ -45,18 +47,41 @@ pub data Search {
   max_sensors: Int,
 }
 
+// A subset lists its sensors' indexes in this order, so that it has just one spelling.
+pub spec fn is_ascending(sensors: [Size]) -> Bool {
+  every j in 0..sensors.size {
+    every i in 0..j { sensors[i] < sensors[j] }
+  }
+}
+
+spec fn Search.has_tested_size(self, subset: [Size]) -> Bool {
+  @order < subset.size and @accuracy.degree <= subset.size <= @max_sensors
+}
+
+// Whether the search has to test this subset.
+pub spec fn Search.covers(self, subset: [Size]) -> Bool {
+  is_ascending(subset) and @all_work(subset) and @has_tested_size(subset)
+}
+
+spec fn one_if(condition: Bool) -> Int {
+  if condition { 1 } else { 0 }
+}
+
 pub type Standings {
   pub readonly tested_count: Int = 0,
   pub readonly accurate_count: Int = 0,
+  pub readonly tested: ProofOnly<List<List<Size>>> = proof_only([]),
   pub readonly accurate: ProofOnly<List<Candidate>> = proof_only([]),
   contests: List<Contest>,
 }
+  claim @tested.size == @tested_count
+
   // Every tested subset that was accurate enough has been entered in every contest.
   claim @accurate.size == @accurate_count
   claim every contest in @contests { contest.entrants == @accurate }
 
 fn Standings.new(sensor_count: Size) -> Standings {
-  claim result.accurate.size == 0
+  claim result.accurate.size == 0 and result.tested.size == 0
 
   var contests: List<Contest> = [Contest(:overall)]
   for size in 1..=sensor_count { contests.push(Contest(:of_size(size))) }
@@ -74,6 +99,7 @@ pub fn Standings.winner(self, category: Category) -> Candidate? {
 }
 
 fn Standings.judge(edit self, formula: Formula, accuracy: Accuracy) {
+  claim @tested == old @tested + [formula.sensors]
   claim @accurate
     == if accuracy.is_met_by(formula) {
       old @accurate + [candidate_for(formula)]
@@ -82,6 +108,7 @@ fn Standings.judge(edit self, formula: Formula, accuracy: Accuracy) {
     }
 
   @tested_count += 1
+  @tested = proof_only(@tested + [formula.sensors])
   if not accuracy.is_met_by(formula) { return }
 
   @accurate_count += 1
@@ -96,12 +123,13 @@ fn candidate_for(formula: Formula) -> Candidate {
 }
 
 fn Standings.merge(edit self, other: Standings) {
-  claim @accurate == old @accurate + other.accurate
+  claim @accurate == old @accurate + other.accurate and @tested == old @tested + other.tested
 
   @tested_count += other.tested_count
   @accurate_count += other.accurate_count
   for i in 0..@contests.size { @contests[i].merge(other.contests[i]) }
 
+  @tested = proof_only(@tested + other.tested)
   @accurate = proof_only(@accurate + other.accurate)
 }
 
@@ -139,12 +167,28 @@ spec fn Search.uses_only_working(self, standings: Standings) -> Bool {
 //
 // The cores share the work, as one part for each subset of the first few sensors.
 pub fn Search.run(self) -> Standings {
+  proved require is_ascending(@working)
   claim @uses_only_working(result)
+  claim every subset: List<Size> { result.tested.count_of(subset) == one_if(@covers(subset)) } by {
+    parts_add_up(
+      subset,
+      @working[..min(@working.size / 2, max_split_sensors)],
+      @working[min(@working.size / 2, max_split_sensors)..],
+    )
+    only_one_way(subset, [], @working)
+  }
 
   split = min(@working.size / 2, max_split_sensors)
-  parts = parallel.map(subsets_of(@working[..split]), first => @run_part(first, @working[split..]))
+  firsts = subsets_of(@working[..split])
+  spare = @working[split..]
+  parts = parallel.map(firsts, first => @run_part(first, spare))
   var standings = Standings(@grid.nodes.size)
-  for part in parts {
+  for done, part in parts {
+    invariant every subset: List<Size> {
+      standings.tested.count_of(subset)
+        == if @has_tested_size(subset) { ways_from_any(subset, firsts[..done], spare) } else { 0 }
+    }
+
     invariant @uses_only_working(standings)
 
     standings.merge(part)
@@ -158,9 +202,14 @@ const max_split_sensors = 10
 
 fn subsets_of(sensors: [Size]) -> List<List<Size>> {
   claim every subset in result { subset.all(member => sensors.has(member)) }
+  claim result == all_subsets(sensors)
 
   var subsets: List<List<Size>> = [[]]
-  for sensor in sensors { subsets.append(subsets.map(subset => subset + [sensor])) }
+  for done, sensor in sensors {
+    invariant subsets == all_subsets(sensors[..done])
+
+    subsets.append(subsets.map(subset => subset + [sensor]))
+  }
 
   subsets
 }
@@ -168,6 +217,10 @@ fn subsets_of(sensors: [Size]) -> List<List<Size>> {
 // Tests the subsets that have all of `first`, and any of `spare`.
 fn Search.run_part(self, first: [Size], spare: [Size]) -> Standings {
   claim if @all_work(first) and @all_work(spare) { @uses_only_working(result) }
+  claim every subset: List<Size> {
+    result.tested.count_of(subset)
+      == if @has_tested_size(subset) { ways(subset, first, spare) } else { 0 }
+  }
 
   fewest = fewest_sensors(@order, @accuracy)
   var standings = Standings(@grid.nodes.size)
@@ -185,10 +238,26 @@ fn Search.extend(self, take start: Formula, spare: [Size], edit standings: Stand
   spec starts_well =
     @all_work((old start).sensors) and @all_work(spare) and @uses_only_working(old standings)
   claim if starts_well { @uses_only_working(standings) }
+  claim every subset: List<Size> {
+    standings.tested.count_of(subset)
+      == (old standings).tested.count_of(subset)
+        + if @has_tested_size(subset) { extensions(subset, (old start).sensors, spare) } else { 0 }
+  }
 
   fewest = fewest_sensors(@order, @accuracy)
   var formula = start
   for i, sensor in spare {
+    invariant every subset: List<Size> {
+      standings.tested.count_of(subset)
+        == (old standings).tested.count_of(subset)
+          + if @has_tested_size(subset) {
+            extensions(subset, (old start).sensors, spare)
+              - extensions(subset, formula.sensors, spare[i..])
+          } else {
+            0
+          }
+    }
+
     if formula.sensors.size >= @max_sensors { return }
 
     // The subsets that leave this sensor out need a copy of the table, and the rest reuse it.

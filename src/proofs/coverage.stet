@@ -1,0 +1,94 @@
+// Why the search tests each subset once.
+part of search
+
+// In how many ways `subset` can be made by adding one or more of `spare`, in order, to `start`.
+spec fn extensions(subset: [Size], start: [Size], spare: [Size]) -> Int {
+  claim result == 0 or start.size < subset.size <= start.size + spare.size
+
+  next = spare.first() else return 0
+  extensions(subset, start, spare[1..])
+    + one_if(subset == start + [next])
+    + extensions(subset, start + [next], spare[1..])
+}
+
+// The same, if adding none counts too.
+spec fn ways(subset: [Size], start: [Size], spare: [Size]) -> Int {
+  one_if(subset == start) + extensions(subset, start, spare)
+}
+
+spec fn can_follow(start: [Size], spare: [Size]) -> Bool {
+  is_ascending(start) and is_ascending(spare) and every early in start {
+    every late in spare { early < late }
+  }
+}
+
+spec fn completes(subset: [Size], start: [Size], spare: [Size]) -> Bool {
+  is_ascending(subset)
+    and start.size <= subset.size
+    and subset[..start.size] == start
+    and every i in start.size..subset.size { spare.has(subset[i]) }
+}
+
+proof fn with_or_without_next(subset: [Size], start: [Size], spare: [Size]) {
+  require can_follow(start, spare), spare.size > 0
+  claim one_if(completes(subset, start, spare))
+    == one_if(completes(subset, start, spare[1..]))
+      + one_if(completes(subset, start + [spare[0]], spare[1..]))
+
+  if start.size < subset.size and subset[start.size] == spare[0] {
+    prove not completes(subset, start, spare[1..])
+    prove completes(subset, start, spare) == completes(subset, start + [spare[0]], spare[1..])
+  } else {
+    prove not completes(subset, start + [spare[0]], spare[1..])
+    prove if completes(subset, start, spare) {
+      every i in start.size..subset.size { subset[i] > spare[0] }
+    }
+
+    prove completes(subset, start, spare) == completes(subset, start, spare[1..])
+  }
+}
+
+proof fn only_one_way(subset: [Size], start: [Size], spare: [Size]) {
+  require can_follow(start, spare)
+  claim ways(subset, start, spare) == one_if(completes(subset, start, spare))
+
+  if spare.first() is some(next) {
+    only_one_way(subset, start, spare[1..])
+    only_one_way(subset, start + [next], spare[1..])
+    with_or_without_next(subset, start, spare)
+  }
+}
+
+spec fn all_subsets(sensors: [Size]) -> [List<Size>] {
+  sensor = sensors.last() else return [[]]
+  fewer = all_subsets(sensors[..sensors.size - 1])
+  fewer + fewer.map(subset => subset + [sensor])
+}
+
+spec fn ways_from_any(subset: [Size], starts: [List<Size>], spare: [Size]) -> Int {
+  starts.sum(start => ways(subset, start, spare))
+}
+
+proof fn split_on_sensor(subset: [Size], starts: [List<Size>], sensor: Size, spare: [Size]) {
+  claim ways_from_any(subset, starts, [sensor] + spare)
+    == ways_from_any(subset, starts, spare)
+      + ways_from_any(subset, starts.map(start => start + [sensor]), spare)
+
+  if starts.last() is some(start) {
+    split_on_sensor(subset, starts[..starts.size - 1], sensor, spare)
+    prove ([sensor] + spare)[1..] == spare
+    prove ways(subset, start, [sensor] + spare)
+      == ways(subset, start, spare) + ways(subset, start + [sensor], spare)
+  }
+}
+
+proof fn parts_add_up(subset: [Size], shared: [Size], spare: [Size]) {
+  claim ways_from_any(subset, all_subsets(shared), spare) == ways(subset, [], shared + spare)
+
+  if shared.last() is some(sensor) {
+    earlier = shared[..shared.size - 1]
+    parts_add_up(subset, earlier, [sensor] + spare)
+    split_on_sensor(subset, all_subsets(earlier), sensor, spare)
+    prove earlier + ([sensor] + spare) == shared + spare
+  }
+}
