@@ -2,7 +2,7 @@
 import big { Integer, power }
 import ./fornberg { Table, column, common_denominator, exact_degree }
 import ./fraction { Fraction }
-import ./grid { Grid }
+import ./grid { Grid, are_distinct }
 import ./polynomial { derivative_at_zero, factorial, power_sum, total, values, weighted_sum }
 import ./ratio { Ratio, over }
 import ./stencil { Stencil, Tap, moment, raised, squares }
@@ -72,6 +72,24 @@ spec fn unit_factor(nodes: [Integer], steps: Int, order: Int) -> Int {
 spec fn stencil_at(nodes: [Integer], steps: Int, order: Int) -> Stencil {
   numerators = column(nodes, order, unit_factor(nodes, steps, order))
   on_grid(numerators, common_denominator(nodes).abs(), nodes, steps, order)
+}
+
+// The same for a subset of the sensors, whether or not any code has worked them out.
+pub spec fn stencil_for(grid: Grid, order: Int, sensors: [Size]) -> Stencil {
+  opaque
+  zero = Integer { negative: false, magnitude: big.Nat { limbs: [] } }
+  stencil_at(
+    sensors.map(sensor => grid.nodes.get(sensor) else zero),
+    grid.steps_per_unit.value(),
+    order,
+  )
+}
+
+// A subset lists its sensors' indexes in this order, so that it has just one spelling.
+pub spec fn is_ascending(sensors: [Size]) -> Bool {
+  every j in 0..sensors.size {
+    every i in 0..j { sensors[i] < sensors[j] }
+  }
 }
 
 pub spec fn Formula.stencil(self) -> Stencil {

@@ -18,6 +18,24 @@ spec fn is_offset(node: Integer, steps: Integer, position: Fraction, at: Fractio
   over(node.value(), steps.value()).equals(position.value().minus(at.value()))
 }
 
+pub spec fn are_distinct(positions: [Fraction]) -> Bool {
+  every j in 0..positions.size {
+    every i in 0..j { not positions[i].equals(positions[j]) }
+  }
+}
+
+pub proof fn Grid.nodes_differ(self, i: Int, j: Int) {
+  require are_distinct(@positions), 0 <= i < j < @nodes.size
+  claim @nodes[i].value() != @nodes[j].value()
+
+  if @nodes[i].value() == @nodes[j].value() {
+    (first, second) = (@positions[i].value(), @positions[j].value())
+    offset = over(@nodes[i].value(), @steps_per_unit.value())
+    ratio.equals_is_transitive(first.minus(@at.value()), offset, second.minus(@at.value()))
+    ratio.cancel_subtraction(first, second, @at.value())
+  }
+}
+
 pub fn Grid.new(positions: [Fraction], at: Fraction) -> Grid {
   claim result.positions == positions and result.at == at
 

@@ -3,11 +3,11 @@ import cli
 import io
 import system
 import ./fixed_point { Logger, SampleBits, WeightBits }
-import ./formula { Formula, Order }
+import ./formula { Formula, Order, is_ascending }
 import ./fraction { Fraction }
-import ./grid { Grid }
+import ./grid { Grid, are_distinct }
 import ./report
-import ./search { Accuracy, ErrorLimit, Search, default_max_sensors, is_ascending }
+import ./search { Accuracy, ErrorLimit, Search, default_max_sensors }
 
 // Derives exact weights that estimate a derivative from unevenly spaced sensors, and converts them
 // to small integers for a fixed-point logger.
@@ -101,8 +101,14 @@ fn working_sensors(positions: [Fraction], failed: [Fraction]) -> List<Size> {
 // The defaults count the failed sensors too, so that --failed gives the very subset that was
 // offered for that failure.
 fn plan(options: Options) -> Search {
+  claim if succeeds {
+    are_distinct(result.grid.positions) and is_ascending(result.working)
+  }
+
   positions = options.positions
   for i, position in positions {
+    invariant are_distinct(positions[..i])
+
     if has_position(positions[..i], position) { fail Refusal.repeated_position(position) }
   }
 

@@ -72,3 +72,8 @@ pub proof fn equal_sizes(a: Ratio, b: Ratio, limit: Ratio) {
   require a.equals(b)
   claim a.abs().is_at_most(limit) == b.abs().is_at_most(limit)
 }
+
+pub proof fn cancel_subtraction(a: Ratio, b: Ratio, c: Ratio) {
+  require a.minus(c).equals(b.minus(c))
+  claim a.equals(b)
+}

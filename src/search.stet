@@ -1,9 +1,9 @@
 // Tests the subsets of the sensors, to find the quietest that are accurate enough.
 import parallel
-import ./contest { Candidate, Category, Contest, is_quietest }
-import ./formula { Formula, Order }
+import ./contest { Candidate, Category, Contest, is_quietest, wins_a_tie }
+import ./formula { Formula, Order, is_ascending, stencil_for }
 import ./fraction { Fraction }
-import ./grid { Grid }
+import ./grid { Grid, are_distinct }
 import ./ratio
 import ./stencil { Stencil }
 
@@ -47,13 +47,6 @@ pub data Search {
   max_sensors: Int,
 }
 
-// A subset lists its sensors' indexes in this order, so that it has just one spelling.
-pub spec fn is_ascending(sensors: [Size]) -> Bool {
-  every j in 0..sensors.size {
-    every i in 0..j { sensors[i] < sensors[j] }
-  }
-}
-
 spec fn Search.has_tested_size(self, subset: [Size]) -> Bool {
   @order < subset.size and @accuracy.degree <= subset.size <= @max_sensors
 }
@@ -61,6 +54,31 @@ spec fn Search.has_tested_size(self, subset: [Size]) -> Bool {
 // Whether the search has to test this subset.
 pub spec fn Search.covers(self, subset: [Size]) -> Bool {
   is_ascending(subset) and @all_work(subset) and @has_tested_size(subset)
+}
+
+pub spec fn Search.stencil(self, subset: [Size]) -> Stencil { stencil_for(@grid, @order, subset) }
+
+pub spec fn Search.is_accurate(self, subset: [Size]) -> Bool {
+  opaque
+  @accuracy.accepts(@stencil(subset))
+}
+
+// Whether the candidates are just the tested subsets that are accurate, with their true gains.
+spec fn Search.has_judged(self, standings: Standings) -> Bool {
+  standings.accurate.map(candidate => candidate.sensors)
+      == standings.tested.filter(subset => @is_accurate(subset))
+    and every candidate in standings.accurate { @has_true_gain(candidate) }
+}
+
+spec fn Search.has_true_gain(self, candidate: Candidate) -> Bool {
+  opaque
+  candidate.noise_gain.value().equals(@stencil(candidate.sensors).noise_gain())
+}
+
+// Whether the search has tested each subset that it covers once, and no other, and judged them all.
+pub spec fn Search.is_finished(self, standings: Standings) -> Bool {
+  @has_judged(standings)
+    and every subset: List<Size> { standings.tested.count_of(subset) == one_if(@covers(subset)) }
 }
 
 spec fn one_if(condition: Bool) -> Int {
@@ -75,6 +93,7 @@ pub type Standings {
   contests: List<Contest>,
 }
   claim @tested.size == @tested_count
+  claim every subset in @tested { subset.size <= Size.max_items() }
 
   // Every tested subset that was accurate enough has been entered in every contest.
   claim @accurate.size == @accurate_count
@@ -98,28 +117,30 @@ pub fn Standings.winner(self, category: Category) -> Candidate? {
   contest.winner
 }
 
-fn Standings.judge(edit self, formula: Formula, accuracy: Accuracy) {
-  claim @tested == old @tested + [formula.sensors]
-  claim @accurate
-    == if accuracy.is_met_by(formula) {
-      old @accurate + [candidate_for(formula)]
-    } else {
-      old @accurate
-    }
+fn Search.judge(self, formula: Formula, edit standings: Standings) {
+  proved require formula.is_on(@grid) and formula.order == @order
+  claim standings.tested == (old standings).tested + [formula.sensors]
+  claim if @is_on_track(old standings) { @is_on_track(standings) }
 
-  @tested_count += 1
-  @tested = proof_only(@tested + [formula.sensors])
-  if not accuracy.is_met_by(formula) { return }
+  spec before = standings
+  standings.tested_count += 1
+  standings.tested = proof_only(standings.tested + [formula.sensors])
+  is_accurate = @accuracy.is_met_by(formula)
+  proof formula.is_for_its_sensors(@grid)
+  prove if are_distinct(@grid.positions) and @covers(formula.sensors) {
+    is_accurate == @is_accurate(formula.sensors)
+  } by {
+    unfold @is_accurate(formula.sensors)
+  }
 
-  @accurate_count += 1
-  candidate = candidate_for(formula)
-  for i in 0..@contests.size { @contests[i].enter(candidate) }
+  if not is_accurate { return }
 
-  @accurate = proof_only(@accurate + [candidate])
-}
+  standings.accurate_count += 1
+  candidate = Candidate { sensors: formula.sensors, noise_gain: formula.noise_gain() }
+  prove @has_true_gain(candidate) by { unfold @has_true_gain(candidate) }
+  for i in 0..standings.contests.size { standings.contests[i].enter(candidate) }
 
-fn candidate_for(formula: Formula) -> Candidate {
-  Candidate { sensors: formula.sensors, noise_gain: formula.noise_gain() }
+  standings.accurate = proof_only(standings.accurate + [candidate])
 }
 
 fn Standings.merge(edit self, other: Standings) {
@@ -159,23 +180,14 @@ spec fn Search.all_work(self, sensors: [Size]) -> Bool {
   every sensor in sensors { @working.has(sensor) }
 }
 
-spec fn Search.uses_only_working(self, standings: Standings) -> Bool {
-  every candidate in standings.accurate { @all_work(candidate.sensors) }
-}
-
 // Tests every subset of the working sensors, from `fewest_sensors` up to `max_sensors` of them.
 //
 // The cores share the work, as one part for each subset of the first few sensors.
 pub fn Search.run(self) -> Standings {
-  proved require is_ascending(@working)
-  claim @uses_only_working(result)
-  claim every subset: List<Size> { result.tested.count_of(subset) == one_if(@covers(subset)) } by {
-    parts_add_up(
-      subset,
-      @working[..min(@working.size / 2, max_split_sensors)],
-      @working[min(@working.size / 2, max_split_sensors)..],
-    )
-    only_one_way(subset, [], @working)
+  proved require is_ascending(@working) and are_distinct(@grid.positions)
+  claim @is_finished(result)
+  claim every candidate in result.accurate { @all_work(candidate.sensors) } by {
+    @candidate_is_covered(result, candidate)
   }
 
   split = min(@working.size / 2, max_split_sensors)
@@ -189,9 +201,20 @@ pub fn Search.run(self) -> Standings {
         == if @has_tested_size(subset) { ways_from_any(subset, firsts[..done], spare) } else { 0 }
     }
 
-    invariant @uses_only_working(standings)
+    invariant @is_on_track(standings)
 
     standings.merge(part)
+  }
+
+  prove every subset: List<Size> {
+    standings.tested.count_of(subset) == one_if(@covers(subset))
+  } by {
+    parts_add_up(subset, @working[..split], spare)
+    only_one_way(subset, [], @working)
+  }
+
+  prove every subset in standings.tested { @covers(subset) } by {
+    @tested_is_covered(standings, subset)
   }
 
   standings
@@ -201,7 +224,6 @@ pub fn Search.run(self) -> Standings {
 const max_split_sensors = 10
 
 fn subsets_of(sensors: [Size]) -> List<List<Size>> {
-  claim every subset in result { subset.all(member => sensors.has(member)) }
   claim result == all_subsets(sensors)
 
   var subsets: List<List<Size>> = [[]]
@@ -216,7 +238,7 @@ fn subsets_of(sensors: [Size]) -> List<List<Size>> {
 
 // Tests the subsets that have all of `first`, and any of `spare`.
 fn Search.run_part(self, first: [Size], spare: [Size]) -> Standings {
-  claim if @all_work(first) and @all_work(spare) { @uses_only_working(result) }
+  claim @is_on_track(result)
   claim every subset: List<Size> {
     result.tested.count_of(subset)
       == if @has_tested_size(subset) { ways(subset, first, spare) } else { 0 }
@@ -227,7 +249,7 @@ fn Search.run_part(self, first: [Size], spare: [Size]) -> Standings {
   if first.size > @max_sensors or first.size + spare.size < fewest { return standings }
 
   formula = Formula(@grid, @order, first)
-  if first.size >= fewest { standings.judge(formula, @accuracy) }
+  if first.size >= fewest { @judge(formula, edit standings) }
   @extend(formula, spare, edit standings)
   standings
 }
@@ -235,9 +257,8 @@ fn Search.run_part(self, first: [Size], spare: [Size]) -> Standings {
 // Tests each way to add one or more of `spare` to the formula. Subsets that start alike share those
 // steps of the recurrence, so each costs about one step.
 fn Search.extend(self, take start: Formula, spare: [Size], edit standings: Standings) {
-  spec starts_well =
-    @all_work((old start).sensors) and @all_work(spare) and @uses_only_working(old standings)
-  claim if starts_well { @uses_only_working(standings) }
+  proved require start.is_on(@grid) and start.order == @order
+  claim if @is_on_track(old standings) { @is_on_track(standings) }
   claim every subset: List<Size> {
     standings.tested.count_of(subset)
       == (old standings).tested.count_of(subset)
@@ -247,6 +268,8 @@ fn Search.extend(self, take start: Formula, spare: [Size], edit standings: Stand
   fewest = fewest_sensors(@order, @accuracy)
   var formula = start
   for i, sensor in spare {
+    invariant formula.is_on(@grid) and formula.order == @order
+    invariant if @is_on_track(old standings) { @is_on_track(standings) }
     invariant every subset: List<Size> {
       standings.tested.count_of(subset)
         == (old standings).tested.count_of(subset)
@@ -267,6 +290,6 @@ fn Search.extend(self, take start: Formula, spare: [Size], edit standings: Stand
     }
 
     formula.add(@grid, sensor)
-    if formula.sensors.size >= fewest { standings.judge(formula, @accuracy) }
+    if formula.sensors.size >= fewest { @judge(formula, edit standings) }
   }
 }

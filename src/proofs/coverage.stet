@@ -92,3 +92,32 @@ proof fn parts_add_up(subset: [Size], shared: [Size], spare: [Size]) {
     prove earlier + ([sensor] + spare) == shared + spare
   }
 }
+
+// This holds throughout the search. Only at its end is every tested subset known to be covered.
+spec fn Search.is_on_track(self, standings: Standings) -> Bool {
+  if are_distinct(@grid.positions) and every subset in standings.tested { @covers(subset) } {
+    @has_judged(standings)
+  } else {
+    true
+  }
+}
+
+proof fn Search.tested_is_covered(self, standings: Standings, subset: List<Size>) {
+  require every other: List<Size> { standings.tested.count_of(other) == one_if(@covers(other)) }
+  require standings.tested.has(subset)
+  claim @covers(subset)
+
+  count_of_positive(standings.tested, subset)
+  prove subset.size <= Size.max_items()
+  prove standings.tested.count_of(subset) == one_if(@covers(subset))
+}
+
+proof fn Search.candidate_is_covered(self, standings: Standings, candidate: Candidate) {
+  require @is_finished(standings), standings.accurate.has(candidate)
+  claim @covers(candidate.sensors) and @is_accurate(candidate.sensors)
+
+  prove standings.accurate.map(other => other.sensors).has(candidate.sensors)
+  prove standings.tested.filter(subset => @is_accurate(subset)).has(candidate.sensors)
+
+  @tested_is_covered(standings, candidate.sensors)
+}

@@ -89,3 +89,23 @@ proof fn row_is_updated(
 
   claim is_row(after, nodes + [x], i, order)
 }
+
+proof fn zero_only_at_roots(roots: [Integer], x: Integer) {
+  require every root in roots { root.value() != x.value() }
+  claim value_at(roots, x) != 0
+
+  if roots.size > 0 { zero_only_at_roots(roots[..roots.size - 1], x) }
+}
+
+pub proof fn distinct_nodes_have_weights(nodes: [Integer]) {
+  require every j in 0..nodes.size {
+    every i in 0..j { nodes[i].value() != nodes[j].value() }
+  }
+
+  claim common_denominator(nodes) != 0
+
+  if nodes.last() is some(last) {
+    distinct_nodes_have_weights(nodes[..nodes.size - 1])
+    zero_only_at_roots(nodes[..nodes.size - 1], last)
+  }
+}

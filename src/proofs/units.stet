@@ -124,3 +124,21 @@ proof fn error_up_to_size(nodes: [Integer], steps: Int, order: Int, degree: Int)
   prove (excess == 0) == (degree <= exact_degree(nodes, order))
   ratio.zero_is_zero(stencil_at(nodes, steps, order).error(degree), over(excess, scaled))
 }
+
+pub proof fn Formula.is_for_its_sensors(self, grid: Grid) {
+  claim if @is_on(grid) { @stencil() == stencil_for(grid, @order, @sensors) }
+  claim if @is_on(grid) and are_distinct(grid.positions) and is_ascending(@sensors) {
+    @has_weights()
+  }
+
+  unfold stencil_for(grid, @order, @sensors)
+  if @is_on(grid) and are_distinct(grid.positions) and is_ascending(@sensors) {
+    prove every j in 0..@sensors.size {
+      every i in 0..j { @table.nodes[i].value() != @table.nodes[j].value() }
+    } by {
+      grid.nodes_differ(@sensors[i], @sensors[j])
+    }
+
+    fornberg.distinct_nodes_have_weights(@table.nodes)
+  }
+}
