@@ -19,7 +19,7 @@ pub spec fn wins_a_tie(ours: [Size], theirs: [Size]) -> Bool {
   ours.size < theirs.size or (ours.size == theirs.size and ours <= theirs)
 }
 
-spec fn Candidate.is_as_good_as(self, other: Candidate) -> Bool {
+pub spec fn Candidate.is_as_good_as(self, other: Candidate) -> Bool {
   @noise_gain.is_at_most(other.noise_gain)
     and if other.noise_gain.is_at_most(@noise_gain) { wins_a_tie(@sensors, other.sensors) }
 }

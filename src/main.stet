@@ -125,9 +125,9 @@ fn plan(options: Options) -> Search {
 fn run(options: Options) -> Text {
   search = plan(options)
   standings = search.run()
-  chosen = standings.winner(:overall) else fail Refusal.not_accurate(search.accuracy)
+  chosen = search.best(standings, :overall) else fail Refusal.not_accurate(search.accuracy)
   logger = Logger { weight_bits: options.weight_bits, sample_bits: options.sample_bits }
-  report.describe(search, standings, Formula(search.grid, search.order, chosen.sensors), logger)
+  report.describe(search, standings, Formula(search.grid, search.order, chosen), logger)
 }
 
 fn main() -> u8 {

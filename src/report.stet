@@ -7,6 +7,8 @@ import ./grid { Grid }
 import ./search { Search, Standings, fewest_sensors }
 
 pub fn describe(search: Search, standings: Standings, formula: Formula, logger: Logger) -> Text {
+  proved require search.is_finished(standings)
+
   fixed = FixedPoint(formula.weights(), logger.weight_bits)
   sections = [
     heading(search.grid, formula),
@@ -63,12 +65,14 @@ fn rounding_error(formula: Formula, fixed: FixedPoint) -> Text {
 }
 
 fn size_table(search: Search, standings: Standings) -> Text {
+  proved require search.is_finished(standings)
+
   fewest = fewest_sensors(search.order, search.accuracy)
   most = min(search.max_sensors, search.working.size)
   var rows: List<List<Text>> = [comparison_header("sensors")]
   for size in fewest..=most {
-    if standings.winner(:of_size(size)) is some(winner) {
-      rows.push(comparison_row("{size}", search, winner.sensors))
+    if search.best(standings, :of_size(size)) is some(winner) {
+      rows.push(comparison_row("{size}", search, winner))
     }
   }
 
@@ -80,11 +84,13 @@ fn size_table(search: Search, standings: Standings) -> Text {
 
 // Losing a sensor that wasn't chosen changes nothing, so those have no rows.
 fn failure_table(search: Search, standings: Standings, chosen: Formula) -> Text {
+  proved require search.is_finished(standings)
+
   var rows: List<List<Text>> = [comparison_header("failed")]
   for sensor in chosen.sensors {
     position = search.grid.positions[sensor].decimal_or_ratio()
-    if standings.winner(:without(sensor)) is some(winner) {
-      rows.push(comparison_row(position, search, winner.sensors))
+    if search.best(standings, :without(sensor)) is some(winner) {
+      rows.push(comparison_row(position, search, winner))
     } else {
       rows.push([position, "-", "-", "-", "none accurate enough"])
     }

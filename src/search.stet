@@ -7,7 +7,7 @@ import ./grid { Grid, are_distinct }
 import ./ratio
 import ./stencil { Stencil }
 
-part proofs/coverage
+part proofs/coverage, proofs/choice
 
 pub type ErrorLimit = Fraction where not it.numerator.negative, "can't be negative"
 
@@ -81,6 +81,24 @@ pub spec fn Search.is_finished(self, standings: Standings) -> Bool {
     and every subset: List<Size> { standings.tested.count_of(subset) == one_if(@covers(subset)) }
 }
 
+pub spec fn Search.is_eligible(self, subset: [Size], category: Category) -> Bool {
+  @covers(subset) and @is_accurate(subset) and category.includes(subset)
+}
+
+spec fn Search.is_preferred(self, ours: [Size], theirs: [Size]) -> Bool {
+  (our_gain, their_gain) = (@stencil(ours).noise_gain(), @stencil(theirs).noise_gain())
+  our_gain.is_at_most(their_gain) and if our_gain.equals(their_gain) { wins_a_tie(ours, theirs) }
+}
+
+// Whether `winner` is the quietest of all the eligible subsets, or is none as there aren't any.
+// This is about every subset there is, and not just those that the search recorded.
+pub spec fn Search.is_best(self, winner: List<Size>?, category: Category) -> Bool {
+  chosen = winner else return every subset: List<Size> { not @is_eligible(subset, category) }
+  @is_eligible(chosen, category) and every subset: List<Size> {
+    if @is_eligible(subset, category) { @is_preferred(chosen, subset) }
+  }
+}
+
 spec fn one_if(condition: Bool) -> Int {
   if condition { 1 } else { 0 }
 }
@@ -109,7 +127,7 @@ fn Standings.new(sensor_count: Size) -> Standings {
 }
 
 // Returns none if no tested subset in the category was accurate enough.
-pub fn Standings.winner(self, category: Category) -> Candidate? {
+fn Standings.winner(self, category: Category) -> Candidate? {
   claim is_quietest(result, category, @accurate)
 
   contest = @contests.first_where(contest => contest.category == category)
@@ -218,6 +236,16 @@ pub fn Search.run(self) -> Standings {
   }
 
   standings
+}
+
+// Returns the sensors of the category's winner, from a search that has run.
+pub fn Search.best(self, standings: Standings, category: Category) -> List<Size>? {
+  proved require @is_finished(standings)
+  claim @is_best(result, category)
+
+  winner = standings.winner(category)
+  proof @winner_is_best(standings, winner, category)
+  winner?.sensors
 }
 
 // This makes 1,024 parts, which keeps the cores busy on towers of up to about 40 sensors.
