@@ -6,6 +6,7 @@ import ./fixed_point { Logger, SampleBits, WeightBits }
 import ./formula { Formula, Order, is_ascending }
 import ./fraction { Fraction }
 import ./grid { Grid, are_distinct }
+import ./ratio { over }
 import ./report
 import ./search { Accuracy, ErrorLimit, Search, default_max_sensors }
 
@@ -63,13 +64,61 @@ table Refusal.exit_code(self) -> u8 {
   :repeated_position(_) or :no_such_sensor(_) => 2
 }
 
+// Positions are matched by their values, however they were written.
+spec fn is_among(wanted: Fraction, positions: [Fraction]) -> Bool {
+  any position in positions { position.equals(wanted) }
+}
+
+spec fn is_midway(point: Fraction, positions: [Fraction]) -> Bool {
+  any lowest in positions {
+    any highest in positions {
+      point.value() == lowest.value().plus(highest.value()).times(over(1, 2))
+        and every position in positions {
+          lowest.is_at_most(position) and position.is_at_most(highest)
+        }
+    }
+  }
+}
+
+// Whether `working` has every sensor that hasn't failed, and no other.
+spec fn are_working(working: [Size], positions: [Fraction], failed: [Fraction]) -> Bool {
+  (every sensor in working {
+    sensor < positions.size and not is_among(positions[sensor], failed)
+  }) and every sensor, position in positions { is_among(position, failed) or working.has(sensor) }
+}
+
+spec fn Options.are_workable(self) -> Bool {
+  are_distinct(@positions)
+    and (every position in @failed { is_among(position, @positions) })
+    and @positions.count(position => not is_among(position, @failed)) > @derivative
+}
+
+spec fn Options.ask_for(self, search: Search) -> Bool {
+  search.grid.positions == @positions
+    and (if @at is some(at) { search.grid.at == at } else { is_midway(search.grid.at, @positions) })
+    and search.order == @derivative
+    and search.accuracy.degree == (@degree else (@derivative + 1))
+    and search.accuracy.max_error == @max_error
+    and are_working(search.working, @positions, @failed)
+    and if @max_sensors is some(most) { search.max_sensors == most }
+}
+
 fn has_position(positions: [Fraction], wanted: Fraction) -> Bool {
+  claim result == is_among(wanted, positions)
+
   positions.any(position => position.compare(wanted) == 0)
 }
 
 fn middle(positions: Positions) -> Fraction {
+  claim is_midway(result, positions)
+
   var lowest = positions[0], highest = positions[0]
-  for position in positions {
+  for done, position in positions {
+    invariant positions.has(lowest) and positions.has(highest)
+    invariant every earlier in positions[..done] {
+      lowest.is_at_most(earlier) and earlier.is_at_most(highest)
+    }
+
     if position.compare(lowest) < 0 { lowest = position }
     if position.compare(highest) > 0 { highest = position }
   }
@@ -78,13 +127,14 @@ fn middle(positions: Positions) -> Fraction {
 }
 
 fn working_sensors(positions: [Fraction], failed: [Fraction]) -> List<Size> {
+  claim succeeds == every position in failed { is_among(position, positions) }
   claim if succeeds {
-    every sensor in result {
-      sensor < positions.size and not has_position(failed, positions[sensor])
-    }
+    are_working(result, positions, failed) and is_ascending(result)
   }
 
-  claim if succeeds { is_ascending(result) }
+  claim if succeeds {
+    result.size == positions.count(position => not is_among(position, failed))
+  }
 
   for position in failed {
     if not has_position(positions, position) { fail Refusal.no_such_sensor(position) }
@@ -101,6 +151,8 @@ fn working_sensors(positions: [Fraction], failed: [Fraction]) -> List<Size> {
 // The defaults count the failed sensors too, so that --failed gives the very subset that was
 // offered for that failure.
 fn plan(options: Options) -> Search {
+  claim succeeds == options.are_workable()
+  claim if succeeds { options.ask_for(result) }
   claim if succeeds {
     are_distinct(result.grid.positions) and is_ascending(result.working)
   }

@@ -111,6 +111,15 @@ test "several sensors may fail, and each is known by its value" with scenarios {
   })
 }
 
+test "a failed sensor is in no table, however its position is written" with scenarios {
+  failed = each("-0.25", "-1/4", "-.250", "-25/100")
+  with_tool(() => {
+    output = run_command("3 -1/4 0.25 -2 7 --failed {failed}").stdout
+    expect output.words().has("0.25") and not output.words().has("-0.25")
+    expect run_command("3 -1/4 0.25 --failed -0.25{"0".repeat(30)}1").exit_code == 2
+  })
+}
+
 test "accuracy that's out of reach is refused" with scenarios {
   with_tool(() => {
     expect run_command("0 1 --at 0") == refused(1, "no tested subset is exact to --degree 2")
