@@ -5,7 +5,7 @@ import ./fraction { Fraction }
 import ./grid { Grid, are_distinct }
 import ./polynomial { derivative_at_zero, factorial, power_sum, total, values, weighted_sum }
 import ./ratio { Ratio, over }
-import ./stencil { Stencil, Tap, moment, raised, squares }
+import ./stencil { Stencil, Tap, moment, raised, squares, stencil_of }
 
 part proofs/units
 

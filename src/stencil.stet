@@ -3,13 +3,31 @@
 import ./polynomial { factorial }
 import ./ratio { Ratio, equal_products, equal_sums, equals_is_transitive, over, whole }
 
-part proofs/linearity
+part proofs/linearity, proofs/matching
 
 // One sensor's weight. Its offset is its position minus that at which the derivative is wanted.
 pub spec data Tap { offset: Ratio, weight: Ratio }
 
 // Estimates the derivative of this order, as the sum of each weight times its sensor's reading.
 pub spec data Stencil { taps: List<Tap>, order: Int }
+
+pub spec fn stencil_of(positions: [Ratio], weights: [Ratio], at: Ratio, order: Int) -> Stencil {
+  taps = range_list(0, min(positions.size, weights.size))
+    .map(i => { Tap { offset: positions[i].minus(at), weight: weights[i] } })
+
+  Stencil { taps, order }
+}
+
+spec fn are_equal(ours: [Tap], theirs: [Tap]) -> Bool {
+  ours.size == theirs.size and every i, tap in ours {
+    tap.offset.equals(theirs[i].offset) and tap.weight.equals(theirs[i].weight)
+  }
+}
+
+// Whether the two differ only in how their fractions are written.
+pub spec fn Stencil.matches(self, other: Stencil) -> Bool {
+  @order == other.order and are_equal(@taps, other.taps)
+}
 
 pub spec fn raised(base: Ratio, exponent: Int) -> Ratio {
   if exponent <= 0 { whole(1) } else { base.times(raised(base, exponent - 1)) }

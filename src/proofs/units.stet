@@ -142,3 +142,24 @@ pub proof fn Formula.is_for_its_sensors(self, grid: Grid) {
     fornberg.distinct_nodes_have_weights(@table.nodes)
   }
 }
+
+// A formula on the grid is the same as one at the positions that were given, with any fractions
+// that equal its weights.
+pub proof fn Formula.is_at_its_positions(
+  self,
+  grid: Grid,
+  weights: Weights,
+  positions: [Ratio],
+  fractions: [Ratio],
+) {
+  require @is_on(grid), positions.size == fractions.size == weights.numerators.size == @sensors.size
+  require every i, sensor in @sensors {
+    grid.positions.get(sensor) is some(position) and positions[i] == position.value()
+  }
+
+  require every i, fraction in fractions {
+    fraction.equals(over(weights.numerators[i].value(), weights.denominator.value()))
+  }
+
+  claim @stencil_with(weights).matches(stencil_of(positions, fractions, grid.at.value(), @order))
+}
