@@ -174,7 +174,7 @@ pub fn Formula.degree(self) -> Int {
 }
 
 pub fn Formula.noise_gain(self) -> Fraction {
-  claim result.value().equals(@stencil().noise_gain())
+  claim result.value().equals(@stencil().noise_gain()) and @has_weights()
 
   weights = @weights()
   proof squares_on_grid(

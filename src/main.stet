@@ -2,8 +2,9 @@
 import cli
 import io
 import system
+import ./answer { Answer, Summary }
 import ./fixed_point { Logger, SampleBits, WeightBits }
-import ./formula { Formula, Order, is_ascending }
+import ./formula { Order, is_ascending }
 import ./fraction { Fraction }
 import ./grid { Grid, are_distinct }
 import ./ratio { over }
@@ -152,10 +153,7 @@ fn working_sensors(positions: [Fraction], failed: [Fraction]) -> List<Size> {
 // offered for that failure.
 fn plan(options: Options) -> Search {
   claim succeeds == options.are_workable()
-  claim if succeeds { options.ask_for(result) }
-  claim if succeeds {
-    are_distinct(result.grid.positions) and is_ascending(result.working)
-  }
+  claim if succeeds { options.ask_for(result) and result.is_valid() }
 
   positions = options.positions
   for i, position in positions {
@@ -174,20 +172,37 @@ fn plan(options: Options) -> Search {
   Search { grid, order, accuracy, working, max_sensors }
 }
 
-fn run(options: Options) -> Text {
+spec fn Options.allow(self, summary: Summary) -> Bool {
+  every position in summary.positions {
+    @positions.has(position) and not is_among(position, @failed)
+  }
+}
+
+fn solve(options: Options) -> Answer {
+  claim if succeeds { options.ask_for(result.search) }
+  claim if succeeds {
+    result.logger.weight_bits == options.weight_bits
+      and result.logger.sample_bits == options.sample_bits
+  }
+
+  // Each position that's printed was given, and hasn't failed.
+  claim if succeeds { options.allow(result.chosen) }
+
+  // Workable options are refused only if no subset at all is accurate enough.
+  claim if plan(options) returns search { succeeds or search.is_best(none, :overall) }
+
   search = plan(options)
-  standings = search.run()
-  chosen = search.best(standings, :overall) else fail Refusal.not_accurate(search.accuracy)
   logger = Logger { weight_bits: options.weight_bits, sample_bits: options.sample_bits }
-  report.describe(search, standings, Formula(search.grid, search.order, chosen), logger)
+  answer.find(search, logger) else fail Refusal.not_accurate(search.accuracy)
 }
 
 fn main() -> u8 {
   options = cli.read<Options>("weights") catch e { return cli.report(e) }
-  output = run(options) catch refusal {
+  solution = solve(options) catch refusal {
     return io.report(refusal.exit_code(), "weights: {system.unquoted_line(refusal.text())}")
   }
 
+  output = report.describe(solution)
   io.with_stdout(add => add(output)) catch e {
     return io.report(3, "weights: output was lost: {e}")
   }

@@ -1,48 +1,49 @@
 // The text that the command prints.
 import unicode
-import ./fixed_point { FixedPoint, Logger }
+import ./answer { Answer, Summary, summarize_best }
+import ./fixed_point { FixedPoint }
 import ./formula { Formula }
 import ./fraction { Fraction }
-import ./grid { Grid }
-import ./search { Search, Standings, fewest_sensors }
+import ./search { fewest_sensors }
 
-pub fn describe(search: Search, standings: Standings, formula: Formula, logger: Logger) -> Text {
-  proved require search.is_finished(standings)
-
-  fixed = FixedPoint(formula.weights(), logger.weight_bits)
+pub fn describe(answer: Answer) -> Text {
+  formula = Formula(answer.search.grid, answer.search.order, answer.chosen.sensors)
+  fixed = FixedPoint(formula.weights(), answer.logger.weight_bits)
   sections = [
-    heading(search.grid, formula),
-    weight_table(search.grid, formula, fixed),
-    properties(formula, fixed, logger),
-    size_table(search, standings),
-    failure_table(search, standings, formula),
+    heading(answer),
+    weight_table(answer, fixed),
+    properties(answer, formula, fixed),
+    size_table(answer),
+    failure_table(answer),
   ]
 
   sections.join("\n")
 }
 
-fn heading(grid: Grid, formula: Formula) -> Text {
-  sensors = "{formula.sensors.size} of {grid.positions.size} sensors"
-  "Derivative {formula.order} at {grid.at.decimal_or_ratio()}, from {sensors}\n"
+fn heading(answer: Answer) -> Text {
+  grid = answer.search.grid
+  sensors = "{answer.chosen.sensors.size} of {grid.positions.size} sensors"
+  "Derivative {answer.search.order} at {grid.at.decimal_or_ratio()}, from {sensors}\n"
 }
 
-fn weight_table(grid: Grid, formula: Formula, fixed: FixedPoint) -> Text {
+fn weight_table(answer: Answer, fixed: FixedPoint) -> Text {
   var rows: List<List<Text>> = [["position", "exact weight", "roughly", "integer"]]
-  for i, weight in formula.weights().fractions() {
-    position = grid.positions[formula.sensors[i]].decimal_or_ratio()
+  for i, weight in answer.weights {
+    position = answer.chosen.positions[i].decimal_or_ratio()
     rows.push([position, "{weight}", weight.approximate(), "{fixed.integers[i]}"])
   }
 
   unicode.format_table(rows, [:right, :right, :right, :right])
 }
 
-fn properties(formula: Formula, fixed: FixedPoint, logger: Logger) -> Text {
+fn properties(answer: Answer, formula: Formula, fixed: FixedPoint) -> Text {
+  Answer { chosen, logger, .. } = answer
   scale = if fixed.shift >= 0 { "/ 2^{fixed.shift}" } else { "* 2^{-fixed.shift}" }
   widths = "{logger.weight_bits}-bit weights and {logger.sample_bits}-bit samples"
   rows: List<List<Text>> = [
-    ["Exact to degree", "{formula.degree()}"],
-    ["Leading error", leading_error(formula)],
-    ["Noise gain", formula.noise_gain().approximate()],
+    ["Exact to degree", "{chosen.degree}"],
+    ["Leading error", leading_error(chosen)],
+    ["Noise gain", chosen.noise_gain.approximate()],
     ["Fixed point", "sum(integer * sample) {scale}"],
     ["Rounding error", rounding_error(formula, fixed)],
     ["Accumulator", "{fixed.accumulator_bits(logger.sample_bits)} bits, signed, for {widths}"],
@@ -51,7 +52,7 @@ fn properties(formula: Formula, fixed: FixedPoint, logger: Logger) -> Text {
   unicode.format_table(rows, [])
 }
 
-fn leading_error(formula: Formula) -> Text { term(formula.leading_error(), formula.degree() + 1) }
+fn leading_error(summary: Summary) -> Text { term(summary.leading_error, summary.degree + 1) }
 
 // The errors that the integers make up to the degree at which the exact weights make none.
 fn rounding_error(formula: Formula, fixed: FixedPoint) -> Text {
@@ -64,15 +65,14 @@ fn rounding_error(formula: Formula, fixed: FixedPoint) -> Text {
   if terms.is_empty() { "none" } else { terms.join(" + ").replace("+ -", "- ") }
 }
 
-fn size_table(search: Search, standings: Standings) -> Text {
-  proved require search.is_finished(standings)
-
+fn size_table(answer: Answer) -> Text {
+  Answer { search, standings, .. } = answer
   fewest = fewest_sensors(search.order, search.accuracy)
   most = min(search.max_sensors, search.working.size)
   var rows: List<List<Text>> = [comparison_header("sensors")]
   for size in fewest..=most {
-    if search.best(standings, :of_size(size)) is some(winner) {
-      rows.push(comparison_row("{size}", search, winner))
+    if summarize_best(search, standings, :of_size(size)) is some(winner) {
+      rows.push(comparison_row("{size}", winner))
     }
   }
 
@@ -83,14 +83,12 @@ fn size_table(search: Search, standings: Standings) -> Text {
 }
 
 // Losing a sensor that wasn't chosen changes nothing, so those have no rows.
-fn failure_table(search: Search, standings: Standings, chosen: Formula) -> Text {
-  proved require search.is_finished(standings)
-
+fn failure_table(answer: Answer) -> Text {
   var rows: List<List<Text>> = [comparison_header("failed")]
-  for sensor in chosen.sensors {
-    position = search.grid.positions[sensor].decimal_or_ratio()
-    if search.best(standings, :without(sensor)) is some(winner) {
-      rows.push(comparison_row(position, search, winner))
+  for i, sensor in answer.chosen.sensors {
+    position = answer.chosen.positions[i].decimal_or_ratio()
+    if summarize_best(answer.search, answer.standings, :without(sensor)) is some(winner) {
+      rows.push(comparison_row(position, winner))
     } else {
       rows.push([position, "-", "-", "-", "none accurate enough"])
     }
@@ -103,11 +101,9 @@ fn comparison_header(label: Str) -> List<Text> {
   [label, "noise gain", "degree", "leading error", "positions"]
 }
 
-fn comparison_row(label: Str, search: Search, sensors: [Size]) -> List<Text> {
-  formula = Formula(search.grid, search.order, sensors)
-  noise_gain = formula.noise_gain().approximate()
-  positions = sensors.map(sensor => search.grid.positions[sensor].decimal_or_ratio()).join(" ")
-  [label, noise_gain, "{formula.degree()}", leading_error(formula), positions]
+fn comparison_row(label: Str, summary: Summary) -> List<Text> {
+  positions = summary.positions.map(position => position.decimal_or_ratio()).join(" ")
+  [label, summary.noise_gain.approximate(), "{summary.degree}", leading_error(summary), positions]
 }
 
 // Writes a multiple of a derivative of the measured profile f.

@@ -47,6 +47,10 @@ pub data Search {
   max_sensors: Int,
 }
 
+pub spec fn Search.is_valid(self) -> Bool {
+  is_ascending(@working) and are_distinct(@grid.positions)
+}
+
 spec fn Search.has_tested_size(self, subset: [Size]) -> Bool {
   @order < subset.size and @accuracy.degree <= subset.size <= @max_sensors
 }
@@ -202,7 +206,7 @@ spec fn Search.all_work(self, sensors: [Size]) -> Bool {
 //
 // The cores share the work, as one part for each subset of the first few sensors.
 pub fn Search.run(self) -> Standings {
-  proved require is_ascending(@working) and are_distinct(@grid.positions)
+  proved require @is_valid()
   claim @is_finished(result)
   claim every candidate in result.accurate { @all_work(candidate.sensors) } by {
     @candidate_is_covered(result, candidate)

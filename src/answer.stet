@@ -1,0 +1,96 @@
+// The numbers that the command prints. The report only has to write them out.
+import ./contest { Category }
+import ./fixed_point { Logger }
+import ./formula { Formula }
+import ./fraction { Fraction }
+import ./ratio { Ratio }
+import ./search { Search, Standings }
+import ./stencil { Stencil, stencil_of }
+
+part proofs/printed
+
+// What's printed about one subset of the sensors.
+pub data Summary {
+  sensors: List<Size>,
+  positions: List<Fraction>,
+  degree: Int,
+  leading_error: Fraction,
+  noise_gain: Fraction,
+}
+
+spec fn Summary.is_true_of(self, stencil: Stencil) -> Bool {
+  stencil.is_exact_to(@degree)
+    and @leading_error.value().equals(stencil.error(@degree + 1))
+    and @noise_gain.value().equals(stencil.noise_gain())
+}
+
+spec fn Summary.is_best(self, search: Search, category: Category) -> Bool {
+  search.is_best(@sensors, category)
+    and @is_true_of(search.stencil(@sensors))
+    and @positions.size == @sensors.size
+    and every i, sensor in @sensors { search.grid.positions.get(sensor) == @positions[i] }
+}
+
+spec fn values(fractions: [Fraction]) -> [Ratio] { fractions.map(fraction => fraction.value()) }
+
+spec fn Summary.with_weights(self, weights: [Ratio], search: Search) -> Stencil {
+  stencil_of(values(@positions), weights, search.grid.at.value(), search.order)
+}
+
+pub type Answer {
+  pub readonly search: Search,
+  pub readonly standings: Standings,
+  pub readonly logger: Logger,
+  pub readonly chosen: Summary,
+  pub readonly weights: List<Fraction>,  // These are in lowest terms.
+}
+  claim @search.is_finished(@standings) and @chosen.is_best(@search, :overall)
+
+  // These very weights, at the positions that were given, are exact up to the stated degree, have
+  // the stated error and noise gain, and are as accurate as was asked.
+  claim @weights.size == @chosen.positions.size
+  claim @chosen.is_true_of(@chosen.with_weights(values(@weights), @search))
+  claim @search.accuracy.accepts(@chosen.with_weights(values(@weights), @search))
+
+// Runs the search. Returns none if no subset is accurate enough.
+pub fn find(search: Search, logger: Logger) -> Answer? {
+  proved require search.is_valid()
+  claim if result is some(answer) {
+    answer.search == search and answer.logger == logger
+  } else {
+    search.is_best(none, :overall)
+  }
+
+  standings = search.run()
+  chosen = try summarize_best(search, standings, :overall)
+  formula = Formula(search.grid, search.order, chosen.sensors)
+  exact = formula.weights()
+  weights = exact.fractions().map(weight => weight.in_lowest_terms())
+  proof {
+    formula.is_for_its_sensors(search.grid)
+    formula.is_at_its_positions(search.grid, exact, values(chosen.positions), values(weights))
+    holds_for_match(chosen, search, chosen.with_weights(values(weights), search))
+  }
+
+  Answer { search, standings, logger, chosen, weights }
+}
+
+pub fn summarize_best(search: Search, standings: Standings, category: Category) -> Summary? {
+  proved require search.is_finished(standings)
+  claim if result is some(summary) {
+    summary.is_best(search, category)
+  } else {
+    search.is_best(none, category)
+  }
+
+  sensors = try search.best(standings, category)
+  formula = Formula(search.grid, search.order, sensors)
+  proof formula.is_for_its_sensors(search.grid)
+  Summary {
+    sensors,
+    positions: sensors.map(sensor => search.grid.positions[sensor]),
+    degree: formula.degree(),
+    leading_error: formula.leading_error(),
+    noise_gain: formula.noise_gain(),
+  }
+}
