@@ -1,9 +1,10 @@
 // The numbers that the command prints. The report only has to write them out.
+import big { Integer, power }
 import ./contest { Category }
-import ./fixed_point { Logger }
+import ./fixed_point { FixedPoint, Logger, is_near }
 import ./formula { Formula }
 import ./fraction { Fraction }
-import ./ratio { Ratio }
+import ./ratio { Ratio, over }
 import ./search { Search, Standings }
 import ./stencil { Stencil, stencil_of }
 
@@ -37,12 +38,25 @@ spec fn Summary.with_weights(self, weights: [Ratio], search: Search) -> Stencil 
   stencil_of(values(@positions), weights, search.grid.at.value(), search.order)
 }
 
+// Whether `integer` is less than 1 from weight * 2^shift.
+spec fn stands_for(integer: Integer, weight: Ratio, shift: Int) -> Bool {
+  is_near(
+    integer.value(),
+    weight.numerator * power(2, shift),
+    weight.denominator * power(2, -shift),
+  )
+}
+
 pub type Answer {
   pub readonly search: Search,
   pub readonly standings: Standings,
   pub readonly logger: Logger,
   pub readonly chosen: Summary,
   pub readonly weights: List<Fraction>,  // These are in lowest terms.
+  pub readonly fixed: FixedPoint,
+
+  // The errors that the integers make, from degree 1 up to the last at which the weights make none.
+  pub readonly rounding_errors: List<Fraction>,
 }
   claim @search.is_finished(@standings) and @chosen.is_best(@search, :overall)
 
@@ -51,6 +65,21 @@ pub type Answer {
   claim @weights.size == @chosen.positions.size
   claim @chosen.is_true_of(@chosen.with_weights(values(@weights), @search))
   claim @search.accuracy.accepts(@chosen.with_weights(values(@weights), @search))
+
+  // Each integer is close to its weight and fits the word, and one of them uses about half of it.
+  claim @fixed.integers.size == @weights.size
+  claim every i, integer in @fixed.integers {
+    stands_for(integer, @weights[i].value(), @fixed.shift)
+      and integer.value().abs() < power(2, @logger.weight_bits - 1)
+  }
+
+  claim any integer in @fixed.integers {
+    integer.value().abs() >= power(2, @logger.weight_bits - 2) - 1 >= 1
+  }
+  claim @rounding_errors.size == @chosen.degree
+  claim every i, error in @rounding_errors {
+    error.value().equals(@chosen.with_weights(@fixed.values(), @search).error(i + 1))
+  }
 
 // Runs the search. Returns none if no subset is accurate enough.
 pub fn find(search: Search, logger: Logger) -> Answer? {
@@ -72,7 +101,27 @@ pub fn find(search: Search, logger: Logger) -> Answer? {
     holds_for_match(chosen, search, chosen.with_weights(values(weights), search))
   }
 
-  Answer { search, standings, logger, chosen, weights }
+  fixed = FixedPoint(exact, logger.weight_bits)
+  prove every i, integer in fixed.integers {
+    stands_for(integer, weights[i].value(), fixed.shift)
+  } by {
+    stands_for_equal(
+      integer,
+      over(exact.numerators[i].value(), exact.denominator.value()),
+      weights[i].value(),
+      fixed.shift,
+    )
+  }
+
+  rounded = fixed.weights()
+  proof formula.is_at_its_positions(search.grid, rounded, values(chosen.positions), fixed.values())
+  rounding_errors = List.filled_by(chosen.degree, i => formula.error_term(rounded, i + 1))
+  spec printed = chosen.with_weights(fixed.values(), search)
+  prove every i, error in rounding_errors { error.value().equals(printed.error(i + 1)) } by {
+    is_error_of_match(error.value(), formula.stencil_with(rounded), printed, i + 1)
+  }
+
+  Answer { search, standings, logger, chosen, weights, fixed, rounding_errors }
 }
 
 pub fn summarize_best(search: Search, standings: Standings, category: Category) -> Summary? {

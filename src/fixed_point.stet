@@ -4,6 +4,7 @@
 import big { Integer, Nat, power }
 import ./formula { Weights }
 import ./polynomial { total }
+import ./ratio { Ratio, over }
 
 part proofs/rounding
 
@@ -19,7 +20,7 @@ pub type FixedPoint { pub readonly integers: List<Integer>, pub readonly shift: 
   claim total(@integers) == 0
 
 // Whether `integer` is less than 1 from numerator / denominator.
-spec fn is_near(integer: Int, numerator: Int, denominator: Int) -> Bool {
+pub spec fn is_near(integer: Int, numerator: Int, denominator: Int) -> Bool {
   -denominator < numerator - integer * denominator < denominator
 }
 
@@ -190,8 +191,17 @@ fn shifted_up(number: Integer, shift: Int) -> Integer {
 
 fn all_ones(bits: Size) -> Integer { Integer.from_int(1).shl(bits).sub_int(1) }
 
-// The weights that the integers really stand for.
+// The weights that the integers really stand for, which are each integer / 2^shift.
+pub spec fn FixedPoint.values(self) -> [Ratio] {
+  @integers.map(integer => over(integer.value() * power(2, -@shift), power(2, @shift)))
+}
+
 pub fn FixedPoint.weights(self) -> Weights {
+  claim result.numerators.size == @integers.size
+  claim every i, numerator in result.numerators {
+    over(numerator.value(), result.denominator.value()) == @values()[i]
+  }
+
   Weights {
     numerators: @integers.map(integer => shifted_up(integer, -@shift)),
     denominator: shifted_up(Integer.from_int(1), @shift),

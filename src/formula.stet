@@ -152,6 +152,15 @@ pub fn Formula.weights(self) -> Weights {
 
   claim result.numerators.size == @table.nodes.size and total(result.numerators) == 0
   claim @stencil_with(result) == @stencil() and @has_weights()
+  claim if @has_enough_sensors() { not result.are_all_zero() } by {
+    some_weight_is_not_zero(
+      values(result.numerators),
+      result.denominator.value(),
+      @table.nodes,
+      @steps_per_unit.value(),
+      @order,
+    )
+  }
 
   per_unit = @steps_per_unit.pow(@order)
   factor = if @table.denominator.negative { per_unit.neg() } else { per_unit }

@@ -1,18 +1,14 @@
 // The text that the command prints.
 import unicode
 import ./answer { Answer, Summary, summarize_best }
-import ./fixed_point { FixedPoint }
-import ./formula { Formula }
 import ./fraction { Fraction }
 import ./search { fewest_sensors }
 
 pub fn describe(answer: Answer) -> Text {
-  formula = Formula(answer.search.grid, answer.search.order, answer.chosen.sensors)
-  fixed = FixedPoint(formula.weights(), answer.logger.weight_bits)
   sections = [
     heading(answer),
-    weight_table(answer, fixed),
-    properties(answer, formula, fixed),
+    weight_table(answer),
+    properties(answer),
     size_table(answer),
     failure_table(answer),
   ]
@@ -26,18 +22,18 @@ fn heading(answer: Answer) -> Text {
   "Derivative {answer.search.order} at {grid.at.decimal_or_ratio()}, from {sensors}\n"
 }
 
-fn weight_table(answer: Answer, fixed: FixedPoint) -> Text {
+fn weight_table(answer: Answer) -> Text {
   var rows: List<List<Text>> = [["position", "exact weight", "roughly", "integer"]]
   for i, weight in answer.weights {
     position = answer.chosen.positions[i].decimal_or_ratio()
-    rows.push([position, "{weight}", weight.approximate(), "{fixed.integers[i]}"])
+    rows.push([position, "{weight}", weight.approximate(), "{answer.fixed.integers[i]}"])
   }
 
   unicode.format_table(rows, [:right, :right, :right, :right])
 }
 
-fn properties(answer: Answer, formula: Formula, fixed: FixedPoint) -> Text {
-  Answer { chosen, logger, .. } = answer
+fn properties(answer: Answer) -> Text {
+  Answer { chosen, fixed, logger, .. } = answer
   scale = if fixed.shift >= 0 { "/ 2^{fixed.shift}" } else { "* 2^{-fixed.shift}" }
   widths = "{logger.weight_bits}-bit weights and {logger.sample_bits}-bit samples"
   rows: List<List<Text>> = [
@@ -45,7 +41,7 @@ fn properties(answer: Answer, formula: Formula, fixed: FixedPoint) -> Text {
     ["Leading error", leading_error(chosen)],
     ["Noise gain", chosen.noise_gain.approximate()],
     ["Fixed point", "sum(integer * sample) {scale}"],
-    ["Rounding error", rounding_error(formula, fixed)],
+    ["Rounding error", rounding_error(answer.rounding_errors)],
     ["Accumulator", "{fixed.accumulator_bits(logger.sample_bits)} bits, signed, for {widths}"],
   ]
 
@@ -54,12 +50,10 @@ fn properties(answer: Answer, formula: Formula, fixed: FixedPoint) -> Text {
 
 fn leading_error(summary: Summary) -> Text { term(summary.leading_error, summary.degree + 1) }
 
-// The errors that the integers make up to the degree at which the exact weights make none.
-fn rounding_error(formula: Formula, fixed: FixedPoint) -> Text {
+fn rounding_error(coefficients: [Fraction]) -> Text {
   var terms = List<Text>()
-  for power in 1..=formula.degree() {
-    coefficient = formula.error_term(fixed.weights(), power)
-    if not coefficient.numerator.is_zero() { terms.push(term(coefficient, power)) }
+  for i, coefficient in coefficients {
+    if not coefficient.numerator.is_zero() { terms.push(term(coefficient, i + 1)) }
   }
 
   if terms.is_empty() { "none" } else { terms.join(" + ").replace("+ -", "- ") }

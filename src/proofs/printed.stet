@@ -1,6 +1,14 @@
 // Why what's true of a formula on the grid is true of the numbers that are printed.
 part of answer
 
+proof fn is_error_of_match(error: Ratio, stencil: Stencil, printed: Stencil, degree: Int) {
+  require stencil.matches(printed), error.equals(stencil.error(degree))
+  claim error.equals(printed.error(degree))
+
+  stencil.has_same_error(printed, degree)
+  ratio.equals_is_transitive(error, stencil.error(degree), printed.error(degree))
+}
+
 proof fn holds_for_match(summary: Summary, search: Search, printed: Stencil) {
   stencil = search.stencil(summary.sensors)
 
@@ -9,13 +17,7 @@ proof fn holds_for_match(summary: Summary, search: Search, printed: Stencil) {
   claim summary.is_true_of(printed) and search.accuracy.accepts(printed)
 
   stencil.is_as_exact(printed, summary.degree)
-  next = summary.degree + 1
-  stencil.has_same_error(printed, next)
-  ratio.equals_is_transitive(
-    summary.leading_error.value(),
-    stencil.error(next),
-    printed.error(next),
-  )
+  is_error_of_match(summary.leading_error.value(), stencil, printed, summary.degree + 1)
   stencil.has_same_gain(printed)
   ratio.equals_is_transitive(summary.noise_gain.value(), stencil.noise_gain(), printed.noise_gain())
 
@@ -26,4 +28,14 @@ proof fn holds_for_match(summary: Summary, search: Search, printed: Stencil) {
     stencil.has_same_error(printed, limited)
     ratio.equal_sizes(stencil.error(limited), printed.error(limited), limit.value())
   }
+}
+
+proof fn stands_for_equal(integer: Integer, weight: Ratio, reduced: Ratio, shift: Int) {
+  require stands_for(integer, weight, shift), reduced.equals(weight)
+  claim stands_for(integer, reduced, shift)
+
+  (up, down) = (power(2, shift), power(2, -shift))
+  gap = weight.numerator * up - integer.value() * weight.denominator * down
+  reduced_gap = reduced.numerator * up - integer.value() * reduced.denominator * down
+  prove reduced_gap * weight.denominator == gap * reduced.denominator
 }

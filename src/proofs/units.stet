@@ -125,6 +125,36 @@ proof fn error_up_to_size(nodes: [Integer], steps: Int, order: Int, degree: Int)
   ratio.zero_is_zero(stencil_at(nodes, steps, order).error(degree), over(excess, scaled))
 }
 
+proof fn zero_weights_give_zero(numerators: [Int], nodes: [Integer], exponent: Int) {
+  claim if every numerator in numerators { numerator == 0 } {
+    power_sum(numerators, nodes, exponent) == 0
+  }
+
+  if numerators.size > 0 {
+    zero_weights_give_zero(numerators[..numerators.size - 1], nodes, exponent)
+  }
+}
+
+// Weights that were all zero wouldn't be exact for the power of their own order.
+proof fn some_weight_is_not_zero(
+  numerators: [Int],
+  denominator: Int,
+  nodes: [Integer],
+  steps: Int,
+  order: Int,
+) {
+  require numerators.size == nodes.size > order >= 0,
+    steps > 0,
+    denominator > 0,
+    common_denominator(nodes) != 0
+  require on_grid(numerators, denominator, nodes, steps, order) == stencil_at(nodes, steps, order)
+  claim any numerator in numerators { numerator != 0 }
+
+  error_up_to_size(nodes, steps, order, order)
+  error_on_grid(numerators, denominator, nodes, steps, order, order)
+  zero_weights_give_zero(numerators, nodes, order)
+}
+
 pub proof fn Formula.is_for_its_sensors(self, grid: Grid) {
   claim if @is_on(grid) { @stencil() == stencil_for(grid, @order, @sensors) }
   claim if @is_on(grid) and are_distinct(grid.positions) and is_ascending(@sensors) {
