@@ -2,10 +2,10 @@
 import big { Integer, power }
 import ./contest { Category }
 import ./fixed_point { FixedPoint, Logger, is_near }
-import ./formula { Formula }
+import ./formula { Formula, is_ascending }
 import ./fraction { Fraction }
 import ./ratio { Ratio, over }
-import ./search { Search, Standings }
+import ./search { Search, Standings, fewest_sensors }
 import ./stencil { Stencil, stencil_of }
 
 part proofs/printed
@@ -30,6 +30,14 @@ spec fn Summary.is_best(self, search: Search, category: Category) -> Bool {
     and @is_true_of(search.stencil(@sensors))
     and @positions.size == @sensors.size
     and every i, sensor in @sensors { search.grid.positions.get(sensor) == @positions[i] }
+}
+
+pub spec fn is_outcome(winner: Summary?, search: Search, category: Category) -> Bool {
+  if winner is some(summary) {
+    summary.is_best(search, category)
+  } else {
+    search.is_best(none, category)
+  }
 }
 
 spec fn values(fractions: [Fraction]) -> [Ratio] { fractions.map(fraction => fraction.value()) }
@@ -57,6 +65,14 @@ pub type Answer {
 
   // The errors that the integers make, from degree 1 up to the last at which the weights make none.
   pub readonly rounding_errors: List<Fraction>,
+
+  // The sizes that were tested, and the winner at each of them.
+  pub readonly fewest: Int,
+  pub readonly most: Int,
+  pub readonly by_size: List<Summary?>,
+
+  // The winner without each chosen sensor. Losing one that wasn't chosen changes nothing.
+  pub readonly fallbacks: List<Summary?>,
 }
   claim @search.is_finished(@standings) and @chosen.is_best(@search, :overall)
 
@@ -80,6 +96,18 @@ pub type Answer {
   claim every i, error in @rounding_errors {
     error.value().equals(@chosen.with_weights(@fixed.values(), @search).error(i + 1))
   }
+
+  // Each subset of the working sensors was tested once if it has one of these sizes, and else not.
+  claim every subset: List<Size> {
+    if is_ascending(subset) and @search.all_work(subset) {
+      @standings.tested.count_of(subset) == if @fewest <= subset.size <= @most { 1 } else { 0 }
+    }
+  }
+
+  claim @fewest >= 0 and @by_size.size == @most - @fewest + 1 and @most <= @search.working.size
+  claim every i, winner in @by_size { is_outcome(winner, @search, :of_size(@fewest + i)) }
+  claim @fallbacks.size == @chosen.sensors.size
+  claim every i, winner in @fallbacks { is_outcome(winner, @search, :without(@chosen.sensors[i])) }
 
 // Runs the search. Returns none if no subset is accurate enough.
 pub fn find(search: Search, logger: Logger) -> Answer? {
@@ -121,16 +149,36 @@ pub fn find(search: Search, logger: Logger) -> Answer? {
     is_error_of_match(error.value(), formula.stencil_with(rounded), printed, i + 1)
   }
 
-  Answer { search, standings, logger, chosen, weights, fixed, rounding_errors }
+  fewest = fewest_sensors(search.order, search.accuracy)
+  most = min(search.max_sensors, search.working.size)
+  proof search.has_room_for(chosen.sensors)
+  prove every subset: List<Size> {
+    if search.covers(subset) { subset.size <= most }
+  } by {
+    search.has_room_for(subset)
+  }
+
+  by_size =
+    List.filled_by(most - fewest + 1, i => summarize_best(search, standings, :of_size(fewest + i)))
+  fallbacks = chosen.sensors.map(sensor => summarize_best(search, standings, :without(sensor)))
+  Answer {
+    search,
+    standings,
+    logger,
+    chosen,
+    weights,
+    fixed,
+    rounding_errors,
+    fewest,
+    most,
+    by_size,
+    fallbacks,
+  }
 }
 
-pub fn summarize_best(search: Search, standings: Standings, category: Category) -> Summary? {
+fn summarize_best(search: Search, standings: Standings, category: Category) -> Summary? {
   proved require search.is_finished(standings)
-  claim if result is some(summary) {
-    summary.is_best(search, category)
-  } else {
-    search.is_best(none, category)
-  }
+  claim is_outcome(result, search, category)
 
   sensors = try search.best(standings, category)
   formula = Formula(search.grid, search.order, sensors)

@@ -2,7 +2,8 @@
 import cli
 import io
 import system
-import ./answer { Answer, Summary }
+import ./answer { Answer, Summary, is_outcome }
+import ./contest { Category }
 import ./fixed_point { Logger, SampleBits, WeightBits }
 import ./formula { Order, is_ascending }
 import ./fraction { Fraction }
@@ -172,9 +173,23 @@ fn plan(options: Options) -> Search {
   Search { grid, order, accuracy, working, max_sensors }
 }
 
-spec fn Options.allow(self, summary: Summary) -> Bool {
+spec fn Options.allow(self, winner: Summary?) -> Bool {
+  summary = winner else return true
   every position in summary.positions {
     @positions.has(position) and not is_among(position, @failed)
+  }
+}
+
+proof fn Options.allow_any_winner(self, search: Search, winner: Summary?, category: Category) {
+  require @ask_for(search), is_outcome(winner, search, category)
+  claim @allow(winner)
+
+  if winner is some(summary) {
+    prove every sensor in summary.sensors {
+      sensor < @positions.size and not is_among(@positions[sensor], @failed)
+    }
+
+    prove every i, position in summary.positions { position == @positions[summary.sensors[i]] }
   }
 }
 
@@ -186,7 +201,21 @@ fn solve(options: Options) -> Answer {
   }
 
   // Each position that's printed was given, and hasn't failed.
-  claim if succeeds { options.allow(result.chosen) }
+  claim if succeeds { options.allow(result.chosen) } by {
+    options.allow_any_winner(result.search, result.chosen, :overall)
+  }
+
+  claim if succeeds {
+    every i, winner in result.by_size { options.allow(winner) }
+  } by {
+    options.allow_any_winner(result.search, winner, :of_size(result.fewest + i))
+  }
+
+  claim if succeeds {
+    every i, winner in result.fallbacks { options.allow(winner) }
+  } by {
+    options.allow_any_winner(result.search, winner, :without(result.chosen.sensors[i]))
+  }
 
   // Workable options are refused only if no subset at all is accurate enough.
   claim if plan(options) returns search { succeeds or search.is_best(none, :overall) }

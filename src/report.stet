@@ -1,8 +1,7 @@
 // The text that the command prints.
 import unicode
-import ./answer { Answer, Summary, summarize_best }
+import ./answer { Answer, Summary }
 import ./fraction { Fraction }
-import ./search { fewest_sensors }
 
 pub fn describe(answer: Answer) -> Text {
   sections = [
@@ -60,14 +59,10 @@ fn rounding_error(coefficients: [Fraction]) -> Text {
 }
 
 fn size_table(answer: Answer) -> Text {
-  Answer { search, standings, .. } = answer
-  fewest = fewest_sensors(search.order, search.accuracy)
-  most = min(search.max_sensors, search.working.size)
+  Answer { standings, fewest, most, .. } = answer
   var rows: List<List<Text>> = [comparison_header("sensors")]
-  for size in fewest..=most {
-    if summarize_best(search, standings, :of_size(size)) is some(winner) {
-      rows.push(comparison_row("{size}", winner))
-    }
+  for best in answer.by_size {
+    if best is some(winner) { rows.push(comparison_row("{winner.sensors.size}", winner)) }
   }
 
   sizes = if fewest == most { "{most}" } else { "{fewest} to {most}" }
@@ -76,12 +71,11 @@ fn size_table(answer: Answer) -> Text {
   "{tested}, and {accurate}.\nThe quietest of each size:\n{unicode.format_table(rows, [])}"
 }
 
-// Losing a sensor that wasn't chosen changes nothing, so those have no rows.
 fn failure_table(answer: Answer) -> Text {
   var rows: List<List<Text>> = [comparison_header("failed")]
-  for i, sensor in answer.chosen.sensors {
+  for i, fallback in answer.fallbacks {
     position = answer.chosen.positions[i].decimal_or_ratio()
-    if summarize_best(answer.search, answer.standings, :without(sensor)) is some(winner) {
+    if fallback is some(winner) {
       rows.push(comparison_row(position, winner))
     } else {
       rows.push([position, "-", "-", "-", "none accurate enough"])

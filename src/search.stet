@@ -198,7 +198,7 @@ pub fn default_max_sensors(sensor_count: Size, degree: Int) -> Size {
   sensor_count
 }
 
-spec fn Search.all_work(self, sensors: [Size]) -> Bool {
+pub spec fn Search.all_work(self, sensors: [Size]) -> Bool {
   every sensor in sensors { @working.has(sensor) }
 }
 

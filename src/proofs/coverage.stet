@@ -121,3 +121,10 @@ proof fn Search.candidate_is_covered(self, standings: Standings, candidate: Cand
 
   @tested_is_covered(standings, candidate.sensors)
 }
+
+pub proof fn Search.has_room_for(self, subset: [Size]) {
+  require @is_valid(), @covers(subset)
+  claim subset.size <= @working.size
+
+  only_one_way(subset, [], @working)
+}
