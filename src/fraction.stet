@@ -1,6 +1,7 @@
 // Exact fractions of multiword integers, and how they're read and written.
 import big { Integer, Nat, bit_size, power }
 import system
+import ./numeral { spells, value_of }
 import ./ratio { Ratio, over }
 
 part proofs/ordering
@@ -98,7 +99,11 @@ pub fn divide_exactly(multiple: Integer, factor: Integer) -> Integer {
 pub Fraction is Shown {
   // Writes the fraction in lowest terms, as in -3/4 or 2.
   fn text(self) -> Text {
+    claim spells(result, @value())
+
     Fraction { numerator, denominator } = @in_lowest_terms()
+    proof numeral.whole_is_spelled(numerator.value())
+    proof numeral.ratio_is_spelled(numerator.value(), denominator.value())
     if denominator.to_int() == 1 { "{numerator}" } else { "{numerator}/{denominator}" }
   }
 }
@@ -106,11 +111,21 @@ pub Fraction is Shown {
 pub Fraction is FromText {
   misfit = "has to be a number, such as 12, -0.75 or 10/3"
 
-  fn read(text: Str) -> Fraction? { parse(text) }
+  fn read(text: Str) -> Fraction? {
+    claim result == parse(text)
+
+    parse(text)
+  }
 }
 
 // Reads a whole number, a decimal or a ratio of whole numbers, each with an optional sign.
 pub fn parse(text: Str) -> Fraction? {
+  claim if result is some(number) {
+    value_of(text) == number.value()
+  } else {
+    value_of(text) is none
+  }
+
   unsigned = text.strip_prefix("-") else text.trim_prefix("+")
   (magnitude, denominator) = if unsigned.cut('/') is (above, some(below)) {
     (try parse_digits(above), (try parse_digits(below)).to_integer())

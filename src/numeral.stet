@@ -1,0 +1,37 @@
+// What a number that's written as text stands for. It's only for claims.
+import big { power }
+import ./ratio { Ratio, over }
+
+part proofs/spelling
+
+pub spec fn are_digits(text: [u8]) -> Bool {
+  text.size > 0 and every c in text { '0' <= c <= '9' }
+}
+
+// The value of a whole number, a decimal or a ratio of whole numbers, or none for any other text.
+pub spec fn unsigned_value(text: [u8]) -> Ratio? {
+  if text.cut('/') is (above, some(below)) {
+    if not are_digits(above) or not are_digits(below) or value_of_digits(below, 10) == 0 {
+      return none
+    }
+
+    return over(value_of_digits(above, 10), value_of_digits(below, 10))
+  }
+
+  (whole, after_point) = text.cut('.')
+  places = after_point else []
+  if not are_digits(whole + places) { return none }
+  over(value_of_digits(whole + places, 10), power(10, places.size))
+}
+
+// The same, after an optional sign.
+pub spec fn value_of(text: [u8]) -> Ratio? {
+  if text.first() == '+' { return unsigned_value(text[1..]) }
+  if text.first() != '-' { return unsigned_value(text) }
+  size = try unsigned_value(text[1..])
+  over(-size.numerator, size.denominator)
+}
+
+pub spec fn spells(text: [u8], number: Ratio) -> Bool {
+  value_of(text) is some(value) and value.equals(number)
+}
