@@ -145,10 +145,20 @@ fn power_of_ten(exponent: Size) -> Integer { Integer.from_int(10).pow(exponent) 
 
 // Writes the exact value, as a decimal if it has one, and otherwise as a ratio.
 pub fn Fraction.decimal_or_ratio(self) -> Text {
+  claim spells(result, @value())
+
   // A denominator has fewer factors of 2, or of 5, than it has bits.
   places = @denominator.magnitude.bit_length()
   shifted = @times_ten_to(places).in_lowest_terms()
-  if shifted.denominator.to_int() == 1 { with_point(shifted.numerator, places) } else { "{self}" }
+  if shifted.denominator.to_int() != 1 { return @text() }
+
+  written = with_point(shifted.numerator, places)
+  proof numeral.spells_any_equal(
+    written,
+    over(shifted.numerator.value(), power(10, places)),
+    @value(),
+  )
+  written
 }
 
 const significant_digits = 4
@@ -186,11 +196,25 @@ fn Fraction.rounded(self) -> Integer {
 
 // Writes `digits` / 10^`places`, with no zeros at the end of its fractional part.
 fn with_point(digits: Integer, places: Size) -> Text {
+  claim spells(result, over(digits.value(), power(10, places)))
+
   sign = if digits.negative { "-" } else { "" }
   padded = digits.magnitude.decimal().pad_start(places + 1, '0')
+  proof numeral.padding_keeps_value(digits.magnitude.value(), places + 1)
   point = padded.size - places
   var end = padded.size
-  while end > point and padded[end - 1] == '0' { end -= 1 }
+  while end > point and padded[end - 1] == '0' {
+    invariant value_of_digits(padded[..end], 10) * power(10, padded.size - end)
+      == digits.magnitude.value()
+
+    end -= 1
+  }
+
+  prove digits.negative == (digits.value() < 0) by {
+    Nat.equals_by_value(digits.magnitude, Nat { limbs: [] })
+  }
+
+  proof numeral.decimal_is_spelled(digits.value(), padded, point, end)
   whole = "{sign}{padded[..point]}"
   if end == point { whole } else { "{whole}.{padded[point..end]}" }
 }

@@ -2,6 +2,7 @@
 import unicode
 import ./answer { Answer, Summary }
 import ./fraction { Fraction }
+import ./numeral { spells }
 
 pub fn describe(answer: Answer) -> Text {
   sections = [
@@ -23,12 +24,20 @@ fn heading(answer: Answer) -> Text {
 
 fn weight_table(answer: Answer) -> Text {
   var rows: List<List<Text>> = [["position", "exact weight", "roughly", "integer"]]
-  for i, weight in answer.weights {
-    position = answer.chosen.positions[i].decimal_or_ratio()
-    rows.push([position, "{weight}", weight.approximate(), "{answer.fixed.integers[i]}"])
-  }
+  for i in 0..answer.weights.size { rows.push(weight_row(answer, i)) }
 
   unicode.format_table(rows, [:right, :right, :right, :right])
+}
+
+fn weight_row(answer: Answer, i: Size) -> List<Text> {
+  claim result.size == 4
+  claim spells(result[0], answer.chosen.positions[i].value())
+  claim spells(result[1], answer.weights[i].value())
+  claim result[3] == signed_decimal(answer.fixed.integers[i].value())
+
+  position = answer.chosen.positions[i].decimal_or_ratio()
+  weight = answer.weights[i]
+  [position, weight.text(), weight.approximate(), answer.fixed.integers[i].decimal()]
 }
 
 fn properties(answer: Answer) -> Text {

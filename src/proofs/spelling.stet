@@ -37,3 +37,67 @@ pub proof fn ratio_is_spelled(numerator: Int, denominator: Int) {
   decimal_is_digits(denominator)
   unsigned_ratio(decimal(numerator.abs()), decimal(denominator))
 }
+
+proof fn leading_zeros_add_nothing(zeros: [u8], digits: [u8]) {
+  require every c in zeros { c == '0' }
+  decreases zeros.size + digits.size
+  claim value_of_digits(zeros + digits, 10) == value_of_digits(digits, 10)
+
+  if digits.size > 0 {
+    leading_zeros_add_nothing(zeros, digits[..digits.size - 1])
+    prove (zeros + digits)[..zeros.size + digits.size - 1] == zeros + digits[..digits.size - 1]
+  } else if zeros.size > 0 {
+    leading_zeros_add_nothing(zeros[..zeros.size - 1], digits)
+  }
+}
+
+pub proof fn padding_keeps_value(n: Int, width: Int) {
+  require n >= 0
+
+  padded = decimal(n).pad_start(width, '0')
+  claim are_digits(padded) and value_of_digits(padded, 10) == n
+
+  decimal_is_digits(n)
+  leading_zeros_add_nothing(repeated_byte('0', width - decimal(n).char_count()), decimal(n))
+}
+
+proof fn unsigned_decimal(whole: [u8], places: [u8]) {
+  require are_digits(whole), are_digits(places)
+  claim unsigned_value(whole + "." + places)
+    == over(value_of_digits(whole + places, 10), power(10, places.size))
+
+  prove (whole + "." + places).find('/') is none
+  prove (whole + "." + places).find('.') == whole.size
+}
+
+// The digits up to `end`, with a point before those from `point` on, if there are any.
+pub spec fn pointed(is_negative: Bool, digits: [u8], point: Int, end: Int) -> [u8] {
+  require 0 <= point <= end <= digits.size
+
+  unsigned = if end == point { digits[..point] } else { digits[..point] + "." + digits[point..end] }
+  if is_negative { "-" + unsigned } else { unsigned }
+}
+
+pub proof fn decimal_is_spelled(n: Int, digits: [u8], point: Int, end: Int) {
+  require are_digits(digits), 0 < point <= end <= digits.size
+  require value_of_digits(digits[..end], 10) * power(10, digits.size - end) == n.abs()
+  claim spells(pointed(n < 0, digits, point, end), over(n, power(10, digits.size - point)))
+
+  kept = value_of_digits(digits[..end], 10)
+  if end == point {
+    unsigned_whole(digits[..point])
+  } else {
+    unsigned_decimal(digits[..point], digits[point..end])
+    prove digits[..point] + digits[point..end] == digits[..end]
+  }
+
+  prove unsigned_value(pointed(false, digits, point, end)) == over(kept, power(10, end - point))
+  prove value_of(pointed(n < 0, digits, point, end))
+    == over(if n < 0 { -kept } else { kept }, power(10, end - point))
+  big.exponents_add(10, digits.size - end, end - point)
+}
+
+pub proof fn spells_any_equal(text: [u8], a: Ratio, b: Ratio) {
+  require a.equals(b)
+  claim if spells(text, a) { spells(text, b) }
+}
