@@ -1,0 +1,154 @@
+#!/usr/bin/env python3
+"""Compares all that the built program prints with a slow model, on small random towers.
+
+The model follows README.md and NOTES.md. It solves for its weights by elimination, in Python's
+fractions, so it shares no arithmetic or formatting with the program.
+"""
+import itertools
+import math
+import os
+import random
+import re
+import subprocess
+from collections import Counter
+from decimal import Context, Decimal
+from fractions import Fraction
+
+
+def rough(value):
+    number = Context(prec=4).divide(value.numerator, value.denominator).normalize()
+    return f"{number:f}" if -4 <= number.adjusted() < 4 else f"{number:e}".replace("e+", "e")
+
+
+def exactly(value):
+    number = Decimal(value.numerator) / value.denominator
+    return f"{number:f}" if number == value else str(value)
+
+
+class Subset:
+    def __init__(self, positions, at, order):
+        self.positions, self.at, self.order = positions, at, order
+        size = len(positions)
+        rows = [
+            [(x - at) ** k for x in positions] + [Fraction(math.factorial(k) * (k == order))]
+            for k in range(size)
+        ]
+        for i in range(size):
+            rows[i] = [cell / rows[i][i] for cell in rows[i]]
+            for j in set(range(size)) - {i}:
+                rows[j] = [a - rows[j][i] * b for a, b in zip(rows[j], rows[i])]
+        self.weights = [row[-1] for row in rows]
+        self.gain = sum(weight**2 for weight in self.weights)
+        self.degree = next(k for k in itertools.count() if self.error(self.weights, k)) - 1
+        self.leading = f"{rough(self.error(self.weights, self.degree + 1))} f^({self.degree + 1})"
+
+    def error(self, weights, k):
+        estimate = sum(w * (x - self.at) ** k for w, x in zip(weights, self.positions))
+        return estimate / math.factorial(k) - (k == self.order)
+
+    def cells(self):
+        positions = " ".join(map(exactly, self.positions))
+        return [rough(self.gain), str(self.degree), self.leading, positions]
+
+
+def fixed_point(weights, bits):
+    shift = 300
+    while max(map(abs, weights)) * Fraction(2) ** shift > 2 ** (bits - 1) - 1:
+        shift -= 1
+    scaled = [weight * Fraction(2) ** shift for weight in weights]
+    integers = [math.floor(weight) for weight in scaled]
+    for i in sorted(range(len(scaled)), key=lambda i: -(scaled[i] % 1))[: -sum(integers)]:
+        integers[i] += 1
+    return integers, shift
+
+
+def expected(positions, failed, at, order, degree, limit, most, weight_bits, sample_bits):
+    """Returns the cells of each line that isn't blank, or none for a refusal."""
+    working = [x for x in positions if x not in failed]
+    sizes = range(max(order + 1, degree), min(most, len(working)) + 1)
+    tested = [Subset(xs, at, order) for n in sizes for xs in itertools.combinations(working, n)]
+    accurate = [s for s in tested if s.degree >= degree]
+    if limit is not None:
+        accurate = [s for s in accurate if abs(s.error(s.weights, degree + 1)) <= limit]
+    if not accurate:
+        return None
+
+    ranked = sorted(accurate, key=lambda subset: subset.gain)  # Ties stay in the order tested.
+    best = ranked[0]
+    integers, shift = fixed_point(best.weights, weight_bits)
+    rounded = [n / Fraction(2) ** shift for n in integers]
+    errors = [(best.error(rounded, k), k) for k in range(best.degree + 1)]
+    rounding = " + ".join(f"{rough(e)} f^({k})" for e, k in errors if e).replace("+ -", "- ")
+    width = (sum(n for n in integers if n > 0) * (2**sample_bits - 1)).bit_length() + 1
+    widths = f"{weight_bits}-bit weights and {sample_bits}-bit samples"
+    count = f"{len(tested)} subset{'s' * (len(tested) > 1)}"
+    span = f"{sizes[0]} to {sizes[-1]}" if len(sizes) > 1 else sizes[0]
+    header = ["noise gain", "degree", "leading error", "positions"]
+
+    used = f"{len(integers)} of {len(positions)} sensors"
+    lines = [[f"Derivative {order} at {exactly(at)}, from {used}"]]
+    lines += [["position", "exact weight", "roughly", "integer"]]
+    for x, weight, integer in zip(best.positions, best.weights, integers):
+        lines += [[exactly(x), str(weight), rough(weight), str(integer)]]
+    lines += [
+        ["Exact to degree", str(best.degree)],
+        ["Leading error", best.leading],
+        ["Noise gain", rough(best.gain)],
+        ["Fixed point", f"sum(integer * sample) {'/' if shift >= 0 else '*'} 2^{abs(shift)}"],
+        ["Rounding error", rounding or "none"],
+        ["Accumulator", f"{width} bits, signed, for {widths}"],
+        [f"Tested {count} of {span} sensors, and found {len(accurate)} accurate enough."],
+        ["The quietest of each size:"],
+        ["sensors", *header],
+    ]
+    for size in sizes:
+        lines += [[str(size), *s.cells()] for s in ranked if len(s.positions) == size][:1]
+    lines += [["The quietest if a chosen sensor fails (--failed gives its weights):"]]
+    lines += [["failed", *header]]
+    for x in best.positions:
+        rivals = [s.cells() for s in ranked if x not in s.positions]
+        lines += [[exactly(x), *(rivals + [["-", "-", "-", "none accurate enough"]])[0]]]
+    return lines
+
+
+def check(seed):
+    rng = random.Random(seed)
+
+    # A narrow range of positions makes ties and lucky layouts common.
+    step = rng.choice([1, Fraction(1, 4), Fraction(10, 3), Fraction(1, 1000), 5000])
+    reach = rng.choice([4, 4, 900])
+    positions = [Fraction(n * step) for n in rng.sample(range(-reach, reach), rng.randint(2, 7))]
+
+    def written(value):
+        return rng.choice([exactly(value), f"{value.numerator * 3}/{value.denominator * 3}"])
+
+    arguments = [written(x) for x in positions]
+
+    def option(name, value, default):
+        if rng.random() < 0.5:
+            return default
+        arguments.extend([name, written(value) if isinstance(value, Fraction) else str(value)])
+        return value
+
+    failed = [option("--failed", x, None) for x in rng.choices(positions, k=rng.randint(0, 2))]
+    middle = (min(positions) + max(positions)) / 2
+    at = option("--at", Fraction(rng.randint(-3 * reach, 3 * reach), 2) * step, middle)
+    order = option("--derivative", rng.randint(1, 3), 1)
+    degree = option("--degree", order + rng.randint(0, 3), order + 1)
+
+    # This limit is some subset's own error, so that the boundary is tried.
+    other = Subset(positions[-degree - 1 :], at, order) if len(positions) > order else None
+    limit = other and option("--max-error", abs(other.error(other.weights, degree + 1)), None)
+    most = option("--max-sensors", rng.randint(2, 8), len(positions))
+    weight_bits = option("--weight-bits", rng.choice([3, 4, 8, 63, 64]), 16)
+    sample_bits = option("--sample-bits", rng.choice([1, 12, 64]), 16)
+
+    lines = expected(positions, failed, at, order, degree, limit, most, weight_bits, sample_bits)
+    run = subprocess.run([os.environ["PROGRAM"], *arguments], capture_output=True, text=True)
+    printed = [re.split("  +", line.strip()) for line in run.stdout.splitlines() if line]
+    assert (run.returncode, printed) == ((0, lines) if lines else (1, [])), (arguments, lines, run)
+    return run.returncode
+
+
+exit_codes = Counter(check(seed) for seed in range(1000))
+assert exit_codes[0] > 400 and exit_codes[1] > 100, exit_codes
