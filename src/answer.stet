@@ -25,9 +25,12 @@ spec fn Summary.is_true_of(self, stencil: Stencil) -> Bool {
     and @noise_gain.value().equals(stencil.noise_gain())
 }
 
+// The degree is either the number of sensors, or one less and then the last with no error.
 spec fn Summary.is_best(self, search: Search, category: Category) -> Bool {
   search.is_best(@sensors, category)
     and @is_true_of(search.stencil(@sensors))
+    and (@degree == @sensors.size
+      or (@degree == @sensors.size - 1 and @leading_error.numerator.value() != 0))
     and @positions.size == @sensors.size
     and every i, sensor in @sensors { search.grid.positions.get(sensor) == @positions[i] }
 }
@@ -183,11 +186,9 @@ fn summarize_best(search: Search, standings: Standings, category: Category) -> S
   sensors = try search.best(standings, category)
   formula = Formula(search.grid, search.order, sensors)
   proof formula.is_for_its_sensors(search.grid)
-  Summary {
-    sensors,
-    positions: sensors.map(sensor => search.grid.positions[sensor]),
-    degree: formula.degree(),
-    leading_error: formula.leading_error(),
-    noise_gain: formula.noise_gain(),
-  }
+  degree = formula.degree()
+  leading_error = formula.leading_error()
+  proof ratio.zero_is_zero(leading_error.value(), formula.stencil().error(degree + 1))
+  positions = sensors.map(sensor => search.grid.positions[sensor])
+  Summary { sensors, positions, degree, leading_error, noise_gain: formula.noise_gain() }
 }
