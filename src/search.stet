@@ -144,7 +144,6 @@ fn Search.judge(self, formula: Formula, edit standings: Standings) {
   claim standings.tested == (old standings).tested + [formula.sensors]
   claim if @is_on_track(old standings) { @is_on_track(standings) }
 
-  spec before = standings
   standings.tested_count += 1
   standings.tested = proof_only(standings.tested + [formula.sensors])
   is_accurate = @accuracy.is_met_by(formula)
@@ -225,7 +224,9 @@ pub fn Search.run(self) -> Standings {
 
     invariant @is_on_track(standings)
 
+    spec before = standings
     standings.merge(part)
+    proof @merge_stays_on_track(before, part, standings)
   }
 
   prove every subset: List<Size> {

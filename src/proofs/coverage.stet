@@ -102,6 +102,19 @@ spec fn Search.is_on_track(self, standings: Standings) -> Bool {
   }
 }
 
+proof fn Search.merge_stays_on_track(self, first: Standings, second: Standings, both: Standings) {
+  require @is_on_track(first), @is_on_track(second)
+  require both.tested == first.tested + second.tested,
+    both.accurate == first.accurate + second.accurate
+  claim @is_on_track(both)
+
+  if are_distinct(@grid.positions) and every subset in both.tested { @covers(subset) } {
+    prove every i, subset in first.tested { both.tested[i] == subset }
+    prove every i, subset in second.tested { both.tested[first.tested.size + i] == subset }
+    prove @has_judged(first) and @has_judged(second)
+  }
+}
+
 proof fn Search.tested_is_covered(self, standings: Standings, subset: List<Size>) {
   require every other: List<Size> { standings.tested.count_of(other) == one_if(@covers(other)) }
   require standings.tested.has(subset)
