@@ -233,11 +233,7 @@ fn factorial_of(n: Size) -> Integer {
   claim result.value() == factorial(n)
 
   var product = Integer.from_int(1)
-  for done in 0..n {
-    invariant product.value() == factorial(done)
-
-    product = product.mul_int(done + 1)
-  }
+  for done in 0..n { product = product.mul_int(done + 1) }
 
   product
 }

@@ -135,6 +135,8 @@ fn gap_products(nodes: [Integer], x: Integer) -> (Integer, List<Integer>) {
   for i in reverse 0..gaps.size {
     invariant after.value() == value_at(nodes[i..], x) and cofactors.size == nodes.size
     invariant every j in 0..i { cofactors[j].value() == value_at(nodes[..j], x) }
+
+    // The later cofactors are finished.
     invariant every j in i..nodes.size { cofactors[j].value() == cofactor(nodes, j, x) }
 
     proof gap_times_cofactor(nodes[i..], 0, x)

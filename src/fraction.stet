@@ -150,15 +150,7 @@ pub fn Fraction.decimal_or_ratio(self) -> Text {
   // A denominator has fewer factors of 2, or of 5, than it has bits.
   places = @denominator.magnitude.bit_length()
   shifted = @times_ten_to(places).in_lowest_terms()
-  if shifted.denominator.to_int() != 1 { return @text() }
-
-  written = with_point(shifted.numerator, places)
-  proof numeral.spells_any_equal(
-    written,
-    over(shifted.numerator.value(), power(10, places)),
-    @value(),
-  )
-  written
+  if shifted.denominator.to_int() == 1 { with_point(shifted.numerator, places) } else { @text() }
 }
 
 const significant_digits = 4
@@ -210,9 +202,7 @@ fn with_point(digits: Integer, places: Size) -> Text {
     end -= 1
   }
 
-  prove digits.negative == (digits.value() < 0) by {
-    Nat.equals_by_value(digits.magnitude, Nat { limbs: [] })
-  }
+  prove digits.negative == (digits.value() < 0)
 
   proof numeral.decimal_is_spelled(digits.value(), padded, point, end)
   whole = "{sign}{padded[..point]}"

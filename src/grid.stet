@@ -30,8 +30,6 @@ pub proof fn Grid.nodes_differ(self, i: Int, j: Int) {
 
   if @nodes[i].value() == @nodes[j].value() {
     (first, second) = (@positions[i].value(), @positions[j].value())
-    offset = over(@nodes[i].value(), @steps_per_unit.value())
-    ratio.equals_is_transitive(first.minus(@at.value()), offset, second.minus(@at.value()))
     ratio.cancel_subtraction(first, second, @at.value())
   }
 }

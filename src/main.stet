@@ -158,8 +158,6 @@ fn plan(options: Options) -> Search {
 
   positions = options.positions
   for i, position in positions {
-    invariant are_distinct(positions[..i])
-
     if has_position(positions[..i], position) { fail Refusal.repeated_position(position) }
   }
 
@@ -188,8 +186,6 @@ proof fn Options.allow_any_winner(self, search: Search, winner: Summary?, catego
     prove every sensor in summary.sensors {
       sensor < @positions.size and not is_among(@positions[sensor], @failed)
     }
-
-    prove every i, position in summary.positions { position == @positions[summary.sensors[i]] }
   }
 }
 

@@ -48,24 +48,6 @@ pub proof fn equals_is_transitive(a: Ratio, b: Ratio, c: Ratio) {
   claim a.equals(c)
 }
 
-proof fn order_is_transitive(a: Ratio, b: Ratio, c: Ratio) {
-  require a.is_at_most(b), b.is_at_most(c)
-  claim a.is_at_most(c)
-}
-
-pub proof fn equal_order(a: Ratio, b: Ratio, c: Ratio, d: Ratio) {
-  require a.equals(c), b.equals(d)
-  claim a.is_at_most(b) == c.is_at_most(d)
-
-  if a.is_at_most(b) {
-    order_is_transitive(c, a, b)
-    order_is_transitive(c, b, d)
-  } else if c.is_at_most(d) {
-    order_is_transitive(a, c, d)
-    order_is_transitive(a, d, b)
-  }
-}
-
 pub proof fn equal_sums(a: Ratio, b: Ratio, c: Ratio, d: Ratio) {
   require a.equals(c), b.equals(d)
   claim a.plus(b).equals(c.plus(d))

@@ -260,11 +260,7 @@ fn subsets_of(sensors: [Size]) -> List<List<Size>> {
   claim result == all_subsets(sensors)
 
   var subsets: List<List<Size>> = [[]]
-  for done, sensor in sensors {
-    invariant subsets == all_subsets(sensors[..done])
-
-    subsets.append(subsets.map(subset => subset + [sensor]))
-  }
+  for sensor in sensors { subsets.append(subsets.map(subset => subset + [sensor])) }
 
   subsets
 }
@@ -301,8 +297,6 @@ fn Search.extend(self, take start: Formula, spare: [Size], edit standings: Stand
   fewest = fewest_sensors(@order, @accuracy)
   var formula = start
   for i, sensor in spare {
-    invariant formula.is_on(@grid) and formula.order == @order
-    invariant if @is_on_track(old standings) { @is_on_track(standings) }
     invariant every subset: List<Size> {
       standings.tested.count_of(subset)
         == (old standings).tested.count_of(subset)

@@ -9,22 +9,11 @@ proof fn Search.has_candidate(self, standings: Standings, subset: List<Size>) {
   claim any candidate in standings.accurate { candidate.sensors == subset }
 
   prove standings.tested.count_of(subset) == 1
-
-  count_of_positive(standings.tested, subset)
-  prove standings.tested.filter(other => @is_accurate(other)).has(subset)
-  prove standings.accurate.map(candidate => candidate.sensors).has(subset)
 }
 
 proof fn Search.true_gains_agree(self, ours: Candidate, theirs: Candidate) {
   require @has_true_gain(ours), @has_true_gain(theirs), ours.is_as_good_as(theirs)
   claim @is_preferred(ours.sensors, theirs.sensors)
-
-  unfold @has_true_gain(ours)
-  unfold @has_true_gain(theirs)
-  our_gain = @stencil(ours.sensors).noise_gain()
-  their_gain = @stencil(theirs.sensors).noise_gain()
-  ratio.equal_order(ours.noise_gain.value(), theirs.noise_gain.value(), our_gain, their_gain)
-  ratio.equal_order(theirs.noise_gain.value(), ours.noise_gain.value(), their_gain, our_gain)
 }
 
 proof fn Search.winner_beats(
@@ -40,7 +29,6 @@ proof fn Search.winner_beats(
 
   @has_candidate(standings, subset)
   if standings.accurate.find_where(candidate => candidate.sensors == subset) is some(i) {
-    prove category.includes(standings.accurate[i].sensors)
     if winner is some(chosen) { @true_gains_agree(chosen, standings.accurate[i]) }
   }
 }
@@ -49,7 +37,6 @@ proof fn Search.winner_is_best(self, standings: Standings, winner: Candidate?, c
   require @is_finished(standings), is_quietest(winner, category, standings.accurate)
   claim @is_best(winner?.sensors, category)
 
-  if winner is some(chosen) { @candidate_is_covered(standings, chosen) }
   prove every subset: List<Size> {
     if @is_eligible(subset, category) {
       winner is some(chosen) and @is_preferred(chosen.sensors, subset)

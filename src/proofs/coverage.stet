@@ -29,33 +29,14 @@ spec fn completes(subset: [Size], start: [Size], spare: [Size]) -> Bool {
     and every i in start.size..subset.size { spare.has(subset[i]) }
 }
 
-proof fn with_or_without_next(subset: [Size], start: [Size], spare: [Size]) {
-  require can_follow(start, spare), spare.size > 0
-  claim one_if(completes(subset, start, spare))
-    == one_if(completes(subset, start, spare[1..]))
-      + one_if(completes(subset, start + [spare[0]], spare[1..]))
-
-  if start.size < subset.size and subset[start.size] == spare[0] {
-    prove not completes(subset, start, spare[1..])
-    prove completes(subset, start, spare) == completes(subset, start + [spare[0]], spare[1..])
-  } else {
-    prove not completes(subset, start + [spare[0]], spare[1..])
-    prove if completes(subset, start, spare) {
-      every i in start.size..subset.size { subset[i] > spare[0] }
-    }
-
-    prove completes(subset, start, spare) == completes(subset, start, spare[1..])
-  }
-}
-
 proof fn only_one_way(subset: [Size], start: [Size], spare: [Size]) {
   require can_follow(start, spare)
   claim ways(subset, start, spare) == one_if(completes(subset, start, spare))
 
+  // A subset either leaves out the next sensor or has it, and never both.
   if spare.first() is some(next) {
     only_one_way(subset, start, spare[1..])
     only_one_way(subset, start + [next], spare[1..])
-    with_or_without_next(subset, start, spare)
   }
 }
 
@@ -76,9 +57,6 @@ proof fn split_on_sensor(subset: [Size], starts: [List<Size>], sensor: Size, spa
 
   if starts.last() is some(start) {
     split_on_sensor(subset, starts[..starts.size - 1], sensor, spare)
-    prove ([sensor] + spare)[1..] == spare
-    prove ways(subset, start, [sensor] + spare)
-      == ways(subset, start, spare) + ways(subset, start + [sensor], spare)
   }
 }
 
@@ -89,7 +67,6 @@ proof fn parts_add_up(subset: [Size], shared: [Size], spare: [Size]) {
     earlier = shared[..shared.size - 1]
     parts_add_up(subset, earlier, [sensor] + spare)
     split_on_sensor(subset, all_subsets(earlier), sensor, spare)
-    prove earlier + ([sensor] + spare) == shared + spare
   }
 }
 
@@ -119,20 +96,13 @@ proof fn Search.tested_is_covered(self, standings: Standings, subset: List<Size>
   require every other: List<Size> { standings.tested.count_of(other) == one_if(@covers(other)) }
   require standings.tested.has(subset)
   claim @covers(subset)
-
-  count_of_positive(standings.tested, subset)
-  prove subset.size <= Size.max_items()
-  prove standings.tested.count_of(subset) == one_if(@covers(subset))
 }
 
 proof fn Search.candidate_is_covered(self, standings: Standings, candidate: Candidate) {
   require @is_finished(standings), standings.accurate.has(candidate)
   claim @covers(candidate.sensors) and @is_accurate(candidate.sensors)
 
-  prove standings.accurate.map(other => other.sensors).has(candidate.sensors)
   prove standings.tested.filter(subset => @is_accurate(subset)).has(candidate.sensors)
-
-  @tested_is_covered(standings, candidate.sensors)
 }
 
 pub proof fn Search.has_room_for(self, subset: [Size]) {

@@ -214,7 +214,6 @@ proof fn power_sum_is_estimate(nodes: [Integer], k: Int, factor: Int, degree: In
   if count > 0 {
     power_sum_is_estimate(nodes, k, factor, degree, count - 1)
     zeros_are_a_power(degree, nodes[count - 1])
-    prove column(nodes, k, factor)[..count][..count - 1] == column(nodes, k, factor)[..count - 1]
     prove column(nodes, k, factor)[count - 1] == numerator(nodes, count - 1, k) * factor
   }
 }
@@ -235,7 +234,4 @@ pub proof fn column_on_power(nodes: [Integer], k: Int, factor: Int, degree: Int)
   } else {
     error_at_size(nodes, k, zeros(degree))
   }
-
-  prove power_sum(column(nodes, k, factor), nodes, degree) - exact
-    == factor * error(nodes, k, zeros(degree))
 }

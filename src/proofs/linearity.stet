@@ -30,10 +30,7 @@ proof fn regroup(
     .equals(lower.plus(weight.times(value)).plus(leading.times(moment.plus(weight.times(power)))))
 
   reading = value.plus(leading.times(power))
-  spread = weight.times(value).plus(leading.times(weight.times(power)))
   distribute(weight, value, leading.times(power))
-  prove weight.times(leading.times(power)) == leading.times(weight.times(power))
-  equal_sums(sum, weight.times(reading), lower.plus(leading.times(moment)), spread)
 
   left = lower.plus(weight.times(value))
   right = leading.times(moment).plus(leading.times(weight.times(power)))
@@ -85,10 +82,8 @@ proof fn adds_up_the_powers(stencil: Stencil, polynomial: [Ratio]) {
     true_lower = true_derivative(polynomial[..degree], stencil.order)
     top = moment(stencil.taps, degree)
     true_top = whole(if degree == stencil.order { factorial(degree) } else { 0 })
-    equal_products(leading, top, leading, true_top)
     equal_sums(lower, leading.times(top), true_lower, leading.times(true_top))
     sum = true_lower.plus(leading.times(true_top))
-    equals_is_transitive(estimate(stencil.taps, polynomial), lower.plus(leading.times(top)), sum)
     equals_is_transitive(
       estimate(stencil.taps, polynomial),
       sum,

@@ -5,10 +5,7 @@ proof fn equal_powers(a: Ratio, b: Ratio, exponent: Int) {
   require a.equals(b)
   claim raised(a, exponent).equals(raised(b, exponent))
 
-  if exponent > 0 {
-    equal_powers(a, b, exponent - 1)
-    equal_products(a, raised(a, exponent - 1), b, raised(b, exponent - 1))
-  }
+  if exponent > 0 { equal_powers(a, b, exponent - 1) }
 }
 
 proof fn equal_moments(ours: [Tap], theirs: [Tap], exponent: Int) {
@@ -20,7 +17,6 @@ proof fn equal_moments(ours: [Tap], theirs: [Tap], exponent: Int) {
     (a, b) = (ours[last], theirs[last])
     equal_moments(ours[..last], theirs[..last], exponent)
     equal_powers(a.offset, b.offset, exponent)
-    equal_products(a.weight, raised(a.offset, exponent), b.weight, raised(b.offset, exponent))
     equal_sums(
       moment(ours[..last], exponent),
       a.weight.times(raised(a.offset, exponent)),
@@ -38,7 +34,6 @@ proof fn equal_squares(ours: [Tap], theirs: [Tap]) {
     last = ours.size - 1
     (a, b) = (ours[last].weight, theirs[last].weight)
     equal_squares(ours[..last], theirs[..last])
-    equal_products(a, a, b, b)
     equal_sums(squares(ours[..last]), a.times(a), squares(theirs[..last]), b.times(b))
   }
 }
@@ -50,11 +45,8 @@ pub proof fn Stencil.has_same_error(self, other: Stencil, degree: Int) {
 
   (ours, theirs) = (moment(@taps, degree), moment(other.taps, degree))
   share = over(1, factorial(degree))
-  correction = whole(if degree == @order { -1 } else { 0 })
   equal_moments(@taps, other.taps, degree)
   equal_products(ours, share, theirs, share)
-  equal_sums(ours.times(share), correction, theirs.times(share), correction)
-  ratio.zero_is_zero(@error(degree), other.error(degree))
 }
 
 pub proof fn Stencil.is_as_exact(self, other: Stencil, highest: Int) {

@@ -6,7 +6,6 @@ proof fn is_error_of_match(error: Ratio, stencil: Stencil, printed: Stencil, deg
   claim error.equals(printed.error(degree))
 
   stencil.has_same_error(printed, degree)
-  ratio.equals_is_transitive(error, stencil.error(degree), printed.error(degree))
 }
 
 proof fn holds_for_match(summary: Summary, search: Search, printed: Stencil) {
@@ -19,13 +18,9 @@ proof fn holds_for_match(summary: Summary, search: Search, printed: Stencil) {
   stencil.is_as_exact(printed, summary.degree)
   is_error_of_match(summary.leading_error.value(), stencil, printed, summary.degree + 1)
   stencil.has_same_gain(printed)
-  ratio.equals_is_transitive(summary.noise_gain.value(), stencil.noise_gain(), printed.noise_gain())
 
-  unfold search.is_accurate(summary.sensors)
-  stencil.is_as_exact(printed, search.accuracy.degree)
   if search.accuracy.max_error is some(limit) {
     limited = search.accuracy.degree + 1
-    stencil.has_same_error(printed, limited)
     ratio.equal_sizes(stencil.error(limited), printed.error(limited), limit.value())
   }
 }
@@ -33,9 +28,4 @@ proof fn holds_for_match(summary: Summary, search: Search, printed: Stencil) {
 proof fn stands_for_equal(integer: Integer, weight: Ratio, reduced: Ratio, shift: Int) {
   require stands_for(integer, weight, shift), reduced.equals(weight)
   claim stands_for(integer, reduced, shift)
-
-  (up, down) = (power(2, shift), power(2, -shift))
-  gap = weight.numerator * up - integer.value() * weight.denominator * down
-  reduced_gap = reduced.numerator * up - integer.value() * reduced.denominator * down
-  prove reduced_gap * weight.denominator == gap * reduced.denominator
 }

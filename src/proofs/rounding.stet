@@ -46,11 +46,8 @@ proof fn longer_is_larger(a: Int, b: Int, shift: Int) {
     big.bit_size_upper_bound(b)
     left = big.bit_size(a) - 1 + max(shift, 0)
     right = big.bit_size(b) + max(-shift, 0)
-    big.exponents_add(2, big.bit_size(a) - 1, max(shift, 0))
     big.exponents_add(2, big.bit_size(b), max(-shift, 0))
     big.power_of_two_is_monotonic(right, left)
-    prove a * power(2, shift) >= power(2, left)
-    prove b * power(2, -shift) < power(2, right)
   }
 }
 
@@ -70,8 +67,6 @@ proof fn near_is_over_half(integer: Int, numerator: Int, denominator: Int, shift
       > denominator * power(2, -(shift + 1)) * (2 * half - 1) {
     integer.abs() >= half - 1
   }
-
-  cases shift >= 0
 }
 
 proof fn uses_half_the_word(weights: Weights, integers: [Integer], shift: Int, bits: WeightBits) {
@@ -137,10 +132,7 @@ proof fn worst_reach_the_extreme(
 
   if integers.size > 0 {
     last = integers.size - 1
-    weight = integers[last].value()
     worst_reach_the_extreme(integers[..last], samples, lowest, highest)
-    prove total(integers) == total(integers[..last]) + weight
-    prove positive_total(integers) == positive_total(integers[..last]) + max(weight, 0)
   }
 }
 

@@ -1,13 +1,6 @@
 // Why the ways in which numbers are written spell their values.
 part of numeral
 
-proof fn decimal_is_digits(n: Int) {
-  require n >= 0
-  claim are_digits(decimal(n)) and value_of_digits(decimal(n), 10) == n
-
-  decimal_back(n)
-}
-
 proof fn unsigned_whole(digits: [u8]) {
   require are_digits(digits)
   claim unsigned_value(digits) == over(value_of_digits(digits, 10), 1)
@@ -17,14 +10,11 @@ proof fn unsigned_ratio(above: [u8], below: [u8]) {
   require are_digits(above), are_digits(below), value_of_digits(below, 10) > 0
   claim unsigned_value(above + "/" + below)
     == over(value_of_digits(above, 10), value_of_digits(below, 10))
-
-  prove (above + "/" + below).find('/') == above.size
 }
 
 pub proof fn whole_is_spelled(n: Int) {
   claim value_of(signed_decimal(n)) == over(n, 1)
 
-  decimal_is_digits(n.abs())
   unsigned_whole(decimal(n.abs()))
 }
 
@@ -33,8 +23,6 @@ pub proof fn ratio_is_spelled(numerator: Int, denominator: Int) {
   claim value_of(signed_decimal(numerator) + "/" + signed_decimal(denominator))
     == over(numerator, denominator)
 
-  decimal_is_digits(numerator.abs())
-  decimal_is_digits(denominator)
   unsigned_ratio(decimal(numerator.abs()), decimal(denominator))
 }
 
@@ -45,7 +33,6 @@ proof fn leading_zeros_add_nothing(zeros: [u8], digits: [u8]) {
 
   if digits.size > 0 {
     leading_zeros_add_nothing(zeros, digits[..digits.size - 1])
-    prove (zeros + digits)[..zeros.size + digits.size - 1] == zeros + digits[..digits.size - 1]
   } else if zeros.size > 0 {
     leading_zeros_add_nothing(zeros[..zeros.size - 1], digits)
   }
@@ -57,7 +44,6 @@ pub proof fn padding_keeps_value(n: Int, width: Int) {
   padded = decimal(n).pad_start(width, '0')
   claim are_digits(padded) and value_of_digits(padded, 10) == n
 
-  decimal_is_digits(n)
   leading_zeros_add_nothing(repeated_byte('0', width - decimal(n).char_count()), decimal(n))
 }
 
@@ -65,9 +51,6 @@ proof fn unsigned_decimal(whole: [u8], places: [u8]) {
   require are_digits(whole), are_digits(places)
   claim unsigned_value(whole + "." + places)
     == over(value_of_digits(whole + places, 10), power(10, places.size))
-
-  prove (whole + "." + places).find('/') is none
-  prove (whole + "." + places).find('.') == whole.size
 }
 
 // The digits up to `end`, with a point before those from `point` on, if there are any.
@@ -83,21 +66,11 @@ pub proof fn decimal_is_spelled(n: Int, digits: [u8], point: Int, end: Int) {
   require value_of_digits(digits[..end], 10) * power(10, digits.size - end) == n.abs()
   claim spells(pointed(n < 0, digits, point, end), over(n, power(10, digits.size - point)))
 
-  kept = value_of_digits(digits[..end], 10)
   if end == point {
     unsigned_whole(digits[..point])
   } else {
     unsigned_decimal(digits[..point], digits[point..end])
-    prove digits[..point] + digits[point..end] == digits[..end]
   }
 
-  prove unsigned_value(pointed(false, digits, point, end)) == over(kept, power(10, end - point))
-  prove value_of(pointed(n < 0, digits, point, end))
-    == over(if n < 0 { -kept } else { kept }, power(10, end - point))
   big.exponents_add(10, digits.size - end, end - point)
-}
-
-pub proof fn spells_any_equal(text: [u8], a: Ratio, b: Ratio) {
-  require a.equals(b)
-  claim if spells(text, a) { spells(text, b) }
 }

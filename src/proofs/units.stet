@@ -96,13 +96,6 @@ proof fn squares_on_grid(
   if taps.last() is some(tap) {
     last = taps.size - 1
     squares_on_grid(taps[..last], numerators[..last], denominator, nodes, steps)
-    add_over(
-      squares(taps[..last]),
-      tap.weight.times(tap.weight),
-      numerators[..last].sum(n => n * n),
-      numerators[last] * numerators[last],
-      denominator * denominator,
-    )
   }
 }
 
@@ -116,12 +109,10 @@ proof fn error_up_to_size(nodes: [Integer], steps: Int, order: Int, degree: Int)
   denominator = common_denominator(nodes).abs()
   error_on_grid(numerators, denominator, nodes, steps, order, degree)
   fornberg.column_on_power(nodes, order, factor, degree)
-  prove factor * common_denominator(nodes) == denominator * power(steps, order) > 0
   sum = power_sum(numerators, nodes, degree)
   scaled = denominator * power(steps, degree) * factorial(degree)
   prove scaled > 0
   excess = if degree == order { sum - scaled } else { sum }
-  prove (excess == 0) == (degree <= exact_degree(nodes, order))
   ratio.zero_is_zero(stencil_at(nodes, steps, order).error(degree), over(excess, scaled))
 }
 
