@@ -8,10 +8,10 @@
 ## Rules that always hold
 1. The exact weights differentiate every polynomial up to the stated degree without error.
 2. The integer weights total zero, so a tower at one temperature never shows a gradient.
-3. Among the tested subsets that are accurate enough, the one with the least noise gain is chosen.
+3. Every subset of the working sensors that has one of the printed sizes is tested. Among those that are accurate enough, the one with the least noise gain is chosen.
 4. A sensor that has failed is never used.
-5. Each integer weight fits the logger's word, and is less than one step from its exact weight.
-6. An accumulator of the printed width never overflows, whatever the sensors read.
+5. Each integer weight fits the logger's word, and is less than one step from its exact weight. They're never all zero.
+6. An accumulator of the printed width never overflows, whatever the sensors read, and no narrower one would do.
 
 ## Other rules
 - A tie in noise gain goes to fewer sensors, and then to those that were listed first.

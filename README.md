@@ -57,16 +57,41 @@ The million subsets of 20 sensors take about a second on four cores. With more s
 It exits with 1 if no tested subset is accurate enough, with 2 for an invalid argument, and with 3 if output was lost.
 
 ## What's proved
-- The exact weights differentiate every polynomial up to the stated degree without error. The claims are for whole coefficients on a grid of whole numbers, and any rational polynomial is a multiple of one of those. That each position lands exactly on the grid is checked on every run.
-- The integer weights total zero, so equal readings give zero. Each fits the word, and is less than one step from its exact weight.
-- An accumulator of the stated width holds every running total, whatever the samples are.
-- Of the tested subsets that were judged accurate enough, none has less noise gain than the winner. That also holds within each size, and without each sensor. A subset is judged so only if it reaches `--degree`. That's enough if it has more sensors than the derivative's order, and there's no `--max-error`.
-- The list of working sensors has no failed one, and the search offers only sensors from that list.
+The proofs start from the options that were parsed, and end at the numbers that are handed to the report. They cover the runs that finish without a panic.
+
+**The exact weights**
+- The reduced weights that are printed, at the positions that were given, differentiate every polynomial with rational coefficients up to the stated degree without error. The claims write the polynomial in powers of the distance from `--at`.
+- The leading error and the noise gain are those of these weights, before they're rounded for printing. The stated degree is the highest if it's below the number of sensors, and otherwise it equals that number.
+
+**The choice**
+- Every subset of the working sensors that has one of the printed sizes is tested exactly once, and no other is. The two printed counts are right.
+- A tested subset is accepted if and only if it's exact up to `--degree` and within `--max-error`.
+- Of all those subsets, none that's accurate enough has less noise gain than the winner. A tie goes to fewer sensors, and then to those listed first. That also holds within each size, and without each chosen sensor. A subset's weights here are the ones that Fornberg's recurrence defines.
+- It says that none is accurate enough only if none of those subsets is.
+- The working sensors are just those whose position doesn't equal a `--failed` one. No failed position is in the chosen subset, or in either table of alternatives.
+- The search uses the positions and options that were given, and the defaults for `--at` and `--degree`. Before it starts, a layout is refused if and only if it has a repeated position, a `--failed` position with no sensor, or too few working sensors.
+
+**The integers**
+- They total zero, so equal readings give zero. Each fits the word, and is less than one step from its printed weight. The rounding errors are theirs.
+- The shift is the largest at which the exact weights fit. Some integer is at least 2^(bits - 2) - 1 in size, so they're never all zero.
+- An accumulator of the computed width holds every running total, whatever the samples are. Some samples would overflow one that's a bit narrower.
+
+**Text**
+- A decimal or a ratio is read as exactly the number that it spells. Each row of the weights' table spells its position, exact weight and integer.
+
+## What's checked on every run
+That each position lands exactly on the grid, and that reducing a fraction leaves no remainder. Otherwise the program panics, and prints no weights.
 
 ## What's only tested
-- That the search reaches every subset, applies `--max-error`, counts a subset under the right sizes and failures, and breaks ties properly. It's compared with a slow model that uses Lagrange's polynomials.
-- That the stated degree is the highest, the shift the largest and the accumulator the narrowest, and the values of the error terms.
-- Reading the arguments, matching `--failed` to a position, passing each step's result to the next, and printing, which includes reducing fractions. test/large.py checks the printed weights for 20, 40 and 60 sensors with Python's fractions.
+- That the program finishes without a panic.
+- That n sensors are never exact beyond degree n. The search relies on that to skip the sizes below the printed ones, and so does a stated degree of n.
+- The default for `--max-sensors`, and that `--failed` gives the very subset that was offered.
+- Which weights are rounded up, and that fractions are in lowest terms.
+- Splitting the command line into options, the figures that are rounded to four digits, the messages and exit codes, and the rest of the report, which includes putting each number in its place.
+
+src/search.tests compares the search with a slow model that uses Lagrange's polynomials. test/model.py compares the whole output on 1,000 small towers with a model in Python's fractions, and test/large.py checks towers of 20 to 60 sensors.
 
 ## The code
-src/fornberg.stet is the recurrence, and src/formula.stet gets a subset's weights, error and noise gain from it. src/search.stet walks the subsets, src/contest.stet keeps the winners, and src/fixed_point.stet makes the integers. The lemmas are in src/proofs/.
+src/fornberg.stet is the recurrence, and src/formula.stet gets a subset's weights, error and noise gain from it. src/search.stet walks the subsets, src/contest.stet keeps the winners, and src/fixed_point.stet makes the integers. src/answer.stet gathers the numbers that src/report.stet prints.
+
+To review the claims, start with those on `Answer` and on `solve` in src/main.stet. Their terms are defined in src/ratio.stet, src/stencil.stet and src/numeral.stet, which never run. The lemmas are in src/proofs/.
