@@ -76,6 +76,15 @@ test "the accuracy that's asked for decides which sensors are chosen" with scena
   })
 }
 
+test "the default tests every size if that makes few subsets, even above 20 sensors"
+    with scenarios {
+  tower = List.filled_by(21, i => "{i * i}").join(" ")
+  with_tool(() => {
+    expect run_command("{tower} --degree 18 --max-error 0").stdout
+      .contains("Tested 1,562 subsets of 18 to 21 sensors")
+  })
+}
+
 test "--max-error limits the error's size exactly, whatever its sign" with scenarios {
   tower = "0 1 2 -d 2 --degree 2 --at {each(0, 2)}"  // The error is 1 at 0, and -1 at 2.
   with_tool(() => {
