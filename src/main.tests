@@ -1,5 +1,6 @@
 // These tests run the real main on a simulated machine.
 import server/scenarios { CommandResult, run_command }
+import ./helpers { LowOrder, number }
 
 fn with_tool(scene: fn()) { scenarios.run(main, autostart: false, scene) }
 
@@ -156,4 +157,40 @@ test "an invalid argument is named" with scenarios {
     expect_invalid("1 2 --weight-bits 2", "--weight-bits")
     expect_invalid("1 2 --sample-bits 65", "--sample-bits")
   })
+}
+
+type TowerSize = Int where 4 <= it <= 60
+
+// Counts the subsets that have `fewest` to `most` of the sensors, by Pascal's triangle.
+fn count_subsets(sensors: TowerSize, fewest: Int, most: Int) -> Int {
+  var row: List<Int> = [1]
+  for n in 1..=sensors {
+    row = List.filled_by(n + 1, k => if 0 < k < n { row[k - 1] + row[k] } else { 1 })
+  }
+
+  row[min(fewest, most + 1)..most + 1].sum()
+}
+
+test "the default tests as many sizes as a million subsets allow" (
+  sensors: TowerSize,
+  derivative: LowOrder,
+  extra_degrees: u8,
+) {
+  degree = derivative + extra_degrees % sensors
+  positions = List.filled_by(sensors, i => number("{i}"))
+  options = Options {
+    positions,
+    at: none,
+    derivative,
+    degree,
+    max_error: none,
+    max_sensors: none,
+    failed: [],
+  }
+
+  (fewest, most) = (max(derivative + 1, degree), plan(options).max_sensors)
+
+  expect most >= min(degree + 1, sensors)
+  expect most <= degree + 1 or count_subsets(sensors, fewest, most) <= 1 << 20
+  expect most == sensors or count_subsets(sensors, fewest, most + 1) > 1 << 20
 }
