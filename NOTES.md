@@ -18,7 +18,7 @@
 - Sensors are printed in the order given. Two at the same position are refused, and so is a `--failed` position that has no sensor.
 - `--at` may be outside the sensors.
 - The defaults for `--at` and `--max-sensors` count failed sensors too, so `--failed` gives the very subset that was offered for that failure.
-- The default `--max-sensors` is never below the degree plus 1, even if that makes far more than a million subsets.
+- The default `--max-sensors` is the largest that keeps the tested subsets within 2^20, but is never below the degree plus 1.
 - The scale is a power of two: the largest at which no exact weight exceeds 2^(bits - 1) - 1 in size. Large weights are scaled down.
 - Weights are rounded down, and then those with the largest remainders are rounded up until the total is zero, the first listed on a tie. So equal exact weights may get integers that differ by 1.
 - The accumulator's width covers the sum of products. A scale that multiplies that sum afterward needs more bits.

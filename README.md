@@ -52,7 +52,7 @@ Positions are read exactly, as decimals or as ratios such as 10/3, and may come 
 | `--weight-bits N` | The width of the signed integer weights, from 3 to 64 | 16 |
 | `--sample-bits N` | The width of a reading, signed or unsigned, from 1 to 64 | 16 |
 
-The million subsets of 20 sensors take about a second on four cores. With more sensors, the default tests only the smaller subsets, about a million of them, and the output says which sizes.
+The million subsets of 20 sensors take about a second on four cores. With more sensors, the default tests as many of the smaller sizes as a million subsets allow, and the output says which. It always goes up to one more sensor than `--degree`, though, which can take far longer: 40 sensors at degree 8 have 350 million such subsets.
 
 It exits with 1 if no tested subset is accurate enough, with 2 for an invalid argument, and with 3 if output was lost.
 

@@ -167,7 +167,7 @@ fn plan(options: Options) -> Search {
 
   grid = Grid(positions, options.at else middle(positions))
   accuracy = Accuracy { degree: options.degree else (order + 1), max_error: options.max_error }
-  max_sensors = options.max_sensors else default_max_sensors(positions.size, accuracy.degree)
+  max_sensors = options.max_sensors else default_max_sensors(positions.size, order, accuracy)
   Search { grid, order, accuracy, working, max_sensors }
 }
 

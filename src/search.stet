@@ -1,8 +1,9 @@
 // Tests the subsets of the sensors, to find the quietest that are accurate enough.
+import big { Integer }
 import parallel
 import ./contest { Candidate, Category, Contest, is_quietest, wins_a_tie }
 import ./formula { Formula, Order, is_ascending, stencil_for }
-import ./fraction { Fraction }
+import ./fraction { Fraction, divide_exactly }
 import ./grid { Grid, are_distinct }
 import ./ratio
 import ./stencil { Stencil }
@@ -182,16 +183,15 @@ pub fn fewest_sensors(order: Order, accuracy: Accuracy) -> Int { max(order + 1, 
 const default_subsets = 1 << 20
 
 // Each sensor doubles the number of subsets. So unless the user chooses a size, this returns the
-// largest that keeps within `default_subsets`, or else the smallest that's sure to reach `degree`.
-pub fn default_max_sensors(sensor_count: Size, degree: Int) -> Size {
-  var subsets_of_size = 1, subsets = 1
-  for size in 0..sensor_count {
-    if subsets <= default_subsets {
-      subsets_of_size = subsets_of_size * (sensor_count - size) / (size + 1)
-      subsets += subsets_of_size
-    }
-
-    if subsets > default_subsets and size > degree { return size }
+// largest that keeps the tested ones within `default_subsets`, or else the smallest that's sure to
+// reach the degree.
+pub fn default_max_sensors(sensor_count: Size, order: Order, accuracy: Accuracy) -> Size {
+  var subsets_of_size = Integer.from_int(1), room = Integer.from_int(default_subsets)
+  for size in 1..=sensor_count {
+    subsets_of_size =
+      divide_exactly(subsets_of_size.mul_int(sensor_count - size + 1), Integer.from_int(size))
+    if size >= fewest_sensors(order, accuracy) { room = room.sub(subsets_of_size) }
+    if room.negative and size - 1 > accuracy.degree { return size - 1 }
   }
 
   sensor_count

@@ -41,11 +41,12 @@ def check_failure_above_twenty():
     command = [os.environ["PROGRAM"], *(str(n * n) for n in range(21)), "--degree", "9"]
     failed, *offer = subprocess.check_output(command, text=True).splitlines()[-1].split()
     output = subprocess.check_output([*command, "--failed", failed], text=True)
-    assert f"Tested {math.comb(20, 9) + math.comb(20, 10):,} subsets of 9 to 10" in output, output
+    tested = sum(math.comb(20, size) for size in (9, 10, 11))
+    assert f"Tested {tested:,} subsets of 9 to 11" in output, output
     assert [line.split()[0] for line in output.split("\n\n")[1].splitlines()[1:]] == offer[4:]
 
 
 check_failure_above_twenty()
 check(count=20, order=1, degree=2, tested=2**20 - 21)
 check(count=40, order=2, degree=4, tested=math.comb(40, 4) + math.comb(40, 5))
-check(count=60, order=7, degree=58, tested=math.comb(60, 58) + math.comb(60, 59))
+check(count=60, order=7, degree=58, tested=math.comb(60, 58) + math.comb(60, 59) + 1)
