@@ -50,6 +50,15 @@ test "weights that are too large for the word are scaled down" with scenarios {
   })
 }
 
+// On (x - 39)^4 / 4!, the exact weights are off by -120.4, and the integers by -211.4.
+test "the rounding error goes as far as the leading error's derivative" with scenarios {
+  with_tool(() => {
+    output = run_command("0.5 7.85 33.1 41.6 --at 39 --degree 3 --weight-bits 8").stdout
+    expect output.contains("Leading error    -120.4 f^(4)\n")
+    expect output.contains("0.03662 f^(1) - 0.7628 f^(2) + 9.678 f^(3) - 91.05 f^(4)\n")
+  })
+}
+
 test "a layout that has no weights is refused" with scenarios {
   too_few = refused(1, "a derivative needs more working sensors than its order")
   with_tool(() => {
