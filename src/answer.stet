@@ -95,9 +95,16 @@ pub type Answer {
   claim any integer in @fixed.integers {
     integer.value().abs() >= power(2, @logger.weight_bits - 2) - 1 >= 1
   }
-  claim @rounding_errors.size == @chosen.degree
+
+  // At each derivative up to the leading error's, the logger is off by the exact weights' error
+  // plus the rounding error.
+  claim @rounding_errors.size == @chosen.degree + 1
   claim every i, error in @rounding_errors {
-    error.value().equals(@chosen.with_weights(@fixed.values(), @search).error(i + 1))
+    error.value().equals(
+      @chosen.with_weights(@fixed.values(), @search)
+        .error(i + 1)
+        .minus(@chosen.with_weights(values(@weights), @search).error(i + 1))
+    )
   }
 
   // Each subset of the working sensors was tested once if it has one of these sizes, and else not.
