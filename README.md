@@ -18,7 +18,7 @@ For the gradient at 20 m on a tower with seven sensors:
     Leading error    29.33 f^(3)
     Noise gain       0.002582
     Fixed point      sum(integer * sample) / 2^19
-    Rounding error   2.995e-5 f^(1) - 2.923e-5 f^(2)
+    Rounding error   2.995e-5 f^(1) - 2.923e-5 f^(2) + 0.001041 f^(3)
     Accumulator      28 bits, signed, for 16-bit weights and 12-bit samples
 
     Tested 120 subsets of 2 to 7 sensors, and found 79 accurate enough.
@@ -36,7 +36,7 @@ For the gradient at 20 m on a tower with seven sensors:
     7.85    0.01186     3       -156.2 f^(4)   2.3 16.2 33.1 41.6
     33.1    0.0147      3       124.8 f^(4)    0.5 7.85 24.75 41.6
 
-Here f^(3) is the third derivative of the measured profile, so the exact weights are off by about 29.33 times that, and using the integers adds the rounding error. The noise gain is the sum of the squares of the exact weights: multiply one sensor's variance by it to get the estimate's. The estimate is in the samples' unit per unit of position.
+Here f^(3) is the third derivative of the measured profile, so the exact weights are off by about 29.33 times that, and using the integers adds the rounding error. Both leave out the terms for higher derivatives. The noise gain is the sum of the squares of the exact weights: multiply one sensor's variance by it to get the estimate's. The estimate is in the samples' unit per unit of position.
 
 ## Options
 Positions are read exactly, as decimals or as ratios such as 10/3, and may come in any order.
@@ -72,7 +72,7 @@ The proofs start from the options that were parsed, and end at the numbers that 
 - The search uses the positions and options that were given, and the defaults for `--at` and `--degree`. Before it starts, a layout is refused if and only if it has a repeated position, a `--failed` position with no sensor, or too few working sensors.
 
 **The integers**
-- They total zero, so equal readings give zero. Each fits the word, and is less than one step from its printed weight. The rounding errors are theirs.
+- They total zero, so equal readings give zero. Each fits the word, and is less than one step from its printed weight. The rounding error is just what they add to the exact weights' error, at each derivative up to the leading error's.
 - The shift is the largest at which the exact weights fit. Some integer is at least 2^(bits - 2) - 1 in size, so they're never all zero.
 - An accumulator of the computed width holds every running total, whatever the samples are. Some samples would overflow one that's a bit narrower.
 

@@ -2,7 +2,7 @@
 import big { Integer, power }
 import ./contest { Category }
 import ./fixed_point { FixedPoint, Logger, is_near }
-import ./formula { Formula, is_ascending }
+import ./formula { Formula, Weights, is_ascending }
 import ./fraction { Fraction }
 import ./ratio { Ratio, over }
 import ./search { Search, Standings, fewest_sensors }
@@ -58,6 +58,11 @@ spec fn stands_for(integer: Integer, weight: Ratio, shift: Int) -> Bool {
   )
 }
 
+// Whether `error` is what using the rounded weights adds to the exact ones' error at this degree.
+spec fn is_added(error: Ratio, rounded: Stencil, exact: Stencil, degree: Int) -> Bool {
+  error.equals(rounded.error(degree).minus(exact.error(degree)))
+}
+
 pub type Answer {
   pub readonly search: Search,
   pub readonly standings: Standings,
@@ -66,7 +71,7 @@ pub type Answer {
   pub readonly weights: List<Fraction>,  // These are in lowest terms.
   pub readonly fixed: FixedPoint,
 
-  // The errors that the integers make, from degree 1 up to the last at which the weights make none.
+  // What the integers add to the weights' error, from degree 1 up to that of the leading error.
   pub readonly rounding_errors: List<Fraction>,
 
   // The sizes that were tested, and the winner at each of them.
@@ -100,10 +105,11 @@ pub type Answer {
   // plus the rounding error.
   claim @rounding_errors.size == @chosen.degree + 1
   claim every i, error in @rounding_errors {
-    error.value().equals(
-      @chosen.with_weights(@fixed.values(), @search)
-        .error(i + 1)
-        .minus(@chosen.with_weights(values(@weights), @search).error(i + 1))
+    is_added(
+      error.value(),
+      @chosen.with_weights(@fixed.values(), @search),
+      @chosen.with_weights(values(@weights), @search),
+      i + 1,
     )
   }
 
@@ -153,10 +159,18 @@ pub fn find(search: Search, logger: Logger) -> Answer? {
 
   rounded = fixed.weights()
   proof formula.is_at_its_positions(search.grid, rounded, values(chosen.positions), fixed.values())
-  rounding_errors = List.filled_by(chosen.degree, i => formula.error_term(rounded, i + 1))
-  spec printed = chosen.with_weights(fixed.values(), search)
-  prove every i, error in rounding_errors { error.value().equals(printed.error(i + 1)) } by {
-    is_error_of_match(error.value(), formula.stencil_with(rounded), printed, i + 1)
+  rounding_errors = find_rounding_errors(formula, rounded, exact, chosen.degree + 1)
+  spec integers = chosen.with_weights(fixed.values(), search)
+  spec reduced = chosen.with_weights(values(weights), search)
+  prove every i, error in rounding_errors { is_added(error.value(), integers, reduced, i + 1) } by {
+    is_added_to_match(
+      error.value(),
+      formula.stencil_with(rounded),
+      formula.stencil_with(exact),
+      integers,
+      reduced,
+      i + 1,
+    )
   }
 
   fewest = fewest_sensors(search.order, search.accuracy)
@@ -184,6 +198,29 @@ pub fn find(search: Search, logger: Logger) -> Answer? {
     by_size,
     fallbacks,
   }
+}
+
+fn find_rounding_errors(
+  formula: Formula,
+  rounded: Weights,
+  exact: Weights,
+  count: Size,
+) -> List<Fraction> {
+  claim result.size == count
+  claim every i, error in result {
+    is_added(error.value(), formula.stencil_with(rounded), formula.stencil_with(exact), i + 1)
+  }
+
+  List.filled_by(count, i => {
+    (total, own) = (formula.error_term(rounded, i + 1), formula.error_term(exact, i + 1))
+    proof ratio.equal_differences(
+      total.value(),
+      own.value(),
+      formula.stencil_with(rounded).error(i + 1),
+      formula.stencil_with(exact).error(i + 1),
+    )
+    total.sub(own)
+  })
 }
 
 fn summarize_best(search: Search, standings: Standings, category: Category) -> Summary? {

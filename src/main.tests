@@ -20,7 +20,7 @@ test "two sensors give the slope midway between them" with scenarios {
     Leading error    0.375 f^(3)
     Noise gain       0.2222
     Fixed point      sum(integer * sample) / 2^16
-    Rounding error   -1.526e-5 f^(1)
+    Rounding error   -1.526e-5 f^(1) - 5.722e-6 f^(3)
     Accumulator      32 bits, signed, for 16-bit weights and 16-bit samples
 
     Tested 1 subset of 2 sensors, and found 1 accurate enough.

@@ -53,6 +53,11 @@ pub proof fn equal_sums(a: Ratio, b: Ratio, c: Ratio, d: Ratio) {
   claim a.plus(b).equals(c.plus(d))
 }
 
+pub proof fn equal_differences(a: Ratio, b: Ratio, c: Ratio, d: Ratio) {
+  require a.equals(c), b.equals(d)
+  claim a.minus(b).equals(c.minus(d))
+}
+
 pub proof fn equal_products(a: Ratio, b: Ratio, c: Ratio, d: Ratio) {
   require a.equals(c), b.equals(d)
   claim a.times(b).equals(c.times(d))

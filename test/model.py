@@ -77,7 +77,8 @@ def expected(positions, failed, at, order, degree, limit, most, weight_bits, sam
     best = ranked[0]
     integers, shift = fixed_point(best.weights, weight_bits)
     rounded = [n / Fraction(2) ** shift for n in integers]
-    errors = [(best.error(rounded, k), k) for k in range(best.degree + 1)]
+    degrees = range(best.degree + 2)
+    errors = [(best.error(rounded, k) - best.error(best.weights, k), k) for k in degrees]
     rounding = " + ".join(f"{rough(e)} f^({k})" for e, k in errors if e).replace("+ -", "- ")
     width = (sum(n for n in integers if n > 0) * (2**sample_bits - 1)).bit_length() + 1
     widths = f"{weight_bits}-bit weights and {sample_bits}-bit samples"

@@ -8,6 +8,32 @@ proof fn is_error_of_match(error: Ratio, stencil: Stencil, printed: Stencil, deg
   stencil.has_same_error(printed, degree)
 }
 
+proof fn is_added_to_match(
+  error: Ratio,
+  rounded: Stencil,
+  exact: Stencil,
+  integers: Stencil,
+  reduced: Stencil,
+  degree: Int,
+) {
+  require rounded.matches(integers), exact.matches(reduced), is_added(error, rounded, exact, degree)
+  claim is_added(error, integers, reduced, degree)
+
+  rounded.has_same_error(integers, degree)
+  exact.has_same_error(reduced, degree)
+  ratio.equal_differences(
+    rounded.error(degree),
+    exact.error(degree),
+    integers.error(degree),
+    reduced.error(degree),
+  )
+  ratio.equals_is_transitive(
+    error,
+    rounded.error(degree).minus(exact.error(degree)),
+    integers.error(degree).minus(reduced.error(degree)),
+  )
+}
+
 proof fn holds_for_match(summary: Summary, search: Search, printed: Stencil) {
   stencil = search.stencil(summary.sensors)
 
