@@ -142,9 +142,19 @@ test "a failed sensor is in no table, however its position is written" with scen
 test "accuracy that's out of reach is refused" with scenarios {
   with_tool(() => {
     expect run_command("0 1 --at 0") == refused(1, "no tested subset is exact to --degree 2")
-    expect run_command("0 1 2 3 4 --max-error 0.16 --max-sensors 3")
+    expect run_command("0 1 2 --max-error 0.16")
       == refused(1, "no tested subset is exact to --degree 2 and within --max-error")
     expect run_command("0 1 --degree {Int.max_value()}").exit_code == 1
+  })
+}
+
+test "a refusal says so if larger subsets weren't tested" with scenarios {
+  tower = List.filled_by(72, i => "{i * i}").join(" ")
+  reason = "no subset of up to 3 sensors is exact to --degree 2 and within --max-error"
+  refusal = refused(1, "{reason}; raise --max-sensors to test larger ones")
+  with_tool(() => {
+    expect run_command("0 1 2 3 4 --max-error 0.16 --max-sensors 3") == refusal
+    expect run_command("{tower} --max-error 0") == refusal
   })
 }
 
