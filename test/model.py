@@ -148,6 +148,12 @@ def check(seed):
     run = subprocess.run([os.environ["PROGRAM"], *arguments], capture_output=True, text=True)
     printed = [re.split("  +", line.strip()) for line in run.stdout.splitlines() if line]
     assert (run.returncode, printed) == ((0, lines) if lines else (1, [])), (arguments, lines, run)
+
+    # A refusal names the limit on sizes just when that left some subsets untested.
+    working = len(set(positions) - set(failed))
+    is_cut_short = not lines and most < working and order < working
+    assert (f"up to {most} sensors" in run.stderr) == is_cut_short, (arguments, run)
+    assert ("--max-sensors" in run.stderr) == is_cut_short, (arguments, run)
     return run.returncode
 
 
