@@ -54,7 +54,7 @@ Positions are read exactly, as decimals or as ratios such as 10/3, and may come 
 
 The million subsets of 20 sensors take about a second on four cores. With more sensors, the default tests as many of the smaller sizes as a million subsets allow, and the output says which. It always goes up to one more sensor than `--degree`, though, which can take far longer: 40 sensors at degree 8 have 350 million such subsets.
 
-It exits with 1 if no tested subset is accurate enough, with 2 for an invalid argument, and with 3 if output was lost.
+It exits with 1 if no tested subset is accurate enough, and then says if there are larger ones that it didn't test. It exits with 2 for an invalid argument, and with 3 if output was lost.
 
 ## What's proved
 The proofs start from the options that were parsed, and end at the numbers that are handed to the report. They cover the runs that finish without a panic.

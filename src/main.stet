@@ -46,6 +46,7 @@ type Refusal =
   | no_such_sensor(Fraction)
   | too_few_sensors
   | not_accurate(Accuracy)
+  | not_accurate_up_to(max_sensors: Int, Accuracy)  // Larger subsets weren't tested.
 
 Refusal is Shown {
   fn text(self) -> Text {
@@ -53,17 +54,31 @@ Refusal is Shown {
       :repeated_position(position) => "two sensors are at {position.decimal_or_ratio()}"
       :no_such_sensor(position) => "--failed: there's no sensor at {position.decimal_or_ratio()}"
       :too_few_sensors => "a derivative needs more working sensors than its order"
-      :not_accurate(accuracy) => {
-        error = if accuracy.max_error is none { "" } else { " and within --max-error" }
-        "no tested subset is exact to --degree {accuracy.degree}{error}"
+      :not_accurate(accuracy) => "no tested subset is {describe(accuracy)}"
+      :not_accurate_up_to(max_sensors, accuracy) => {
+        reason = "no subset of up to {max_sensors} sensors is {describe(accuracy)}"
+        "{reason}; raise --max-sensors to test larger ones"
       }
     }
   }
 }
 
+fn describe(accuracy: Accuracy) -> Text {
+  error = if accuracy.max_error is none { "" } else { " and within --max-error" }
+  "exact to --degree {accuracy.degree}{error}"
+}
+
+fn found_nothing(search: Search) -> Refusal {
+  if search.max_sensors < search.working.size {
+    :not_accurate_up_to(search.max_sensors, search.accuracy)
+  } else {
+    :not_accurate(search.accuracy)
+  }
+}
+
 table Refusal.exit_code(self) -> u8 {
-  :too_few_sensors or :not_accurate(_)        => 1
-  :repeated_position(_) or :no_such_sensor(_) => 2
+  :too_few_sensors or :not_accurate(_) or :not_accurate_up_to(_, _) => 1
+  :repeated_position(_) or :no_such_sensor(_)                       => 2
 }
 
 // Positions are matched by their values, however they were written.
@@ -213,12 +228,12 @@ fn solve(options: Options) -> Answer {
     options.allow_any_winner(result.search, winner, :without(result.chosen.sensors[i]))
   }
 
-  // Workable options are refused only if no subset at all is accurate enough.
+  // Workable options are refused only if no subset of the tested sizes is accurate enough.
   claim if plan(options) returns search { succeeds or search.is_best(none, :overall) }
 
   search = plan(options)
   logger = Logger { weight_bits: options.weight_bits, sample_bits: options.sample_bits }
-  answer.find(search, logger) else fail Refusal.not_accurate(search.accuracy)
+  answer.find(search, logger) else fail found_nothing(search)
 }
 
 fn main() -> u8 {
