@@ -5,6 +5,7 @@ The yardstick is the processor time for one subset of an 18-sensor tower. Those 
 average, so a subset of two or three has to cost less, on any machine and any tower.
 """
 import os
+import random
 import re
 import resource
 import subprocess
@@ -32,3 +33,8 @@ def check(eighths, *options):
 
 
 check(range(300))
+
+# The order decides how often the winners change during the search.
+heights = random.Random(1).sample(range(8000), 800)
+for order in heights, sorted(heights), sorted(heights, reverse=True):
+    check(order, "--degree", "1")
