@@ -1,4 +1,4 @@
-// Keeps the quietest subset of sensors in one category.
+// Keeps the quietest subset of sensors in each category.
 import ./fraction { Fraction }
 
 // A subset that's accurate enough.
@@ -29,16 +29,6 @@ proof fn as_good_is_transitive(a: Candidate, b: Candidate, c: Candidate) {
   claim if a.is_as_good_as(b) and b.is_as_good_as(c) { a.is_as_good_as(c) }
 }
 
-fn Category.admits(self, candidate: Candidate) -> Bool {
-  claim result == @includes(candidate.sensors)
-
-  match self {
-    :overall => true
-    :of_size(size) => candidate.sensors.size == size
-    :without(sensor) => not candidate.sensors.has(sensor)
-  }
-}
-
 // A tie goes to fewer sensors, and then to those that were listed first, so the winner doesn't
 // depend on the order of the search.
 fn Candidate.beats(self, other: Candidate) -> Bool {
@@ -50,12 +40,21 @@ fn Candidate.beats(self, other: Candidate) -> Bool {
   @sensors < other.sensors
 }
 
+// Losing a sensor only matters if the overall winner uses it, so no other needs a fallback. That
+// keeps the work on a candidate the same, however many sensors the tower has.
 pub type Contest {
-  pub readonly category: Category,
-  pub readonly winner: Candidate? = none,
   pub readonly entrants: ProofOnly<List<Candidate>> = proof_only([]),
+  overall: Candidate? = none,
+  by_size: List<Candidate?>,
+  fallbacks: List<Candidate?> = [],  // The winner without each of the overall winner's sensors.
 }
-  claim is_quietest(@winner, @category, @entrants)
+  claim is_quietest(@overall, :overall, @entrants)
+  claim every size, winner in @by_size { is_quietest(winner, :of_size(size), @entrants) }
+  claim if @overall is some(leader) {
+    @fallbacks.size == leader.sensors.size and every i, winner in @fallbacks {
+      is_quietest(winner, :without(leader.sensors[i]), @entrants)
+    }
+  }
 
 // Whether `winner` is one of the category's candidates, and none of them has less noise gain or
 // would win a tie with it. It may only be none if the category has no candidates.
@@ -67,21 +66,57 @@ pub spec fn is_quietest(winner: Candidate?, category: Category, candidates: [Can
   }
 }
 
-pub fn Contest.new(category: Category) -> Contest { Contest { category } }
+pub fn Contest.new(sensor_count: Size) -> Contest {
+  claim result.entrants.size == 0
 
-pub fn Contest.enter(edit self, candidate: Candidate) {
-  claim @entrants == old @entrants + [candidate] and @category == old @category
-
-  @entrants = proof_only(@entrants + [candidate])
-  if @category.admits(candidate) { keep_better(edit @winner, candidate) }
+  Contest { by_size: List.filled(sensor_count + 1, none) }
 }
 
-pub fn Contest.merge(edit self, other: Contest) {
-  require other.category == @category
-  claim @entrants == old @entrants + other.entrants and @category == old @category
+// Returns none if no entrant is in the category.
+pub fn Contest.winner(self, category: Category) -> Candidate? {
+  claim is_quietest(result, category, @entrants)
 
-  @entrants = proof_only(@entrants + other.entrants)
-  if other.winner is some(rival) { keep_better(edit @winner, rival) }
+  match category {
+    :overall => @overall
+    :of_size(size) => @by_size[size]
+    :without(lost) => {
+      leader = try @overall
+      if leader.sensors.find(lost) is some(i) { @fallbacks[i] } else { leader }
+    }
+  }
+}
+
+pub fn Contest.enter(edit self, candidate: Candidate) {
+  claim @entrants == old @entrants + [candidate]
+
+  if @overall is some(leader) and not candidate.beats(leader) {
+    for i, lost in leader.sensors {
+      if not candidate.sensors.has(lost) { keep_better(edit @fallbacks[i], candidate) }
+    }
+  } else {
+    @fallbacks = candidate.sensors.map(lost => @winner(:without(lost)))
+    @overall = candidate
+  }
+
+  keep_better(edit @by_size[candidate.sensors.size], candidate)
+  @entrants = proof_only(@entrants + [candidate])
+}
+
+pub fn Contest.merged(self, other: Contest) -> Contest {
+  claim result.entrants == @entrants + other.entrants
+
+  overall = @joint_winner(other, :overall)
+  by_size = List.filled_by(@by_size.size, size => @joint_winner(other, :of_size(size)))
+  fallbacks = (overall?.sensors else []).map(lost => @joint_winner(other, :without(lost)))
+  Contest { entrants: proof_only(@entrants + other.entrants), overall, by_size, fallbacks }
+}
+
+fn Contest.joint_winner(self, other: Contest, category: Category) -> Candidate? {
+  claim is_quietest(result, category, @entrants + other.entrants)
+
+  var winner = @winner(category)
+  if other.winner(category) is some(rival) { keep_better(edit winner, rival) }
+  winner
 }
 
 fn keep_better(edit winner: Candidate?, rival: Candidate) {

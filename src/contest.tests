@@ -9,9 +9,9 @@ fn winner_of(category: Category, is_reversed: Bool) -> Text {
   ]
 
   if is_reversed { candidates.reverse() }
-  var contest = Contest(category)
+  var contest = Contest(4)
   for candidate in candidates { contest.enter(candidate) }
-  if contest.winner is some(winner) { "{winner.sensors}" } else { "none" }
+  if contest.winner(category) is some(winner) { "{winner.sensors}" } else { "none" }
 }
 
 test "the least gain wins, then the fewest sensors, then the first listed" {

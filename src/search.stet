@@ -1,6 +1,5 @@
 // Tests the subsets of the sensors, to find the quietest that are accurate enough.
 import big { Integer }
-import parallel
 import ./contest { Candidate, Category, Contest, is_quietest, wins_a_tie }
 import ./formula { Formula, Order, is_ascending, stencil_for }
 import ./fraction { Fraction, divide_exactly }
@@ -113,31 +112,19 @@ pub type Standings {
   pub readonly accurate_count: Int = 0,
   pub readonly tested: ProofOnly<List<List<Size>>> = proof_only([]),
   pub readonly accurate: ProofOnly<List<Candidate>> = proof_only([]),
-  contests: List<Contest>,
+  contest: Contest,
 }
   claim @tested.size == @tested_count
   claim every subset in @tested { subset.size <= Size.max_items() }
 
-  // Every tested subset that was accurate enough has been entered in every contest.
+  // Every tested subset that was accurate enough has been entered in the contest.
   claim @accurate.size == @accurate_count
-  claim every contest in @contests { contest.entrants == @accurate }
+  claim @contest.entrants == @accurate
 
 fn Standings.new(sensor_count: Size) -> Standings {
   claim result.accurate.size == 0 and result.tested.size == 0
 
-  var contests: List<Contest> = [Contest(:overall)]
-  for size in 1..=sensor_count { contests.push(Contest(:of_size(size))) }
-  for sensor in 0..sensor_count { contests.push(Contest(:without(sensor))) }
-  Standings { contests }
-}
-
-// Returns none if no tested subset in the category was accurate enough.
-fn Standings.winner(self, category: Category) -> Candidate? {
-  claim is_quietest(result, category, @accurate)
-
-  contest = @contests.first_where(contest => contest.category == category)
-    else panic("there's a contest for each size and each sensor")
-  contest.winner
+  Standings { contest: Contest(sensor_count) }
 }
 
 fn Search.judge(self, formula: Formula, edit standings: Standings) {
@@ -160,8 +147,7 @@ fn Search.judge(self, formula: Formula, edit standings: Standings) {
   standings.accurate_count += 1
   candidate = Candidate { sensors: formula.sensors, noise_gain: formula.noise_gain() }
   prove @has_true_gain(candidate) by { unfold @has_true_gain(candidate) }
-  for i in 0..standings.contests.size { standings.contests[i].enter(candidate) }
-
+  standings.contest.enter(candidate)
   standings.accurate = proof_only(standings.accurate + [candidate])
 }
 
@@ -170,8 +156,7 @@ fn Standings.merge(edit self, other: Standings) {
 
   @tested_count += other.tested_count
   @accurate_count += other.accurate_count
-  for i in 0..@contests.size { @contests[i].merge(other.contests[i]) }
-
+  @contest = @contest.merged(other.contest)
   @tested = proof_only(@tested + other.tested)
   @accurate = proof_only(@accurate + other.accurate)
 }
@@ -214,7 +199,13 @@ pub fn Search.run(self) -> Standings {
   split = min(@working.size / 2, max_split_sensors)
   firsts = subsets_of(@working[..split])
   spare = @working[split..]
-  parts = parallel.map(firsts, first => @run_part(first, spare))
+  var parts = List.filled(firsts.size, Standings(0))
+  parts.parallel_each((at, edit part) => {
+    invariant every i in 0..at { @is_part(parts[i], firsts[i], spare) }
+
+    part = @run_part(firsts[at], spare)
+  })
+
   var standings = Standings(@grid.nodes.size)
   for done, part in parts {
     invariant every subset: List<Size> {
@@ -248,7 +239,7 @@ pub fn Search.best(self, standings: Standings, category: Category) -> List<Size>
   proved require @is_finished(standings)
   claim @is_best(result, category)
 
-  winner = standings.winner(category)
+  winner = standings.contest.winner(category)
   proof @winner_is_best(standings, winner, category)
   winner?.sensors
 }
@@ -267,11 +258,7 @@ fn subsets_of(sensors: [Size]) -> List<List<Size>> {
 
 // Tests the subsets that have all of `first`, and any of `spare`.
 fn Search.run_part(self, first: [Size], spare: [Size]) -> Standings {
-  claim @is_on_track(result)
-  claim every subset: List<Size> {
-    result.tested.count_of(subset)
-      == if @has_tested_size(subset) { ways(subset, first, spare) } else { 0 }
-  }
+  claim @is_part(result, first, spare)
 
   fewest = fewest_sensors(@order, @accuracy)
   var standings = Standings(@grid.nodes.size)

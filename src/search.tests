@@ -72,11 +72,11 @@ fn expect_matches_model(search: Search) {
   standings = search.run()
   ranked = model_candidates(search)
   expect standings.accurate_count == ranked.size
-  expect shown(standings.winner(:overall)) == shown(ranked.first())
+  expect shown(standings.contest.winner(:overall)) == shown(ranked.first())
   for i in 0..search.grid.nodes.size {
-    expect shown(standings.winner(:of_size(i + 1)))
+    expect shown(standings.contest.winner(:of_size(i + 1)))
       == shown(ranked.first_where(candidate => candidate.sensors.size == i + 1))
-    expect shown(standings.winner(:without(i)))
+    expect shown(standings.contest.winner(:without(i)))
       == shown(ranked.first_where(candidate => not candidate.sensors.has(i)))
   }
 }

@@ -79,6 +79,15 @@ spec fn Search.is_on_track(self, standings: Standings) -> Bool {
   }
 }
 
+// Whether the standings are those of the subsets that have all of `first`, and any of `spare`.
+spec fn Search.is_part(self, standings: Standings, first: [Size], spare: [Size]) -> Bool {
+  opaque
+  @is_on_track(standings) and every subset: List<Size> {
+    standings.tested.count_of(subset)
+      == if @has_tested_size(subset) { ways(subset, first, spare) } else { 0 }
+  }
+}
+
 proof fn Search.merge_stays_on_track(self, first: Standings, second: Standings, both: Standings) {
   require @is_on_track(first), @is_on_track(second)
   require both.tested == first.tested + second.tested,
