@@ -4,6 +4,10 @@
 - **What is "sufficient accuracy"?** Taken to mean exact for every polynomial up to a degree that the user gives, with an optional limit on the error one degree higher. Without that limit, the least noise usually comes from sensors that are far apart, which may smooth over a sharp change in the canopy.
 - **What is "noise gain"?** Taken to be the sum of the squares of the exact weights, which suits sensors whose noise is independent and equally large.
 - **Is derivative 0 wanted?** Its weights total one and not zero, so it's refused.
+- **Should a very long search need asking for?** The default always reaches the degree plus 1, and prints nothing until it's done. 40 sensors at `--degree 8` take minutes, and 60 at `--degree 10` would take days. It could instead refuse above some count, unless `--max-sensors` is given.
+- **Should `--max-error` raise the default `--max-sensors`?** It doesn't, so from 72 sensors up a tight limit is refused, with a hint, though any 4 sensors meet it. Always going to the degree plus 2 would find an answer, but makes a search of hundreds of sensors about 100 times longer.
+- **Should the integers have to be accurate enough too?** Only the exact weights are judged, and the rounding error is just printed. So narrow words or close sensors can take the logger past `--max-error`, or make a second derivative respond a little to the slope.
+- **Should numbers such as 1e-3 be read?** They're refused, although the report writes small errors that way.
 
 ## Rules that always hold
 1. The exact weights differentiate every polynomial up to the stated degree without error.
