@@ -213,6 +213,7 @@ pub fn Search.run(self) -> Standings {
         == if @has_tested_size(subset) { ways_from_any(subset, firsts[..done], spare) } else { 0 }
     }
 
+    // Each part judged its own subsets rightly, and merging keeps that.
     invariant @is_on_track(standings)
 
     spec before = standings
@@ -227,6 +228,7 @@ pub fn Search.run(self) -> Standings {
     only_one_way(subset, [], @working)
   }
 
+  // Now that every tested subset is covered, being on track means that all were judged rightly.
   prove every subset in standings.tested { @covers(subset) } by {
     @tested_is_covered(standings, subset)
   }

@@ -27,11 +27,6 @@ proof fn is_added_to_match(
     integers.error(degree),
     reduced.error(degree),
   )
-  ratio.equals_is_transitive(
-    error,
-    rounded.error(degree).minus(exact.error(degree)),
-    integers.error(degree).minus(reduced.error(degree)),
-  )
 }
 
 proof fn holds_for_match(summary: Summary, search: Search, printed: Stencil) {
