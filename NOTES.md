@@ -1,13 +1,7 @@
 # Notes
 
 ## Open questions
-- **What is "sufficient accuracy"?** Taken to mean exact for every polynomial up to a degree that the user gives, with an optional limit on the error one degree higher. Without that limit, the least noise usually comes from sensors that are far apart, which may smooth over a sharp change in the canopy.
-- **What is "noise gain"?** Taken to be the sum of the squares of the exact weights, which suits sensors whose noise is independent and equally large.
-- **Is derivative 0 wanted?** Its weights total one and not zero, so it's refused.
 - **Should a very long search need asking for?** The default always reaches the degree plus 1, and prints nothing until it's done. 40 sensors at `--degree 8` take minutes, and 60 at `--degree 10` would take days. It could instead refuse above some count, unless `--max-sensors` is given.
-- **Should `--max-error` raise the default `--max-sensors`?** It doesn't, so from 72 sensors up a tight limit is refused, with a hint, though any 4 sensors meet it. Always going to the degree plus 2 would find an answer, but makes a search of hundreds of sensors about 100 times longer.
-- **Should the integers have to be accurate enough too?** Only the exact weights are judged, and the rounding error is just printed. So narrow words or close sensors can take the logger past `--max-error`, or make a second derivative respond a little to the slope.
-- **Should numbers such as 1e-3 be read?** They're refused, although the report writes small errors that way.
 
 ## Rules that always hold
 1. The exact weights differentiate every polynomial up to the stated degree without error.
@@ -16,13 +10,17 @@
 4. A sensor that has failed is never used.
 5. Each integer weight fits the logger's word, and is less than one step from its exact weight. They're never all zero.
 6. An accumulator of the printed width never overflows, whatever the sensors read, and no narrower one would do.
+7. A number is read as exactly the value that it spells, however it's written.
 
 ## Other rules
+- Accuracy is `--degree` with `--max-error`, judged on the exact weights alone. The integers' error is only printed, so narrow words or close sensors can take the logger past `--max-error`.
+- Derivative 0 is refused.
+- An exponent is judged by its value, so it may have any number of leading zeros, and `0e1000` is refused.
 - A tie in noise gain goes to fewer sensors, and then to those that were listed first.
 - Sensors are printed in the order given. Two at the same position are refused, and so is a `--failed` position that has no sensor.
 - `--at` may be outside the sensors.
 - The defaults for `--at` and `--max-sensors` count failed sensors too, so `--failed` gives the very subset that was offered for that failure.
-- The default `--max-sensors` is the largest that keeps the tested subsets within 2^20, but is never below the degree plus 1.
+- The default `--max-sensors` is the largest that keeps the tested subsets within 2^20, but is never below the degree plus 1. `--max-error` doesn't raise it.
 - The scale is a power of two: the largest at which no exact weight exceeds 2^(bits - 1) - 1 in size. Large weights are scaled down.
 - Weights are rounded down, and then those with the largest remainders are rounded up until the total is zero, the first listed on a tie. So equal exact weights may get integers that differ by 1.
 - The accumulator's width covers the sum of products. A scale that multiplies that sum afterward needs more bits.
