@@ -158,6 +158,18 @@ test "a refusal says so if larger subsets weren't tested" with scenarios {
   })
 }
 
+fn evenly_spaced(sensors: Size) -> Text { List.filled_by(sensors, i => "{i + 1}").join(" ") }
+
+fn too_long(subsets: Str, max_sensors: Int) -> CommandResult {
+  refused(2, "this would test {subsets} subsets; give --max-sensors {max_sensors} to go ahead")
+}
+
+test "a default search that would take days is refused" with scenarios {
+  with_tool(() => {
+    expect run_command("{evenly_spaced(60)} --degree 10") == too_long("418,094,152,866", 11)
+  })
+}
+
 fn expect_invalid(arguments: Str, message: Str) {
   outcome = run_command(arguments)
   expect outcome.exit_code == 2 and outcome.stdout == ""
