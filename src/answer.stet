@@ -83,6 +83,7 @@ pub type Answer {
   pub readonly fallbacks: List<Summary?>,
 }
   claim @search.is_finished(@standings) and @chosen.is_best(@search, :overall)
+  claim @standings.tested_count == @search.length()
 
   // These very weights, at the positions that were given, are exact up to the stated degree, have
   // the stated error and noise gain, and are as accurate as was asked.
@@ -133,6 +134,8 @@ pub fn find(search: Search, logger: Logger) -> Answer? {
   } else {
     search.is_best(none, :overall)
   }
+
+  claim before Search.run(started) { started == search }
 
   standings = search.run()
   chosen = try summarize_best(search, standings, :overall)

@@ -236,6 +236,12 @@ fn solve(options: Options) -> Answer {
   answer.find(search, logger) else fail found_nothing(search)
 }
 
+// No search of more than 100,000,000 subsets starts, unless the command line has --max-sensors.
+claim before Search.run(search) {
+  search.length() <= 100_000_000
+    or any cli.read<Options>(_, _, _, _, _) returned options { options.max_sensors is not none }
+}
+
 fn main() -> u8 {
   options = cli.read<Options>("weights") catch e { return cli.report(e) }
   solution = solve(options) catch refusal {

@@ -7,7 +7,7 @@ import ./grid { Grid, are_distinct }
 import ./ratio
 import ./stencil { Stencil }
 
-part proofs/coverage, proofs/choice
+part proofs/coverage, proofs/counting, proofs/choice
 
 pub type ErrorLimit = Fraction where not it.numerator.negative, "can't be negative"
 
@@ -58,6 +58,17 @@ spec fn Search.has_tested_size(self, subset: [Size]) -> Bool {
 // Whether the search has to test this subset.
 pub spec fn Search.covers(self, subset: [Size]) -> Bool {
   is_ascending(subset) and @all_work(subset) and @has_tested_size(subset)
+}
+
+// How many subsets of the sensors have `fewest` to `most` of them. Each has the last sensor or not.
+pub spec fn subset_count(sensors: Int, fewest: Int, most: Int) -> Int {
+  if sensors <= 0 { return one_if(fewest <= 0 <= most) }
+  subset_count(sensors - 1, fewest, most) + subset_count(sensors - 1, fewest - 1, most - 1)
+}
+
+// How many subsets the search has to test.
+pub spec fn Search.length(self) -> Int {
+  subset_count(@working.size, max(@order + 1, @accuracy.degree), @max_sensors)
 }
 
 pub spec fn Search.stencil(self, subset: [Size]) -> Stencil { stencil_for(@grid, @order, subset) }
@@ -192,6 +203,7 @@ pub spec fn Search.all_work(self, sensors: [Size]) -> Bool {
 pub fn Search.run(self) -> Standings {
   proved require @is_valid()
   claim @is_finished(result)
+  claim result.tested_count == @length() by { @tests_its_length(result) }
   claim every candidate in result.accurate { @all_work(candidate.sensors) } by {
     @candidate_is_covered(result, candidate)
   }

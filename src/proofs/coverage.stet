@@ -41,6 +41,8 @@ proof fn only_one_way(subset: [Size], start: [Size], spare: [Size]) {
 }
 
 spec fn all_subsets(sensors: [Size]) -> [List<Size>] {
+  claim every subset in result { subset.size <= sensors.size }
+
   sensor = sensors.last() else return [[]]
   fewer = all_subsets(sensors[..sensors.size - 1])
   fewer + fewer.map(subset => subset + [sensor])
