@@ -1,7 +1,7 @@
 # Notes
 
 ## Open questions
-- **Should a very long search need asking for?** The default always reaches the degree plus 1, and prints nothing until it's done. 40 sensors at `--degree 8` take minutes, and 60 at `--degree 10` would take days. It could instead refuse above some count, unless `--max-sensors` is given.
+None.
 
 ## Rules that always hold
 1. The exact weights differentiate every polynomial up to the stated degree without error.
@@ -11,6 +11,7 @@
 5. Each integer weight fits the logger's word, and is less than one step from its exact weight. They're never all zero.
 6. An accumulator of the printed width never overflows, whatever the sensors read, and no narrower one would do.
 7. A number is read as exactly the value that it spells, however it's written.
+8. Without `--max-sensors`, no search of more than 100,000,000 subsets is started. No smaller one is refused for its length, and with `--max-sensors` none is.
 
 ## Other rules
 - Accuracy is `--degree` with `--max-error`, judged on the exact weights alone. The integers' error is only printed, so narrow words or close sensors can take the logger past `--max-error`.
@@ -21,6 +22,7 @@
 - `--at` may be outside the sensors.
 - The defaults for `--at` and `--max-sensors` count failed sensors too, so `--failed` gives the very subset that was offered for that failure.
 - The default `--max-sensors` is the largest that keeps the tested subsets within 2^20, but is never below the degree plus 1. `--max-error` doesn't raise it.
+- A bad argument or layout is refused before a search's length is.
 - The scale is a power of two: the largest at which no exact weight exceeds 2^(bits - 1) - 1 in size. Large weights are scaled down.
 - Weights are rounded down, and then those with the largest remainders are rounded up until the total is zero, the first listed on a tie. So equal exact weights may get integers that differ by 1.
 - The accumulator's width covers the sum of products. A scale that multiplies that sum afterward needs more bits.

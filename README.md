@@ -52,9 +52,14 @@ Positions are read exactly, as decimals or as ratios such as 10/3, and may come 
 | `--weight-bits N` | The width of the signed integer weights, from 3 to 64 | 16 |
 | `--sample-bits N` | The width of a reading, signed or unsigned, from 1 to 64 | 16 |
 
-The million subsets of 20 sensors take about a second on four cores. With more sensors, the default tests as many of the smaller sizes as a million subsets allow, and the output says which. It always goes up to one more sensor than `--degree`, though, which can take far longer: 40 sensors at degree 8 have 350 million such subsets.
+The million subsets of 20 sensors take about a second on four cores. With more sensors, the default tests as many of the smaller sizes as a million subsets allow, and the output says which. It always goes up to one more sensor than `--degree`, though, which can take far longer. If that makes more than 100,000,000 subsets of the working sensors, it refuses to start:
 
-It exits with 1 if no tested subset is accurate enough, and then says if there are larger ones that it didn't test. It exits with 2 for an invalid argument, and with 3 if output was lost.
+    $ tmp/weights $(seq 60) --degree 10
+    weights: this would test 418,094,152,866 subsets; give --max-sensors 11 to go ahead
+
+With `--max-sensors`, no search is refused for its length.
+
+It exits with 1 if no tested subset is accurate enough, and then says if there are larger ones that it didn't test. It exits with 2 for an invalid argument or a default search that's too long, and with 3 if output was lost.
 
 ## What's proved
 The proofs start from the options that were parsed, and end at the numbers that are handed to the report. They cover the runs that finish without a panic.
@@ -70,6 +75,7 @@ The proofs start from the options that were parsed, and end at the numbers that 
 - It says that none is accurate enough only if none of those subsets is.
 - The working sensors are just those whose position doesn't equal a `--failed` one. No failed position is in the chosen subset, or in either table of alternatives.
 - The search uses the positions and options that were given, and the defaults for `--at` and `--degree`. Before it starts, a layout is refused if and only if it has a repeated position, a `--failed` position with no sensor, or too few working sensors.
+- Without `--max-sensors`, no search of more than 100,000,000 subsets starts. Only such a search is refused for its length, and only if its layout is valid. The refusal's count is exactly the number of subsets that would be tested with the `--max-sensors` that it offers.
 
 **The integers**
 - They total zero, so equal readings give zero. Each fits the word, and is less than one step from its printed weight. The rounding error is just what they add to the exact weights' error, at each derivative up to the leading error's.

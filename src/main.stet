@@ -1,4 +1,5 @@
 // weights POSITION... [OPTIONS]
+import big { Integer }
 import cli
 import io
 import system
@@ -10,7 +11,9 @@ import ./fraction { Fraction }
 import ./grid { Grid, are_distinct }
 import ./ratio { over }
 import ./report
-import ./search { Accuracy, ErrorLimit, Search, default_max_sensors }
+import ./search {
+  Accuracy, ErrorLimit, Search, default_max_sensors, fewest_sensors, count_subsets, subset_count,
+}
 
 // Derives exact weights that estimate a derivative from unevenly spaced sensors, and converts them
 // to small integers for a fixed-point logger.
@@ -45,6 +48,7 @@ type Refusal =
   | repeated_position(Fraction)
   | no_such_sensor(Fraction)
   | too_few_sensors
+  | too_long(subsets: Integer, max_sensors: Int)
   | not_accurate(Accuracy)
   | not_accurate_up_to(max_sensors: Int, Accuracy)  // Larger subsets weren't tested.
 
@@ -54,6 +58,10 @@ Refusal is Shown {
       :repeated_position(position) => "two sensors are at {position.decimal_or_ratio()}"
       :no_such_sensor(position) => "--failed: there's no sensor at {position.decimal_or_ratio()}"
       :too_few_sensors => "a derivative needs more working sensors than its order"
+      :too_long(subsets, max_sensors) => {
+        reason = "this would test {subsets.decimal().with_commas()} subsets"
+        "{reason}; give --max-sensors {max_sensors} to go ahead"
+      }
       :not_accurate(accuracy) => "no tested subset is {describe(accuracy)}"
       :not_accurate_up_to(max_sensors, accuracy) => {
         reason = "no subset of up to {max_sensors} sensors is {describe(accuracy)}"
@@ -78,7 +86,7 @@ fn found_nothing(search: Search) -> Refusal {
 
 table Refusal.exit_code(self) -> u8 {
   :too_few_sensors or :not_accurate(_) or :not_accurate_up_to(_, _) => 1
-  :repeated_position(_) or :no_such_sensor(_)                       => 2
+  :repeated_position(_) or :no_such_sensor(_) or :too_long(_, _)    => 2
 }
 
 // Positions are matched by their values, however they were written.
@@ -104,10 +112,19 @@ spec fn are_working(working: [Size], positions: [Fraction], failed: [Fraction]) 
   }) and every sensor, position in positions { is_among(position, failed) or working.has(sensor) }
 }
 
+spec fn Options.working_count(self) -> Int {
+  @positions.count(position => not is_among(position, @failed))
+}
+
 spec fn Options.are_workable(self) -> Bool {
   are_distinct(@positions)
     and (every position in @failed { is_among(position, @positions) })
-    and @positions.count(position => not is_among(position, @failed)) > @derivative
+    and @working_count() > @derivative
+}
+
+// How many subsets these options would test, with that --max-sensors.
+spec fn Options.search_length(self, max_sensors: Int) -> Int {
+  subset_count(@working_count(), max(@derivative + 1, @degree else 0), max_sensors)
 }
 
 spec fn Options.ask_for(self, search: Search) -> Bool {
@@ -165,11 +182,23 @@ fn working_sensors(positions: [Fraction], failed: [Fraction]) -> List<Size> {
   working
 }
 
+// A longer search would look like a hang, so it has to be asked for with --max-sensors.
+const max_unasked_subsets = 100_000_000
+
 // The defaults count the failed sensors too, so that --failed gives the very subset that was
 // offered for that failure.
 fn plan(options: Options) -> Search {
-  claim succeeds == options.are_workable()
+  claim (succeeds or fails :too_long(_, _)) == options.are_workable()
   claim if succeeds { options.ask_for(result) and result.is_valid() }
+  claim if succeeds { result.length() == options.search_length(result.max_sensors) }
+
+  // Only a default search is refused for its length, and just if it's over the limit.
+  claim if succeeds and options.max_sensors is none { result.length() <= 100_000_000 }
+  claim if fails :too_long(subsets, max_sensors) {
+    options.max_sensors is none
+      and default_max_sensors returned max_sensors
+      and subsets.value() == options.search_length(max_sensors) > 100_000_000
+  }
 
   positions = options.positions
   for i, position in positions {
@@ -180,9 +209,16 @@ fn plan(options: Options) -> Search {
   order = options.derivative
   if working.size <= order { fail Refusal.too_few_sensors }
 
-  grid = Grid(positions, options.at else middle(positions))
   accuracy = Accuracy { degree: options.degree else (order + 1), max_error: options.max_error }
   max_sensors = options.max_sensors else default_max_sensors(positions.size, order, accuracy)
+  if options.max_sensors is none {
+    subsets = count_subsets(working.size, fewest_sensors(order, accuracy), max_sensors)
+    if subsets.compare(Integer.from_int(max_unasked_subsets)) > 0 {
+      fail Refusal.too_long(subsets, max_sensors)
+    }
+  }
+
+  grid = Grid(positions, options.at else middle(positions))
   Search { grid, order, accuracy, working, max_sensors }
 }
 
@@ -228,7 +264,7 @@ fn solve(options: Options) -> Answer {
     options.allow_any_winner(result.search, winner, :without(result.chosen.sensors[i]))
   }
 
-  // Workable options are refused only if no subset of the tested sizes is accurate enough.
+  // A search that was planned is refused only if no subset of the tested sizes is accurate enough.
   claim if plan(options) returns search { succeeds or search.is_best(none, :overall) }
 
   search = plan(options)

@@ -170,6 +170,33 @@ test "a default search that would take days is refused" with scenarios {
   })
 }
 
+test "a search's length leaves out the failed sensors" with scenarios {
+  failures = List.filled_by(48, i => "--failed {i + 13}").join(" ")
+  with_tool(() => {
+    expect run_command("{evenly_spaced(845)} --failed 400") == too_long("100,201,790", 3)
+
+    output = run_command("{evenly_spaced(60)} --degree 10 {failures} --at 6").stdout
+    expect output.starts_with("Derivative 1 at 6, from 11 of 60 sensors\n")
+    expect output.contains("Tested 78 subsets of 10 to 11 sensors, and found 13 accurate enough.")
+  })
+}
+
+test "a search's length is exact, even if it doesn't fit in a word" with scenarios {
+  with_tool(() => {
+    expect run_command("{evenly_spaced(100)} --degree 50")
+      == too_long("199,804,427,433,372,226,016,001,220,056", 51)
+  })
+}
+
+test "a bad argument or layout is refused before a search's length" with scenarios {
+  tower = "{evenly_spaced(60)} --degree 10"
+  with_tool(() => {
+    expect run_command("{tower} 7") == refused(2, "two sensors are at 7")
+    expect run_command("{tower} --failed 0") == refused(2, "--failed: there's no sensor at 0")
+    expect_invalid("{tower} --weight-bits 2", "--weight-bits")
+  })
+}
+
 fn expect_invalid(arguments: Str, message: Str) {
   outcome = run_command(arguments)
   expect outcome.exit_code == 2 and outcome.stdout == ""
@@ -193,13 +220,31 @@ test "an invalid argument is named" with scenarios {
 type TowerSize = Int where 4 <= it <= 60
 
 // Counts the subsets that have `fewest` to `most` of the sensors, by Pascal's triangle.
-fn count_subsets(sensors: TowerSize, fewest: Int, most: Int) -> Int {
+fn count_by_pascal(sensors: Size, fewest: Int, most: Int) -> Int {
   var row: List<Int> = [1]
   for n in 1..=sensors {
     row = List.filled_by(n + 1, k => if 0 < k < n { row[k - 1] + row[k] } else { 1 })
   }
 
-  row[min(fewest, most + 1)..most + 1].sum()
+  end = min(most, sensors) + 1
+  row[min(fewest, end)..end].sum()
+}
+
+fn default_options(sensors: Size, derivative: Order, degree: Int) -> Options {
+  Options {
+    positions: List.filled_by(sensors, i => number("{i}")),
+    at: none,
+    derivative,
+    degree,
+    max_error: none,
+    max_sensors: none,
+    failed: [],
+  }
+}
+
+// Returns the largest size that the search would test, even if it's refused for its length.
+fn largest_size(options: Options) -> Int {
+  plan(options).max_sensors catch :too_long(_, max_sensors) { max_sensors }
 }
 
 test "the default tests as many sizes as a million subsets allow" (
@@ -208,20 +253,37 @@ test "the default tests as many sizes as a million subsets allow" (
   extra_degrees: u8,
 ) {
   degree = derivative + extra_degrees % sensors
-  positions = List.filled_by(sensors, i => number("{i}"))
-  options = Options {
-    positions,
-    at: none,
-    derivative,
-    degree,
-    max_error: none,
-    max_sensors: none,
-    failed: [],
-  }
-
-  (fewest, most) = (max(derivative + 1, degree), plan(options).max_sensors)
+  fewest = max(derivative + 1, degree)
+  most = largest_size(default_options(sensors, derivative, degree))
 
   expect most >= min(degree + 1, sensors)
-  expect most <= degree + 1 or count_subsets(sensors, fewest, most) <= 1 << 20
-  expect most == sensors or count_subsets(sensors, fewest, most + 1) > 1 << 20
+  expect most <= degree + 1 or count_by_pascal(sensors, fewest, most) <= 1 << 20
+  expect most == sensors or count_by_pascal(sensors, fewest, most + 1) > 1 << 20
+}
+
+test "just the default searches of over 100,000,000 subsets are refused, and can be asked for" (
+  sensors: TowerSize,
+  derivative: LowOrder,
+  extra_degrees: u8,
+  failures: u8,
+) {
+  degree = derivative + extra_degrees % sensors
+  whole_tower = default_options(sensors, derivative, degree)
+  failed = whole_tower.positions[..failures % (sensors - derivative)]
+  options = Options { ..whole_tower, failed }
+  most = largest_size(whole_tower)
+  subsets = count_by_pascal(sensors - failed.size, max(derivative + 1, degree), most)
+
+  asked_for = plan(Options { ..options, max_sensors: most })
+  if subsets > 100_000_000 {
+    expect plan(options) fails :too_long(count, size) and count.to_int() == subsets and size == most
+  } else {
+    expect plan(options) == asked_for
+  }
+}
+
+test "the longest default search is allowed" {
+  // These have 99,846,044 and 100,201,790 subsets.
+  expect plan(default_options(843, 1, 2)).max_sensors == 3
+  expect plan(default_options(844, 1, 2)) fails :too_long(_, 3)
 }

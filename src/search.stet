@@ -184,13 +184,43 @@ const default_subsets = 1 << 20
 pub fn default_max_sensors(sensor_count: Size, order: Order, accuracy: Accuracy) -> Size {
   var subsets_of_size = Integer.from_int(1), room = Integer.from_int(default_subsets)
   for size in 1..=sensor_count {
-    subsets_of_size =
-      divide_exactly(subsets_of_size.mul_int(sensor_count - size + 1), Integer.from_int(size))
+    subsets_of_size = next_binomial(subsets_of_size, sensor_count, size)
     if size >= fewest_sensors(order, accuracy) { room = room.sub(subsets_of_size) }
     if room.negative and size - 1 > accuracy.degree { return size - 1 }
   }
 
   sensor_count
+}
+
+// Counts the subsets without listing them. The count can be far too large for an Int.
+pub fn count_subsets(sensor_count: Size, fewest: Int, most: Int) -> Integer {
+  proved require fewest > 0 and most >= 0
+  claim result.value() == subset_count(sensor_count, fewest, most)
+
+  var subsets_of_size = Integer.from_int(1), total = Integer.from_int(0)
+  proof only_empty_subset(sensor_count, 0, 0)
+  proof only_empty_subset(sensor_count, fewest, 0)
+  for size in 1..min(most, sensor_count) + 1 {
+    invariant subsets_of_size.value() == binomial(sensor_count, size - 1)
+    invariant total.value() == subset_count(sensor_count, fewest, size - 1)
+
+    subsets_of_size = next_binomial(subsets_of_size, sensor_count, size)
+    if size >= fewest { total = total.add(subsets_of_size) }
+    proof add_one_size(sensor_count, fewest, size)
+  }
+
+  proof none_is_larger(sensor_count, fewest, most)
+  total
+}
+
+// Returns how many subsets have `size` sensors, given how many have one fewer.
+fn next_binomial(previous: Integer, sensor_count: Size, size: Size) -> Integer {
+  claim if previous.value() == binomial(sensor_count, size - 1) {
+    result.value() == binomial(sensor_count, size)
+  }
+
+  proof binomial_ratio(sensor_count, size)
+  divide_exactly(previous.mul_int(sensor_count - size + 1), Integer.from_int(size))
 }
 
 pub spec fn Search.all_work(self, sensors: [Size]) -> Bool {
