@@ -6,8 +6,10 @@ set -eu
 grep -qF 'Derivative 2 at 1, from 3 of 3 sensors' out
 
 if [ -w /dev/full ]; then
-  code=0
-  "$PROGRAM" 0 1 > /dev/full 2> err || code=$?
-  [ "$code" = 3 ]
-  grep -qF 'output was lost' err
+  for arguments in '0 1' --help -h; do
+    code=0
+    "$PROGRAM" $arguments > /dev/full 2> err || code=$?
+    [ "$code" = 3 ]
+    grep -qF 'output was lost' err
+  done
 fi
