@@ -59,7 +59,7 @@ The million subsets of 20 sensors take about a second on four cores. With more s
 
 With `--max-sensors`, no search is refused for its length.
 
-It exits with 1 if no tested subset is accurate enough, and then says if there are larger ones that it didn't test. It exits with 2 for an invalid argument or a default search that's too long, and with 3 if output was lost.
+It exits with 1 if no tested subset is accurate enough, and then says if there are larger ones that it didn't test. It exits with 2 for an invalid argument or a default search that's too long, and with 3 if output was lost, be it the report or the help.
 
 ## What's proved
 The proofs start from the options that were parsed, and end at the numbers that are handed to the report. They cover the runs that finish without a panic.
@@ -95,7 +95,7 @@ That each position lands exactly on the grid, and that reducing a fraction leave
 - Which weights are rounded up, and that fractions are in lowest terms.
 - Splitting the command line into options, the figures that are rounded to four digits, the messages and exit codes, and the rest of the report, which includes putting each number in its place.
 
-src/search.tests compares the search with a slow model that uses Lagrange's polynomials. test/model.py compares the whole output on 1,000 small towers with a model in Python's fractions, test/large.py checks towers of 20 to 60 sensors, and test/scaling.py checks that a subset costs no more on towers of hundreds.
+src/search.tests compares the search with a slow model that uses Lagrange's polynomials. test/model.py compares the whole output on 1,000 small towers with a model in Python's fractions, test/large.py checks towers of 20 to 60 sensors, test/lost_output.py checks the exit code when standard output can't be written, and test/scaling.py checks that a subset costs no more on towers of hundreds.
 
 ## The code
 src/fornberg.stet is the recurrence, and src/formula.stet gets a subset's weights, error and noise gain from it. src/search.stet walks the subsets, src/contest.stet keeps the winners, and src/fixed_point.stet makes the integers. src/answer.stet gathers the numbers that src/report.stet prints.

@@ -279,12 +279,20 @@ claim before Search.run(search) {
 }
 
 fn main() -> u8 {
-  options = cli.read<Options>("weights") catch e { return cli.report(e) }
+  options = cli.read<Options>("weights", prints_help: false) catch e {
+    if e.reason is :help { return print(e.help.map(line => "{line}\n").join("")) }
+    return cli.report(e)
+  }
+
   solution = solve(options) catch refusal {
     return io.report(refusal.exit_code(), "weights: {system.unquoted_line(refusal.text())}")
   }
 
-  output = report.describe(solution)
+  print(report.describe(solution))
+}
+
+// Returns the exit code.
+fn print(output: Str) -> u8 {
   io.with_stdout(add => add(output)) catch e {
     return io.report(3, "weights: output was lost: {e}")
   }

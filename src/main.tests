@@ -203,6 +203,15 @@ fn expect_invalid(arguments: Str, message: Str) {
   expect outcome.stderr.contains(message)
 }
 
+test "help goes to standard output" with scenarios {
+  with_tool(() => {
+    outcome = run_command(each("--help", "-h"))
+    expect outcome.exit_code == 0 and outcome.stderr == ""
+    expect outcome.stdout.starts_with("usage: weights [options] [POSITION...]\nDerives exact")
+    expect outcome.stdout.ends_with("\n  -h, --help\n")
+  })
+}
+
 test "an invalid argument is named" with scenarios {
   with_tool(() => {
     expect_invalid("1", "POSITION: give at least two")

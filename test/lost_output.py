@@ -8,7 +8,8 @@ import random
 import subprocess
 from collections import Counter
 
-WORDS = "0 1 2 7/2 -4 -0.5 x -h --help -hd2 -d2 --degree=9 --failed=1 --version --".split()
+POSITIONS = "0 1 2 7/2 -4 -0.5".split()
+OTHER_WORDS = "x -h --help -hd2 -d2 --degree=9 --failed=1 --version --".split()
 BROKEN_OUTPUTS = [">&-", "1</dev/null"] + [">/dev/full"] * os.path.exists("/dev/full")
 
 
@@ -19,7 +20,8 @@ def run(arguments, redirection=""):
 
 def check(seed):
     rng = random.Random(seed)
-    arguments = rng.sample(WORDS, rng.randint(0, 5))
+    arguments = rng.sample(POSITIONS, rng.randint(0, 4))
+    arguments += rng.sample(OTHER_WORDS, rng.randint(0, 2))
     usual = run(arguments)
     assert (usual.returncode == 0) == bool(usual.stdout) == (not usual.stderr), usual
 
