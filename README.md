@@ -39,7 +39,7 @@ For the gradient at 20 m on a tower with seven sensors:
 Here f^(3) is the third derivative of the measured profile, so the exact weights are off by about 29.33 times that, and using the integers adds the rounding error. Both leave out the terms for higher derivatives. The noise gain is the sum of the squares of the exact weights: multiply one sensor's variance by it to get the estimate's. The estimate is in the samples' unit per unit of position.
 
 ## Options
-Positions are read exactly, as decimals or as ratios such as 10/3, and may come in any order.
+Positions are read exactly, as decimals or as ratios such as 10/3, and may come in any order. A decimal, there or in an option, may end in an exponent from -999 to 999, as in 2.5e-1 or 1E3. A ratio or an N can't have one.
 
 | Option | Meaning | Default |
 |-|-|-|
@@ -83,7 +83,7 @@ The proofs start from the options that were parsed, and end at the numbers that 
 - An accumulator of the computed width holds every running total, whatever the samples are. Some samples would overflow one that's a bit narrower.
 
 **Text**
-- A decimal or a ratio is read as exactly the number that it spells. Each row of the weights' table spells its position, exact weight and integer.
+- A decimal, with any exponent, or a ratio is read as exactly the number that it spells. Any other text is refused, and so is an exponent beyond 999 either way. Each row of the weights' table spells its position, exact weight and integer.
 
 ## What's checked on every run
 That each position lands exactly on the grid, and that reducing a fraction leaves no remainder. Otherwise the program panics, and prints no weights.

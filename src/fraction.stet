@@ -1,7 +1,7 @@
 // Exact fractions of multiword integers, and how they're read and written.
 import big { Integer, Nat, bit_size, power }
 import system
-import ./numeral { spells, value_of }
+import ./numeral { spells, value_of, value_of_input }
 import ./ratio { Ratio, over }
 
 part proofs/ordering
@@ -118,8 +118,26 @@ pub Fraction is FromText {
   }
 }
 
-// Reads a whole number, a decimal or a ratio of whole numbers, each with an optional sign.
+type Exponent = Int where -999 <= it <= 999
+
+// Reads a whole number, a decimal or a ratio of whole numbers, each with an optional sign. Any but
+// a ratio may end in an exponent.
 pub fn parse(text: Str) -> Fraction? {
+  claim if result is some(number) {
+    value_of_input(text) == number.value()
+  } else {
+    value_of_input(text) is none
+  }
+
+  mark = text.bytes.find_where(c => c == 'e' or c == 'E') else return parse_plain(text)
+  significand = text[..mark]
+  if significand.has('/') { return none }
+  exponent = try Exponent.of(try text[mark + 1..].to_int())
+  (try parse_plain(significand)).times_ten_to(exponent)
+}
+
+// Reads a number that has no exponent.
+fn parse_plain(text: Str) -> Fraction? {
   claim if result is some(number) {
     value_of(text) == number.value()
   } else {

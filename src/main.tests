@@ -139,6 +139,20 @@ test "a failed sensor is in no table, however its position is written" with scen
   })
 }
 
+test "an exponent is read wherever a decimal is, and changes nothing that's printed"
+    with scenarios {
+  with_tool(() => {
+    tower = "-1.5e1 2.5e-1 785E-2 16.2e0 3e+1 --at 1e1 --failed 1/4"
+    expect chosen(tower) == "-15 7.85 30"
+    expect run_command(tower) == run_command("-15 0.25 7.85 16.2 30 --at 10 --failed 0.25")
+
+    // The error of these two sensors is just the limit.
+    expect chosen("0 0.03 0.06 0.09 0.12 --max-error 1.5e-4 --failed 6e-2") == "0.03 0.09"
+    expect run_command("0 0.25 1 2.5e-1") == refused(2, "two sensors are at 0.25")
+    expect chosen("-1e999 1e-999") == "-1{"0".repeat(999)} 0.{"0".repeat(998)}1"
+  })
+}
+
 test "accuracy that's out of reach is refused" with scenarios {
   with_tool(() => {
     expect run_command("0 1 --at 0") == refused(1, "no tested subset is exact to --degree 2")
@@ -217,6 +231,9 @@ test "an invalid argument is named" with scenarios {
     expect_invalid("1", "POSITION: give at least two")
     expect_invalid("1 2m", "has to be a number")
     expect_invalid("1 2 --at 1/0", "--at has to be a number")
+    expect_invalid("0 1 2 --at 1/2e1", "--at has to be a number")
+    expect_invalid("0 1 2 --max-error 1e-1000", "--max-error has to be a number")
+    expect_invalid("0 1 2 --degree 2e0", "--degree has to be an integer")
     expect_invalid("1 2 --derivative 0", "--derivative")
     expect_invalid("1 2 3 -d 2 --degree 1", "--degree is below --derivative")
     expect_invalid("1 2 --max-error -1", "can't be negative")

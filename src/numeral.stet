@@ -32,6 +32,17 @@ pub spec fn value_of(text: [u8]) -> Ratio? {
   over(-size.numerator, size.denominator)
 }
 
+// The same, if a decimal may also end in an exponent from -999 to 999. That's only for input.
+pub spec fn value_of_input(text: [u8]) -> Ratio? {
+  mark = text.find_where(c => c == 'e' or c == 'E') else return value_of(text)
+  significand = try value_of(text[..mark])
+  exponent = try parsed_int(text[mark + 1..])
+  if text[..mark].has('/') or exponent.abs() > 999 { return none }
+
+  // A power is 1 if its exponent is negative.
+  significand.times(over(power(10, exponent), power(10, -exponent)))
+}
+
 pub spec fn spells(text: [u8], number: Ratio) -> Bool {
   value_of(text) is some(value) and value.equals(number)
 }

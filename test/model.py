@@ -121,7 +121,12 @@ def check(seed):
     positions = [Fraction(n * step) for n in rng.sample(range(-reach, reach), rng.randint(2, 7))]
 
     def written(value):
-        return rng.choice([exactly(value), f"{value.numerator * 3}/{value.denominator * 3}"])
+        spellings = [exactly(value), f"{value.numerator * 3}/{value.denominator * 3}"]
+        exponent = rng.randint(-6, 6)
+        significand = exactly(value / Fraction(10) ** exponent)
+        if "/" not in significand:
+            spellings += [f"{significand}e{exponent}", f"{significand}E{exponent:+04}"]
+        return rng.choice(spellings)
 
     arguments = [written(x) for x in positions]
 
