@@ -2,8 +2,10 @@
 """Checks that the work on a subset doesn't grow with the number of sensors that it leaves out.
 
 The yardstick is the processor time for one subset of an 18-sensor tower. Those have nine sensors on
-average, so a subset of two or three has to cost less, on any machine and any tower.
+average, so a subset of two or three has to cost less, on any machine and any tower. The same yardstick
+bounds the time to refuse a search that's too long.
 """
+import math
 import os
 import random
 import re
@@ -38,3 +40,18 @@ check(range(300))
 heights = random.Random(1).sample(range(8000), 800)
 for order in heights, sorted(heights), sorted(heights, reverse=True):
     check(order, "--degree", "1")
+
+
+def check_refusal(positions):
+    """A search that's too long is refused in about the time that it takes to read the positions."""
+    start = processor_seconds()
+    run = subprocess.run([os.environ["PROGRAM"], *positions], capture_output=True, text=True)
+    cost = (processor_seconds() - start) / len(positions) / yardstick
+    assert run.returncode == 2 and f"{math.comb(len(positions) + 1, 3):,}" in run.stderr, run.stderr
+    assert cost < 20, f"refusing {len(positions)} sensors costs {cost:.0f} yardsticks for each"
+
+
+heights = random.Random(2).sample(range(1, 80_000), 50_000)
+for order in heights, sorted(heights), sorted(heights, reverse=True):
+    for spelling in "{}", "{}e-3", "1/{}":
+        check_refusal([spelling.format(height) for height in order])
