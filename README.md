@@ -95,7 +95,7 @@ That each position lands exactly on the grid, and that reducing a fraction leave
 - Which weights are rounded up, and that fractions are in lowest terms.
 - Splitting the command line into options, the figures that are rounded to four digits, the messages and exit codes, and the rest of the report, which includes putting each number in its place.
 
-src/search.tests compares the search with a slow model that uses Lagrange's polynomials. test/model.py compares the whole output on 1,000 small towers with a model in Python's fractions, test/large.py checks towers of 20 to 60 sensors, test/lost_output.py checks the exit code when standard output can't be written, and test/scaling.py checks that a subset costs no more on towers of hundreds.
+src/search.tests compares the search with a slow model that uses Lagrange's polynomials. test/model.py compares the whole output on 1,000 small towers with a model in Python's fractions, test/large.py checks towers of 20 to 60 sensors, test/lost_output.py checks the exit code when standard output can't be written, and test/scaling.py checks that a subset costs no more on towers of hundreds, and that a search of 50,000 sensors is refused at once.
 
 ## The code
 src/fornberg.stet is the recurrence, and src/formula.stet gets a subset's weights, error and noise gain from it. src/search.stet walks the subsets, src/contest.stet keeps the winners, and src/fixed_point.stet makes the integers. src/answer.stet gathers the numbers that src/report.stet prints.

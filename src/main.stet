@@ -143,6 +143,39 @@ fn has_position(positions: [Fraction], wanted: Fraction) -> Bool {
   positions.any(position => position.compare(wanted) == 0)
 }
 
+// Returns the first position that equals an earlier one.
+fn first_repeat(positions: [Fraction]) -> Fraction? {
+  claim (result is none) == are_distinct(positions)
+
+  // Sorting rules out a repeat much sooner than comparing every pair.
+  var sorted = copy positions
+  sorted.sort_with((a, b) => a.compare(b) < 0)
+  if is_increasing(sorted) {
+    proof permutation_all_pairs(sorted, positions, (a, b) => not a.equals(b))
+    return none
+  }
+
+  for i, position in positions {
+    if has_position(positions[..i], position) { return position }
+  }
+
+  none
+}
+
+fn is_increasing(positions: [Fraction]) -> Bool {
+  claim if result { are_distinct(positions) }
+
+  for i in 1..positions.size {
+    invariant every later in 0..i {
+      every earlier in 0..later { not positions[later].is_at_most(positions[earlier]) }
+    }
+
+    if positions[i - 1].compare(positions[i]) >= 0 { return false }
+  }
+
+  true
+}
+
 fn middle(positions: Positions) -> Fraction {
   claim is_midway(result, positions)
 
@@ -201,9 +234,7 @@ fn plan(options: Options) -> Search {
   }
 
   positions = options.positions
-  for i, position in positions {
-    if has_position(positions[..i], position) { fail Refusal.repeated_position(position) }
-  }
+  if first_repeat(positions) is some(position) { fail Refusal.repeated_position(position) }
 
   working = working_sensors(positions, options.failed)
   order = options.derivative

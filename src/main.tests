@@ -63,6 +63,7 @@ test "a layout that has no weights is refused" with scenarios {
   too_few = refused(1, "a derivative needs more working sensors than its order")
   with_tool(() => {
     expect run_command("0.5 3 1/2") == refused(2, "two sensors are at 0.5")
+    expect run_command("1 3 2 3 1") == refused(2, "two sensors are at 3")
     expect run_command("1 2 --failed 3") == refused(2, "--failed: there's no sensor at 3")
     expect run_command("1 2 --failed 2") == too_few
     expect run_command("1 2 -d 2") == too_few
