@@ -150,10 +150,7 @@ fn first_repeat(positions: [Fraction]) -> Fraction? {
   // Sorting rules out a repeat much sooner than comparing every pair.
   var sorted = copy positions
   sorted.sort_with((a, b) => a.compare(b) < 0)
-  if is_increasing(sorted) {
-    proof permutation_all_pairs(sorted, positions, (a, b) => not a.equals(b))
-    return none
-  }
+  if is_increasing(sorted) { return none }
 
   for i, position in positions {
     if has_position(positions[..i], position) { return position }

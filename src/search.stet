@@ -199,7 +199,6 @@ pub fn count_subsets(sensor_count: Size, fewest: Int, most: Int) -> Integer {
 
   var subsets_of_size = Integer.from_int(1), total = Integer.from_int(0)
   proof only_empty_subset(sensor_count, 0, 0)
-  proof only_empty_subset(sensor_count, fewest, 0)
   for size in 1..min(most, sensor_count) + 1 {
     invariant subsets_of_size.value() == binomial(sensor_count, size - 1)
     invariant total.value() == subset_count(sensor_count, fewest, size - 1)
@@ -271,9 +270,7 @@ pub fn Search.run(self) -> Standings {
   }
 
   // Now that every tested subset is covered, being on track means that all were judged rightly.
-  prove every subset in standings.tested { @covers(subset) } by {
-    @tested_is_covered(standings, subset)
-  }
+  prove every subset in standings.tested { @covers(subset) }
 
   standings
 }

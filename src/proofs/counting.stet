@@ -47,15 +47,6 @@ proof fn binomial_ratio(sensors: Int, size: Int) {
   }
 }
 
-proof fn count_with_sensor(subsets: [List<Size>], sensor: Size, fewest: Int, most: Int) {
-  claim count_sized(subsets.map(subset => subset + [sensor]), fewest, most)
-    == count_sized(subsets, fewest - 1, most - 1)
-
-  if subsets.size > 0 {
-    count_with_sensor(subsets[..subsets.size - 1], sensor, fewest, most)
-  }
-}
-
 spec fn count_sized(subsets: [List<Size>], fewest: Int, most: Int) -> Int {
   subsets.count(subset => fewest <= subset.size <= most)
 }
@@ -64,10 +55,10 @@ proof fn count_all_subsets(sensors: [Size], fewest: Int, most: Int) {
   claim count_sized(all_subsets(sensors), fewest, most) == subset_count(sensors.size, fewest, most)
 
   if sensors.last() is some(sensor) {
+    // The subsets that have this sensor need one fewer of the earlier ones.
     earlier = sensors[..sensors.size - 1]
     count_all_subsets(earlier, fewest, most)
     count_all_subsets(earlier, fewest - 1, most - 1)
-    count_with_sensor(all_subsets(earlier), sensor, fewest, most)
   }
 }
 
@@ -92,6 +83,5 @@ proof fn Search.tests_its_length(self, standings: Standings) {
 
   prove is_permutation(standings.tested, sized)
 
-  permutation_size(standings.tested, sized)
   count_all_subsets(@working, fewest, @max_sensors)
 }

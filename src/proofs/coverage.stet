@@ -103,12 +103,6 @@ proof fn Search.merge_stays_on_track(self, first: Standings, second: Standings, 
   }
 }
 
-proof fn Search.tested_is_covered(self, standings: Standings, subset: List<Size>) {
-  require every other: List<Size> { standings.tested.count_of(other) == one_if(@covers(other)) }
-  require standings.tested.has(subset)
-  claim @covers(subset)
-}
-
 proof fn Search.candidate_is_covered(self, standings: Standings, candidate: Candidate) {
   require @is_finished(standings), standings.accurate.has(candidate)
   claim @covers(candidate.sensors) and @is_accurate(candidate.sensors)
