@@ -39,7 +39,7 @@ For the gradient at 20 m on a tower with seven sensors:
 Here f^(3) is the third derivative of the measured profile, so the exact weights are off by about 29.33 times that, and using the integers adds the rounding error. Both leave out the terms for higher derivatives. The noise gain is the sum of the squares of the exact weights: multiply one sensor's variance by it to get the estimate's. The estimate is in the samples' unit per unit of position.
 
 ## Options
-Positions are read exactly, as decimals or as ratios such as 10/3, and may come in any order. A decimal, there or in an option, may end in an exponent from -999 to 999, as in 2.5e-1 or 1E3. A ratio or an N can't have one.
+Positions are read exactly, as decimals or as ratios such as 10/3, and may come in any order. A decimal, there or in an option, may end in an exponent from -999 to 999, as in 2.5e-1 or 1E3. A ratio or an N can't have one. The report rounds errors to four digits, so allow a little more if you copy one to `--max-error`.
 
 | Option | Meaning | Default |
 |-|-|-|
@@ -57,7 +57,7 @@ The million subsets of 20 sensors take about a second on four cores. With more s
     $ tmp/weights $(seq 60) --degree 10
     weights: this would test 418,094,152,866 subsets; give --max-sensors 11 to go ahead
 
-With `--max-sensors`, no search is refused for its length.
+A search just within that limit, such as that of 843 sensors, takes about two minutes. With `--max-sensors`, no search is refused for its length.
 
 It exits with 1 if no tested subset is accurate enough, and then says if there are larger ones that it didn't test. It exits with 2 for an invalid argument or a default search that's too long, and with 3 if output was lost, be it the report or the help.
 
