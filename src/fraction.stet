@@ -176,13 +176,35 @@ const significant_digits = 4
 // Writes the value to four significant digits, as in 0.01235 or -1.5e-7. A float would overflow on
 // the gains of high derivatives.
 pub fn Fraction.approximate(self) -> Text {
-  if @numerator.is_zero() { return "0" }
+  figure(@lowest_exponent(), places => @times_ten_to(places).rounded(:half_even))
+}
 
-  // The exponent starts at or below that of the leading digit.
-  var exponent = @numerator.magnitude.decimal().size - @denominator.decimal().size - 1
+// The same, but rounded up, so that a limit is never understated.
+pub fn Fraction.approximate_up(self) -> Text {
+  figure(@lowest_exponent(), places => @times_ten_to(places).rounded(:ceiling))
+}
+
+// Writes the square root, rounded up to four significant digits.
+pub fn Fraction.approximate_root_up(self) -> Text {
+  require not @numerator.negative
+
+  figure(@lowest_exponent().floor_div(2), places => {
+    ceiling_root(@times_ten_to(2 * places).rounded(:ceiling))
+  })
+}
+
+// Returns an exponent of ten that's at or below that of the leading digit.
+fn Fraction.lowest_exponent(self) -> Int {
+  @numerator.magnitude.decimal().size - @denominator.decimal().size - 1
+}
+
+// Writes a number, given its digits when it's rounded to any number of decimal places.
+fn figure(lowest_exponent: Int, digits_to: fn(Int) -> Integer) -> Text {
+  var exponent = lowest_exponent
   loop {
     places = significant_digits - 1 - exponent
-    digits = @times_ten_to(places).rounded()
+    digits = digits_to(places)
+    if digits.is_zero() { return "0" }
     if digits.magnitude.decimal().size <= significant_digits {
       if -4 <= exponent < significant_digits { return with_point(digits, places) }
       return "{with_point(digits, significant_digits - 1)}e{exponent}"
@@ -190,6 +212,13 @@ pub fn Fraction.approximate(self) -> Text {
 
     exponent += 1
   }
+}
+
+fn ceiling_root(square: Integer) -> Integer {
+  var root = square.magnitude.sqrt().to_integer()
+  while root.mul(root).compare(square) < 0 { root = root.add_int(1) }
+
+  root
 }
 
 fn Fraction.times_ten_to(self, exponent: Int) -> Fraction {
@@ -200,8 +229,8 @@ fn Fraction.times_ten_to(self, exponent: Int) -> Fraction {
   }
 }
 
-fn Fraction.rounded(self) -> Integer {
-  @numerator.div_rounded(@denominator, :half_even) else panic("a denominator is never zero")
+fn Fraction.rounded(self, rounding: Round) -> Integer {
+  @numerator.div_rounded(@denominator, rounding) else panic("a denominator is never zero")
 }
 
 // Writes `digits` / 10^`places`, with no zeros at the end of its fractional part.

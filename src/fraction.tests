@@ -86,3 +86,39 @@ test "approximations have four significant digits" {
   expect ratio(99996, 10).approximate() == "1e4"
   expect number("25{"0".repeat(400)}").approximate() == "2.5e401"
 }
+
+test "a figure is rounded up unless four digits are exact" {
+  expect ratio(0, 3).approximate_up() == "0"
+  expect ratio(1, 3).approximate_up() == "0.3334"
+  expect ratio(1, 4).approximate_up() == "0.25"
+  expect number("0.25{"0".repeat(40)}1").approximate_up() == "0.2501"
+  expect ratio(9999, 1).approximate_up() == "9999"
+  expect ratio(99991, 10).approximate_up() == "1e4"
+  expect number("9.9991e-5").approximate_up() == "0.0001"
+  expect number("0.00012341e-999").approximate_up() == "1.235e-1003"
+}
+
+test "a root is rounded up unless four digits are exact" {
+  expect ratio(0, 3).approximate_root_up() == "0"
+  expect ratio(1, 9).approximate_root_up() == "0.3334"
+  expect ratio(1, 16).approximate_root_up() == "0.25"
+  expect number("0.0625{"0".repeat(40)}1").approximate_root_up() == "0.2501"
+  expect ratio(9999 * 9999, 1).approximate_root_up() == "9999"
+  expect ratio(9999 * 9999 + 1, 1).approximate_root_up() == "1e4"
+  expect number("1e-999").approximate_root_up() == "3.163e-500"
+  expect number("1e999").approximate_root_up() == "3.163e499"
+}
+
+type FourDigits = Int where 1001 <= it <= 10_000
+
+test "all that's above one figure, up to the next, is rounded up to the next" (
+  digits: FourDigits,
+  exponent: i8,
+  shortfall: u32,
+) {
+  value = ratio((digits << 32) - shortfall, 1 << 32).times_ten_to(exponent)
+  square = Fraction(value.numerator.pow(2), value.denominator.pow(2))
+  expected = number("{digits}e{exponent}").approximate()
+  expect value.approximate_up() == expected
+  expect square.approximate_root_up() == expected
+}
