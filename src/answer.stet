@@ -17,6 +17,7 @@ pub data Summary {
   degree: Int,
   leading_error: Fraction,
   noise_gain: Fraction,
+  worst_bias: Fraction?,  // This needs --bound.
 }
 
 spec fn Summary.is_true_of(self, stencil: Stencil) -> Bool {
@@ -237,5 +238,13 @@ fn summarize_best(search: Search, standings: Standings, category: Category) -> S
   leading_error = formula.leading_error()
   proof ratio.zero_is_zero(leading_error.value(), formula.stencil().error(degree + 1))
   positions = sensors.map(sensor => search.grid.positions[sensor])
-  Summary { sensors, positions, degree, leading_error, noise_gain: formula.noise_gain() }
+  worst_bias = search.accuracy.bound?.worst_bias(formula, search.accuracy.degree + 1)
+  Summary {
+    sensors,
+    positions,
+    degree,
+    leading_error,
+    noise_gain: formula.noise_gain(),
+    worst_bias,
+  }
 }

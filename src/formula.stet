@@ -229,6 +229,17 @@ pub fn Formula.error_term(self, weights: Weights, degree: Size) -> Fraction {
   Fraction(if degree == @order { estimate.sub(denominator) } else { estimate }, denominator)
 }
 
+// The worst bias is this, times a bound on the size of the profile's derivative of that order.
+pub fn Formula.bias_gain(self, degree: Size) -> Fraction {
+  weights = @weights()
+  var sum = Integer.from_int(0)
+  for i, node in @table.nodes {
+    sum = sum.add(weights.numerators[i].mul(node.pow(degree)).abs())
+  }
+
+  Fraction(sum, weights.denominator.mul(@steps_per_unit.pow(degree)).mul(factorial_of(degree)))
+}
+
 fn factorial_of(n: Size) -> Integer {
   claim result.value() == factorial(n)
 

@@ -11,6 +11,8 @@ part proofs/ordering
 pub type Fraction { pub readonly numerator: Integer, pub readonly denominator: Integer }
   where not denominator.negative and not denominator.is_zero()
 
+pub type NonNegative = Fraction where not it.numerator.negative, "can't be negative"
+
 pub spec fn Fraction.value(self) -> Ratio {
   Ratio { numerator: @numerator.value(), denominator: @denominator.value() }
 }
@@ -72,6 +74,12 @@ pub fn Fraction.sub(self, other: Fraction) -> Fraction {
 
   difference = @numerator.mul(other.denominator).sub(other.numerator.mul(@denominator))
   Fraction(difference, @denominator.mul(other.denominator))
+}
+
+pub fn Fraction.mul(self, other: Fraction) -> Fraction {
+  claim result.value() == @value().times(other.value())
+
+  Fraction(@numerator.mul(other.numerator), @denominator.mul(other.denominator))
 }
 
 pub fn Fraction.midpoint(self, other: Fraction) -> Fraction {

@@ -4,15 +4,16 @@ import cli
 import io
 import system
 import ./answer { Answer, Summary, is_outcome }
+import ./bound { Bound }
 import ./contest { Category }
 import ./fixed_point { Logger, SampleBits, WeightBits }
 import ./formula { Order, is_ascending }
-import ./fraction { Fraction }
+import ./fraction { Fraction, NonNegative }
 import ./grid { Grid, are_distinct }
 import ./ratio { over }
 import ./report
 import ./search {
-  Accuracy, ErrorLimit, Search, default_max_sensors, fewest_sensors, count_subsets, subset_count,
+  Accuracy, Search, default_max_sensors, fewest_sensors, count_subsets, subset_count,
 }
 
 // Derives exact weights that estimate a derivative from unevenly spaced sensors, and converts them
@@ -22,7 +23,8 @@ data Options {
   at: Fraction?,  // where to estimate (default: midway between the outermost sensors)
   derivative: Order = 1,  // which derivative to estimate
   degree: Int?,  // be exact up to this degree (default: one above the derivative)
-  max_error: ErrorLimit?,  // limit the error's coefficient for the next degree
+  max_error: NonNegative?,  // limit the error's coefficient for the next degree
+  bound: NonNegative?,  // the profile's derivative of that next degree is at most this in size
   max_sensors: SensorCount?,  // use at most N sensors (default: all, if there are up to 20)
   failed: List<Fraction>,  // leave out the sensor at this position
   weight_bits: WeightBits = 16,  // the width of the logger's signed weights
@@ -38,6 +40,7 @@ Options is cli.Cli {
   derivative as "-d --derivative N"
   degree as "--degree N"
   max_error as "--max-error NUMBER"
+  bound as "--bound NUMBER"
   max_sensors as "--max-sensors N"
   failed as "--failed POSITION"
   weight_bits as "--weight-bits N"
@@ -133,6 +136,7 @@ spec fn Options.ask_for(self, search: Search) -> Bool {
     and search.order == @derivative
     and search.accuracy.degree == (@degree else (@derivative + 1))
     and search.accuracy.max_error == @max_error
+    and search.accuracy.bound?.size == @bound
     and are_working(search.working, @positions, @failed)
     and if @max_sensors is some(most) { search.max_sensors == most }
 }
@@ -237,7 +241,13 @@ fn plan(options: Options) -> Search {
   order = options.derivative
   if working.size <= order { fail Refusal.too_few_sensors }
 
-  accuracy = Accuracy { degree: options.degree else (order + 1), max_error: options.max_error }
+  bound = options.bound.map(size => Bound { size })
+  accuracy = Accuracy {
+    degree: options.degree else (order + 1),
+    max_error: options.max_error,
+    bound,
+  }
+
   max_sensors = options.max_sensors else default_max_sensors(positions.size, order, accuracy)
   if options.max_sensors is none {
     subsets = count_subsets(working.size, fewest_sensors(order, accuracy), max_sensors)

@@ -173,6 +173,47 @@ test "a refusal says so if larger subsets weren't tested" with scenarios {
   })
 }
 
+test "--bound prints the worst bias, rounded up" with scenarios {
+  expected = """
+    Derivative 1 at 0, from 2 of 3 sensors
+
+    position  exact weight  roughly  integer
+          -1          -1/2     -0.5   -16384
+           1           1/2      0.5    16384
+
+    Exact to degree  2
+    Leading error    0.1667 f^(3)
+    Noise gain       0.5
+    Worst bias       0.3334
+    Fixed point      sum(integer * sample) / 2^15
+    Rounding error   none
+    Accumulator      31 bits, signed, for 16-bit weights and 16-bit samples
+
+    Tested 4 subsets of 2 to 3 sensors, and found 2 accurate enough.
+    The quietest of each size:
+    sensors  noise gain  degree  leading error  worst bias  positions
+    2        0.5         2       0.1667 f^(3)   0.3334      -1 1
+    3        0.5         2       0.1667 f^(3)   0.3334      -1 0 1
+
+    The quietest if a chosen sensor fails (--failed gives its weights):
+    failed  noise gain  degree  leading error  worst bias  positions
+    -1      -           -       -              -           none accurate enough
+    1       -           -       -              -           none accurate enough
+
+    """
+  with_tool(() => {
+    expect run_command("-1 0 1 --bound 2") == CommandResult { stdout: expected }
+    expect run_command("-1 0 1 --bound 0").stdout.contains("Worst bias       0\n")
+  })
+}
+
+test "--bound is on the derivative above --degree, even if a subset does better" with scenarios {
+  with_tool(() => {
+    output = run_command("-1 1 --degree 1 --bound 3").stdout
+    expect output.contains("Exact to degree  2\n") and output.contains("Worst bias       1.5\n")
+  })
+}
+
 fn evenly_spaced(sensors: Size) -> Text { List.filled_by(sensors, i => "{i + 1}").join(" ") }
 
 fn too_long(subsets: Str, max_sensors: Int) -> CommandResult {
@@ -238,6 +279,7 @@ test "an invalid argument is named" with scenarios {
     expect_invalid("1 2 --derivative 0", "--derivative")
     expect_invalid("1 2 3 -d 2 --degree 1", "--degree is below --derivative")
     expect_invalid("1 2 --max-error -1", "can't be negative")
+    expect_invalid("1 2 --bound -1e-9", "--bound: can't be negative")
     expect_invalid("1 2 --max-sensors 1", "--max-sensors")
     expect_invalid("1 2 --weight-bits 2", "--weight-bits")
     expect_invalid("1 2 --sample-bits 65", "--sample-bits")
@@ -264,6 +306,7 @@ fn default_options(sensors: Size, derivative: Order, degree: Int) -> Options {
     derivative,
     degree,
     max_error: none,
+    bound: none,
     max_sensors: none,
     failed: [],
   }

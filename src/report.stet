@@ -44,16 +44,28 @@ fn properties(answer: Answer) -> Text {
   Answer { chosen, fixed, logger, .. } = answer
   scale = if fixed.shift >= 0 { "/ 2^{fixed.shift}" } else { "* 2^{-fixed.shift}" }
   widths = "{logger.weight_bits}-bit weights and {logger.sample_bits}-bit samples"
-  rows: List<List<Text>> = [
+  var rows: List<List<Text>> = [
     ["Exact to degree", "{chosen.degree}"],
     ["Leading error", leading_error(chosen)],
     ["Noise gain", chosen.noise_gain.approximate()],
+  ]
+
+  for (name, figure) in real_errors(chosen) { rows.push([name, figure]) }
+
+  rows += [
     ["Fixed point", "sum(integer * sample) {scale}"],
     ["Rounding error", rounding_error(answer.rounding_errors)],
     ["Accumulator", "{fixed.accumulator_bits(logger.sample_bits)} bits, signed, for {widths}"],
   ]
 
   unicode.format_table(rows, [])
+}
+
+// The name and the figure of each error that the options ask for.
+fn real_errors(summary: Summary) -> List<(Text, Text)> {
+  var errors = List<(Text, Text)>()
+  if summary.worst_bias is some(bias) { errors.push(("Worst bias", bias.approximate_up())) }
+  errors
 }
 
 fn leading_error(summary: Summary) -> Text { term(summary.leading_error, summary.degree + 1) }
@@ -69,7 +81,7 @@ fn rounding_error(coefficients: [Fraction]) -> Text {
 
 fn size_table(answer: Answer) -> Text {
   Answer { standings, fewest, most, .. } = answer
-  var rows: List<List<Text>> = [comparison_header("sensors")]
+  var rows: List<List<Text>> = [comparison_header("sensors", answer.chosen)]
   for best in answer.by_size {
     if best is some(winner) { rows.push(comparison_row("{winner.sensors.size}", winner)) }
   }
@@ -81,26 +93,31 @@ fn size_table(answer: Answer) -> Text {
 }
 
 fn failure_table(answer: Answer) -> Text {
-  var rows: List<List<Text>> = [comparison_header("failed")]
+  header = comparison_header("failed", answer.chosen)
+  var rows: List<List<Text>> = [header]
   for i, fallback in answer.fallbacks {
     position = answer.chosen.positions[i].decimal_or_ratio()
     if fallback is some(winner) {
       rows.push(comparison_row(position, winner))
     } else {
-      rows.push([position, "-", "-", "-", "none accurate enough"])
+      rows.push([position] + List.filled(header.size - 2, "-") + ["none accurate enough"])
     }
   }
 
   "The quietest if a chosen sensor fails (--failed gives its weights):\n{unicode.format_table(rows, [])}"
 }
 
-fn comparison_header(label: Str) -> List<Text> {
-  [label, "noise gain", "degree", "leading error", "positions"]
+// Every subset has the same columns as the chosen one.
+fn comparison_header(label: Str, chosen: Summary) -> List<Text> {
+  names = real_errors(chosen).map(((name, _)) => name.lower_ascii())
+  [label, "noise gain", "degree", "leading error"] + names + ["positions"]
 }
 
 fn comparison_row(label: Str, summary: Summary) -> List<Text> {
   positions = summary.positions.map(position => position.decimal_or_ratio()).join(" ")
-  [label, summary.noise_gain.approximate(), "{summary.degree}", leading_error(summary), positions]
+  [label, summary.noise_gain.approximate(), "{summary.degree}", leading_error(summary)]
+    + real_errors(summary).map(((_, figure)) => figure)
+    + [positions]
 }
 
 // Writes a multiple of a derivative of the measured profile f.

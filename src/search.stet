@@ -1,19 +1,19 @@
 // Tests the subsets of the sensors, to find the quietest that are accurate enough.
 import big { Integer }
+import ./bound { Bound }
 import ./contest { Candidate, Category, Contest, is_quietest, wins_a_tie }
 import ./formula { Formula, Order, is_ascending, stencil_for }
-import ./fraction { Fraction, divide_exactly }
+import ./fraction { Fraction, NonNegative, divide_exactly }
 import ./grid { Grid, are_distinct }
 import ./ratio
 import ./stencil { Stencil }
 
 part proofs/coverage, proofs/counting, proofs/choice
 
-pub type ErrorLimit = Fraction where not it.numerator.negative, "can't be negative"
-
 // A formula has to be exact up to `degree`, and its error term for the next degree has to be no
-// larger than `max_error`.
-pub data Accuracy { degree: Int, max_error: ErrorLimit? = none } where degree >= 0
+// larger than `max_error`. The bound is on the derivative of that next degree too.
+pub data Accuracy { degree: Int, max_error: NonNegative? = none, bound: Bound? = none }
+  where degree >= 0
 
 pub spec fn Accuracy.accepts(self, stencil: Stencil) -> Bool {
   stencil.is_exact_to(@degree)

@@ -47,6 +47,18 @@ pub spec fn squares(taps: [Tap]) -> Ratio {
 
 pub spec fn Stencil.noise_gain(self) -> Ratio { squares(@taps) }
 
+// The sum of the size of each weight times a power of its distance.
+pub spec fn absolute_moment(taps: [Tap], exponent: Int) -> Ratio {
+  tap = taps.last() else return whole(0)
+  absolute_moment(taps[..taps.size - 1], exponent)
+    .plus(tap.weight.abs().times(raised(tap.offset.abs(), exponent)))
+}
+
+// For a profile whose derivative of this degree is at most `bound` in size.
+pub spec fn Stencil.worst_bias(self, bound: Ratio, degree: Int) -> Ratio {
+  bound.times(absolute_moment(@taps, degree).times(over(1, factorial(degree))))
+}
+
 // The estimate minus the true derivative, when the profile is offset^degree / degree!.
 pub spec fn Stencil.error(self, degree: Int) -> Ratio {
   derivative = whole(if degree == @order { 1 } else { 0 })

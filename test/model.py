@@ -11,12 +11,12 @@ import random
 import re
 import subprocess
 from collections import Counter
-from decimal import Context, Decimal
+from decimal import ROUND_CEILING, ROUND_HALF_EVEN, Context, Decimal
 from fractions import Fraction
 
 
-def rough(value):
-    number = Context(prec=4).divide(value.numerator, value.denominator).normalize()
+def rough(value, rounding=ROUND_HALF_EVEN):
+    number = Context(4, rounding).divide(value.numerator, value.denominator).normalize()
     return f"{number:f}" if -4 <= number.adjusted() < 4 else f"{number:e}".replace("e+", "e")
 
 
@@ -46,9 +46,9 @@ class Subset:
         estimate = sum(w * (x - self.at) ** k for w, x in zip(weights, self.positions))
         return estimate / math.factorial(k) - (k == self.order)
 
-    def cells(self):
-        positions = " ".join(map(exactly, self.positions))
-        return [rough(self.gain), str(self.degree), self.leading, positions]
+    def bias(self, bound, p):
+        terms = (abs(w) * abs(x - self.at) ** p for w, x in zip(self.weights, self.positions))
+        return bound * sum(terms) / math.factorial(p)
 
 
 def fixed_point(weights, bits):
@@ -62,8 +62,19 @@ def fixed_point(weights, bits):
     return integers, shift
 
 
-def expected(positions, failed, at, order, degree, limit, most, weight_bits, sample_bits):
+def expected(positions, failed, at, order, degree, limit, most, weight_bits, sample_bits, bound):
     """Returns the cells of each line that isn't blank, or none for a refusal."""
+
+    def real_errors(subset):
+        figures = {}
+        if bound is not None:
+            figures["Worst bias"] = rough(subset.bias(bound, degree + 1), ROUND_CEILING)
+        return figures
+
+    def cells(s):
+        listed = " ".join(map(exactly, s.positions))
+        return [rough(s.gain), str(s.degree), s.leading, *real_errors(s).values(), listed]
+
     working = [x for x in positions if x not in failed]
     sizes = range(max(order + 1, degree), min(most, len(working)) + 1)
     tested = [Subset(xs, at, order) for n in sizes for xs in itertools.combinations(working, n)]
@@ -84,7 +95,7 @@ def expected(positions, failed, at, order, degree, limit, most, weight_bits, sam
     widths = f"{weight_bits}-bit weights and {sample_bits}-bit samples"
     count = f"{len(tested)} subset{'s' * (len(tested) > 1)}"
     span = f"{sizes[0]} to {sizes[-1]}" if len(sizes) > 1 else sizes[0]
-    header = ["noise gain", "degree", "leading error", "positions"]
+    header = ["noise gain", "degree", "leading error", *map(str.lower, real_errors(best))]
 
     used = f"{len(integers)} of {len(positions)} sensors"
     lines = [[f"Derivative {order} at {exactly(at)}, from {used}"]]
@@ -95,20 +106,21 @@ def expected(positions, failed, at, order, degree, limit, most, weight_bits, sam
         ["Exact to degree", str(best.degree)],
         ["Leading error", best.leading],
         ["Noise gain", rough(best.gain)],
+        *map(list, real_errors(best).items()),
         ["Fixed point", f"sum(integer * sample) {'/' if shift >= 0 else '*'} 2^{abs(shift)}"],
         ["Rounding error", rounding or "none"],
         ["Accumulator", f"{width} bits, signed, for {widths}"],
         [f"Tested {count} of {span} sensors, and found {len(accurate)} accurate enough."],
         ["The quietest of each size:"],
-        ["sensors", *header],
+        ["sensors", *header, "positions"],
     ]
     for size in sizes:
-        lines += [[str(size), *s.cells()] for s in ranked if len(s.positions) == size][:1]
+        lines += [[str(size), *cells(s)] for s in ranked if len(s.positions) == size][:1]
     lines += [["The quietest if a chosen sensor fails (--failed gives its weights):"]]
-    lines += [["failed", *header]]
+    lines += [["failed", *header, "positions"]]
     for x in best.positions:
-        rivals = [s.cells() for s in ranked if x not in s.positions]
-        lines += [[exactly(x), *(rivals + [["-", "-", "-", "none accurate enough"]])[0]]]
+        rivals = [cells(s) for s in ranked if x not in s.positions]
+        lines += [[exactly(x), *(rivals + [["-"] * len(header) + ["none accurate enough"]])[0]]]
     return lines
 
 
@@ -148,8 +160,11 @@ def check(seed):
     most = option("--max-sensors", rng.randint(2, 8), len(positions))
     weight_bits = option("--weight-bits", rng.choice([3, 4, 8, 63, 64]), 16)
     sample_bits = option("--sample-bits", rng.choice([1, 12, 64]), 16)
+    bound = option("--bound", Fraction(rng.randint(0, 12), rng.choice([1, 7, 1000])), None)
 
-    lines = expected(positions, failed, at, order, degree, limit, most, weight_bits, sample_bits)
+    lines = expected(
+        positions, failed, at, order, degree, limit, most, weight_bits, sample_bits, bound
+    )
     run = subprocess.run([os.environ["PROGRAM"], *arguments], capture_output=True, text=True)
     printed = [re.split("  +", line.strip()) for line in run.stdout.splitlines() if line]
     assert (run.returncode, printed) == ((0, lines) if lines else (1, [])), (arguments, lines, run)
@@ -162,5 +177,5 @@ def check(seed):
     return run.returncode
 
 
-exit_codes = Counter(check(seed) for seed in range(1000))
-assert exit_codes[0] > 400 and exit_codes[1] > 100, exit_codes
+exit_codes = Counter(check(seed) for seed in range(2000))
+assert exit_codes[0] > 800 and exit_codes[1] > 200, exit_codes
