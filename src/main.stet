@@ -25,11 +25,14 @@ data Options {
   degree: Int?,  // be exact up to this degree (default: one above the derivative)
   max_error: NonNegative?,  // limit the error's coefficient for the next degree
   bound: NonNegative?,  // the profile's derivative of that next degree is at most this in size
+  max_bias: NonNegative?,  // limit the worst bias (needs --bound)
   max_sensors: SensorCount?,  // use at most N sensors (default: all, if there are up to 20)
   failed: List<Fraction>,  // leave out the sensor at this position
   weight_bits: WeightBits = 16,  // the width of the logger's signed weights
   sample_bits: SampleBits = 16,  // the width of its readings, signed or unsigned
-} where (degree else derivative) >= derivative, "--degree is below --derivative"
+}
+  where (degree else derivative) >= derivative, "--degree is below --derivative",
+    max_bias is none or bound is not none, "--max-bias needs --bound"
 
 type Positions = List<Fraction> where it.size >= 2, "give at least two"
 type SensorCount = Int where it >= 2
@@ -41,6 +44,7 @@ Options is cli.Cli {
   degree as "--degree N"
   max_error as "--max-error NUMBER"
   bound as "--bound NUMBER"
+  max_bias as "--max-bias NUMBER"
   max_sensors as "--max-sensors N"
   failed as "--failed POSITION"
   weight_bits as "--weight-bits N"
@@ -76,7 +80,8 @@ Refusal is Shown {
 
 fn describe(accuracy: Accuracy) -> Text {
   error = if accuracy.max_error is none { "" } else { " and within --max-error" }
-  "exact to --degree {accuracy.degree}{error}"
+  bias = if accuracy.bound?.max_bias is none { "" } else { " and within --max-bias" }
+  "exact to --degree {accuracy.degree}{error}{bias}"
 }
 
 fn found_nothing(search: Search) -> Refusal {
@@ -137,6 +142,7 @@ spec fn Options.ask_for(self, search: Search) -> Bool {
     and search.accuracy.degree == (@degree else (@derivative + 1))
     and search.accuracy.max_error == @max_error
     and search.accuracy.bound?.size == @bound
+    and search.accuracy.bound?.max_bias == @max_bias
     and are_working(search.working, @positions, @failed)
     and if @max_sensors is some(most) { search.max_sensors == most }
 }
@@ -241,7 +247,7 @@ fn plan(options: Options) -> Search {
   order = options.derivative
   if working.size <= order { fail Refusal.too_few_sensors }
 
-  bound = options.bound.map(size => Bound { size })
+  bound = options.bound.map(size => Bound { size, max_bias: options.max_bias })
   accuracy = Accuracy {
     degree: options.degree else (order + 1),
     max_error: options.max_error,

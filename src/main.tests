@@ -214,6 +214,53 @@ test "--bound is on the derivative above --degree, even if a subset does better"
   })
 }
 
+test "--max-bias leaves only the subsets within it" with scenarios {
+  expected = """
+    Derivative 1 at 2, from 2 of 5 sensors
+
+    position  exact weight  roughly  integer
+           1          -1/2     -0.5   -16384
+           3           1/2      0.5    16384
+
+    Exact to degree  2
+    Leading error    0.1667 f^(3)
+    Noise gain       0.5
+    Worst bias       0.1667
+    Fixed point      sum(integer * sample) / 2^15
+    Rounding error   none
+    Accumulator      31 bits, signed, for 16-bit weights and 16-bit samples
+
+    Tested 26 subsets of 2 to 5 sensors, and found 4 accurate enough.
+    The quietest of each size:
+    sensors  noise gain  degree  leading error  worst bias  positions
+    2        0.5         2       0.1667 f^(3)   0.1667      1 3
+    3        0.5         2       0.1667 f^(3)   0.1667      0 1 3
+
+    The quietest if a chosen sensor fails (--failed gives its weights):
+    failed  noise gain  degree  leading error  worst bias  positions
+    1       -           -       -              -           none accurate enough
+    3       -           -       -              -           none accurate enough
+
+    """
+  with_tool(() => {
+    expect run_command("0 1 2 3 4 --bound 1 --max-bias 1/6") == CommandResult { stdout: expected }
+    expect run_command("0 1 2 3 4 --bound 1 --max-bias 0.1{"6".repeat(40)}").exit_code == 1
+    expect chosen("0 1 2 3 4 --bound 0 --max-bias 0") == "0 4"
+  })
+}
+
+test "a refusal names --max-bias, whichever limit was missed" with scenarios {
+  limits = "--bound 1 --max-bias 1"
+  degree = each(5, 1_000_000_000, Int.max_value())
+  reason = "no subset of up to 3 sensors is exact to --degree 2 and within --max-error"
+  with_tool(() => {
+    expect run_command("0 1 2 --degree {degree} {limits}")
+      == refused(1, "no tested subset is exact to --degree {degree} and within --max-bias")
+    expect run_command("0 1 2 3 4 --max-error 0.16 --max-sensors 3 {limits}")
+      == refused(1, "{reason} and within --max-bias; raise --max-sensors to test larger ones")
+  })
+}
+
 fn evenly_spaced(sensors: Size) -> Text { List.filled_by(sensors, i => "{i + 1}").join(" ") }
 
 fn too_long(subsets: Str, max_sensors: Int) -> CommandResult {
@@ -250,6 +297,7 @@ test "a bad argument or layout is refused before a search's length" with scenari
     expect run_command("{tower} 7") == refused(2, "two sensors are at 7")
     expect run_command("{tower} --failed 0") == refused(2, "--failed: there's no sensor at 0")
     expect_invalid("{tower} --weight-bits 2", "--weight-bits")
+    expect_invalid("{tower} 7 --max-bias 1", "--max-bias needs --bound")
   })
 }
 
@@ -280,6 +328,8 @@ test "an invalid argument is named" with scenarios {
     expect_invalid("1 2 3 -d 2 --degree 1", "--degree is below --derivative")
     expect_invalid("1 2 --max-error -1", "can't be negative")
     expect_invalid("1 2 --bound -1e-9", "--bound: can't be negative")
+    expect_invalid("1 2 --bound 1 --max-bias -1/3", "--max-bias: can't be negative")
+    expect_invalid("1 2 --max-bias 0", "--max-bias needs --bound")
     expect_invalid("1 2 --max-sensors 1", "--max-sensors")
     expect_invalid("1 2 --weight-bits 2", "--weight-bits")
     expect_invalid("1 2 --sample-bits 65", "--sample-bits")
@@ -307,6 +357,7 @@ fn default_options(sensors: Size, derivative: Order, degree: Int) -> Options {
     degree,
     max_error: none,
     bound: none,
+    max_bias: none,
     max_sensors: none,
     failed: [],
   }

@@ -16,11 +16,15 @@ pub data Accuracy { degree: Int, max_error: NonNegative? = none, bound: Bound? =
   where degree >= 0
 
 pub spec fn Accuracy.accepts(self, stencil: Stencil) -> Bool {
+  @accepts_but_for_bias(stencil) and if @bound is some(bound) { bound.allows(stencil, @degree + 1) }
+}
+
+pub spec fn Accuracy.accepts_but_for_bias(self, stencil: Stencil) -> Bool {
   stencil.is_exact_to(@degree)
     and if @max_error is some(limit) { stencil.error(@degree + 1).abs().is_at_most(limit.value()) }
 }
 
-fn Accuracy.is_met_by(self, formula: Formula) -> Bool {
+fn Accuracy.is_met_but_for_bias(self, formula: Formula) -> Bool {
   claim if result { formula.degree() >= @degree }
   claim if formula.has_enough_sensors() and formula.degree() >= @degree and @max_error is none {
     result
@@ -28,7 +32,7 @@ fn Accuracy.is_met_by(self, formula: Formula) -> Bool {
 
   // At the sizes that are tested, a subset within the limits is accepted, and no other is.
   claim if formula.has_weights() and formula.sensors.size >= max(formula.order + 1, @degree) {
-    result == @accepts(formula.stencil())
+    result == @accepts_but_for_bias(formula.stencil())
   }
 
   if not formula.has_enough_sensors() { return false }
@@ -145,7 +149,8 @@ fn Search.judge(self, formula: Formula, edit standings: Standings) {
 
   standings.tested_count += 1
   standings.tested = proof_only(standings.tested + [formula.sensors])
-  is_accurate = @accuracy.is_met_by(formula)
+  is_accurate = @accuracy.is_met_but_for_bias(formula)
+    and @accuracy.bound?.excessive_bias(formula, @accuracy.degree + 1) is none
   proof formula.is_for_its_sensors(@grid)
   prove if are_distinct(@grid.positions) and @covers(formula.sensors) {
     is_accurate == @is_accurate(formula.sensors)

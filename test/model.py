@@ -62,7 +62,9 @@ def fixed_point(weights, bits):
     return integers, shift
 
 
-def expected(positions, failed, at, order, degree, limit, most, weight_bits, sample_bits, bound):
+def expected(
+    positions, failed, at, order, degree, limit, most, weight_bits, sample_bits, bound, max_bias
+):
     """Returns the cells of each line that isn't blank, or none for a refusal."""
 
     def real_errors(subset):
@@ -81,6 +83,8 @@ def expected(positions, failed, at, order, degree, limit, most, weight_bits, sam
     accurate = [s for s in tested if s.degree >= degree]
     if limit is not None:
         accurate = [s for s in accurate if abs(s.error(s.weights, degree + 1)) <= limit]
+    if max_bias is not None:
+        accurate = [s for s in accurate if s.bias(bound, degree + 1) <= max_bias]
     if not accurate:
         return None
 
@@ -161,9 +165,13 @@ def check(seed):
     weight_bits = option("--weight-bits", rng.choice([3, 4, 8, 63, 64]), 16)
     sample_bits = option("--sample-bits", rng.choice([1, 12, 64]), 16)
     bound = option("--bound", Fraction(rng.randint(0, 12), rng.choice([1, 7, 1000])), None)
+    max_bias = None
+    if bound is not None and other:
+        max_bias = other.bias(bound, degree + 1) * rng.choice([1, 1, Fraction(1, 4)])
+        max_bias = option("--max-bias", max_bias, None)
 
     lines = expected(
-        positions, failed, at, order, degree, limit, most, weight_bits, sample_bits, bound
+        positions, failed, at, order, degree, limit, most, weight_bits, sample_bits, bound, max_bias
     )
     run = subprocess.run([os.environ["PROGRAM"], *arguments], capture_output=True, text=True)
     printed = [re.split("  +", line.strip()) for line in run.stdout.splitlines() if line]
