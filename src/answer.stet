@@ -127,11 +127,14 @@ pub type Answer {
   claim @fallbacks.size == @chosen.sensors.size
   claim every i, winner in @fallbacks { is_outcome(winner, @search, :without(@chosen.sensors[i])) }
 
-// Runs the search. Returns none if no subset is accurate enough.
-pub fn find(search: Search, logger: Logger) -> Answer? {
+// If some subsets failed only the limit on worst bias, this has the least of theirs.
+pub data NoneAccurate { nearest_miss: Fraction? }
+
+// Runs the search.
+pub fn find(search: Search, logger: Logger) -> Answer {
   proved require search.is_valid()
-  claim if result is some(answer) {
-    answer.search == search and answer.logger == logger
+  claim if succeeds {
+    result.search == search and result.logger == logger
   } else {
     search.is_best(none, :overall)
   }
@@ -139,7 +142,8 @@ pub fn find(search: Search, logger: Logger) -> Answer? {
   claim before Search.run(started) { started == search }
 
   standings = search.run()
-  chosen = try summarize_best(search, standings, :overall)
+  chosen = summarize_best(search, standings, :overall)
+    else fail NoneAccurate { nearest_miss: standings.nearest_miss }
   formula = Formula(search.grid, search.order, chosen.sensors)
   exact = formula.weights()
   weights = exact.fractions().map(weight => weight.in_lowest_terms())

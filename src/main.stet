@@ -56,8 +56,9 @@ type Refusal =
   | no_such_sensor(Fraction)
   | too_few_sensors
   | too_long(subsets: Integer, max_sensors: Int)
-  | not_accurate(Accuracy)
-  | not_accurate_up_to(max_sensors: Int, Accuracy)  // Larger subsets weren't tested.
+  | not_accurate(Accuracy, nearest_miss: Fraction?)
+  // Larger subsets weren't tested.
+  | not_accurate_up_to(max_sensors: Int, Accuracy, nearest_miss: Fraction?)
 
 Refusal is Shown {
   fn text(self) -> Text {
@@ -69,10 +70,12 @@ Refusal is Shown {
         reason = "this would test {subsets.decimal().with_commas()} subsets"
         "{reason}; give --max-sensors {max_sensors} to go ahead"
       }
-      :not_accurate(accuracy) => "no tested subset is {describe(accuracy)}"
-      :not_accurate_up_to(max_sensors, accuracy) => {
+      :not_accurate(accuracy, nearest_miss) => {
+        "no tested subset is {describe(accuracy)}{offer(nearest_miss)}"
+      }
+      :not_accurate_up_to(max_sensors, accuracy, nearest_miss) => {
         reason = "no subset of up to {max_sensors} sensors is {describe(accuracy)}"
-        "{reason}; raise --max-sensors to test larger ones"
+        "{reason}; raise --max-sensors to test larger ones{offer(nearest_miss)}"
       }
     }
   }
@@ -84,17 +87,21 @@ fn describe(accuracy: Accuracy) -> Text {
   "exact to --degree {accuracy.degree}{error}{bias}"
 }
 
-fn found_nothing(search: Search) -> Refusal {
+fn offer(nearest_miss: Fraction?) -> Text {
+  if nearest_miss is some(bias) { "; try --max-bias {bias.approximate_up()}" } else { "" }
+}
+
+fn found_nothing(search: Search, nearest_miss: Fraction?) -> Refusal {
   if search.max_sensors < search.working.size {
-    :not_accurate_up_to(search.max_sensors, search.accuracy)
+    :not_accurate_up_to(search.max_sensors, search.accuracy, nearest_miss)
   } else {
-    :not_accurate(search.accuracy)
+    :not_accurate(search.accuracy, nearest_miss)
   }
 }
 
 table Refusal.exit_code(self) -> u8 {
-  :too_few_sensors or :not_accurate(_) or :not_accurate_up_to(_, _) => 1
-  :repeated_position(_) or :no_such_sensor(_) or :too_long(_, _)    => 2
+  :too_few_sensors or :not_accurate(_, _) or :not_accurate_up_to(_, _, _) => 1
+  :repeated_position(_) or :no_such_sensor(_) or :too_long(_, _)          => 2
 }
 
 // Positions are matched by their values, however they were written.
@@ -313,7 +320,7 @@ fn solve(options: Options) -> Answer {
 
   search = plan(options)
   logger = Logger { weight_bits: options.weight_bits, sample_bits: options.sample_bits }
-  answer.find(search, logger) else fail found_nothing(search)
+  answer.find(search, logger) catch e { fail found_nothing(search, e.nearest_miss) }
 }
 
 // No search of more than 100,000,000 subsets starts, unless the command line has --max-sensors.

@@ -261,6 +261,28 @@ test "a refusal names --max-bias, whichever limit was missed" with scenarios {
   })
 }
 
+test "a refusal offers the least --max-bias that would do, rounded up" with scenarios {
+  tower = "0 1 2 3 4 --bound 2"
+  reason = "exact to --degree 2 and within --max-bias"
+  larger = "raise --max-sensors to test larger ones"
+  with_tool(() => {
+    expect run_command("{tower} --max-bias 0.3333")
+      == refused(1, "no tested subset is {reason}; try --max-bias 0.3334")
+    expect run_command("{tower} --max-bias 0 --max-sensors 2")
+      == refused(1, "no subset of up to 2 sensors is {reason}; {larger}; try --max-bias 0.3334")
+    expect chosen("{tower} --max-bias 0.3334") == "1 3"
+  })
+}
+
+test "the offer leaves out subsets that miss another limit, or have a failed sensor"
+    with scenarios {
+  tower = "0 1 2 3 4 --bound 2 --max-bias 0"
+  with_tool(() => {
+    expect run_command("{tower} --max-error 0").stderr.ends_with("try --max-bias 0.8889\n")
+    expect run_command("{tower} --failed 1").stderr.ends_with("try --max-bias 0.6667\n")
+  })
+}
+
 fn evenly_spaced(sensors: Size) -> Text { List.filled_by(sensors, i => "{i + 1}").join(" ") }
 
 fn too_long(subsets: Str, max_sensors: Int) -> CommandResult {

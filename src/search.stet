@@ -128,6 +128,9 @@ pub type Standings {
   pub readonly tested: ProofOnly<List<List<Size>>> = proof_only([]),
   pub readonly accurate: ProofOnly<List<Candidate>> = proof_only([]),
   contest: Contest,
+
+  // The least worst bias of the subsets that failed only the limit on it.
+  pub readonly nearest_miss: Fraction? = none,
 }
   claim @tested.size == @tested_count
   claim every subset in @tested { subset.size <= Size.max_items() }
@@ -149,16 +152,13 @@ fn Search.judge(self, formula: Formula, edit standings: Standings) {
 
   standings.tested_count += 1
   standings.tested = proof_only(standings.tested + [formula.sensors])
-  is_accurate = @accuracy.is_met_but_for_bias(formula)
-    and @accuracy.bound?.excessive_bias(formula, @accuracy.degree + 1) is none
   proof formula.is_for_its_sensors(@grid)
-  prove if are_distinct(@grid.positions) and @covers(formula.sensors) {
-    is_accurate == @is_accurate(formula.sensors)
-  } by {
-    unfold @is_accurate(formula.sensors)
+  proof { unfold @is_accurate(formula.sensors) }
+  if not @accuracy.is_met_but_for_bias(formula) { return }
+  if @accuracy.bound?.excessive_bias(formula, @accuracy.degree + 1) is some(bias) {
+    keep_less(edit standings.nearest_miss, bias)
+    return
   }
-
-  if not is_accurate { return }
 
   standings.accurate_count += 1
   candidate = Candidate { sensors: formula.sensors, noise_gain: formula.noise_gain() }
@@ -173,8 +173,14 @@ fn Standings.merge(edit self, other: Standings) {
   @tested_count += other.tested_count
   @accurate_count += other.accurate_count
   @contest = @contest.merged(other.contest)
+  if other.nearest_miss is some(bias) { keep_less(edit @nearest_miss, bias) }
   @tested = proof_only(@tested + other.tested)
   @accurate = proof_only(@accurate + other.accurate)
+}
+
+fn keep_less(edit least: Fraction?, bias: Fraction) {
+  if least is some(held) and held.compare(bias) <= 0 { return }
+  least = bias
 }
 
 // Smaller subsets aren't tested, since n sensors are never exact beyond degree n.

@@ -65,7 +65,7 @@ def fixed_point(weights, bits):
 def expected(
     positions, failed, at, order, degree, limit, most, weight_bits, sample_bits, bound, max_bias
 ):
-    """Returns the cells of each line that isn't blank, or none for a refusal."""
+    """Returns the cells of each line that isn't blank, and any --max-bias that a refusal offers."""
 
     def real_errors(subset):
         figures = {}
@@ -83,10 +83,12 @@ def expected(
     accurate = [s for s in tested if s.degree >= degree]
     if limit is not None:
         accurate = [s for s in accurate if abs(s.error(s.weights, degree + 1)) <= limit]
-    if max_bias is not None:
+    offers = []
+    if max_bias is not None and accurate:
+        offers = [rough(min(s.bias(bound, degree + 1) for s in accurate), ROUND_CEILING)]
         accurate = [s for s in accurate if s.bias(bound, degree + 1) <= max_bias]
     if not accurate:
-        return None
+        return [], offers
 
     ranked = sorted(accurate, key=lambda subset: subset.gain)  # Ties stay in the order tested.
     best = ranked[0]
@@ -125,7 +127,7 @@ def expected(
     for x in best.positions:
         rivals = [cells(s) for s in ranked if x not in s.positions]
         lines += [[exactly(x), *(rivals + [["-"] * len(header) + ["none accurate enough"]])[0]]]
-    return lines
+    return lines, []
 
 
 def check(seed):
@@ -170,7 +172,7 @@ def check(seed):
         max_bias = other.bias(bound, degree + 1) * rng.choice([1, 1, Fraction(1, 4)])
         max_bias = option("--max-bias", max_bias, None)
 
-    lines = expected(
+    lines, offers = expected(
         positions, failed, at, order, degree, limit, most, weight_bits, sample_bits, bound, max_bias
     )
     run = subprocess.run([os.environ["PROGRAM"], *arguments], capture_output=True, text=True)
@@ -182,8 +184,12 @@ def check(seed):
     is_cut_short = not lines and most < working and order < working
     assert (f"up to {most} sensors" in run.stderr) == is_cut_short, (arguments, run)
     assert ("--max-sensors" in run.stderr) == is_cut_short, (arguments, run)
-    return run.returncode
+
+    is_limited = not lines and order < working and max_bias is not None
+    assert ("--max-bias" in run.stderr) == is_limited, (arguments, run)
+    assert re.findall(r"try --max-bias (\S+)", run.stderr) == offers, (arguments, offers, run)
+    return "offer" if offers else run.returncode
 
 
-exit_codes = Counter(check(seed) for seed in range(2000))
-assert exit_codes[0] > 800 and exit_codes[1] > 200, exit_codes
+outcomes = Counter(check(seed) for seed in range(2000))
+assert outcomes[0] > 800 and outcomes[1] > 200 and outcomes["offer"] > 30, outcomes
