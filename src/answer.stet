@@ -17,7 +17,8 @@ pub data Summary {
   degree: Int,
   leading_error: Fraction,
   noise_gain: Fraction,
-  worst_bias: Fraction?,  // This needs --bound.
+  worst_bias: Fraction?,     // This needs --bound.
+  squared_error: Fraction?,  // The square of the total error, which needs --noise.
 }
 
 spec fn Summary.is_true_of(self, stencil: Stencil) -> Bool {
@@ -243,6 +244,7 @@ fn summarize_best(search: Search, standings: Standings, category: Category) -> S
   proof ratio.zero_is_zero(leading_error.value(), formula.stencil().error(degree + 1))
   positions = sensors.map(sensor => search.grid.positions[sensor])
   worst_bias = search.accuracy.bound?.worst_bias(formula, search.accuracy.degree + 1)
+  squared_error = search.accuracy.bound?.squared_error(formula, search.accuracy.degree + 1)
   Summary {
     sensors,
     positions,
@@ -250,5 +252,6 @@ fn summarize_best(search: Search, standings: Standings, category: Category) -> S
     leading_error,
     noise_gain: formula.noise_gain(),
     worst_bias,
+    squared_error,
   }
 }

@@ -1,10 +1,10 @@
-// A formula's real error, from what the user knows of the profile.
+// A formula's real error, from what the user knows of the profile and the sensors.
 import ./formula { Formula }
 import ./fraction { Fraction, NonNegative }
 import ./stencil { Stencil }
 
 // One of the profile's derivatives is at most `size`. Each method's `degree` says which.
-pub data Bound { size: NonNegative, max_bias: NonNegative? = none }
+pub data Bound { size: NonNegative, max_bias: NonNegative? = none, noise: NonNegative? = none }
 
 // The most that the weights can be off by, if they're exact below that degree.
 pub fn Bound.worst_bias(self, formula: Formula, degree: Size) -> Fraction {
@@ -25,4 +25,11 @@ pub fn Bound.excessive_bias(self, formula: Formula, degree: Size) -> Fraction? {
   limit = try @max_bias
   bias = @worst_bias(formula, degree)
   if bias.compare(limit) > 0 { bias } else { none }
+}
+
+// Returns the square of the total error, or none if the sensors' noise isn't known.
+pub fn Bound.squared_error(self, formula: Formula, degree: Size) -> Fraction? {
+  noise = try @noise
+  bias = @worst_bias(formula, degree)
+  bias.mul(bias).add(noise.mul(noise).mul(formula.noise_gain()))
 }

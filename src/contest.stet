@@ -1,8 +1,12 @@
-// Keeps the quietest subset of sensors in each category.
+// Keeps the best subset of sensors in each category.
 import ./fraction { Fraction }
 
-// A subset that's accurate enough.
-pub data Candidate { sensors: List<Size>, noise_gain: Fraction }
+// A subset that's accurate enough. Without --noise, all have the same squared error, of zero.
+pub data Candidate {
+  sensors: List<Size>,
+  noise_gain: Fraction,
+  squared_error: Fraction = fraction.zero,
+}
 
 pub type Category = overall | of_size(Size) | without(sensor: Size)
 
@@ -20,6 +24,11 @@ pub spec fn wins_a_tie(ours: [Size], theirs: [Size]) -> Bool {
 }
 
 pub spec fn Candidate.is_as_good_as(self, other: Candidate) -> Bool {
+  @squared_error.is_at_most(other.squared_error)
+    and if other.squared_error.is_at_most(@squared_error) { @is_as_quiet_as(other) }
+}
+
+pub spec fn Candidate.is_as_quiet_as(self, other: Candidate) -> Bool {
   @noise_gain.is_at_most(other.noise_gain)
     and if other.noise_gain.is_at_most(@noise_gain) { wins_a_tie(@sensors, other.sensors) }
 }
@@ -29,12 +38,13 @@ proof fn as_good_is_transitive(a: Candidate, b: Candidate, c: Candidate) {
   claim if a.is_as_good_as(b) and b.is_as_good_as(c) { a.is_as_good_as(c) }
 }
 
-// A tie goes to fewer sensors, and then to those that were listed first, so the winner doesn't
-// depend on the order of the search.
+// A tie goes to less noise gain, then to fewer sensors, and then to those that were listed first,
+// so the winner doesn't depend on the order of the search.
 fn Candidate.beats(self, other: Candidate) -> Bool {
   claim if result { @is_as_good_as(other) } else { other.is_as_good_as(self) }
 
-  versus = @noise_gain.compare(other.noise_gain)
+  var versus = @squared_error.compare(other.squared_error)
+  if versus == 0 { versus = @noise_gain.compare(other.noise_gain) }
   if versus != 0 { return versus < 0 }
   if @sensors.size != other.sensors.size { return @sensors.size < other.sensors.size }
   @sensors < other.sensors
@@ -48,17 +58,17 @@ pub type Contest {
   by_size: List<Candidate?>,
   fallbacks: List<Candidate?> = [],  // The winner without each of the overall winner's sensors.
 }
-  claim is_quietest(@overall, :overall, @entrants)
-  claim every size, winner in @by_size { is_quietest(winner, :of_size(size), @entrants) }
+  claim is_winner(@overall, :overall, @entrants)
+  claim every size, winner in @by_size { is_winner(winner, :of_size(size), @entrants) }
   claim if @overall is some(leader) {
     @fallbacks.size == leader.sensors.size and every i, winner in @fallbacks {
-      is_quietest(winner, :without(leader.sensors[i]), @entrants)
+      is_winner(winner, :without(leader.sensors[i]), @entrants)
     }
   }
 
-// Whether `winner` is one of the category's candidates, and none of them has less noise gain or
-// would win a tie with it. It may only be none if the category has no candidates.
-pub spec fn is_quietest(winner: Candidate?, category: Category, candidates: [Candidate]) -> Bool {
+// Whether `winner` is one of the category's candidates, and is as good as any of them. It may only
+// be none if the category has no candidates.
+pub spec fn is_winner(winner: Candidate?, category: Category, candidates: [Candidate]) -> Bool {
   chosen = winner
     else return every candidate in candidates { not category.includes(candidate.sensors) }
   candidates.has(chosen) and category.includes(chosen.sensors) and every candidate in candidates {
@@ -74,7 +84,7 @@ pub fn Contest.new(sensor_count: Size) -> Contest {
 
 // Returns none if no entrant is in the category.
 pub fn Contest.winner(self, category: Category) -> Candidate? {
-  claim is_quietest(result, category, @entrants)
+  claim is_winner(result, category, @entrants)
 
   match category {
     :overall => @overall
@@ -112,7 +122,7 @@ pub fn Contest.merged(self, other: Contest) -> Contest {
 }
 
 fn Contest.joint_winner(self, other: Contest, category: Category) -> Candidate? {
-  claim is_quietest(result, category, @entrants + other.entrants)
+  claim is_winner(result, category, @entrants + other.entrants)
 
   var winner = @winner(category)
   if other.winner(category) is some(rival) { keep_better(edit winner, rival) }

@@ -28,6 +28,8 @@ pub fn Fraction.new(take numerator: Integer, take denominator: Integer) -> Fract
   }
 }
 
+pub const zero = Fraction(Integer.from_int(0), Integer.from_int(1))
+
 pub spec fn Fraction.is_at_most(self, other: Fraction) -> Bool {
   @value().is_at_most(other.value())
 }
@@ -67,6 +69,13 @@ pub fn Fraction.abs(self) -> Fraction {
   claim result.value() == @value().abs()
 
   Fraction(@numerator.abs(), @denominator)
+}
+
+pub fn Fraction.add(self, other: Fraction) -> Fraction {
+  claim result.value() == @value().plus(other.value())
+
+  sum = @numerator.mul(other.denominator).add(other.numerator.mul(@denominator))
+  Fraction(sum, @denominator.mul(other.denominator))
 }
 
 pub fn Fraction.sub(self, other: Fraction) -> Fraction {

@@ -26,13 +26,15 @@ data Options {
   max_error: NonNegative?,  // limit the error's coefficient for the next degree
   bound: NonNegative?,  // the profile's derivative of that next degree is at most this in size
   max_bias: NonNegative?,  // limit the worst bias (needs --bound)
+  noise: NonNegative?,  // a reading's standard deviation: least total error wins (needs --bound)
   max_sensors: SensorCount?,  // use at most N sensors (default: all, if there are up to 20)
   failed: List<Fraction>,  // leave out the sensor at this position
   weight_bits: WeightBits = 16,  // the width of the logger's signed weights
   sample_bits: SampleBits = 16,  // the width of its readings, signed or unsigned
 }
   where (degree else derivative) >= derivative, "--degree is below --derivative",
-    max_bias is none or bound is not none, "--max-bias needs --bound"
+    max_bias is none or bound is not none, "--max-bias needs --bound",
+    noise is none or bound is not none, "--noise needs --bound"
 
 type Positions = List<Fraction> where it.size >= 2, "give at least two"
 type SensorCount = Int where it >= 2
@@ -45,6 +47,7 @@ Options is cli.Cli {
   max_error as "--max-error NUMBER"
   bound as "--bound NUMBER"
   max_bias as "--max-bias NUMBER"
+  noise as "--noise NUMBER"
   max_sensors as "--max-sensors N"
   failed as "--failed POSITION"
   weight_bits as "--weight-bits N"
@@ -150,6 +153,7 @@ spec fn Options.ask_for(self, search: Search) -> Bool {
     and search.accuracy.max_error == @max_error
     and search.accuracy.bound?.size == @bound
     and search.accuracy.bound?.max_bias == @max_bias
+    and search.accuracy.bound?.noise == @noise
     and are_working(search.working, @positions, @failed)
     and if @max_sensors is some(most) { search.max_sensors == most }
 }
@@ -254,7 +258,8 @@ fn plan(options: Options) -> Search {
   order = options.derivative
   if working.size <= order { fail Refusal.too_few_sensors }
 
-  bound = options.bound.map(size => Bound { size, max_bias: options.max_bias })
+  bound =
+    options.bound.map(size => Bound { size, max_bias: options.max_bias, noise: options.noise })
   accuracy = Accuracy {
     degree: options.degree else (order + 1),
     max_error: options.max_error,

@@ -65,7 +65,15 @@ fn properties(answer: Answer) -> Text {
 fn real_errors(summary: Summary) -> List<(Text, Text)> {
   var errors = List<(Text, Text)>()
   if summary.worst_bias is some(bias) { errors.push(("Worst bias", bias.approximate_up())) }
+  if summary.squared_error is some(square) {
+    errors.push(("Total error", square.approximate_root_up()))
+  }
+
   errors
+}
+
+fn winners(answer: Answer) -> Str {
+  if answer.search.accuracy.bound?.noise is none { "The quietest" } else { "The best" }
 }
 
 fn leading_error(summary: Summary) -> Text { term(summary.leading_error, summary.degree + 1) }
@@ -89,7 +97,7 @@ fn size_table(answer: Answer) -> Text {
   sizes = if fewest == most { "{most}" } else { "{fewest} to {most}" }
   tested = "Tested {standings.tested_count.with_noun("subset", "subsets")} of {sizes} sensors"
   accurate = "found {standings.accurate_count.with_commas()} accurate enough"
-  "{tested}, and {accurate}.\nThe quietest of each size:\n{unicode.format_table(rows, [])}"
+  "{tested}, and {accurate}.\n{winners(answer)} of each size:\n{unicode.format_table(rows, [])}"
 }
 
 fn failure_table(answer: Answer) -> Text {
@@ -104,7 +112,7 @@ fn failure_table(answer: Answer) -> Text {
     }
   }
 
-  "The quietest if a chosen sensor fails (--failed gives its weights):\n{unicode.format_table(rows, [])}"
+  "{winners(answer)} if a chosen sensor fails (--failed gives its weights):\n{unicode.format_table(rows, [])}"
 }
 
 // Every subset has the same columns as the chosen one.

@@ -1,7 +1,7 @@
-// Tests the subsets of the sensors, to find the quietest that are accurate enough.
+// Tests the subsets of the sensors, to find the best that are accurate enough.
 import big { Integer }
 import ./bound { Bound }
-import ./contest { Candidate, Category, Contest, is_quietest, wins_a_tie }
+import ./contest { Candidate, Category, Contest, is_winner, wins_a_tie }
 import ./formula { Formula, Order, is_ascending, stencil_for }
 import ./fraction { Fraction, NonNegative, divide_exactly }
 import ./grid { Grid, are_distinct }
@@ -109,7 +109,7 @@ spec fn Search.is_preferred(self, ours: [Size], theirs: [Size]) -> Bool {
   our_gain.is_at_most(their_gain) and if our_gain.equals(their_gain) { wins_a_tie(ours, theirs) }
 }
 
-// Whether `winner` is the quietest of all the eligible subsets, or is none as there aren't any.
+// Whether `winner` is the best of all the eligible subsets, or is none as there aren't any.
 // This is about every subset there is, and not just those that the search recorded.
 pub spec fn Search.is_best(self, winner: List<Size>?, category: Category) -> Bool {
   chosen = winner else return every subset: List<Size> { not @is_eligible(subset, category) }
@@ -161,7 +161,13 @@ fn Search.judge(self, formula: Formula, edit standings: Standings) {
   }
 
   standings.accurate_count += 1
-  candidate = Candidate { sensors: formula.sensors, noise_gain: formula.noise_gain() }
+  squared_error = @accuracy.bound?.squared_error(formula, @accuracy.degree + 1) else fraction.zero
+  candidate = Candidate {
+    sensors: formula.sensors,
+    noise_gain: formula.noise_gain(),
+    squared_error,
+  }
+
   prove @has_true_gain(candidate) by { unfold @has_true_gain(candidate) }
   standings.contest.enter(candidate)
   standings.accurate = proof_only(standings.accurate + [candidate])

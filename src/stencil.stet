@@ -59,6 +59,12 @@ pub spec fn Stencil.worst_bias(self, bound: Ratio, degree: Int) -> Ratio {
   bound.times(absolute_moment(@taps, degree).times(over(1, factorial(degree))))
 }
 
+// The square of the total error, if each reading's standard deviation is `noise`.
+pub spec fn Stencil.squared_error(self, bound: Ratio, degree: Int, noise: Ratio) -> Ratio {
+  bias = @worst_bias(bound, degree)
+  bias.times(bias).plus(noise.times(noise).times(@noise_gain()))
+}
+
 // The estimate minus the true derivative, when the profile is offset^degree / degree!.
 pub spec fn Stencil.error(self, degree: Int) -> Ratio {
   derivative = whole(if degree == @order { 1 } else { 0 })

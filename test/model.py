@@ -11,13 +11,21 @@ import random
 import re
 import subprocess
 from collections import Counter
-from decimal import ROUND_CEILING, ROUND_HALF_EVEN, Context, Decimal
+from decimal import ROUND_CEILING, ROUND_FLOOR, ROUND_HALF_EVEN, Context, Decimal
 from fractions import Fraction
 
 
 def rough(value, rounding=ROUND_HALF_EVEN):
     number = Context(4, rounding).divide(value.numerator, value.denominator).normalize()
     return f"{number:f}" if -4 <= number.adjusted() < 4 else f"{number:e}".replace("e+", "e")
+
+
+def rough_root(square):
+    """Rounds the root up, from a guess that's a little too low."""
+    root = Context(4, ROUND_FLOOR).create_decimal(math.sqrt(square) * 0.999)
+    while Fraction(root) ** 2 < square:
+        root = Context(4).next_plus(root)
+    return rough(Fraction(root))
 
 
 def exactly(value):
@@ -62,15 +70,19 @@ def fixed_point(weights, bits):
     return integers, shift
 
 
-def expected(
-    positions, failed, at, order, degree, limit, most, weight_bits, sample_bits, bound, max_bias
-):
+def expected(positions, failed, at, order, degree, limit, most, weight_bits, sample_bits, real):
     """Returns the cells of each line that isn't blank, and any --max-bias that a refusal offers."""
+    bound, max_bias, noise = real
+
+    def squared_error(subset):
+        return 0 if noise is None else subset.bias(bound, degree + 1) ** 2 + noise**2 * subset.gain
 
     def real_errors(subset):
         figures = {}
         if bound is not None:
             figures["Worst bias"] = rough(subset.bias(bound, degree + 1), ROUND_CEILING)
+        if noise is not None:
+            figures["Total error"] = rough_root(squared_error(subset))
         return figures
 
     def cells(s):
@@ -90,7 +102,7 @@ def expected(
     if not accurate:
         return [], offers
 
-    ranked = sorted(accurate, key=lambda subset: subset.gain)  # Ties stay in the order tested.
+    ranked = sorted(accurate, key=lambda s: (squared_error(s), s.gain))  # Ties stay in order.
     best = ranked[0]
     integers, shift = fixed_point(best.weights, weight_bits)
     rounded = [n / Fraction(2) ** shift for n in integers]
@@ -102,6 +114,7 @@ def expected(
     count = f"{len(tested)} subset{'s' * (len(tested) > 1)}"
     span = f"{sizes[0]} to {sizes[-1]}" if len(sizes) > 1 else sizes[0]
     header = ["noise gain", "degree", "leading error", *map(str.lower, real_errors(best))]
+    winners = "The quietest" if noise is None else "The best"
 
     used = f"{len(integers)} of {len(positions)} sensors"
     lines = [[f"Derivative {order} at {exactly(at)}, from {used}"]]
@@ -117,12 +130,12 @@ def expected(
         ["Rounding error", rounding or "none"],
         ["Accumulator", f"{width} bits, signed, for {widths}"],
         [f"Tested {count} of {span} sensors, and found {len(accurate)} accurate enough."],
-        ["The quietest of each size:"],
+        [f"{winners} of each size:"],
         ["sensors", *header, "positions"],
     ]
     for size in sizes:
         lines += [[str(size), *cells(s)] for s in ranked if len(s.positions) == size][:1]
-    lines += [["The quietest if a chosen sensor fails (--failed gives its weights):"]]
+    lines += [[f"{winners} if a chosen sensor fails (--failed gives its weights):"]]
     lines += [["failed", *header, "positions"]]
     for x in best.positions:
         rivals = [cells(s) for s in ranked if x not in s.positions]
@@ -167,13 +180,18 @@ def check(seed):
     weight_bits = option("--weight-bits", rng.choice([3, 4, 8, 63, 64]), 16)
     sample_bits = option("--sample-bits", rng.choice([1, 12, 64]), 16)
     bound = option("--bound", Fraction(rng.randint(0, 12), rng.choice([1, 7, 1000])), None)
-    max_bias = None
+    max_bias = noise = None
     if bound is not None and other:
         max_bias = other.bias(bound, degree + 1) * rng.choice([1, 1, Fraction(1, 4)])
         max_bias = option("--max-bias", max_bias, None)
 
+        # This makes the noise about as large as the bias, so that both have a say.
+        noise = (other.bias(bound, degree + 1) or 1) / max(map(abs, other.weights))
+        noise = option("--noise", noise * rng.choice([0, Fraction(1, 10), 1, 1, 10]), None)
+
+    real = bound, max_bias, noise
     lines, offers = expected(
-        positions, failed, at, order, degree, limit, most, weight_bits, sample_bits, bound, max_bias
+        positions, failed, at, order, degree, limit, most, weight_bits, sample_bits, real
     )
     run = subprocess.run([os.environ["PROGRAM"], *arguments], capture_output=True, text=True)
     printed = [re.split("  +", line.strip()) for line in run.stdout.splitlines() if line]

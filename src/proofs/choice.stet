@@ -1,4 +1,4 @@
-// Why the quietest of the recorded candidates is the quietest of all the subsets.
+// Why the best of the recorded candidates is the best of all the subsets.
 part of search
 
 proof fn Search.has_candidate(self, standings: Standings, subset: List<Size>) {
@@ -23,7 +23,7 @@ proof fn Search.winner_beats(
   category: Category,
   subset: List<Size>,
 ) {
-  require @is_finished(standings), is_quietest(winner, category, standings.accurate)
+  require @is_finished(standings), is_winner(winner, category, standings.accurate)
   require @is_eligible(subset, category), subset.size <= Size.max_items()
   claim winner is some(chosen) and @is_preferred(chosen.sensors, subset)
 
@@ -34,7 +34,7 @@ proof fn Search.winner_beats(
 }
 
 proof fn Search.winner_is_best(self, standings: Standings, winner: Candidate?, category: Category) {
-  require @is_finished(standings), is_quietest(winner, category, standings.accurate)
+  require @is_finished(standings), is_winner(winner, category, standings.accurate)
   claim @is_best(winner?.sensors, category)
 
   prove every subset: List<Size> {
