@@ -1,10 +1,31 @@
 // A formula's real error, from what the user knows of the profile and the sensors.
+import big { Integer }
 import ./formula { Formula }
 import ./fraction { Fraction, NonNegative }
 import ./stencil { Stencil }
 
 // One of the profile's derivatives is at most `size`. Each method's `degree` says which.
-pub data Bound { size: NonNegative, max_bias: NonNegative? = none, noise: NonNegative? = none }
+pub type Bound {
+  pub readonly size: NonNegative,
+  pub readonly max_bias: NonNegative?,
+  pub readonly noise: NonNegative?,
+  costs: Costs?,
+}
+
+// The squares of a bound's size and noise, without their common denominator. Those may have
+// thousands of digits, as 1e-999 does, so they're squared once and not for each subset.
+data Costs { bias: Fraction, noise: Fraction }
+
+pub fn Bound.new(size: NonNegative, max_bias: NonNegative?, noise: NonNegative?) -> Bound {
+  costs = noise.map(deviation => Costs {
+    bias: squared(size.numerator.mul(deviation.denominator)),
+    noise: squared(deviation.numerator.mul(size.denominator)),
+  })
+
+  Bound { size, max_bias, noise, costs }
+}
+
+fn squared(n: Integer) -> Fraction { Fraction(n.mul(n), Integer.from_int(1)) }
 
 // The most that the weights can be off by, if they're exact below that degree.
 pub fn Bound.worst_bias(self, formula: Formula, degree: Size) -> Fraction {
@@ -32,4 +53,11 @@ pub fn Bound.squared_error(self, formula: Formula, degree: Size) -> Fraction? {
   noise = try @noise
   bias = @worst_bias(formula, degree)
   bias.mul(bias).add(noise.mul(noise).mul(formula.noise_gain()))
+}
+
+// Ranks formulas as `squared_error` does, at less cost.
+pub fn Bound.score(self, formula: Formula, degree: Size) -> Frozen<Fraction>? {
+  costs = try @costs
+  gain = formula.bias_gain(degree)
+  Frozen.of(costs.bias.mul(gain.mul(gain)).add(costs.noise.mul(formula.noise_gain())))
 }

@@ -1,12 +1,10 @@
 // Keeps the best subset of sensors in each category.
 import ./fraction { Fraction }
+import ./ratio { Ratio, whole }
 
-// A subset that's accurate enough. Without --noise, all have the same squared error, of zero.
-pub data Candidate {
-  sensors: List<Size>,
-  noise_gain: Fraction,
-  squared_error: Fraction = fraction.zero,
-}
+// A subset that's accurate enough. With --noise, it has a score in proportion to the square of its
+// total error. That's behind a pointer, so that a search with no scores doesn't pay for the room.
+pub data Candidate { sensors: List<Size>, noise_gain: Fraction, score: Frozen<Fraction>? = none }
 
 pub type Category = overall | of_size(Size) | without(sensor: Size)
 
@@ -23,9 +21,12 @@ pub spec fn wins_a_tie(ours: [Size], theirs: [Size]) -> Bool {
   ours.size < theirs.size or (ours.size == theirs.size and ours <= theirs)
 }
 
+// In one search, either all the candidates have scores or none does.
+pub spec fn Candidate.score_or_zero(self) -> Ratio { @score?.value() else whole(0) }
+
 pub spec fn Candidate.is_as_good_as(self, other: Candidate) -> Bool {
-  @squared_error.is_at_most(other.squared_error)
-    and if other.squared_error.is_at_most(@squared_error) { @is_as_quiet_as(other) }
+  (ours, theirs) = (@score_or_zero(), other.score_or_zero())
+  ours.is_at_most(theirs) and if theirs.is_at_most(ours) { @is_as_quiet_as(other) }
 }
 
 pub spec fn Candidate.is_as_quiet_as(self, other: Candidate) -> Bool {
@@ -43,11 +44,20 @@ proof fn as_good_is_transitive(a: Candidate, b: Candidate, c: Candidate) {
 fn Candidate.beats(self, other: Candidate) -> Bool {
   claim if result { @is_as_good_as(other) } else { other.is_as_good_as(self) }
 
-  var versus = @squared_error.compare(other.squared_error)
+  var versus = compare_scores(@score, other.score)
   if versus == 0 { versus = @noise_gain.compare(other.noise_gain) }
   if versus != 0 { return versus < 0 }
   if @sensors.size != other.sensors.size { return @sensors.size < other.sensors.size }
   @sensors < other.sensors
+}
+
+fn compare_scores(ours: Frozen<Fraction>?, theirs: Frozen<Fraction>?) -> Int {
+  match (ours, theirs) {
+    (none, none) => 0
+    (some(a), some(b)) => a.compare(b)
+    (some(a), none) => a.numerator.sign()
+    (none, some(b)) => -b.numerator.sign()
+  }
 }
 
 // Losing a sensor only matters if the overall winner uses it, so no other needs a fallback. That

@@ -28,8 +28,6 @@ pub fn Fraction.new(take numerator: Integer, take denominator: Integer) -> Fract
   }
 }
 
-pub const zero = Fraction(Integer.from_int(0), Integer.from_int(1))
-
 pub spec fn Fraction.is_at_most(self, other: Fraction) -> Bool {
   @value().is_at_most(other.value())
 }

@@ -258,8 +258,7 @@ fn plan(options: Options) -> Search {
   order = options.derivative
   if working.size <= order { fail Refusal.too_few_sensors }
 
-  bound =
-    options.bound.map(size => Bound { size, max_bias: options.max_bias, noise: options.noise })
+  bound = options.bound.map(size => Bound(size, options.max_bias, options.noise))
   accuracy = Accuracy {
     degree: options.degree else (order + 1),
     max_error: options.max_error,

@@ -161,12 +161,8 @@ fn Search.judge(self, formula: Formula, edit standings: Standings) {
   }
 
   standings.accurate_count += 1
-  squared_error = @accuracy.bound?.squared_error(formula, @accuracy.degree + 1) else fraction.zero
-  candidate = Candidate {
-    sensors: formula.sensors,
-    noise_gain: formula.noise_gain(),
-    squared_error,
-  }
+  score = @accuracy.bound?.score(formula, @accuracy.degree + 1)
+  candidate = Candidate { sensors: formula.sensors, noise_gain: formula.noise_gain(), score }
 
   prove @has_true_gain(candidate) by { unfold @has_true_gain(candidate) }
   standings.contest.enter(candidate)

@@ -3,7 +3,7 @@
 
 The yardstick is the processor time for one subset of an 18-sensor tower. Those have nine sensors on
 average, so a subset of two or three has to cost less, on any machine and any tower. The same yardstick
-bounds the time to refuse a search that's too long.
+bounds the time to refuse a search that's too long, and what --max-bias and --noise add to a subset.
 """
 import math
 import os
@@ -40,6 +40,18 @@ check(range(300))
 heights = random.Random(1).sample(range(8000), 800)
 for order in heights, sorted(heights), sorted(heights, reverse=True):
     check(order, "--degree", "1")
+
+
+def check_real_error(bound, noise):
+    """Choosing by the real error costs only a few times as much, however long the numbers are."""
+    options = "--bound", bound, "--noise", noise, "--max-bias", "9e999"
+    cost = seconds_per_subset((n * n for n in range(18)), *options) / yardstick
+    assert cost < 6, f"a subset costs {cost:.1f} yardsticks with {options}"
+
+
+check_real_error("0.008", "0.05")
+check_real_error("1e-999", "1e-999")
+check_real_error("1e-999", "1e999")
 
 
 def check_refusal(positions):
