@@ -1,0 +1,78 @@
+#!/usr/bin/env python3
+"""Tries the printed weights on profiles within --bound, without using the worst bias's formula.
+
+It also checks that the program's offers can be taken up: a --max-bias, and a subset for a failure.
+"""
+import math
+import os
+import random
+import re
+import subprocess
+from collections import Counter
+from fractions import Fraction
+
+
+def run(*arguments):
+    command = [os.environ["PROGRAM"], *map(str, arguments)]
+    return subprocess.run(command, capture_output=True, text=True)
+
+
+def weights_in(report):
+    rows = [line.split() for line in report.split("\n\n")[1].splitlines()[1:]]
+    return {Fraction(row[0]): Fraction(row[1]) for row in rows}
+
+
+def worst_bias_in(report):
+    return Fraction(re.search(r"Worst bias +(\S+)", report)[1])
+
+
+def draw_profile(rng, bound, p, knots):
+    """Returns a function of x and k, for derivative k below p of a profile. Derivative p jumps
+    between the bound and its negative at some of the knots, which are all within -20 to 20."""
+    terms = [(rng.randint(-9, 9), -20, n) for n in range(p)]
+    level = 0
+    for knot in [-20, *sorted(knots)]:
+        jump = rng.choice([-bound, bound]) - level
+        terms.append((jump, knot, p))
+        level += jump
+
+    def derivative(x, k):
+        live = [(c, x - knot, n - k) for c, knot, n in terms if x >= knot and n >= k]
+        return sum(c * Fraction(offset) ** n / math.factorial(n) for c, offset, n in live)
+
+    return derivative
+
+
+def check(seed):
+    rng = random.Random(seed)
+    positions = [Fraction(n, 4) for n in rng.sample(range(-60, 60), rng.randint(6, 8))]
+    at, order = Fraction(rng.randint(-60, 60), 3), rng.randint(1, 2)
+    degree, bound = order + rng.randint(0, 2), Fraction(rng.randint(1, 99), 700)
+    command = [*positions, "--at", at, "-d", order, "--degree", degree, "--bound", bound]
+    command += rng.choice([[], ["--noise", Fraction(rng.randint(0, 30), 10)]])
+
+    if rng.random() < 0.5:
+        offer = re.search(r"try --max-bias (\S+)", run(*command, "--max-bias", 0).stderr)[1]
+        command += ["--max-bias", offer]
+        assert worst_bias_in(run(*command).stdout) == Fraction(offer), command
+
+    report = run(*command).stdout
+    weights, closest = weights_in(report), 0
+    for _ in range(20):
+        profile = draw_profile(rng, bound, degree + 1, [at, *rng.sample(positions, 2)])
+        error = sum(w * profile(x, 0) for x, w in weights.items()) - profile(at, order)
+        assert abs(error) <= worst_bias_in(report), command
+        closest = max(closest, abs(error) / worst_bias_in(report))
+
+    failed, *row = re.split("  +", report.splitlines()[-1])
+    fallback = run(*command, "--failed", failed)
+    if row[-1] == "none accurate enough":
+        assert fallback.returncode == 1, command
+    else:
+        assert list(weights_in(fallback.stdout)) == list(map(Fraction, row[-1].split())), command
+    return closest > 0.999
+
+
+# The figure isn't merely large: some profiles come within its rounding.
+is_reached = Counter(check(seed) for seed in range(150))
+assert is_reached[True] > 10, is_reached
