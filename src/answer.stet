@@ -5,7 +5,7 @@ import ./fixed_point { FixedPoint, Logger, is_near }
 import ./formula { Formula, Weights, is_ascending }
 import ./fraction { Fraction }
 import ./ratio { Ratio, over }
-import ./search { Search, Standings, fewest_sensors }
+import ./search { Accuracy, Search, Standings, fewest_sensors }
 import ./stencil { Stencil, stencil_of }
 
 part proofs/printed
@@ -21,16 +21,20 @@ pub data Summary {
   squared_error: Fraction?,  // The square of the total error, which needs --noise.
 }
 
-spec fn Summary.is_true_of(self, stencil: Stencil) -> Bool {
+spec fn Summary.is_true_of(self, stencil: Stencil, accuracy: Accuracy) -> Bool {
   stencil.is_exact_to(@degree)
     and @leading_error.value().equals(stencil.error(@degree + 1))
     and @noise_gain.value().equals(stencil.noise_gain())
+    and (@worst_bias is none) == (accuracy.bound is none)
+    and (@squared_error is none) == (accuracy.bound?.noise is none)
+    and (if @worst_bias is some(bias) { bias.value().equals(accuracy.worst_bias(stencil)) })
+    and if @squared_error is some(square) { square.value().equals(accuracy.squared_error(stencil)) }
 }
 
 // The degree is either the number of sensors, or one less and then the last with no error.
 spec fn Summary.is_best(self, search: Search, category: Category) -> Bool {
   search.is_best(@sensors, category)
-    and @is_true_of(search.stencil(@sensors))
+    and @is_true_of(search.stencil(@sensors), search.accuracy)
     and (@degree == @sensors.size
       or (@degree == @sensors.size - 1 and @leading_error.numerator.value() != 0))
     and @positions.size == @sensors.size
@@ -88,9 +92,9 @@ pub type Answer {
   claim @standings.tested_count == @search.length()
 
   // These very weights, at the positions that were given, are exact up to the stated degree, have
-  // the stated error and noise gain, and are as accurate as was asked.
+  // the stated errors and noise gain, and are as accurate as was asked.
   claim @weights.size == @chosen.positions.size
-  claim @chosen.is_true_of(@chosen.with_weights(values(@weights), @search))
+  claim @chosen.is_true_of(@chosen.with_weights(values(@weights), @search), @search.accuracy)
   claim @search.accuracy.accepts(@chosen.with_weights(values(@weights), @search))
 
   // Each integer is close to its weight and fits the word, and one of them uses about half of it.
@@ -140,9 +144,12 @@ pub fn find(search: Search, logger: Logger) -> Answer {
     search.is_best(none, :overall)
   }
 
+  claim if fails NoneAccurate { nearest_miss } { search.is_nearest_miss(nearest_miss) }
+
   claim before Search.run(started) { started == search }
 
   standings = search.run()
+  proof search.has_nearest_miss(standings)
   chosen = summarize_best(search, standings, :overall)
     else fail NoneAccurate { nearest_miss: standings.nearest_miss }
   formula = Formula(search.grid, search.order, chosen.sensors)

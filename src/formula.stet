@@ -5,7 +5,7 @@ import ./fraction { Fraction }
 import ./grid { Grid, are_distinct }
 import ./polynomial { derivative_at_zero, factorial, power_sum, total, values, weighted_sum }
 import ./ratio { Ratio, over }
-import ./stencil { Stencil, Tap, moment, raised, squares, stencil_of }
+import ./stencil { Stencil, Tap, absolute_moment, moment, raised, squares, stencil_of }
 
 part proofs/units
 
@@ -231,12 +231,25 @@ pub fn Formula.error_term(self, weights: Weights, degree: Size) -> Fraction {
 
 // The worst bias is this, times a bound on the size of the profile's derivative of that order.
 pub fn Formula.bias_gain(self, degree: Size) -> Fraction {
+  claim result.value().equals(@stencil().bias_gain(degree))
+
   weights = @weights()
+  spec numerators = values(weights.numerators)
   var sum = Integer.from_int(0)
   for i, node in @table.nodes {
+    invariant sum.value() == absolute_power_sum(numerators[..i], @table.nodes, degree)
+
     sum = sum.add(weights.numerators[i].mul(node.pow(degree)).abs())
   }
 
+  proof bias_gain_on_grid(
+    numerators,
+    weights.denominator.value(),
+    @table.nodes,
+    @steps_per_unit.value(),
+    @order,
+    degree,
+  )
   Fraction(sum, weights.denominator.mul(@steps_per_unit.pow(degree)).mul(factorial_of(degree)))
 }
 

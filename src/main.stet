@@ -322,6 +322,13 @@ fn solve(options: Options) -> Answer {
   // A search that was planned is refused only if no subset of the tested sizes is accurate enough.
   claim if plan(options) returns search { succeeds or search.is_best(none, :overall) }
 
+  // The refusal then offers the least worst bias of those that failed only --max-bias, if any did.
+  claim if plan(options) returns search {
+    if fails :not_accurate(_, least) | :not_accurate_up_to(_, _, least) {
+      search.is_nearest_miss(least)
+    }
+  }
+
   search = plan(options)
   logger = Logger { weight_bits: options.weight_bits, sample_bits: options.sample_bits }
   answer.find(search, logger) catch e { fail found_nothing(search, e.nearest_miss) }

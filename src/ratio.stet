@@ -73,6 +73,16 @@ pub proof fn equal_sizes(a: Ratio, b: Ratio, limit: Ratio) {
   claim a.abs().is_at_most(limit) == b.abs().is_at_most(limit)
 }
 
+pub proof fn equal_order(a: Ratio, b: Ratio, c: Ratio, d: Ratio) {
+  require a.equals(c), b.equals(d)
+  claim a.is_at_most(b) == c.is_at_most(d)
+}
+
+pub proof fn scaling_keeps_order(a: Ratio, b: Ratio, scale: Int) {
+  require scale > 0
+  claim a.times(whole(scale)).is_at_most(b.times(whole(scale))) == a.is_at_most(b)
+}
+
 pub proof fn cancel_subtraction(a: Ratio, b: Ratio, c: Ratio) {
   require a.minus(c).equals(b.minus(c))
   claim a.equals(b)

@@ -5,10 +5,10 @@ import ./contest { Candidate, Category, Contest, is_winner, wins_a_tie }
 import ./formula { Formula, Order, is_ascending, stencil_for }
 import ./fraction { Fraction, NonNegative, divide_exactly }
 import ./grid { Grid, are_distinct }
-import ./ratio
+import ./ratio { Ratio }
 import ./stencil { Stencil }
 
-part proofs/coverage, proofs/counting, proofs/choice
+part proofs/coverage, proofs/counting, proofs/choice, proofs/misses
 
 // A formula has to be exact up to `degree`, and its error term for the next degree has to be no
 // larger than `max_error`. The bound is on the derivative of that next degree too.
@@ -22,6 +22,18 @@ pub spec fn Accuracy.accepts(self, stencil: Stencil) -> Bool {
 pub spec fn Accuracy.accepts_but_for_bias(self, stencil: Stencil) -> Bool {
   stencil.is_exact_to(@degree)
     and if @max_error is some(limit) { stencil.error(@degree + 1).abs().is_at_most(limit.value()) }
+}
+
+// Without a bound, or without the noise, these are the same for all stencils and decide nothing.
+pub spec fn Accuracy.worst_bias(self, stencil: Stencil) -> Ratio {
+  bound = @bound else return ratio.whole(0)
+  stencil.worst_bias(bound.size.value(), @degree + 1)
+}
+
+pub spec fn Accuracy.squared_error(self, stencil: Stencil) -> Ratio {
+  bound = @bound else return ratio.whole(0)
+  noise = bound.noise else return ratio.whole(0)
+  stencil.squared_error(bound.size.value(), @degree + 1, noise.value())
 }
 
 fn Accuracy.is_met_but_for_bias(self, formula: Formula) -> Bool {
@@ -82,16 +94,43 @@ pub spec fn Search.is_accurate(self, subset: [Size]) -> Bool {
   @accuracy.accepts(@stencil(subset))
 }
 
-// Whether the candidates are just the tested subsets that are accurate, with their true gains.
+// Whether the subset fails only the limit on worst bias.
+spec fn Search.is_near_miss(self, subset: [Size]) -> Bool {
+  opaque
+  @accuracy.accepts_but_for_bias(@stencil(subset)) and not @accuracy.accepts(@stencil(subset))
+}
+
+spec fn Search.worst_bias(self, subset: [Size]) -> Ratio {
+  opaque
+  @accuracy.worst_bias(@stencil(subset))
+}
+
+// Whether `least` is the least worst bias of all the near misses, or is none as there aren't any.
+pub spec fn Search.is_nearest_miss(self, least: Fraction?) -> Bool {
+  bias = least
+    else return every subset: List<Size> { not (@covers(subset) and @is_near_miss(subset)) }
+  (any subset: List<Size> {
+    @covers(subset) and @is_near_miss(subset) and bias.value().equals(@worst_bias(subset))
+  })
+    and every subset: List<Size> {
+      if @covers(subset) and @is_near_miss(subset) { bias.value().is_at_most(@worst_bias(subset)) }
+    }
+}
+
+// Whether the candidates are just the tested subsets that are accurate, with their true figures.
 spec fn Search.has_judged(self, standings: Standings) -> Bool {
   standings.accurate.map(candidate => candidate.sensors)
       == standings.tested.filter(subset => @is_accurate(subset))
-    and every candidate in standings.accurate { @has_true_gain(candidate) }
+    and every candidate in standings.accurate { @has_true_figures(candidate) }
+    and @is_nearest_among(standings.nearest_miss, standings.tested)
 }
 
-spec fn Search.has_true_gain(self, candidate: Candidate) -> Bool {
+spec fn Search.has_true_figures(self, candidate: Candidate) -> Bool {
   opaque
-  candidate.noise_gain.value().equals(@stencil(candidate.sensors).noise_gain())
+  stencil = @stencil(candidate.sensors)
+  scale = ratio.whole(@accuracy.bound?.scale() else 1)
+  candidate.noise_gain.value().equals(stencil.noise_gain())
+    and candidate.score_or_zero().equals(@accuracy.squared_error(stencil).times(scale))
 }
 
 // Whether the search has tested each subset that it covers once, and no other, and judged them all.
@@ -105,6 +144,13 @@ pub spec fn Search.is_eligible(self, subset: [Size], category: Category) -> Bool
 }
 
 spec fn Search.is_preferred(self, ours: [Size], theirs: [Size]) -> Bool {
+  our_error = @accuracy.squared_error(@stencil(ours))
+  their_error = @accuracy.squared_error(@stencil(theirs))
+  our_error.is_at_most(their_error)
+    and if our_error.equals(their_error) { @is_as_quiet(ours, theirs) }
+}
+
+spec fn Search.is_as_quiet(self, ours: [Size], theirs: [Size]) -> Bool {
   (our_gain, their_gain) = (@stencil(ours).noise_gain(), @stencil(theirs).noise_gain())
   our_gain.is_at_most(their_gain) and if our_gain.equals(their_gain) { wins_a_tie(ours, theirs) }
 }
@@ -140,7 +186,7 @@ pub type Standings {
   claim @contest.entrants == @accurate
 
 fn Standings.new(sensor_count: Size) -> Standings {
-  claim result.accurate.size == 0 and result.tested.size == 0
+  claim result.accurate.size == 0 and result.tested.size == 0 and result.nearest_miss is none
 
   Standings { contest: Contest(sensor_count) }
 }
@@ -150,27 +196,67 @@ fn Search.judge(self, formula: Formula, edit standings: Standings) {
   claim standings.tested == (old standings).tested + [formula.sensors]
   claim if @is_on_track(old standings) { @is_on_track(standings) }
 
+  spec before = standings
   standings.tested_count += 1
   standings.tested = proof_only(standings.tested + [formula.sensors])
-  proof formula.is_for_its_sensors(@grid)
-  proof { unfold @is_accurate(formula.sensors) }
-  if not @accuracy.is_met_but_for_bias(formula) { return }
-  if @accuracy.bound?.excessive_bias(formula, @accuracy.degree + 1) is some(bias) {
-    keep_less(edit standings.nearest_miss, bias)
-    return
+  verdict = @verdict(formula)
+  match verdict {
+    :inexact => {}
+    :too_biased(bias) => keep_less(edit standings.nearest_miss, bias)
+    :accurate(candidate) => {
+      standings.accurate_count += 1
+      standings.contest.enter(candidate)
+      standings.accurate = proof_only(standings.accurate + [candidate])
+    }
   }
 
-  standings.accurate_count += 1
-  score = @accuracy.bound?.score(formula, @accuracy.degree + 1)
-  candidate = Candidate { sensors: formula.sensors, noise_gain: formula.noise_gain(), score }
+  proof @judging_stays_on_track(before, formula.sensors, verdict, standings)
+}
 
-  prove @has_true_gain(candidate) by { unfold @has_true_gain(candidate) }
-  standings.contest.enter(candidate)
-  standings.accurate = proof_only(standings.accurate + [candidate])
+type Verdict = inexact | too_biased(worst_bias: Fraction) | accurate(Candidate)
+
+spec fn Search.is_fair(self, verdict: Verdict, subset: [Size]) -> Bool {
+  match verdict {
+    :inexact => not @is_accurate(subset) and not @is_near_miss(subset)
+    :too_biased(bias) => not @is_accurate(subset)
+      and @is_near_miss(subset)
+      and bias.value().equals(@worst_bias(subset))
+    :accurate(candidate) => @is_accurate(subset)
+      and not @is_near_miss(subset)
+      and candidate.sensors == subset
+      and @has_true_figures(candidate)
+  }
+}
+
+fn Search.verdict(self, formula: Formula) -> Verdict {
+  proved require formula.is_on(@grid) and formula.order == @order
+  claim if are_distinct(@grid.positions) and @covers(formula.sensors) {
+    @is_fair(result, formula.sensors)
+  }
+
+  proof {
+    formula.is_for_its_sensors(@grid)
+    unfold @is_accurate(formula.sensors)
+    unfold @is_near_miss(formula.sensors)
+    unfold @worst_bias(formula.sensors)
+  }
+
+  if not @accuracy.is_met_but_for_bias(formula) { return :inexact }
+
+  next_degree = @accuracy.degree + 1
+  if @accuracy.bound?.excessive_bias(formula, next_degree) is some(bias) {
+    return :too_biased(bias)
+  }
+
+  score = @accuracy.bound?.score(formula, next_degree)
+  candidate = Candidate { sensors: formula.sensors, noise_gain: formula.noise_gain(), score }
+  prove @has_true_figures(candidate) by { unfold @has_true_figures(candidate) }
+  :accurate(candidate)
 }
 
 fn Standings.merge(edit self, other: Standings) {
   claim @accurate == old @accurate + other.accurate and @tested == old @tested + other.tested
+  claim is_lesser(@nearest_miss, old @nearest_miss, other.nearest_miss)
 
   @tested_count += other.tested_count
   @accurate_count += other.accurate_count
@@ -181,6 +267,8 @@ fn Standings.merge(edit self, other: Standings) {
 }
 
 fn keep_less(edit least: Fraction?, bias: Fraction) {
+  claim is_lesser(least, old least, bias)
+
   if least is some(held) and held.compare(bias) <= 0 { return }
   least = bias
 }

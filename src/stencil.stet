@@ -54,9 +54,13 @@ pub spec fn absolute_moment(taps: [Tap], exponent: Int) -> Ratio {
     .plus(tap.weight.abs().times(raised(tap.offset.abs(), exponent)))
 }
 
+pub spec fn Stencil.bias_gain(self, degree: Int) -> Ratio {
+  absolute_moment(@taps, degree).times(over(1, factorial(degree)))
+}
+
 // For a profile whose derivative of this degree is at most `bound` in size.
 pub spec fn Stencil.worst_bias(self, bound: Ratio, degree: Int) -> Ratio {
-  bound.times(absolute_moment(@taps, degree).times(over(1, factorial(degree))))
+  bound.times(@bias_gain(degree))
 }
 
 // The square of the total error, if each reading's standard deviation is `noise`.

@@ -11,9 +11,28 @@ proof fn Search.has_candidate(self, standings: Standings, subset: List<Size>) {
   prove standings.tested.count_of(subset) == 1
 }
 
-proof fn Search.true_gains_agree(self, ours: Candidate, theirs: Candidate) {
-  require @has_true_gain(ours), @has_true_gain(theirs), ours.is_as_good_as(theirs)
+proof fn same_order(a: Ratio, b: Ratio, true_a: Ratio, true_b: Ratio, scale: Int) {
+  require scale > 0,
+    a.equals(true_a.times(ratio.whole(scale))),
+    b.equals(true_b.times(ratio.whole(scale)))
+  claim a.is_at_most(b) == true_a.is_at_most(true_b)
+
+  ratio.equal_order(a, b, true_a.times(ratio.whole(scale)), true_b.times(ratio.whole(scale)))
+  ratio.scaling_keeps_order(true_a, true_b, scale)
+}
+
+proof fn Search.true_figures_agree(self, ours: Candidate, theirs: Candidate) {
+  require @has_true_figures(ours), @has_true_figures(theirs), ours.is_as_good_as(theirs)
   claim @is_preferred(ours.sensors, theirs.sensors)
+
+  unfold @has_true_figures(ours)
+  unfold @has_true_figures(theirs)
+  our_error = @accuracy.squared_error(@stencil(ours.sensors))
+  their_error = @accuracy.squared_error(@stencil(theirs.sensors))
+  scale = @accuracy.bound?.scale() else 1
+  same_order(ours.score_or_zero(), theirs.score_or_zero(), our_error, their_error, scale)
+  same_order(theirs.score_or_zero(), ours.score_or_zero(), their_error, our_error, scale)
+  prove if ours.is_as_quiet_as(theirs) { @is_as_quiet(ours.sensors, theirs.sensors) }
 }
 
 proof fn Search.winner_beats(
@@ -29,7 +48,7 @@ proof fn Search.winner_beats(
 
   @has_candidate(standings, subset)
   if standings.accurate.find_where(candidate => candidate.sensors == subset) is some(i) {
-    if winner is some(chosen) { @true_gains_agree(chosen, standings.accurate[i]) }
+    if winner is some(chosen) { @true_figures_agree(chosen, standings.accurate[i]) }
   }
 }
 

@@ -90,16 +90,52 @@ spec fn Search.is_part(self, standings: Standings, first: [Size], spare: [Size])
   }
 }
 
+proof fn Search.judging_stays_on_track(
+  self,
+  before: Standings,
+  subset: List<Size>,
+  verdict: Verdict,
+  after: Standings,
+) {
+  require after.tested == before.tested + [subset]
+  require if are_distinct(@grid.positions) and @covers(subset) { @is_fair(verdict, subset) }
+  require after.accurate
+    == if verdict is :accurate(candidate) { before.accurate + [candidate] } else { before.accurate }
+
+  miss = if verdict is :too_biased(bias) { some(bias) } else { none }
+
+  require is_lesser(after.nearest_miss, before.nearest_miss, miss)
+
+  claim if @is_on_track(before) { @is_on_track(after) }
+
+  if @is_on_track(before)
+      and are_distinct(@grid.positions)
+      and every tested in after.tested { @covers(tested) } {
+    prove every i, tested in before.tested { after.tested[i] == tested }
+    prove after.tested[before.tested.size] == subset
+    prove @has_judged(before)
+    prove @is_fair(verdict, subset)
+    accurate = before.tested.filter(tested => @is_accurate(tested))
+    prove after.tested.filter(tested => @is_accurate(tested))
+      == if @is_accurate(subset) { accurate + [subset] } else { accurate }
+    @lesser_is_nearest(after.nearest_miss, before.nearest_miss, miss, before.tested, [subset])
+  }
+}
+
 proof fn Search.merge_stays_on_track(self, first: Standings, second: Standings, both: Standings) {
   require @is_on_track(first), @is_on_track(second)
   require both.tested == first.tested + second.tested,
     both.accurate == first.accurate + second.accurate
+  require is_lesser(both.nearest_miss, first.nearest_miss, second.nearest_miss)
   claim @is_on_track(both)
 
   if are_distinct(@grid.positions) and every subset in both.tested { @covers(subset) } {
     prove every i, subset in first.tested { both.tested[i] == subset }
     prove every i, subset in second.tested { both.tested[first.tested.size + i] == subset }
     prove @has_judged(first) and @has_judged(second)
+    @lesser_is_nearest(
+      both.nearest_miss, first.nearest_miss, second.nearest_miss, first.tested, second.tested,
+    )
   }
 }
 

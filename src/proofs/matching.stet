@@ -1,4 +1,4 @@
-// Why a stencil's errors and noise gain don't depend on how its fractions are written.
+// Why a stencil's errors and gains don't depend on how its fractions are written.
 part of stencil
 
 proof fn equal_powers(a: Ratio, b: Ratio, exponent: Int) {
@@ -22,6 +22,30 @@ proof fn equal_moments(ours: [Tap], theirs: [Tap], exponent: Int) {
       a.weight.times(raised(a.offset, exponent)),
       moment(theirs[..last], exponent),
       b.weight.times(raised(b.offset, exponent)),
+    )
+  }
+}
+
+proof fn equal_absolute_moments(ours: [Tap], theirs: [Tap], exponent: Int) {
+  require are_equal(ours, theirs)
+  claim absolute_moment(ours, exponent).equals(absolute_moment(theirs, exponent))
+
+  if ours.size > 0 {
+    last = ours.size - 1
+    (a, b) = (ours[last], theirs[last])
+    equal_absolute_moments(ours[..last], theirs[..last], exponent)
+    equal_powers(a.offset.abs(), b.offset.abs(), exponent)
+    equal_products(
+      a.weight.abs(),
+      raised(a.offset.abs(), exponent),
+      b.weight.abs(),
+      raised(b.offset.abs(), exponent),
+    )
+    equal_sums(
+      absolute_moment(ours[..last], exponent),
+      a.weight.abs().times(raised(a.offset.abs(), exponent)),
+      absolute_moment(theirs[..last], exponent),
+      b.weight.abs().times(raised(b.offset.abs(), exponent)),
     )
   }
 }
@@ -63,4 +87,34 @@ pub proof fn Stencil.has_same_gain(self, other: Stencil) {
   claim @noise_gain().equals(other.noise_gain())
 
   equal_squares(@taps, other.taps)
+}
+
+pub proof fn Stencil.has_same_bias(self, other: Stencil, bound: Ratio, degree: Int) {
+  require @matches(other)
+  claim @worst_bias(bound, degree).equals(other.worst_bias(bound, degree))
+
+  equal_absolute_moments(@taps, other.taps, degree)
+  share = over(1, factorial(degree))
+  equal_products(absolute_moment(@taps, degree), share, absolute_moment(other.taps, degree), share)
+  equal_products(bound, @bias_gain(degree), bound, other.bias_gain(degree))
+}
+
+// A total error can be worked out from any fractions that equal the bias and the gain.
+pub proof fn Stencil.has_squared_error(
+  self,
+  bound: Ratio,
+  degree: Int,
+  noise: Ratio,
+  bias: Ratio,
+  gain: Ratio,
+) {
+  require bias.equals(@worst_bias(bound, degree)), gain.equals(@noise_gain())
+  claim bias.times(bias)
+    .plus(noise.times(noise).times(gain))
+    .equals(@squared_error(bound, degree, noise))
+
+  (own, variance) = (@worst_bias(bound, degree), noise.times(noise))
+  equal_products(bias, bias, own, own)
+  equal_products(variance, gain, variance, @noise_gain())
+  equal_sums(bias.times(bias), variance.times(gain), own.times(own), variance.times(@noise_gain()))
 }

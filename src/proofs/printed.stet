@@ -29,16 +29,59 @@ proof fn is_added_to_match(
   )
 }
 
+proof fn real_errors_match(accuracy: Accuracy, stencil: Stencil, printed: Stencil) {
+  require stencil.matches(printed)
+  claim accuracy.worst_bias(stencil).equals(accuracy.worst_bias(printed))
+  claim accuracy.squared_error(stencil).equals(accuracy.squared_error(printed))
+  claim if accuracy.bound is some(bound) {
+    bound.allows(stencil, accuracy.degree + 1) == bound.allows(printed, accuracy.degree + 1)
+  }
+
+  if accuracy.bound is some(bound) {
+    (size, degree) = (bound.size.value(), accuracy.degree + 1)
+    bias = stencil.worst_bias(size, degree)
+    stencil.has_same_bias(printed, size, degree)
+    stencil.has_same_gain(printed)
+    if bound.max_bias is some(limit) {
+      ratio.equal_order(bias, limit.value(), printed.worst_bias(size, degree), limit.value())
+    }
+
+    if bound.noise is some(noise) {
+      printed.has_squared_error(size, degree, noise.value(), bias, stencil.noise_gain())
+    }
+  }
+}
+
 proof fn holds_for_match(summary: Summary, search: Search, printed: Stencil) {
   stencil = search.stencil(summary.sensors)
 
-  require stencil.matches(printed), summary.is_true_of(stencil), search.is_accurate(summary.sensors)
+  require stencil.matches(printed),
+    summary.is_true_of(stencil, search.accuracy),
+    search.is_accurate(summary.sensors)
 
-  claim summary.is_true_of(printed) and search.accuracy.accepts(printed)
+  claim summary.is_true_of(printed, search.accuracy) and search.accuracy.accepts(printed)
 
   stencil.is_as_exact(printed, summary.degree)
   is_error_of_match(summary.leading_error.value(), stencil, printed, summary.degree + 1)
   stencil.has_same_gain(printed)
+
+  accuracy = search.accuracy
+  real_errors_match(accuracy, stencil, printed)
+  if summary.worst_bias is some(bias) {
+    ratio.equals_is_transitive(
+      bias.value(),
+      accuracy.worst_bias(stencil),
+      accuracy.worst_bias(printed),
+    )
+  }
+
+  if summary.squared_error is some(square) {
+    ratio.equals_is_transitive(
+      square.value(),
+      accuracy.squared_error(stencil),
+      accuracy.squared_error(printed),
+    )
+  }
 
   if search.accuracy.max_error is some(limit) {
     limited = search.accuracy.degree + 1

@@ -83,6 +83,65 @@ proof fn error_on_grid(
   error_from_moment(stencil, degree, sum, denominator * power(steps, degree))
 }
 
+spec fn absolute_power_sum(weights: [Int], nodes: [Integer], exponent: Int) -> Int {
+  last = weights.size - 1
+  if not (0 <= last < nodes.size) { return 0 }
+  absolute_power_sum(weights[..last], nodes, exponent)
+    + (weights[last] * power(nodes[last].value(), exponent)).abs()
+}
+
+proof fn size_of_power(base: Int, exponent: Int) {
+  claim power(base, exponent).abs() == power(base.abs(), exponent)
+
+  if exponent > 0 { size_of_power(base, exponent - 1) }
+}
+
+proof fn absolute_moment_on_grid(
+  taps: [Tap],
+  numerators: [Int],
+  denominator: Int,
+  nodes: [Integer],
+  steps: Int,
+  exponent: Int,
+) {
+  require are_on_grid(taps, numerators, denominator, nodes, steps)
+  claim absolute_moment(taps, exponent).equals(
+    over(absolute_power_sum(numerators, nodes, exponent), denominator * power(steps, exponent))
+  )
+
+  if taps.last() is some(tap) {
+    last = taps.size - 1
+    absolute_moment_on_grid(taps[..last], numerators[..last], denominator, nodes, steps, exponent)
+    raised_on_grid(nodes[last].value().abs(), steps, exponent)
+    size_of_power(nodes[last].value(), exponent)
+    add_over(
+      absolute_moment(taps[..last], exponent),
+      tap.weight.abs().times(raised(tap.offset.abs(), exponent)),
+      absolute_power_sum(numerators[..last], nodes, exponent),
+      (numerators[last] * power(nodes[last].value(), exponent)).abs(),
+      denominator * power(steps, exponent),
+    )
+  }
+}
+
+proof fn bias_gain_on_grid(
+  numerators: [Int],
+  denominator: Int,
+  nodes: [Integer],
+  steps: Int,
+  order: Int,
+  degree: Int,
+) {
+  require denominator > 0, steps > 0, numerators.size == nodes.size
+
+  stencil = on_grid(numerators, denominator, nodes, steps, order)
+  scaled = denominator * power(steps, degree) * factorial(degree)
+  claim stencil.bias_gain(degree)
+    .equals(over(absolute_power_sum(numerators, nodes, degree), scaled))
+
+  absolute_moment_on_grid(stencil.taps, numerators, denominator, nodes, steps, degree)
+}
+
 proof fn squares_on_grid(
   taps: [Tap],
   numerators: [Int],
