@@ -164,6 +164,29 @@ pub spec fn Search.is_best(self, winner: List<Size>?, category: Category) -> Boo
   }
 }
 
+// Choosing by total error never takes on noise for nothing: the winner is the quietest of the
+// eligible subsets that have no more worst bias than its own.
+pub proof fn Search.winner_is_quietest_for_its_bias(
+  self,
+  winner: List<Size>,
+  rival: List<Size>,
+  category: Category,
+) {
+  (ours, theirs) = (@stencil(winner), @stencil(rival))
+
+  require @is_best(winner, category), @is_eligible(rival, category)
+  require @accuracy.worst_bias(theirs).is_at_most(@accuracy.worst_bias(ours))
+
+  claim ours.noise_gain().is_at_most(theirs.noise_gain())
+
+  prove @is_preferred(winner, rival)
+  if @accuracy.bound is some(bound) and bound.noise is some(noise) {
+    if not ours.noise_gain().is_at_most(theirs.noise_gain()) {
+      theirs.has_no_more_error(ours, bound.size.value(), @accuracy.degree + 1, noise.value())
+    }
+  }
+}
+
 spec fn one_if(condition: Bool) -> Int {
   if condition { 1 } else { 0 }
 }

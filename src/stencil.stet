@@ -3,7 +3,7 @@
 import ./polynomial { factorial }
 import ./ratio { Ratio, equal_products, equal_sums, equals_is_transitive, over, whole }
 
-part proofs/linearity, proofs/matching
+part proofs/linearity, proofs/matching, proofs/remainder
 
 // One sensor's weight. Its offset is its position minus that at which the derivative is wanted.
 pub spec data Tap { offset: Ratio, weight: Ratio }
@@ -106,4 +106,41 @@ pub proof fn exact_for_every_polynomial(stencil: Stencil, polynomial: [Ratio]) {
   claim estimate(stencil.taps, polynomial).equals(true_derivative(polynomial, stencil.order))
 
   adds_up_the_powers(stencil, polynomial)
+}
+
+spec fn estimate_from(taps: [Tap], readings: [Ratio]) -> Ratio {
+  last = taps.size - 1
+  if not (0 <= last < readings.size) { return whole(0) }
+  estimate_from(taps[..last], readings).plus(taps[last].weight.times(readings[last]))
+}
+
+// Whether each reading is within bound * |offset|^p / p! of a polynomial with p coefficients. By
+// Taylor's theorem that's so if derivative p of the profile is within the bound, and the polynomial
+// then has the profile's lower derivatives at offset 0.
+spec fn stay_near(readings: [Ratio], taps: [Tap], polynomial: [Ratio], bound: Ratio) -> Bool {
+  taps.size <= readings.size and every i, tap in taps {
+    reach = raised(tap.offset.abs(), polynomial.size).times(over(1, factorial(polynomial.size)))
+    readings[i].minus(profile(polynomial, tap.offset)).abs().is_at_most(bound.times(reach))
+  }
+}
+
+// No such readings put the estimate off by more than the worst bias.
+pub proof fn never_off_by_more(
+  stencil: Stencil,
+  readings: [Ratio],
+  polynomial: [Ratio],
+  bound: Ratio,
+) {
+  require stencil.is_exact_to(polynomial.size - 1),
+    stay_near(readings, stencil.taps, polynomial, bound)
+
+  error = estimate_from(stencil.taps, readings).minus(true_derivative(polynomial, stencil.order))
+  claim error.abs().is_at_most(stencil.worst_bias(bound, polynomial.size))
+
+  exact_for_every_polynomial(stencil, polynomial)
+  remainders_add_up(stencil.taps, readings, polynomial, bound)
+  (ours, on_polynomial) =
+    (estimate_from(stencil.taps, readings), estimate(stencil.taps, polynomial))
+  ratio.equal_differences(ours, on_polynomial, ours, true_derivative(polynomial, stencil.order))
+  ratio.equal_sizes(ours.minus(on_polynomial), error, stencil.worst_bias(bound, polynomial.size))
 }
