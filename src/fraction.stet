@@ -1,10 +1,10 @@
 // Exact fractions of multiword integers, and how they're read and written.
 import big { Integer, Nat, bit_size, power }
 import system
-import ./numeral { spells, value_of, value_of_input }
+import ./numeral { shows, spells, value_of, value_of_figure, value_of_input }
 import ./ratio { Ratio, over }
 
-part proofs/ordering
+part proofs/ordering, proofs/roots
 
 // A fraction isn't kept in lowest terms, because a gcd costs more than all the other work on a
 // subset of sensors. So use `compare`, and not `==`.
@@ -191,21 +191,47 @@ const significant_digits = 4
 // Writes the value to four significant digits, as in 0.01235 or -1.5e-7. A float would overflow on
 // the gains of high derivatives.
 pub fn Fraction.approximate(self) -> Text {
-  figure(@lowest_exponent(), places => @times_ten_to(places).rounded(:half_even))
+  find_figure(@lowest_exponent(), places => @times_ten_to(places).rounded(:half_even)).text()
 }
 
 // The same, but rounded up, so that a limit is never understated.
 pub fn Fraction.approximate_up(self) -> Text {
-  figure(@lowest_exponent(), places => @times_ten_to(places).rounded(:ceiling))
+  claim value_of_figure(result) is some(shown) and @value().is_at_most(shown)
+
+  figure = find_figure(@lowest_exponent(), places => @times_ten_to(places).rounded(:ceiling))
+  prove @value().is_at_most(figure.value())
+  figure.text()
+}
+
+// Whether `root` is at least the square root.
+spec fn is_root_up(square: Ratio, root: Ratio) -> Bool {
+  root.numerator >= 0 and square.is_at_most(root.times(root))
 }
 
 // Writes the square root, rounded up to four significant digits.
 pub fn Fraction.approximate_root_up(self) -> Text {
   require not @numerator.negative
+  claim value_of_figure(result) is some(shown) and is_root_up(@value(), shown)
 
-  figure(@lowest_exponent().floor_div(2), places => {
-    ceiling_root(@times_ten_to(2 * places).rounded(:ceiling))
-  })
+  figure = find_figure(@lowest_exponent().floor_div(2), places => @root_digits_up(places))
+  text = figure.text()
+  proof if value_of_figure(text) is some(shown) {
+    is_root_up_to_equal(@value(), figure.value(), shown)
+  }
+
+  text
+}
+
+// Returns the digits of the square root, when it's rounded up to this many places.
+fn Fraction.root_digits_up(self, places: Int) -> Integer {
+  claim is_root_up(@value(), with_places(result.value(), places))
+
+  square = @times_ten_to(2 * places).rounded(:ceiling)
+  var root = square.magnitude.sqrt().to_integer()
+  while root.mul(root).compare(square) < 0 { root = root.add_int(1) }
+
+  proof root_is_rounded_up(@value(), places, square.value(), root.value())
+  root
 }
 
 // Returns an exponent of ten that's at or below that of the leading digit.
@@ -213,27 +239,47 @@ fn Fraction.lowest_exponent(self) -> Int {
   @numerator.magnitude.decimal().size - @denominator.decimal().size - 1
 }
 
-// Writes a number, given its digits when it's rounded to any number of decimal places.
-fn figure(lowest_exponent: Int, digits_to: fn(Int) -> Integer) -> Text {
-  var exponent = lowest_exponent
-  loop {
-    places = significant_digits - 1 - exponent
-    digits = digits_to(places)
-    if digits.is_zero() { return "0" }
-    if digits.magnitude.decimal().size <= significant_digits {
-      if -4 <= exponent < significant_digits { return with_point(digits, places) }
-      return "{with_point(digits, significant_digits - 1)}e{exponent}"
-    }
+// A number that's been rounded to this many decimal places, which may be negative.
+data Figure { digits: Integer, places: Int }
 
-    exponent += 1
+spec fn Figure.value(self) -> Ratio { with_places(@digits.value(), @places) }
+
+// A power is 1 if its exponent is negative.
+spec fn with_places(digits: Int, places: Int) -> Ratio {
+  over(digits * power(10, -places), power(10, places))
+}
+
+// Rounds a number to four significant digits, given its digits to any number of places.
+fn find_figure(lowest_exponent: Int, digits_to: fn(Int) -> Integer) -> Figure {
+  var places = significant_digits - 1 - lowest_exponent
+  loop {
+    digits = digits_to(places)
+    if digits.magnitude.decimal().size <= significant_digits { return Figure { digits, places } }
+    places -= 1
   }
 }
 
-fn ceiling_root(square: Integer) -> Integer {
-  var root = square.magnitude.sqrt().to_integer()
-  while root.mul(root).compare(square) < 0 { root = root.add_int(1) }
+fn Figure.text(self) -> Text {
+  claim shows(result, @value())
 
-  root
+  exponent = significant_digits - 1 - @places
+  if @digits.is_zero() or -4 <= exponent < significant_digits {
+    text = if @digits.is_zero() { "0" } else { with_point(@digits, @places) }
+    proof numeral.plain_figure_is_shown(text, @value())
+    return text
+  }
+
+  significand = with_point(@digits, significant_digits - 1)
+  proof {
+    numeral.exponent_is_shown(significand, over(@digits.value(), power(10, 3)), exponent)
+    if exponent > 0 {
+      big.exponents_add(10, 3, -@places)
+    } else {
+      big.exponents_add(10, 3, -exponent)
+    }
+  }
+
+  "{significand}e{exponent}"
 }
 
 fn Fraction.times_ten_to(self, exponent: Int) -> Fraction {

@@ -46,3 +46,16 @@ pub spec fn value_of_input(text: [u8]) -> Ratio? {
 pub spec fn spells(text: [u8], number: Ratio) -> Bool {
   value_of(text) is some(value) and value.equals(number)
 }
+
+// The same for a rounded figure, which may end in an exponent of any size.
+pub spec fn value_of_figure(text: [u8]) -> Ratio? {
+  (before, after) = text.cut('e')
+  significand = try value_of(before)
+  written = after else return significand
+  exponent = try parsed_int(written)
+  significand.times(over(power(10, exponent), power(10, -exponent)))
+}
+
+pub spec fn shows(text: [u8], number: Ratio) -> Bool {
+  value_of_figure(text) is some(value) and value.equals(number)
+}

@@ -74,3 +74,26 @@ pub proof fn decimal_is_spelled(n: Int, digits: [u8], point: Int, end: Int) {
 
   big.exponents_add(10, digits.size - end, end - point)
 }
+
+proof fn has_no_exponent(text: [u8]) {
+  require value_of(text) is not none
+  claim not text.has('e')
+}
+
+pub proof fn plain_figure_is_shown(text: [u8], number: Ratio) {
+  require spells(text, number)
+  claim shows(text, number)
+
+  has_no_exponent(text)
+}
+
+pub proof fn exponent_is_shown(text: [u8], significand: Ratio, exponent: Int) {
+  require spells(text, significand)
+
+  scale = over(power(10, exponent), power(10, -exponent))
+  claim shows(text + "e" + signed_decimal(exponent), significand.times(scale))
+
+  has_no_exponent(text)
+  int_reads_back(exponent, 0)
+  if value_of(text) is some(value) { ratio.equal_products(value, scale, significand, scale) }
+}
