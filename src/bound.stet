@@ -42,14 +42,7 @@ fn squared(n: Integer) -> Fraction { Fraction(n.mul(n), Integer.from_int(1)) }
 pub fn Bound.worst_bias(self, formula: Formula, degree: Size) -> Fraction {
   claim result.value().equals(formula.stencil().worst_bias(@size.value(), degree))
 
-  gain = formula.bias_gain(degree)
-  proof ratio.equal_products(
-    @size.value(),
-    gain.value(),
-    @size.value(),
-    formula.stencil().bias_gain(degree),
-  )
-  @size.mul(gain)
+  @size.mul(formula.bias_gain(degree))
 }
 
 pub spec fn Bound.allows(self, stencil: Stencil, degree: Int) -> Bool {
@@ -66,12 +59,6 @@ pub fn Bound.excessive_bias(self, formula: Formula, degree: Size) -> Fraction? {
 
   limit = try @max_bias
   bias = @worst_bias(formula, degree)
-  proof ratio.equal_order(
-    bias.value(),
-    limit.value(),
-    formula.stencil().worst_bias(@size.value(), degree),
-    limit.value(),
-  )
   if bias.compare(limit) > 0 { bias } else { none }
 }
 

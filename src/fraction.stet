@@ -262,12 +262,10 @@ fn find_figure(lowest_exponent: Int, digits_to: fn(Int) -> Integer) -> Figure {
 fn Figure.text(self) -> Text {
   claim shows(result, @value())
 
+  if @digits.is_zero() { return "0" }
+
   exponent = significant_digits - 1 - @places
-  if @digits.is_zero() or -4 <= exponent < significant_digits {
-    text = if @digits.is_zero() { "0" } else { with_point(@digits, @places) }
-    proof numeral.plain_figure_is_shown(text, @value())
-    return text
-  }
+  if -4 <= exponent < significant_digits { return with_point(@digits, @places) }
 
   significand = with_point(@digits, significant_digits - 1)
   proof {

@@ -78,11 +78,6 @@ pub proof fn equal_order(a: Ratio, b: Ratio, c: Ratio, d: Ratio) {
   claim a.is_at_most(b) == c.is_at_most(d)
 }
 
-pub proof fn scaling_keeps_order(a: Ratio, b: Ratio, scale: Int) {
-  require scale > 0
-  claim a.times(whole(scale)).is_at_most(b.times(whole(scale))) == a.is_at_most(b)
-}
-
 pub proof fn cancel_subtraction(a: Ratio, b: Ratio, c: Ratio) {
   require a.minus(c).equals(b.minus(c))
   claim a.equals(b)

@@ -179,7 +179,6 @@ pub proof fn Search.winner_is_quietest_for_its_bias(
 
   claim ours.noise_gain().is_at_most(theirs.noise_gain())
 
-  prove @is_preferred(winner, rival)
   if @accuracy.bound is some(bound) and bound.noise is some(noise) {
     if not ours.noise_gain().is_at_most(theirs.noise_gain()) {
       theirs.has_no_more_error(ours, bound.size.value(), @accuracy.degree + 1, noise.value())
@@ -257,13 +256,7 @@ fn Search.verdict(self, formula: Formula) -> Verdict {
     @is_fair(result, formula.sensors)
   }
 
-  proof {
-    formula.is_for_its_sensors(@grid)
-    unfold @is_accurate(formula.sensors)
-    unfold @is_near_miss(formula.sensors)
-    unfold @worst_bias(formula.sensors)
-  }
-
+  proof formula.is_for_its_sensors(@grid)
   if not @accuracy.is_met_but_for_bias(formula) { return :inexact }
 
   next_degree = @accuracy.degree + 1
@@ -272,9 +265,7 @@ fn Search.verdict(self, formula: Formula) -> Verdict {
   }
 
   score = @accuracy.bound?.score(formula, next_degree)
-  candidate = Candidate { sensors: formula.sensors, noise_gain: formula.noise_gain(), score }
-  prove @has_true_figures(candidate) by { unfold @has_true_figures(candidate) }
-  :accurate(candidate)
+  :accurate(Candidate { sensors: formula.sensors, noise_gain: formula.noise_gain(), score })
 }
 
 fn Standings.merge(edit self, other: Standings) {

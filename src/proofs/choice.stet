@@ -18,20 +18,18 @@ proof fn same_order(a: Ratio, b: Ratio, true_a: Ratio, true_b: Ratio, scale: Int
   claim a.is_at_most(b) == true_a.is_at_most(true_b)
 
   ratio.equal_order(a, b, true_a.times(ratio.whole(scale)), true_b.times(ratio.whole(scale)))
-  ratio.scaling_keeps_order(true_a, true_b, scale)
 }
 
 proof fn Search.true_figures_agree(self, ours: Candidate, theirs: Candidate) {
   require @has_true_figures(ours), @has_true_figures(theirs), ours.is_as_good_as(theirs)
   claim @is_preferred(ours.sensors, theirs.sensors)
 
-  unfold @has_true_figures(ours)
-  unfold @has_true_figures(theirs)
   our_error = @accuracy.squared_error(@stencil(ours.sensors))
   their_error = @accuracy.squared_error(@stencil(theirs.sensors))
   scale = @accuracy.bound?.scale() else 1
   same_order(ours.score_or_zero(), theirs.score_or_zero(), our_error, their_error, scale)
-  same_order(theirs.score_or_zero(), ours.score_or_zero(), their_error, our_error, scale)
+
+  // Equal scores leave it to the noise gains.
   prove if ours.is_as_quiet_as(theirs) { @is_as_quiet(ours.sensors, theirs.sensors) }
 }
 

@@ -111,10 +111,6 @@ proof fn Search.judging_stays_on_track(
   if @is_on_track(before)
       and are_distinct(@grid.positions)
       and every tested in after.tested { @covers(tested) } {
-    prove every i, tested in before.tested { after.tested[i] == tested }
-    prove after.tested[before.tested.size] == subset
-    prove @has_judged(before)
-    prove @is_fair(verdict, subset)
     accurate = before.tested.filter(tested => @is_accurate(tested))
     prove after.tested.filter(tested => @is_accurate(tested))
       == if @is_accurate(subset) { accurate + [subset] } else { accurate }

@@ -96,7 +96,6 @@ pub proof fn Stencil.has_same_bias(self, other: Stencil, bound: Ratio, degree: I
   equal_absolute_moments(@taps, other.taps, degree)
   share = over(1, factorial(degree))
   equal_products(absolute_moment(@taps, degree), share, absolute_moment(other.taps, degree), share)
-  equal_products(bound, @bias_gain(degree), bound, other.bias_gain(degree))
 }
 
 // A total error can be worked out from any fractions that equal the bias and the gain.
@@ -115,6 +114,5 @@ pub proof fn Stencil.has_squared_error(
 
   (own, variance) = (@worst_bias(bound, degree), noise.times(noise))
   equal_products(bias, bias, own, own)
-  equal_products(variance, gain, variance, @noise_gain())
   equal_sums(bias.times(bias), variance.times(gain), own.times(own), variance.times(@noise_gain()))
 }

@@ -34,7 +34,5 @@ pub proof fn Search.has_nearest_miss(self, standings: Standings) {
   require @is_finished(standings)
   claim @is_nearest_miss(standings.nearest_miss)
 
-  prove every subset: List<Size> { standings.tested.has(subset) == @covers(subset) } by {
-    prove standings.tested.count_of(subset) == one_if(@covers(subset))
-  }
+  prove every subset: List<Size> { standings.tested.has(subset) == @covers(subset) }
 }

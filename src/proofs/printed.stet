@@ -42,9 +42,6 @@ proof fn real_errors_match(accuracy: Accuracy, stencil: Stencil, printed: Stenci
     bias = stencil.worst_bias(size, degree)
     stencil.has_same_bias(printed, size, degree)
     stencil.has_same_gain(printed)
-    if bound.max_bias is some(limit) {
-      ratio.equal_order(bias, limit.value(), printed.worst_bias(size, degree), limit.value())
-    }
 
     if bound.noise is some(noise) {
       printed.has_squared_error(size, degree, noise.value(), bias, stencil.noise_gain())
@@ -72,14 +69,6 @@ proof fn holds_for_match(summary: Summary, search: Search, printed: Stencil) {
       bias.value(),
       accuracy.worst_bias(stencil),
       accuracy.worst_bias(printed),
-    )
-  }
-
-  if summary.squared_error is some(square) {
-    ratio.equals_is_transitive(
-      square.value(),
-      accuracy.squared_error(stencil),
-      accuracy.squared_error(printed),
     )
   }
 

@@ -6,16 +6,12 @@ proof fn sizes_add(a: Ratio, b: Ratio, a_limit: Ratio, b_limit: Ratio) {
   require a.abs().is_at_most(a_limit), b.abs().is_at_most(b_limit)
   claim a.plus(b).abs().is_at_most(a_limit.plus(b_limit))
 
-  sum = a.abs().plus(b.abs())
   sums_keep_order(a.abs(), b.abs(), a_limit, b_limit)
-  prove a.plus(b).abs().numerator <= sum.numerator and a.plus(b).denominator == sum.denominator
 }
 
 proof fn sizes_multiply(weight: Ratio, a: Ratio, limit: Ratio) {
   require a.abs().is_at_most(limit)
   claim weight.times(a).abs().is_at_most(weight.abs().times(limit))
-
-  prove weight.times(a).abs() == weight.abs().times(a.abs())
 
   products_keep_order(weight.abs(), a.abs(), limit)
 }
@@ -50,8 +46,6 @@ proof fn regroup_limits(bound: Ratio, share: Ratio, sum: Ratio, weight: Ratio, p
   distribute(factor, sum, weight.times(power))
   prove bound.times(sum.plus(weight.times(power)).times(share))
     == factor.times(sum.plus(weight.times(power)))
-  prove bound.times(sum.times(share)) == factor.times(sum)
-  prove weight.times(bound.times(power.times(share))) == factor.times(weight.times(power))
 }
 
 proof fn equal_limits(a: Ratio, limit: Ratio, b: Ratio, other_limit: Ratio) {
@@ -59,7 +53,6 @@ proof fn equal_limits(a: Ratio, limit: Ratio, b: Ratio, other_limit: Ratio) {
   claim b.abs().is_at_most(other_limit)
 
   ratio.equal_sizes(b, a, limit)
-  ratio.equal_order(b.abs(), other_limit, b.abs(), limit)
 }
 
 proof fn remainders_add_up(taps: [Tap], readings: [Ratio], polynomial: [Ratio], bound: Ratio) {
@@ -142,7 +135,6 @@ pub proof fn Stencil.has_no_more_error(
   variance = noise.times(noise)
   moment_is_not_negative(@taps, degree)
   squares_keep_order(ours, theirs)
-  products_keep_order(variance, @noise_gain(), other.noise_gain())
   sums_keep_order(
     ours.times(ours),
     variance.times(@noise_gain()),

@@ -16,7 +16,4 @@ proof fn root_is_rounded_up(value: Ratio, places: Int, square: Int, root: Int) {
 proof fn is_root_up_to_equal(square: Ratio, root: Ratio, shown: Ratio) {
   require is_root_up(square, root), shown.equals(root)
   claim is_root_up(square, shown)
-
-  ratio.equal_products(shown, shown, root, root)
-  ratio.equal_order(square, shown.times(shown), square, root.times(root))
 }

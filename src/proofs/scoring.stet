@@ -18,7 +18,6 @@ proof fn scale_a_term(value: Ratio, factor: Ratio, rest: Int) {
     .equals(factor.times(factor).times(value).times(whole(square(factor.denominator * rest))))
 
   (above, below) = (factor.numerator, factor.denominator)
-  prove square(above * rest) * (below * below) == above * above * square(below * rest)
   (cost, scale) = (whole(square(above * rest)), whole(square(below * rest)))
   ratio.equal_products(cost, value, factor.times(factor).times(scale), value)
   prove factor.times(factor).times(scale).times(value)
@@ -64,6 +63,5 @@ proof fn score_is_in_proportion(
 
   ratio.equal_products(size, bias_gain, size, stencil.bias_gain(degree))
   stencil.has_squared_error(size, degree, noise, bias, noise_gain)
-  ratio.equal_products(error, scale, wanted, scale)
   ratio.equals_is_transitive(score, error.times(scale), wanted.times(scale))
 }

@@ -80,13 +80,6 @@ proof fn has_no_exponent(text: [u8]) {
   claim not text.has('e')
 }
 
-pub proof fn plain_figure_is_shown(text: [u8], number: Ratio) {
-  require spells(text, number)
-  claim shows(text, number)
-
-  has_no_exponent(text)
-}
-
 pub proof fn exponent_is_shown(text: [u8], significand: Ratio, exponent: Int) {
   require spells(text, significand)
 
@@ -94,6 +87,5 @@ pub proof fn exponent_is_shown(text: [u8], significand: Ratio, exponent: Int) {
   claim shows(text + "e" + signed_decimal(exponent), significand.times(scale))
 
   has_no_exponent(text)
-  int_reads_back(exponent, 0)
   if value_of(text) is some(value) { ratio.equal_products(value, scale, significand, scale) }
 }
