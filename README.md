@@ -1,6 +1,6 @@
 # weights
 
-Derives exact weights that estimate a slope, or a higher derivative, from unevenly spaced sensors. It picks the subset of sensors with the least noise gain among those that are accurate enough, and converts its weights to small integers for a fixed-point logger.
+Derives exact weights that estimate a slope, or a higher derivative, from unevenly spaced sensors. It picks the subset of sensors with the least noise gain among those that are accurate enough, or with the least total error if you say how the profile bends and how noisy the sensors are, and converts its weights to small integers for a fixed-point logger.
 
     stet build -o tmp/weights
 
@@ -38,8 +38,68 @@ For the gradient at 20 m on a tower with seven sensors:
 
 Here f^(3) is the third derivative of the measured profile, so the exact weights are off by about 29.33 times that, and using the integers adds the rounding error. Both leave out the terms for higher derivatives. The noise gain is the sum of the squares of the exact weights: multiply one sensor's variance by it to get the estimate's. The estimate is in the samples' unit per unit of position.
 
+## Choosing by the real error
+The quietest subset is usually the widest, and misses a profile that bends. Take the same tower at 30 m, with the profile 24 + 2 tanh((z - 28) / 8), whose slope there is 0.235. The quietest sensors are at 16.2, 24.75 and 41.6 m, and are off by 0.087.
+
+`--bound M` says that the profile's derivative of order p is at most M in size, over the span of the sensors and `--at`. Here p is `--degree` plus 1, even for a subset that's exact to a higher degree, so it's 3 for a slope by default. Without noise, a subset's exact weights are then never off by more than its *worst bias*:
+
+    M * sum(|exact weight| * |position - at|^p) / p!
+
+Alone, `--bound` only prints that. This profile's third derivative is within 0.008, which gives the quietest sensors a worst bias of 0.1981. `--max-bias` limits it, and `--noise S` gives the standard deviation of one reading, so that the least *total error* wins:
+
+    sqrt(worst bias^2 + S^2 * noise gain)
+
+For sensors that are good to 0.05 degrees:
+
+    $ tmp/weights 0.5 2.3 7.85 16.2 24.75 33.1 41.6 --at 30 --bound 0.008 --noise 0.05
+    Derivative 1 at 30, from 3 of 7 sensors
+
+    position  exact weight  roughly  integer
+       24.75   -5880/56279  -0.1045   -27389
+        33.1      254/2839  0.08947    23454
+        41.6       86/5729  0.01501     3935
+
+    Exact to degree  2
+    Leading error    6.869 f^(3)
+    Noise gain       0.01915
+    Worst bias       0.05496
+    Total error      0.05539
+    Fixed point      sum(integer * sample) / 2^18
+    Rounding error   6.294e-6 f^(1) - 4.344e-5 f^(2) - 9.358e-5 f^(3)
+    Accumulator      32 bits, signed, for 16-bit weights and 16-bit samples
+
+    Tested 120 subsets of 2 to 7 sensors, and found 99 accurate enough.
+    The best of each size:
+    sensors  noise gain  degree  leading error  worst bias  total error  positions
+    3        0.01915     2       6.869 f^(3)    0.05496     0.05539      24.75 33.1 41.6
+    4        0.03472     3       15.83 f^(4)    0.07871     0.07925      16.2 24.75 33.1 41.6
+    5        0.04119     4       71.7 f^(5)     0.125       0.1254       0.5 16.2 24.75 33.1 41.6
+    6        0.05025     5       157.9 f^(6)    0.3587      0.3589       0.5 7.85 16.2 24.75 33.1 41.6
+    7        0.05854     6       287.3 f^(7)    2.083       2.083        0.5 2.3 7.85 16.2 24.75 33.1 41.6
+
+    The best if a chosen sensor fails (--failed gives its weights):
+    failed  noise gain  degree  leading error  worst bias  total error  positions
+    24.75   0.003863    2       27.82 f^(3)    0.2238      0.2238       16.2 33.1 41.6
+    33.1    0.003069    2       24.76 f^(3)    0.1981      0.1981       16.2 24.75 41.6
+    41.6    0.04091     2       -2.232 f^(3)   0.08642     0.08701      16.2 24.75 33.1
+
+These sensors are off by 0.026 on that profile, and by at most 0.05496 on any within the bound. With independent noise on each reading, the root-mean-square error is at most 0.05539, which is the figure to quote. Both figures are rounded up, and are for the exact weights, so the integers add their rounding error.
+
+If `--max-bias` leaves no subset, the refusal offers the least limit that would leave one, if any would:
+
+    $ tmp/weights 0.5 2.3 7.85 16.2 24.75 33.1 41.6 --at 30 --bound 0.008 --max-bias 0.05
+    weights: no tested subset is exact to --degree 2 and within --max-bias; try --max-bias 0.05496
+
+### How to pick M
+M is in the samples' unit per unit of position to the power p, so pick it again if you change `--degree` or its default.
+- If you have a model of the profile, take the largest size of its derivative p. For a step A tanh((z - c) / L), the third derivative peaks at 2A / L^3. Above, that's 2 * 2 / 8^3 = 0.0078, rounded up to 0.008.
+- For a wave of amplitude A and wavelength W, it's A (2 pi / W)^p.
+- From a finer survey with spacing h, take the largest p-th difference of the readings, divided by h^p. Noise inflates that, and a bend between the readings escapes it.
+
+Use the sharpest bend that you expect anywhere on the tower, and err on the high side. Too large an M only costs some noise and a cautious figure, but with too small a one the figures don't hold.
+
 ## Options
-Positions are read exactly, as decimals or as ratios such as 10/3, and may come in any order. A decimal, there or in an option, may end in an exponent from -999 to 999, as in 2.5e-1 or 1E3. A ratio or an N can't have one. The report rounds errors to four digits, so allow a little more if you copy one to `--max-error`.
+Positions are read exactly, as decimals or as ratios such as 10/3, and may come in any order. A decimal, there or in an option, may end in an exponent from -999 to 999, as in 2.5e-1 or 1E3. A ratio or an N can't have one. The report rounds the leading error to the nearest four digits, so allow a little more if you copy one to `--max-error`.
 
 | Option | Meaning | Default |
 |-|-|-|
@@ -47,12 +107,17 @@ Positions are read exactly, as decimals or as ratios such as 10/3, and may come 
 | `-d N`, `--derivative N` | Which derivative, from 1 up | 1 |
 | `--degree N` | A subset has to be exact for polynomials up to this degree | The derivative plus 1 |
 | `--max-error NUMBER` | Its error's coefficient for the next degree can't be larger than this. That's zero for a subset of higher degree | No limit |
+| `--bound NUMBER` | The profile's derivative of order `--degree` plus 1 is at most this in size | |
+| `--max-bias NUMBER` | A subset's worst bias can't be larger than this. It needs `--bound` | No limit |
+| `--noise NUMBER` | The standard deviation of one reading. The least total error then wins. It needs `--bound` | The least noise gain wins |
 | `--max-sensors N` | The largest subset to test | All, for up to 20 sensors |
 | `--failed POSITION` | Leave out this sensor. It may be repeated | |
 | `--weight-bits N` | The width of the signed integer weights, from 3 to 64 | 16 |
 | `--sample-bits N` | The width of a reading, signed or unsigned, from 1 to 64 | 16 |
 
-The million subsets of 20 sensors take about a second on four cores. With more sensors, the default tests as many of the smaller sizes as a million subsets allow, and the output says which. It always goes up to one more sensor than `--degree`, though, which can take far longer. If that makes more than 100,000,000 subsets of the working sensors, it refuses to start:
+A NUMBER may be zero, but not negative.
+
+The million subsets of 20 sensors take about a second on four cores, or twice that with `--noise`. With more sensors, the default tests as many of the smaller sizes as a million subsets allow, and the output says which. It always goes up to one more sensor than `--degree`, though, which can take far longer. If that makes more than 100,000,000 subsets of the working sensors, it refuses to start:
 
     $ tmp/weights $(seq 60) --degree 10
     weights: this would test 418,094,152,866 subsets; give --max-sensors 11 to go ahead
@@ -68,11 +133,17 @@ The proofs start from the options that were parsed, and end at the numbers that 
 - The reduced weights that are printed, at the positions that were given, differentiate every polynomial with rational coefficients up to the stated degree without error. The claims write the polynomial in powers of the distance from `--at`.
 - The leading error and the noise gain are those of these weights, before they're rounded for printing. The stated degree is the highest if it's below the number of sensors, and otherwise it equals that number.
 
+**The real error**
+- The worst bias and the square of the total error are those of the formulas above, for the printed weights and for each subset in the tables.
+- If each reading is within M |position - at|^p / p! of a polynomial of degree below p, then accurate weights give that polynomial's derivative to within their worst bias. That every profile within `--bound` has such readings is Taylor's theorem, which isn't proved here.
+- Rounding up never writes a figure that's below the exact worst bias or total error.
+
 **The choice**
 - Every subset of the working sensors that has one of the printed sizes is tested exactly once, and no other is. The two printed counts are right.
-- A tested subset is accepted if and only if it's exact up to `--degree` and within `--max-error`.
-- Of all those subsets, none that's accurate enough has less noise gain than the winner. A tie goes to fewer sensors, and then to those listed first. That also holds within each size, and without each chosen sensor. A subset's weights here are the ones that Fornberg's recurrence defines.
-- It says that none is accurate enough only if none of those subsets is.
+- A tested subset is accepted if and only if it's exact up to `--degree` and within `--max-error` and `--max-bias`.
+- Of all those subsets, none that's accurate enough has less noise gain than the winner. With `--noise`, none has less total error instead, and a tie goes to less noise gain. A tie in noise gain goes to fewer sensors, and then to those listed first. That also holds within each size, and without each chosen sensor. A subset's weights here are the ones that Fornberg's recurrence defines.
+- No accurate subset with as little worst bias as the winner has less noise gain.
+- It says that none is accurate enough only if none of those subsets is. It then offers a `--max-bias` just if some failed only that limit, and the offer is the least of their worst biases, before it's rounded.
 - The working sensors are just those whose position doesn't equal a `--failed` one. No failed position is in the chosen subset, or in either table of alternatives.
 - The search uses the positions and options that were given, and the defaults for `--at` and `--degree`. Before it starts, a layout is refused if and only if it has a repeated position, a `--failed` position with no sensor, or too few working sensors.
 - Without `--max-sensors`, no search of more than 100,000,000 subsets starts. Only such a search is refused for its length, and only if its layout is valid. The refusal's count is exactly the number of subsets that would be tested with the `--max-sensors` that it offers.
@@ -93,11 +164,12 @@ That each position lands exactly on the grid, and that reducing a fraction leave
 - That n sensors are never exact beyond degree n. The search relies on that to skip the sizes below the printed ones, and so does a stated degree of n.
 - The default for `--max-sensors`, and that `--failed` gives the very subset that was offered.
 - Which weights are rounded up, and that fractions are in lowest terms.
-- Splitting the command line into options, the figures that are rounded to four digits, the messages and exit codes, and the rest of the report, which includes putting each number in its place.
+- That a figure is rounded up no further than it has to be, and that the offered `--max-bias` is then accepted.
+- Splitting the command line into options, the other figures that are rounded to four digits, the messages and exit codes, and the rest of the report, which includes putting each number in its place.
 
-src/search.tests compares the search with a slow model that uses Lagrange's polynomials. test/model.py compares the whole output on 1,000 small towers with a model in Python's fractions, test/large.py checks towers of 20 to 60 sensors, test/lost_output.py checks the exit code when standard output can't be written, and test/scaling.py checks that a subset costs no more on towers of hundreds, and that a search of 50,000 sensors is refused at once.
+src/search.tests compares the search with a slow model that uses Lagrange's polynomials. test/model.py compares the whole output on 2,000 small towers with a model in Python's fractions, test/profiles.py tries the printed weights on profiles within the bound, test/large.py checks towers of 20 to 60 sensors, test/lost_output.py checks the exit code when standard output can't be written, and test/scaling.py checks that a subset costs no more on towers of hundreds, and only a few times as much with `--noise`, and that a search of 50,000 sensors is refused at once.
 
 ## The code
-src/fornberg.stet is the recurrence, and src/formula.stet gets a subset's weights, error and noise gain from it. src/search.stet walks the subsets, src/contest.stet keeps the winners, and src/fixed_point.stet makes the integers. src/answer.stet gathers the numbers that src/report.stet prints.
+src/fornberg.stet is the recurrence, and src/formula.stet gets a subset's weights, error and noise gain from it. src/bound.stet adds the worst bias and the total error. src/search.stet walks the subsets, src/contest.stet keeps the winners, and src/fixed_point.stet makes the integers. src/answer.stet gathers the numbers that src/report.stet prints.
 
 To review the claims, start with those on `Answer` and on `solve` in src/main.stet. Their terms are defined in src/ratio.stet, src/stencil.stet and src/numeral.stet, which never run. The lemmas are in src/proofs/.
