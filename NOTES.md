@@ -1,7 +1,7 @@
 # Notes
 
 ## Open questions
-None.
+- What should a `--shift` do if it takes an integer outside the logger's word, or rounds them all to zero? The ticket that added it takes any N from -255 to 255, but rule 5 forbids such integers, and rule 10 forbids another scale. For now just those runs are refused, with exit code 1 and no report. On README.md's tower at 30 m with 16-bit weights, that's `--shift 19` and up, or `--shift 2` and down.
 
 ## Rules that always hold
 1. The exact weights differentiate every polynomial up to the stated degree without error.
@@ -13,6 +13,8 @@ None.
 7. A number is read as exactly the value that it spells, however it's written.
 8. Without `--max-sensors`, no search of more than 100,000,000 subsets is started. No smaller one is refused for its length, and with `--max-sensors` none is.
 9. On any profile within `--bound`, read without noise, the exact weights are never off by more than the printed worst bias.
+10. Integers that are printed with `--shift N` are on the scale 2^N, and no other.
+11. `--shift` never changes which sensors are chosen. Giving the shift that the program would have picked prints the same report as leaving it out.
 
 ## Other rules
 - Accuracy is `--degree` with `--max-error` and `--max-bias`, judged on the exact weights alone. The integers' error is only printed, so narrow words or close sensors can take the logger past either limit, or past the total error.
@@ -27,6 +29,8 @@ None.
 - The defaults for `--at` and `--max-sensors` count failed sensors too, so `--failed` gives the very subset that was offered for that failure.
 - The default `--max-sensors` is the largest that keeps the tested subsets within 2^20, but is never below the degree plus 1. `--max-error` doesn't raise it.
 - A bad argument is refused before a bad layout, and both before a search's length. That includes a negative `--bound`, `--max-bias` or `--noise`, and either of the last two without `--bound`.
-- The scale is a power of two: the largest at which no exact weight exceeds 2^(bits - 1) - 1 in size. Large weights are scaled down.
+- The scale is a power of two. Without `--shift`, it's the largest at which no exact weight exceeds 2^(bits - 1) - 1 in size, so large weights are scaled down. That may be beyond the range of `--shift`.
+- A `--shift` is judged by the chosen sensors' integers, after rounding. The word holds -2^(bits - 1) to 2^(bits - 1) - 1, so a shift above the program's own may still be accepted. Its refusal comes last, after the search, and names the scale that the program would have picked.
+- The tables of alternatives ignore `--shift`, so a fallback that they offer may be refused at that shift.
 - Weights are rounded down, and then those with the largest remainders are rounded up until the total is zero, the first listed on a tie. So equal exact weights may get integers that differ by 1.
 - The accumulator's width covers the sum of products. A scale that multiplies that sum afterward needs more bits.
