@@ -14,10 +14,17 @@ pub type WeightBits = Int where 3 <= it <= 64
 // The width of a reading, which may be signed or unsigned.
 pub type SampleBits = Int where 1 <= it <= 64
 
+// A shift that's given. One that the program picks has no limit.
+pub type Shift = Int where -255 <= it <= 255
+
 pub data Logger { weight_bits: WeightBits, sample_bits: SampleBits }
 
 pub type FixedPoint { pub readonly integers: List<Integer>, pub readonly shift: Int }
   claim total(@integers) == 0
+
+// Why the logger can't use the integers that a given shift makes.
+pub type Misfit = overflow | all_zero
+pub data BadShift { shift: Shift, bits: WeightBits, misfit: Misfit, own_shift: Int }
 
 // Whether `integer` is less than 1 from numerator / denominator.
 pub spec fn is_near(integer: Int, numerator: Int, denominator: Int) -> Bool {
@@ -82,9 +89,7 @@ pub fn FixedPoint.new(weights: Weights, bits: WeightBits) -> FixedPoint {
   }
 
   shift = largest_shift(weights, bits)
-  numerators = weights.numerators.map(numerator => shifted_up(numerator, shift))
-  proof total_is_scaled(weights.numerators, numerators, power(2, shift))
-  integers = round_together(numerators, shifted_up(weights.denominator, -shift))
+  integers = round_at(weights, shift)
   prove if not weights.are_all_zero() {
     any integer in integers { integer.value().abs() >= power(2, bits - 2) - 1 >= 1 }
   } by {
@@ -92,6 +97,38 @@ pub fn FixedPoint.new(weights: Weights, bits: WeightBits) -> FixedPoint {
   }
 
   FixedPoint { integers, shift }
+}
+
+// Converts the weights on the scale 2^shift, or fails if the logger couldn't use the integers. It's
+// they that are judged, since a weight that's just beyond the word may round into it.
+pub fn FixedPoint.with_shift(weights: Weights, bits: WeightBits, shift: Shift) -> FixedPoint {
+  proved require total(weights.numerators) == 0
+
+  integers = round_at(weights, shift)
+  if find_misfit(integers, bits) is some(misfit) {
+    fail BadShift { shift, bits, misfit, own_shift: largest_shift(weights, bits) }
+  }
+
+  FixedPoint { integers, shift }
+}
+
+fn find_misfit(integers: [Integer], bits: WeightBits) -> Misfit? {
+  highest = all_ones(bits - 1)
+  lowest = highest.neg().sub_int(1)
+  if integers.any(integer => integer.compare(lowest) < 0 or integer.compare(highest) > 0) {
+    return :overflow
+  }
+
+  if integers.all(integer => integer.is_zero()) { :all_zero } else { none }
+}
+
+// Multiplies the weights by 2^shift, and rounds them together.
+fn round_at(weights: Weights, shift: Int) -> List<Integer> {
+  proved require total(weights.numerators) == 0
+
+  numerators = weights.numerators.map(numerator => shifted_up(numerator, shift))
+  proof total_is_scaled(weights.numerators, numerators, power(2, shift))
+  round_together(numerators, shifted_up(weights.denominator, -shift))
 }
 
 // Returns the largest shift at which no scaled weight is further from 0 than 2^(bits - 1) - 1, so

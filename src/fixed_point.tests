@@ -63,6 +63,43 @@ test "the integers total zero, are close, and use the word" (
   }
 }
 
+fn shifted(numerators: [Int], denominator: Int, bits: WeightBits, shift: Shift) -> Text {
+  fixed = FixedPoint.with_shift(weights_of(numerators, denominator), bits, shift)
+  "{fixed.integers} >> {fixed.shift}"
+}
+
+test "a given shift sets the scale" {
+  expect shifted([-3, 4, -1], 2, 8, 1) == "[-3, 4, -1] >> 1"
+  expect shifted([1, -2, 1], 3, 16, 3) == "[3, -5, 2] >> 3"
+  expect shifted([-100, 100], 1, 8, -3) == "[-12, 12] >> -3"
+}
+
+test "a given shift may use the whole signed word, and no more" {
+  expect shifted([1, -2, 1], 1, 8, 6) == "[64, -128, 64] >> 6"
+  expect shifted([-1, 2, -1], 1, 8, 6) fails BadShift { misfit: :overflow, own_shift: 5, .. }
+  expect shifted([64, -129, 65], 1, 8, 0) fails BadShift { misfit: :overflow, .. }
+  expect shifted([1, -2, 1], 1, 64, 62) == "[{1 << 62}, {Int.min_value()}, {1 << 62}] >> 62"
+  expect shifted([-1, 2, -1], 1, 64, 62) fails BadShift { misfit: :overflow, .. }
+}
+
+// A tie between remainders goes to the first listed.
+test "a given shift is judged after rounding" {
+  expect shifted([-255, 255], 2, 8, 0) == "[-127, 127] >> 0"
+  expect shifted([255, -255], 2, 8, 0) fails BadShift { misfit: :overflow, .. }
+  expect shifted([1, -1], 2, 8, 0) == "[1, -1] >> 0"
+  expect shifted([-1, 1], 2, 8, 0) fails BadShift { misfit: :all_zero, own_shift: 7, .. }
+}
+
+test "giving the shift that would be picked changes nothing" (
+  drawn: Few,
+  denominator: Positive,
+  bits: WeightBits,
+) {
+  exact = weights_of(balanced(drawn), denominator)
+  own = FixedPoint(exact, bits)
+  if drawn.any(n => n != 0) { expect FixedPoint.with_shift(exact, bits, own.shift) == own }
+}
+
 test "the accumulator is just wide enough for the extreme samples" (
   drawn: Few,
   sample_bits: SampleBits,
