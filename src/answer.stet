@@ -161,7 +161,12 @@ pub fn find(search: Search, logger: Logger) -> Answer {
     holds_for_match(chosen, search, chosen.with_weights(values(weights), search))
   }
 
-  fixed = FixedPoint(exact, logger.weight_bits)
+  fixed = if logger.shift is some(shift) {
+    FixedPoint.with_shift(exact, logger.weight_bits, shift)
+  } else {
+    FixedPoint(exact, logger.weight_bits)
+  }
+
   prove every i, integer in fixed.integers {
     stands_for(integer, weights[i].value(), fixed.shift)
   } by {

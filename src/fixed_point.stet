@@ -17,7 +17,7 @@ pub type SampleBits = Int where 1 <= it <= 64
 // A shift that's given. One that the program picks has no limit.
 pub type Shift = Int where -255 <= it <= 255
 
-pub data Logger { weight_bits: WeightBits, sample_bits: SampleBits }
+pub data Logger { weight_bits: WeightBits, sample_bits: SampleBits, shift: Shift? }
 
 pub type FixedPoint { pub readonly integers: List<Integer>, pub readonly shift: Int }
   claim total(@integers) == 0

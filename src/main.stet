@@ -3,10 +3,10 @@ import big { Integer }
 import cli
 import io
 import system
-import ./answer { Answer, Summary, is_outcome }
+import ./answer { Answer, NoneAccurate, Summary, is_outcome }
 import ./bound { Bound }
 import ./contest { Category }
-import ./fixed_point { Logger, SampleBits, WeightBits }
+import ./fixed_point { BadShift, Logger, SampleBits, Shift, WeightBits }
 import ./formula { Order, is_ascending }
 import ./fraction { Fraction, NonNegative }
 import ./grid { Grid, are_distinct }
@@ -31,6 +31,7 @@ data Options {
   failed: List<Fraction>,  // leave out the sensor at this position
   weight_bits: WeightBits = 16,  // the width of the logger's signed weights
   sample_bits: SampleBits = 16,  // the width of its readings, signed or unsigned
+  shift: Shift?,  // multiply the weights by 2^N (default: the largest that fits)
 }
   where (degree else derivative) >= derivative, "--degree is below --derivative",
     max_bias is none or bound is not none, "--max-bias needs --bound",
@@ -52,6 +53,7 @@ Options is cli.Cli {
   failed as "--failed POSITION"
   weight_bits as "--weight-bits N"
   sample_bits as "--sample-bits N"
+  shift as "--shift N"
 }
 
 type Refusal =
@@ -62,6 +64,7 @@ type Refusal =
   | not_accurate(Accuracy, nearest_miss: Fraction?)
   // Larger subsets weren't tested.
   | not_accurate_up_to(max_sensors: Int, Accuracy, nearest_miss: Fraction?)
+  | bad_shift(BadShift)
 
 Refusal is Shown {
   fn text(self) -> Text {
@@ -79,6 +82,14 @@ Refusal is Shown {
       :not_accurate_up_to(max_sensors, accuracy, nearest_miss) => {
         reason = "no subset of up to {max_sensors} sensors is {describe(accuracy)}"
         "{reason}; raise --max-sensors to test larger ones{offer(nearest_miss)}"
+      }
+      :bad_shift(BadShift { shift, bits, misfit, own_shift }) => {
+        reason = match misfit {
+          :overflow => "makes an integer too large for --weight-bits {bits}"
+          :all_zero => "rounds every weight to zero"
+        }
+
+        "--shift {shift} {reason}; without it, the scale is 2^{own_shift}"
       }
     }
   }
@@ -104,7 +115,8 @@ fn found_nothing(search: Search, nearest_miss: Fraction?) -> Refusal {
 
 table Refusal.exit_code(self) -> u8 {
   :too_few_sensors or :not_accurate(_, _) or :not_accurate_up_to(_, _, _) => 1
-  :repeated_position(_) or :no_such_sensor(_) or :too_long(_, _)          => 2
+  :bad_shift(_) => 1
+  :repeated_position(_) or :no_such_sensor(_) or :too_long(_, _) => 2
 }
 
 // Positions are matched by their values, however they were written.
@@ -330,8 +342,13 @@ fn solve(options: Options) -> Answer {
   }
 
   search = plan(options)
-  logger = Logger { weight_bits: options.weight_bits, sample_bits: options.sample_bits }
-  answer.find(search, logger) catch e { fail found_nothing(search, e.nearest_miss) }
+  Options { weight_bits, sample_bits, shift, .. } = options
+  answer.find(search, Logger { weight_bits, sample_bits, shift }) catch e {
+    match e {
+      NoneAccurate(missed) => fail found_nothing(search, missed.nearest_miss)
+      BadShift(reason) => fail Refusal.bad_shift(reason)
+    }
+  }
 }
 
 // No search of more than 100,000,000 subsets starts, unless the command line has --max-sensors.

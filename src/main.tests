@@ -443,6 +443,173 @@ test "every limit applies along with --noise" with scenarios {
   })
 }
 
+test "--shift sets the scale, and the accumulator follows it" with scenarios {
+  expected = """
+    Derivative 1 at 1, from 2 of 3 sensors
+
+    position  exact weight  roughly  integer
+           0          -1/2     -0.5       -8
+           2           1/2      0.5        8
+
+    Exact to degree  2
+    Leading error    0.1667 f^(3)
+    Noise gain       0.5
+    Fixed point      sum(integer * sample) / 2^4
+    Rounding error   none
+    Accumulator      16 bits, signed, for 8-bit weights and 12-bit samples
+
+    Tested 4 subsets of 2 to 3 sensors, and found 2 accurate enough.
+    The quietest of each size:
+    sensors  noise gain  degree  leading error  positions
+    2        0.5         2       0.1667 f^(3)   0 2
+    3        0.5         2       0.1667 f^(3)   0 1 2
+
+    The quietest if a chosen sensor fails (--failed gives its weights):
+    failed  noise gain  degree  leading error  positions
+    0       -           -       -              none accurate enough
+    2       -           -       -              none accurate enough
+
+    """
+  with_tool(() => {
+    expect run_command("0 1 2 --shift 4 --weight-bits 8 --sample-bits 12")
+      == CommandResult { stdout: expected }
+  })
+}
+
+test "a shift of zero divides by 2^0" with scenarios {
+  expected = """
+    Derivative 1 at 0.1, from 3 of 3 sensors
+
+    position  exact weight  roughly  integer
+           0         -20/3   -6.667       -7
+         0.1             5        5        5
+         0.3           5/3    1.667        2
+
+    Exact to degree  2
+    Leading error    0.003333 f^(3)
+    Noise gain       72.22
+    Fixed point      sum(integer * sample) / 2^0
+    Rounding error   0.1 f^(1) + 0.005 f^(2) + 0.0005 f^(3)
+    Accumulator      20 bits, signed, for 16-bit weights and 16-bit samples
+
+    Tested 4 subsets of 2 to 3 sensors, and found 1 accurate enough.
+    The quietest of each size:
+    sensors  noise gain  degree  leading error   positions
+    3        72.22       2       0.003333 f^(3)  0 0.1 0.3
+
+    The quietest if a chosen sensor fails (--failed gives its weights):
+    failed  noise gain  degree  leading error  positions
+    0       -           -       -              none accurate enough
+    0.1     -           -       -              none accurate enough
+    0.3     -           -       -              none accurate enough
+
+    """
+  with_tool(() => {
+    expect run_command("0 0.1 0.3 --at 0.1 --shift 0") == CommandResult { stdout: expected }
+  })
+}
+
+test "a negative shift multiplies" with scenarios {
+  expected = """
+    Derivative 1 at 0.001, from 3 of 3 sensors
+
+    position  exact weight  roughly  integer
+           0       -2000/3   -666.7     -167
+       0.001           500      500      125
+       0.003         500/3    166.7       42
+
+    Exact to degree  2
+    Leading error    3.333e-7 f^(3)
+    Noise gain       7.222e5
+    Fixed point      sum(integer * sample) * 2^2
+    Rounding error   0.004 f^(1) + 2e-6 f^(2) + 2e-9 f^(3)
+    Accumulator      25 bits, signed, for 16-bit weights and 16-bit samples
+
+    Tested 4 subsets of 2 to 3 sensors, and found 1 accurate enough.
+    The quietest of each size:
+    sensors  noise gain  degree  leading error   positions
+    3        7.222e5     2       3.333e-7 f^(3)  0 0.001 0.003
+
+    The quietest if a chosen sensor fails (--failed gives its weights):
+    failed  noise gain  degree  leading error  positions
+    0       -           -       -              none accurate enough
+    0.001   -           -       -              none accurate enough
+    0.003   -           -       -              none accurate enough
+
+    """
+  with_tool(() => {
+    expect run_command("0 0.001 0.003 --at 0.001 --shift -2") == CommandResult { stdout: expected }
+  })
+}
+
+test "at a given shift, the weights are still rounded together" with scenarios {
+  expected = """
+    Derivative 2 at 3, from 3 of 3 sensors
+
+    position  exact weight  roughly  integer
+           0           1/9   0.1111       29
+           3          -2/9  -0.2222      -57
+           6           1/9   0.1111       28
+
+    Exact to degree  3
+    Leading error    0.75 f^(4)
+    Noise gain       0.07407
+    Fixed point      sum(integer * sample) / 2^8
+    Rounding error   -0.01172 f^(1) + 0.001953 f^(2) - 0.01758 f^(3) + 0.001465 f^(4)
+    Accumulator      23 bits, signed, for 8-bit weights and 16-bit samples
+
+    Tested 1 subset of 3 sensors, and found 1 accurate enough.
+    The quietest of each size:
+    sensors  noise gain  degree  leading error  positions
+    3        0.07407     3       0.75 f^(4)     0 3 6
+
+    The quietest if a chosen sensor fails (--failed gives its weights):
+    failed  noise gain  degree  leading error  positions
+    0       -           -       -              none accurate enough
+    3       -           -       -              none accurate enough
+    6       -           -       -              none accurate enough
+
+    """
+  with_tool(() => {
+    expect run_command("0 3 6 --derivative 2 --shift 8 --weight-bits 8")
+      == CommandResult { stdout: expected }
+  })
+}
+
+test "a shift whose integers the logger couldn't use is refused" with scenarios {
+  too_large = "makes an integer too large for --weight-bits 8; without it, the scale is 2^7"
+  too_small = "rounds every weight to zero; without it, the scale is 2^7"
+  with_tool(() => {
+    for shift in [8, 255] {
+      expect run_command("0 1 2 --weight-bits 8 --shift {shift}")
+        == refused(1, "--shift {shift} {too_large}")
+    }
+
+    for shift in [0, -255] {
+      expect run_command("0 1 2 --weight-bits 8 --shift {shift}")
+        == refused(1, "--shift {shift} {too_small}")
+    }
+  })
+}
+
+test "a shift is read as the other whole numbers are, from -255 to 255" with scenarios {
+  with_tool(() => {
+    expect run_command("0 1e77 --shift 255").stdout.contains("sample) / 2^255\n")
+    expect run_command("0 1e-77 --shift -255").stdout.contains("sample) * 2^255\n")
+    expect run_command("0 1 2 --shift=+04") == run_command("0 1 2 --shift 4")
+    for shift in ["256", "-256", "1.5", "4.0", "1e1", "8/2", "x", "9".repeat(20), ""] {
+      expect_invalid("0 1 2 --shift {shift}", "--shift")
+    }
+  })
+}
+
+test "every other refusal comes before that of a shift" with scenarios {
+  tower = each("0 1 1", "0 1 -d 2", "0 1 --at 0", "0 1 2 --bound 1 --max-bias 0")
+  with_tool(() => {
+    expect run_command("{tower} --shift 255") == run_command(tower)
+  })
+}
+
 fn evenly_spaced(sensors: Size) -> Text { List.filled_by(sensors, i => "{i + 1}").join(" ") }
 
 fn too_long(subsets: Str, max_sensors: Int) -> CommandResult {
@@ -497,6 +664,7 @@ test "help goes to standard output" with scenarios {
     expect outcome.stdout.starts_with("usage: weights [options] [POSITION...]\nDerives exact")
     expect outcome.stdout.ends_with("\n  -h, --help\n")
     for name in ["bound", "max-bias", "noise"] { expect outcome.stdout.contains("--{name} NUMBER") }
+    expect outcome.stdout.contains("--shift N")
   })
 }
 
@@ -547,6 +715,7 @@ fn default_options(sensors: Size, derivative: Order, degree: Int) -> Options {
     noise: none,
     max_sensors: none,
     failed: [],
+    shift: none,
   }
 }
 
