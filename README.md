@@ -98,6 +98,40 @@ M is in the samples' unit per unit of position to the power p, so pick it again 
 
 Use the sharpest bend that you expect anywhere on the tower, and err on the high side. Too large an M only costs some noise and a cautious figure, but with too small a one the figures don't hold.
 
+## One scale for every channel
+By default the scale is the largest power of two at which the weights fit, so it changes from run to run. With the bound and the noise above, it's 2^16 at 2 m, 2^18 at 30 m, and 2^19 at 30 m once the sensor at 24.75 has failed. If your logger has one shift for all of its channels, give the least of them as `--shift`. These are the rows that it affects, at 30 m and for that fallback:
+
+    $ tmp/weights 0.5 2.3 7.85 16.2 24.75 33.1 41.6 --at 30 --bound 0.008 --noise 0.05 --shift 16
+    ...
+    position  exact weight  roughly  integer
+       24.75   -5880/56279  -0.1045    -6847
+        33.1      254/2839  0.08947     5863
+        41.6       86/5729  0.01501      984
+    ...
+    Fixed point      sum(integer * sample) / 2^16
+    Rounding error   6.866e-6 f^(1) + 0.0002291 f^(2) + 0.0007689 f^(3)
+    Accumulator      30 bits, signed, for 16-bit weights and 16-bit samples
+    ...
+
+    $ tmp/weights 0.5 2.3 7.85 16.2 24.75 33.1 41.6 --at 30 --bound 0.008 --noise 0.05 --shift 16 --failed 24.75
+    ...
+    position  exact weight   roughly  integer
+        16.2    -735/21463  -0.03424    -2244
+        33.1      -44/2873  -0.01532    -1004
+        41.6      107/2159   0.04956     3248
+    ...
+    Fixed point      sum(integer * sample) / 2^16
+    Rounding error   -6.714e-5 f^(1) + 0.0004202 f^(2) - 0.001742 f^(3)
+    Accumulator      29 bits, signed, for 16-bit weights and 16-bit samples
+    ...
+
+The integers still total zero, and the same sensors are chosen. A smaller shift rounds more coarsely, so look at the rounding error. A shift is refused if it would take an integer outside the signed word, or round them all to zero:
+
+    $ tmp/weights 0.5 2.3 7.85 16.2 24.75 33.1 41.6 --at 30 --bound 0.008 --noise 0.05 --shift 19
+    weights: --shift 19 makes an integer too large for --weight-bits 16; without it, the scale is 2^18
+
+Only the chosen sensors are judged, so try each fallback with `--failed` before you settle on a shift.
+
 ## Options
 Positions are read exactly, as decimals or as ratios such as 10/3, and may come in any order. A decimal, there or in an option, may end in an exponent from -999 to 999, as in 2.5e-1 or 1E3. A ratio or an N can't have one. The report rounds the leading error to the nearest four digits, so allow a little more if you copy one to `--max-error`.
 
@@ -114,6 +148,7 @@ Positions are read exactly, as decimals or as ratios such as 10/3, and may come 
 | `--failed POSITION` | Leave out this sensor. It may be repeated | |
 | `--weight-bits N` | The width of the signed integer weights, from 3 to 64 | 16 |
 | `--sample-bits N` | The width of a reading, signed or unsigned, from 1 to 64 | 16 |
+| `--shift N` | Multiply the exact weights by 2^N before they're rounded, from -255 to 255 | The largest at which they fit |
 
 A NUMBER may be zero, but not negative.
 
@@ -124,7 +159,7 @@ The million subsets of 20 sensors take about a second on four cores, or twice th
 
 A search just within that limit, such as that of 843 sensors, takes about two minutes. With `--max-sensors`, no search is refused for its length.
 
-It exits with 1 if no tested subset is accurate enough, and then says if there are larger ones that it didn't test. It exits with 2 for an invalid argument or a default search that's too long, and with 3 if output was lost, be it the report or the help.
+It exits with 1 if no tested subset is accurate enough, and then says if there are larger ones that it didn't test. It also exits with 1 if the integers for `--shift` don't fit the word, or are all zero. It exits with 2 for an invalid argument or a default search that's too long, and with 3 if output was lost, be it the report or the help.
 
 ## What's proved
 The proofs start from the options that were parsed, and end at the numbers that are handed to the report. They cover the runs that finish without a panic.

@@ -576,6 +576,138 @@ test "at a given shift, the weights are still rounded together" with scenarios {
   })
 }
 
+const on_one_scale = "--bound 0.008 --noise 0.05 --shift 16"
+
+test "the tower at 30 m takes the logger's shift" with scenarios {
+  expected = """
+    Derivative 1 at 30, from 3 of 7 sensors
+
+    position  exact weight  roughly  integer
+       24.75   -5880/56279  -0.1045    -6847
+        33.1      254/2839  0.08947     5863
+        41.6       86/5729  0.01501      984
+
+    Exact to degree  2
+    Leading error    6.869 f^(3)
+    Noise gain       0.01915
+    Worst bias       0.05496
+    Total error      0.05539
+    Fixed point      sum(integer * sample) / 2^16
+    Rounding error   6.866e-6 f^(1) + 0.0002291 f^(2) + 0.0007689 f^(3)
+    Accumulator      30 bits, signed, for 16-bit weights and 16-bit samples
+
+    Tested 120 subsets of 2 to 7 sensors, and found 99 accurate enough.
+    The best of each size:
+    sensors  noise gain  degree  leading error  worst bias  total error  positions
+    3        0.01915     2       6.869 f^(3)    0.05496     0.05539      24.75 33.1 41.6
+    4        0.03472     3       15.83 f^(4)    0.07871     0.07925      16.2 24.75 33.1 41.6
+    5        0.04119     4       71.7 f^(5)     0.125       0.1254       0.5 16.2 24.75 33.1 41.6
+    6        0.05025     5       157.9 f^(6)    0.3587      0.3589       0.5 7.85 16.2 24.75 33.1 41.6
+    7        0.05854     6       287.3 f^(7)    2.083       2.083        0.5 2.3 7.85 16.2 24.75 33.1 41.6
+
+    The best if a chosen sensor fails (--failed gives its weights):
+    failed  noise gain  degree  leading error  worst bias  total error  positions
+    24.75   0.003863    2       27.82 f^(3)    0.2238      0.2238       16.2 33.1 41.6
+    33.1    0.003069    2       24.76 f^(3)    0.1981      0.1981       16.2 24.75 41.6
+    41.6    0.04091     2       -2.232 f^(3)   0.08642     0.08701      16.2 24.75 33.1
+
+    """
+  with_tool(() => {
+    expect run_command("{tower_at_30} {on_one_scale}") == CommandResult { stdout: expected }
+  })
+}
+
+test "its fallback is on the same scale" with scenarios {
+  expected = """
+    Derivative 1 at 30, from 3 of 7 sensors
+
+    position  exact weight   roughly  integer
+        16.2    -735/21463  -0.03424    -2244
+        33.1      -44/2873  -0.01532    -1004
+        41.6      107/2159   0.04956     3248
+
+    Exact to degree  2
+    Leading error    27.82 f^(3)
+    Noise gain       0.003863
+    Worst bias       0.2238
+    Total error      0.2238
+    Fixed point      sum(integer * sample) / 2^16
+    Rounding error   -6.714e-5 f^(1) + 0.0004202 f^(2) - 0.001742 f^(3)
+    Accumulator      29 bits, signed, for 16-bit weights and 16-bit samples
+
+    Tested 57 subsets of 2 to 6 sensors, and found 42 accurate enough.
+    The best of each size:
+    sensors  noise gain  degree  leading error  worst bias  total error  positions
+    3        0.003863    2       27.82 f^(3)    0.2238      0.2238       16.2 33.1 41.6
+    4        0.004904    3       184.5 f^(4)    0.5432      0.5432       0.5 16.2 33.1 41.6
+    5        0.03014     4       695.2 f^(5)    2.454       2.454        0.5 7.85 16.2 33.1 41.6
+    6        0.5289      5       2759 f^(6)     29.89       29.89        0.5 2.3 7.85 16.2 33.1 41.6
+
+    The best if a chosen sensor fails (--failed gives its weights):
+    failed  noise gain  degree  leading error  worst bias  total error  positions
+    16.2    0.007123    2       48.27 f^(3)    0.3901      0.3902       7.85 33.1 41.6
+    33.1    0.003747    2       15.86 f^(3)    0.3604      0.3604       0.5 16.2 41.6
+    41.6    0.01651     2       -45.48 f^(3)   1.068       1.068        0.5 16.2 33.1
+
+    """
+  with_tool(() => {
+    expect run_command("{tower_at_30} {on_one_scale} --failed 24.75")
+      == CommandResult { stdout: expected }
+  })
+}
+
+test "so is the tower at 2 m" with scenarios {
+  expected = """
+    Derivative 1 at 2, from 3 of 7 sensors
+
+    position  exact weight  roughly  integer
+         0.5      -205/441  -0.4649   -30465
+         2.3       145/333   0.4354    28537
+        7.85      160/5439  0.02942     1928
+
+    Exact to degree  2
+    Leading error    1.245 f^(3)
+    Noise gain       0.4066
+    Worst bias       0.00996
+    Total error      0.03341
+    Fixed point      sum(integer * sample) / 2^16
+    Rounding error   2.136e-5 f^(1) + 2.335e-5 f^(2) + 6.278e-5 f^(3)
+    Accumulator      32 bits, signed, for 16-bit weights and 16-bit samples
+
+    Tested 120 subsets of 2 to 7 sensors, and found 99 accurate enough.
+    The best of each size:
+    sensors  noise gain  degree  leading error  worst bias  total error  positions
+    3        0.4066      2       1.245 f^(3)    0.00996     0.03341      0.5 2.3 7.85
+    4        0.3781      3       -12.44 f^(4)   0.0227      0.03822      0.5 2.3 7.85 41.6
+    5        0.3078      4       36.18 f^(5)    0.04924     0.05651      0.5 2.3 7.85 16.2 41.6
+    6        0.2791      5       -189.6 f^(6)   0.1398      0.1422       0.5 2.3 7.85 16.2 33.1 41.6
+    7        0.2464      6       625.4 f^(7)    0.512       0.5126       0.5 2.3 7.85 16.2 24.75 33.1 41.6
+
+    The best if a chosen sensor fails (--failed gives its weights):
+    failed  noise gain  degree  leading error  worst bias  total error  positions
+    0.5     0.1683      2       -14.85 f^(3)   0.2859      0.2866       2.3 7.85 16.2
+    2.3     0.07411     2       -8.832 f^(3)   0.1827      0.1833       0.5 7.85 16.2
+    7.85    0.5209      2       2.915 f^(3)    0.02332     0.04297      0.5 2.3 16.2
+
+    """
+  with_tool(() => {
+    expect run_command("0.5 2.3 7.85 16.2 24.75 33.1 41.6 --at 2 {on_one_scale}")
+      == CommandResult { stdout: expected }
+  })
+}
+
+test "the program's own shift prints the same report, and the next overflows" with scenarios {
+  tower = "{tower_at_30} --bound 0.008 --noise 0.05"
+  reason = "makes an integer too large for --weight-bits 16; without it, the scale is 2^18"
+  with_tool(() => {
+    expect run_command("{tower} --shift 18") == run_command(tower)
+    expect run_command("{tower} --shift 19") == refused(1, "--shift 19 {reason}")
+
+    // These sensors would fit, but a shift never changes the choice.
+    expect chosen("{tower} --shift 19 --failed 24.75") == "16.2 33.1 41.6"
+  })
+}
+
 test "a shift whose integers the logger couldn't use is refused" with scenarios {
   too_large = "makes an integer too large for --weight-bits 8; without it, the scale is 2^7"
   too_small = "rounds every weight to zero; without it, the scale is 2^7"
