@@ -4,6 +4,7 @@
 The model follows README.md and NOTES.md. It solves for its weights by elimination, in Python's
 fractions, so it shares no arithmetic or formatting with the program.
 """
+import functools
 import itertools
 import math
 import os
@@ -59,19 +60,31 @@ class Subset:
         return bound * sum(terms) / math.factorial(p)
 
 
-def fixed_point(weights, bits):
+class BadShift(Exception):
+    pass
+
+
+def own_shift(weights, bits):
     shift = 300
     while max(map(abs, weights)) * Fraction(2) ** shift > 2 ** (bits - 1) - 1:
         shift -= 1
+    return shift
+
+
+def round_together(weights, shift):
     scaled = [weight * Fraction(2) ** shift for weight in weights]
     integers = [math.floor(weight) for weight in scaled]
     for i in sorted(range(len(scaled)), key=lambda i: -(scaled[i] % 1))[: -sum(integers)]:
         integers[i] += 1
-    return integers, shift
+    return integers
 
 
-def expected(positions, failed, at, order, degree, limit, most, weight_bits, sample_bits, real):
+subset_of = functools.lru_cache(maxsize=128)(Subset)  # A tower's second run needs them again.
+
+
+def expected(positions, failed, at, order, degree, limit, most, logger, real):
     """Returns the cells of each line that isn't blank, and any --max-bias that a refusal offers."""
+    weight_bits, sample_bits, shift = logger
     bound, max_bias, noise = real
 
     def squared_error(subset):
@@ -91,7 +104,7 @@ def expected(positions, failed, at, order, degree, limit, most, weight_bits, sam
 
     working = [x for x in positions if x not in failed]
     sizes = range(max(order + 1, degree), min(most, len(working)) + 1)
-    tested = [Subset(xs, at, order) for n in sizes for xs in itertools.combinations(working, n)]
+    tested = [subset_of(xs, at, order) for n in sizes for xs in itertools.combinations(working, n)]
     accurate = [s for s in tested if s.degree >= degree]
     if limit is not None:
         accurate = [s for s in accurate if abs(s.error(s.weights, degree + 1)) <= limit]
@@ -104,7 +117,13 @@ def expected(positions, failed, at, order, degree, limit, most, weight_bits, sam
 
     ranked = sorted(accurate, key=lambda s: (squared_error(s), s.gain))  # Ties stay in order.
     best = ranked[0]
-    integers, shift = fixed_point(best.weights, weight_bits)
+    shift = own_shift(best.weights, weight_bits) if shift is None else shift
+    integers = round_together(best.weights, shift)
+    if not all(-(2 ** (weight_bits - 1)) <= n < 2 ** (weight_bits - 1) for n in integers):
+        raise BadShift(f"makes an integer too large for --weight-bits {weight_bits}")
+    if not any(integers):
+        raise BadShift("rounds every weight to zero")
+
     rounded = [n / Fraction(2) ** shift for n in integers]
     degrees = range(best.degree + 2)
     errors = [(best.error(rounded, k) - best.error(best.weights, k), k) for k in degrees]
@@ -141,6 +160,25 @@ def expected(positions, failed, at, order, degree, limit, most, weight_bits, sam
         rivals = [cells(s) for s in ranked if x not in s.positions]
         lines += [[exactly(x), *(rivals + [["-"] * len(header) + ["none accurate enough"]])[0]]]
     return lines, []
+
+
+def run_program(arguments):
+    run = subprocess.run([os.environ["PROGRAM"], *arguments], capture_output=True, text=True)
+    return run, [re.split("  +", line.strip()) for line in run.stdout.splitlines() if line]
+
+
+def check_shift(arguments, shift, own, model):
+    """Runs a tower again with --shift. Without it, the tower's scale is 2^own."""
+    run, printed = run_program([*arguments, "--shift", str(shift)])
+    try:
+        lines, _ = model(shift)
+    except BadShift as reason:
+        message = f"weights: --shift {shift} {reason}; without it, the scale is 2^{own}\n"
+        assert (run.returncode, run.stdout, run.stderr) == (1, "", message), (message, run)
+        return "all zero" if shift < own else "overflow"
+
+    assert (run.returncode, printed) == (0, lines), (lines, run)
+    return "smaller" if shift < own else "larger" if shift > own else "own"
 
 
 def check(seed):
@@ -189,12 +227,12 @@ def check(seed):
         noise = (other.bias(bound, degree + 1) or 1) / max(map(abs, other.weights))
         noise = option("--noise", noise * rng.choice([0, Fraction(1, 10), 1, 1, 10]), None)
 
-    real = bound, max_bias, noise
-    lines, offers = expected(
-        positions, failed, at, order, degree, limit, most, weight_bits, sample_bits, real
-    )
-    run = subprocess.run([os.environ["PROGRAM"], *arguments], capture_output=True, text=True)
-    printed = [re.split("  +", line.strip()) for line in run.stdout.splitlines() if line]
+    def model(shift):
+        logger, real = (weight_bits, sample_bits, shift), (bound, max_bias, noise)
+        return expected(positions, failed, at, order, degree, limit, most, logger, real)
+
+    lines, offers = model(None)
+    run, printed = run_program(arguments)
     assert (run.returncode, printed) == ((0, lines) if lines else (1, [])), (arguments, lines, run)
 
     # A refusal names the limit on sizes just when that left some subsets untested.
@@ -206,8 +244,18 @@ def check(seed):
     is_limited = not lines and order < working and max_bias is not None
     assert ("--max-bias" in run.stderr) == is_limited, (arguments, run)
     assert re.findall(r"try --max-bias (\S+)", run.stderr) == offers, (arguments, offers, run)
-    return "offer" if offers else run.returncode
+    if not lines:
+        return "offer" if offers else 1
+
+    # Most of these shifts are near an end of the range that the word allows.
+    operator, size = re.search(r"sample\) ([*/]) 2\^(\d+)", run.stdout).groups()
+    own = int(size) if operator == "/" else -int(size)
+    near = [0, 1, 1, 1, -rng.randint(1, weight_bits), rng.randint(-1, 1) - weight_bits]
+    shift = rng.choice([own + change for change in near] + [rng.randint(-255, 255)])
+    return check_shift(arguments, shift, own, model)
 
 
 outcomes = Counter(check(seed) for seed in range(2000))
-assert outcomes[0] > 800 and outcomes[1] > 200 and outcomes["offer"] > 30, outcomes
+reports = [outcomes[name] for name in ("all zero", "smaller", "own", "larger", "overflow")]
+assert sum(reports) > 800 and min(reports) > 10, outcomes
+assert outcomes[1] > 200 and outcomes["offer"] > 30, outcomes
