@@ -180,12 +180,13 @@ The proofs start from the options that were parsed, and end at the numbers that 
 - No accurate subset with as little worst bias as the winner has less noise gain.
 - It says that none is accurate enough only if none of those subsets is. It then offers a `--max-bias` just if some failed only that limit, and the offer is the least of their worst biases, before it's rounded.
 - The working sensors are just those whose position doesn't equal a `--failed` one. No failed position is in the chosen subset, or in either table of alternatives.
-- The search uses the positions and options that were given, and the defaults for `--at` and `--degree`. Before it starts, a layout is refused if and only if it has a repeated position, a `--failed` position with no sensor, or too few working sensors.
+- The search uses the positions and options that were given, and the defaults for `--at` and `--degree`. It's the same search whatever `--shift` is. Before it starts, a layout is refused if and only if it has a repeated position, a `--failed` position with no sensor, or too few working sensors.
 - Without `--max-sensors`, no search of more than 100,000,000 subsets starts. Only such a search is refused for its length, and only if its layout is valid. The refusal's count is exactly the number of subsets that would be tested with the `--max-sensors` that it offers.
 
 **The integers**
-- They total zero, so equal readings give zero. Each fits the word, and is less than one step from its printed weight. The rounding error is just what they add to the exact weights' error, at each derivative up to the leading error's.
-- The shift is the largest at which the exact weights fit. Some integer is at least 2^(bits - 2) - 1 in size, so they're never all zero.
+- They total zero, so equal readings give zero. Each fits the signed word, and is less than one step from its printed weight. They're never all zero. The rounding error is just what they add to the exact weights' error, at each derivative up to the leading error's.
+- Without `--shift`, the shift is the largest at which the exact weights fit, and some integer is at least 2^(bits - 2) - 1 in size.
+- With `--shift N`, the scale is 2^N. The conversion refuses a shift if and only if an integer is outside the word, or all are zero. So it accepts one at which no exact weight exceeds 2^(bits - 1) - 1 steps in size, and some weight is at least one step. Given the shift that it would have picked, it makes the same integers.
 - An accumulator of the computed width holds every running total, whatever the samples are. Some samples would overflow one that's a bit narrower.
 
 **Text**
@@ -202,7 +203,7 @@ That each position lands exactly on the grid, and that reducing a fraction leave
 - That a figure is rounded up no further than it has to be, and that the offered `--max-bias` is then accepted.
 - Splitting the command line into options, the other figures that are rounded to four digits, the messages and exit codes, and the rest of the report, which includes putting each number in its place.
 
-src/search.tests compares the search with a slow model that uses Lagrange's polynomials. test/model.py compares the whole output on 2,000 small towers with a model in Python's fractions, test/profiles.py tries the printed weights on profiles within the bound, test/large.py checks towers of 20 to 60 sensors, test/lost_output.py checks the exit code when standard output can't be written, and test/scaling.py checks that a subset costs no more on towers of hundreds, and only a few times as much with `--noise`, and that a search of 50,000 sensors is refused at once.
+src/search.tests compares the search with a slow model that uses Lagrange's polynomials. test/model.py compares the whole output on 2,000 small towers with a model in Python's fractions, and again with a `--shift` for each that has an answer, test/profiles.py tries the printed weights on profiles within the bound, test/large.py checks towers of 20 to 60 sensors, test/lost_output.py checks the exit code when standard output can't be written, and test/scaling.py checks that a subset costs no more on towers of hundreds, and only a few times as much with `--noise`, and that a search of 50,000 sensors is refused at once.
 
 ## The code
 src/fornberg.stet is the recurrence, and src/formula.stet gets a subset's weights, error and noise gain from it. src/bound.stet adds the worst bias and the total error. src/search.stet walks the subsets, src/contest.stet keeps the winners, and src/fixed_point.stet makes the integers. src/answer.stet gathers the numbers that src/report.stet prints.

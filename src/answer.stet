@@ -1,7 +1,7 @@
 // The numbers that the command prints. The report only has to write them out.
 import big { Integer, power }
 import ./contest { Category }
-import ./fixed_point { FixedPoint, Logger, is_near }
+import ./fixed_point { BadShift, FixedPoint, Logger, are_usable, is_near }
 import ./formula { Formula, Weights, is_ascending }
 import ./fraction { Fraction }
 import ./ratio { Ratio, over }
@@ -97,15 +97,23 @@ pub type Answer {
   claim @chosen.is_true_of(@chosen.with_weights(values(@weights), @search), @search.accuracy)
   claim @search.accuracy.accepts(@chosen.with_weights(values(@weights), @search))
 
-  // Each integer is close to its weight and fits the word, and one of them uses about half of it.
-  claim @fixed.integers.size == @weights.size
+  // Each integer is close to its weight and fits the word, and they aren't all zero.
+  claim @fixed.integers.size == @weights.size and are_usable(@fixed.integers, @logger.weight_bits)
   claim every i, integer in @fixed.integers {
     stands_for(integer, @weights[i].value(), @fixed.shift)
-      and integer.value().abs() < power(2, @logger.weight_bits - 1)
   }
 
-  claim any integer in @fixed.integers {
-    integer.value().abs() >= power(2, @logger.weight_bits - 2) - 1 >= 1
+  // The scale is the one that was given. If none was, no integer is the word's most negative value,
+  // and one of them uses about half of the word.
+  claim if @logger.shift is some(shift) { @fixed.shift == shift }
+  claim if @logger.shift is none {
+    every integer in @fixed.integers { integer.value().abs() < power(2, @logger.weight_bits - 1) }
+  }
+
+  claim if @logger.shift is none {
+    any integer in @fixed.integers {
+      integer.value().abs() >= power(2, @logger.weight_bits - 2) - 1 >= 1
+    }
   }
 
   // At each derivative up to the leading error's, the logger is off by the exact weights' error
@@ -138,13 +146,14 @@ pub data NoneAccurate { nearest_miss: Fraction? }
 // Runs the search.
 pub fn find(search: Search, logger: Logger) -> Answer {
   proved require search.is_valid()
-  claim if succeeds {
-    result.search == search and result.logger == logger
-  } else {
-    search.is_best(none, :overall)
+  claim if succeeds { result.search == search and result.logger == logger }
+  claim if fails NoneAccurate { nearest_miss } {
+    search.is_best(none, :overall) and search.is_nearest_miss(nearest_miss)
   }
 
-  claim if fails NoneAccurate { nearest_miss } { search.is_nearest_miss(nearest_miss) }
+  claim if fails BadShift { shift, bits, .. } {
+    logger.shift == shift and bits == logger.weight_bits
+  }
 
   claim before Search.run(started) { started == search }
 

@@ -39,6 +39,35 @@ spec fn fits(weights: Weights, shift: Int, bits: Int) -> Bool {
   }
 }
 
+pub spec fn is_in_word(integer: Integer, bits: Int) -> Bool {
+  -power(2, bits - 1) <= integer.value() < power(2, bits - 1)
+}
+
+// Whether a logger can hold the integers, and get something from them.
+pub spec fn are_usable(integers: [Integer], bits: Int) -> Bool {
+  (every integer in integers { is_in_word(integer, bits) })
+    and any integer in integers { integer.value() != 0 }
+}
+
+// Whether each integer is less than one step from its exact weight, on the scale 2^shift. `power`
+// is 1 for a negative exponent.
+spec fn are_near(integers: [Integer], weights: Weights, shift: Int) -> Bool {
+  integers.size == weights.numerators.size and every i, integer in integers {
+    is_near(
+      integer.value(),
+      weights.numerators[i].value() * power(2, shift),
+      weights.denominator.value() * power(2, -shift),
+    )
+  }
+}
+
+// Whether some weight, times 2^shift, is at least 1 in size.
+spec fn reaches_a_step(weights: Weights, shift: Int) -> Bool {
+  any numerator in weights.numerators {
+    numerator.value().abs() * power(2, shift) >= weights.denominator.value() * power(2, -shift)
+  }
+}
+
 spec fn are_samples(samples: [Integer], lowest: Int, highest: Int) -> Bool {
   lowest <= 0 <= highest and every sample in samples { lowest <= sample.value() <= highest }
 }
@@ -55,16 +84,8 @@ spec fn worst_samples(integers: [Integer], lowest: Integer, highest: Integer) ->
 
 pub fn FixedPoint.new(weights: Weights, bits: WeightBits) -> FixedPoint {
   proved require total(weights.numerators) == 0
-  claim result.integers.size == weights.numerators.size
-
-  // Each integer is less than one step from its exact weight. `power` is 1 for a negative exponent.
-  claim every i, integer in result.integers {
-    is_near(
-      integer.value(),
-      weights.numerators[i].value() * power(2, result.shift),
-      weights.denominator.value() * power(2, -result.shift),
-    )
-  }
+  claim are_near(result.integers, weights, result.shift)
+  claim result.integers == round_at(weights, result.shift)
 
   // Each fits the logger's word.
   claim every i, integer in result.integers { integer.value().abs() < power(2, bits - 1) } by {
@@ -103,8 +124,20 @@ pub fn FixedPoint.new(weights: Weights, bits: WeightBits) -> FixedPoint {
 // they that are judged, since a weight that's just beyond the word may round into it.
 pub fn FixedPoint.with_shift(weights: Weights, bits: WeightBits, shift: Shift) -> FixedPoint {
   proved require total(weights.numerators) == 0
+  claim succeeds == are_usable(round_at(weights, shift), bits)
+  claim if succeeds {
+    result.shift == shift and result.integers == round_at(weights, shift)
+  }
+
+  claim if succeeds {
+    are_near(result.integers, weights, shift) and are_usable(result.integers, bits)
+  }
+
+  // However ties are rounded, a shift isn't refused if the exact weights fit and aren't all tiny.
+  claim if fits(weights, shift, bits) and reaches_a_step(weights, shift) { succeeds }
 
   integers = round_at(weights, shift)
+  proof near_are_usable(integers, weights, shift, bits)
   if find_misfit(integers, bits) is some(misfit) {
     fail BadShift { shift, bits, misfit, own_shift: largest_shift(weights, bits) }
   }
@@ -112,7 +145,21 @@ pub fn FixedPoint.with_shift(weights: Weights, bits: WeightBits, shift: Shift) -
   FixedPoint { integers, shift }
 }
 
+// Giving the shift that the program would have picked changes nothing.
+pub proof fn own_shift_changes_nothing(weights: Weights, bits: WeightBits, shift: Shift) {
+  require total(weights.numerators) == 0, not weights.are_all_zero()
+  require FixedPoint(weights, bits).shift == shift
+
+  // This is just when `with_shift` succeeds.
+  claim are_usable(round_at(weights, shift), bits)
+  claim if FixedPoint.with_shift(weights, bits, shift) returns given {
+    given == FixedPoint(weights, bits)
+  }
+}
+
 fn find_misfit(integers: [Integer], bits: WeightBits) -> Misfit? {
+  claim (result is none) == are_usable(integers, bits)
+
   highest = all_ones(bits - 1)
   lowest = highest.neg().sub_int(1)
   if integers.any(integer => integer.compare(lowest) < 0 or integer.compare(highest) > 0) {
@@ -125,6 +172,7 @@ fn find_misfit(integers: [Integer], bits: WeightBits) -> Misfit? {
 // Multiplies the weights by 2^shift, and rounds them together.
 fn round_at(weights: Weights, shift: Int) -> List<Integer> {
   proved require total(weights.numerators) == 0
+  claim total(result) == 0 and are_near(result, weights, shift)
 
   numerators = weights.numerators.map(numerator => shifted_up(numerator, shift))
   proof total_is_scaled(weights.numerators, numerators, power(2, shift))

@@ -314,6 +314,10 @@ fn solve(options: Options) -> Answer {
       and result.logger.sample_bits == options.sample_bits
   }
 
+  // The integers are on the scale that was given, and no other.
+  claim if succeeds { result.logger.shift == options.shift }
+  claim if succeeds and options.shift is some(given) { result.fixed.shift == given }
+
   // Each position that's printed was given, and hasn't failed.
   claim if succeeds { options.allow(result.chosen) } by {
     options.allow_any_winner(result.search, result.chosen, :overall)
@@ -331,10 +335,16 @@ fn solve(options: Options) -> Answer {
     options.allow_any_winner(result.search, winner, :without(result.chosen.sensors[i]))
   }
 
-  // A search that was planned is refused only if no subset of the tested sizes is accurate enough.
-  claim if plan(options) returns search { succeeds or search.is_best(none, :overall) }
+  // A search that was planned is refused only for a --shift that was given, or if no subset of the
+  // tested sizes is accurate enough.
+  claim if plan(options) returns search {
+    succeeds or fails :bad_shift(_) or search.is_best(none, :overall)
+  }
 
-  // The refusal then offers the least worst bias of those that failed only --max-bias, if any did.
+  claim if fails :bad_shift(reason) { options.shift == reason.shift }
+
+  // A refusal for accuracy offers the least worst bias of those that failed only --max-bias, if any
+  // did.
   claim if plan(options) returns search {
     if fails :not_accurate(_, least) | :not_accurate_up_to(_, _, least) {
       search.is_nearest_miss(least)
@@ -349,6 +359,11 @@ fn solve(options: Options) -> Answer {
       BadShift(reason) => fail Refusal.bad_shift(reason)
     }
   }
+}
+
+// The search is the same whatever --shift is, and it alone decides which sensors are chosen.
+pub proof fn shift_changes_no_search(options: Options, shift: Shift?) {
+  claim if plan(options) returns search { plan(Options { ..options, shift }) returns search }
 }
 
 // No search of more than 100,000,000 subsets starts, unless the command line has --max-sensors.

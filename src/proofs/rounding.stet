@@ -36,6 +36,29 @@ proof fn near_is_within(integer: Int, numerator: Int, denominator: Int, limit: I
   claim integer.abs() <= limit
 }
 
+proof fn near_are_usable(integers: [Integer], weights: Weights, shift: Int, bits: WeightBits) {
+  require are_near(integers, weights, shift)
+  claim if fits(weights, shift, bits) and reaches_a_step(weights, shift) {
+    are_usable(integers, bits)
+  }
+
+  step = weights.denominator.value() * power(2, -shift)
+  if fits(weights, shift, bits) {
+    prove every i, integer in integers { is_in_word(integer, bits) } by {
+      near_is_within(
+        integer.value(),
+        weights.numerators[i].value() * power(2, shift),
+        step,
+        power(2, bits - 1) - 1,
+      )
+    }
+  }
+
+  if weights.numerators.find_where(n => n.value().abs() * power(2, shift) >= step) is some(i) {
+    prove integers[i].value() != 0
+  }
+}
+
 proof fn longer_is_larger(a: Int, b: Int, shift: Int) {
   claim if a > 0 and b >= 0 and big.bit_size(a) + shift > big.bit_size(b) {
     a * power(2, shift) > b * power(2, -shift)
