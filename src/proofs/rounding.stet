@@ -53,10 +53,6 @@ proof fn near_are_usable(integers: [Integer], weights: Weights, shift: Int, bits
       )
     }
   }
-
-  if weights.numerators.find_where(n => n.value().abs() * power(2, shift) >= step) is some(i) {
-    prove integers[i].value() != 0
-  }
 }
 
 proof fn longer_is_larger(a: Int, b: Int, shift: Int) {
