@@ -162,35 +162,40 @@ A search just within that limit, such as that of 843 sensors, takes about two mi
 It exits with 1 if no tested subset is accurate enough, and then says if there are larger ones that it didn't test. It also exits with 1 if the integers for `--shift` don't fit the word, or are all zero. It exits with 2 for an invalid argument or a default search that's too long, and with 3 if output was lost, be it the report or the help.
 
 ## What's proved
-The proofs start from the options that were parsed, and end at the numbers that are handed to the report. They cover the runs that finish without a panic.
+The proofs start from the options that were parsed, and end at the numbers that are handed to the report. They cover the runs that finish without a panic, and say nothing of how long a run takes.
+
+Accuracy, noise gain, worst bias and total error are always those of the exact weights. The logger's integers add their rounding error, which can be far larger with a narrow word, close sensors or a small `--shift`.
 
 **The exact weights**
-- The reduced weights that are printed, at the positions that were given, differentiate every polynomial with rational coefficients up to the stated degree without error. The claims write the polynomial in powers of the distance from `--at`.
-- The leading error and the noise gain are those of these weights, before they're rounded for printing. The stated degree is the highest if it's below the number of sensors, and otherwise it equals that number.
+- The reduced weights that are printed, at the positions that were given, differentiate every polynomial with rational coefficients up to the stated degree without error.
+- The leading error and the noise gain are those of these weights, before they're rounded for printing. For n sensors, the stated degree is n if the weights are exact that far, and otherwise it's n - 1.
 
 **The real error**
 - The worst bias and the square of the total error are those of the formulas above, for the printed weights and for each subset in the tables.
-- If each reading is within M |position - at|^p / p! of a polynomial of degree below p, then accurate weights give that polynomial's derivative to within their worst bias. That every profile within `--bound` has such readings is Taylor's theorem, which isn't proved here.
+- Without noise, the exact weights are never off by more than their worst bias, on any profile within `--bound`. One step of this is assumed, and not proved: Taylor's theorem, which says that such a profile stays within M |position - at|^p / p! of its Taylor polynomial of degree p - 1.
 - Rounding up never writes a figure that's below the exact worst bias or total error.
 
 **The choice**
 - Every subset of the working sensors that has one of the printed sizes is tested exactly once, and no other is. The two printed counts are right.
 - A tested subset is accepted if and only if it's exact up to `--degree` and within `--max-error` and `--max-bias`.
-- Of all those subsets, none that's accurate enough has less noise gain than the winner. With `--noise`, none has less total error instead, and a tie goes to less noise gain. A tie in noise gain goes to fewer sensors, and then to those listed first. That also holds within each size, and without each chosen sensor. A subset's weights here are the ones that Fornberg's recurrence defines.
-- No accurate subset with as little worst bias as the winner has less noise gain.
-- It says that none is accurate enough only if none of those subsets is. It then offers a `--max-bias` just if some failed only that limit, and the offer is the least of their worst biases, before it's rounded.
+- The winner has the least noise gain of the accepted subsets, or with `--noise` the least total error. Each row in the tables of alternatives is likewise the best of its size, or the best without that sensor. Subsets are compared by the weights that Fornberg's recurrence gives them, and one that's too large to be tested may be better.
+- A tie in total error goes to less noise gain. A tie in noise gain goes to fewer sensors, and then to those listed first.
+- An accepted subset that has less noise gain than the winner always has more worst bias.
+- It says that none is accurate enough only if no tested subset is. If some failed only `--max-bias`, it offers the least of their worst biases as a new limit, and otherwise it offers none.
 - The working sensors are just those whose position doesn't equal a `--failed` one. No failed position is in the chosen subset, or in either table of alternatives.
-- The search uses the positions and options that were given, and the defaults for `--at` and `--degree`. It's the same search whatever `--shift` is. Before it starts, a layout is refused if and only if it has a repeated position, a `--failed` position with no sensor, or too few working sensors.
+- The search uses the positions and options that were given, and the defaults for `--at` and `--degree`. It's the same search whatever `--shift` is.
+- A layout is refused if and only if it has a repeated position, a `--failed` position with no sensor, or no more working sensors than `--derivative`.
 - Without `--max-sensors`, no search of more than 100,000,000 subsets starts. Only such a search is refused for its length, and only if its layout is valid. The refusal's count is exactly the number of subsets that would be tested with the `--max-sensors` that it offers.
 
 **The integers**
-- They total zero, so equal readings give zero. Each fits the signed word, and is less than one step from its printed weight. They're never all zero. The rounding error is just what they add to the exact weights' error, at each derivative up to the leading error's.
+- They total zero, so equal readings give zero. Each fits the signed word, and is less than one step (1 / 2^shift) from its exact weight. They're never all zero. The rounding error is just what they add to the exact weights' error, at each derivative up to the leading error's.
 - Without `--shift`, the shift is the largest at which the exact weights fit, and some integer is at least 2^(bits - 2) - 1 in size.
-- With `--shift N`, the scale is 2^N. The conversion refuses a shift if and only if an integer is outside the word, or all are zero. So it accepts one at which no exact weight exceeds 2^(bits - 1) - 1 steps in size, and some weight is at least one step. Given the shift that it would have picked, it makes the same integers.
-- An accumulator of the computed width holds every running total, whatever the samples are. Some samples would overflow one that's a bit narrower.
+- With `--shift N`, the scale is 2^N.
+- A shift is refused if and only if an integer is outside the word, or all are zero. So it's accepted if the largest exact weight is from 1 to 2^(bits - 1) - 1 steps in size. Giving the program's own shift makes the same integers. This is proved of the function that makes the integers. That the command refuses no other shift is only tested.
+- An accumulator of the computed width holds every running total of integer * sample, for any samples that fit `--sample-bits`, be they all signed or all unsigned. Some would overflow one that's a bit narrower. The width leaves no room for a scale such as `* 2^14` that multiplies the total afterward.
 
 **Text**
-- A decimal, with any exponent, or a ratio is read as exactly the number that it spells. Any other text is refused, and so is an exponent beyond 999 either way. Each row of the weights' table spells its position, exact weight and integer.
+- A ratio, or a decimal with or without an exponent from -999 to 999, is read as exactly the number that it spells. Any other text is refused. Each row of the weights' table spells its position, exact weight and integer.
 
 ## What's checked on every run
 That each position lands exactly on the grid, and that reducing a fraction leaves no remainder. Otherwise the program panics, and prints no weights.
