@@ -1,8 +1,5 @@
 # Notes
 
-## Open questions
-- What should a `--shift` do if it takes an integer outside the logger's word, or rounds them all to zero? The ticket that added it takes any N from -255 to 255, but rule 5 forbids such integers, and rule 10 forbids another scale. For now just those runs are refused, with exit code 1 and no report. On README.md's tower at 30 m with 16-bit weights, that's `--shift 19` and up, or `--shift 2` and down.
-
 ## Rules that always hold
 1. The exact weights differentiate every polynomial up to the stated degree without error.
 2. The integer weights total zero, so a tower at one temperature never shows a gradient.
@@ -15,6 +12,7 @@
 9. On any profile within `--bound`, read without noise, the exact weights are never off by more than the printed worst bias.
 10. Integers that are printed with `--shift N` are on the scale 2^N, and no other.
 11. `--shift` never changes which sensors are chosen. Giving the shift that the program would have picked prints the same report as leaving it out.
+12. A `--shift` whose rounded integers leave the signed word, or are all zero, is refused with exit code 1 and no report.
 
 ## Other rules
 - Accuracy is `--degree` with `--max-error` and `--max-bias`, judged on the exact weights alone. The integers' error is only printed, so narrow words or close sensors can take the logger past either limit, or past the total error.
