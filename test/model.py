@@ -15,6 +15,8 @@ from collections import Counter
 from decimal import ROUND_CEILING, ROUND_FLOOR, ROUND_HALF_EVEN, Context, Decimal
 from fractions import Fraction
 
+WARNING = "weights: warning: the integers are too coarse; see Rounding error\n"
+
 
 def rough(value, rounding=ROUND_HALF_EVEN):
     number = Context(4, rounding).divide(value.numerator, value.denominator).normalize()
@@ -83,7 +85,8 @@ subset_of = functools.lru_cache(maxsize=128)(Subset)  # A tower's second run nee
 
 
 def expected(positions, failed, at, order, degree, limit, most, logger, real):
-    """Returns the cells of each line that isn't blank, and any --max-bias that a refusal offers."""
+    """Returns the cells of each line that isn't blank, the warning that comes with them, and any
+    --max-bias that a refusal offers."""
     weight_bits, sample_bits, shift = logger
     bound, max_bias, noise = real
 
@@ -113,7 +116,7 @@ def expected(positions, failed, at, order, degree, limit, most, logger, real):
         offers = [rough(min(s.bias(bound, degree + 1) for s in accurate), ROUND_CEILING)]
         accurate = [s for s in accurate if s.bias(bound, degree + 1) <= max_bias]
     if not accurate:
-        return [], offers
+        return [], "", offers
 
     ranked = sorted(accurate, key=lambda s: (squared_error(s), s.gain))  # Ties stay in order.
     best = ranked[0]
@@ -128,6 +131,8 @@ def expected(positions, failed, at, order, degree, limit, most, logger, real):
     degrees = range(best.degree + 2)
     errors = [(best.error(rounded, k) - best.error(best.weights, k), k) for k in degrees]
     rounding = " + ".join(f"{rough(e)} f^({k})" for e, k in errors if e).replace("+ -", "- ")
+    reach = max(abs(x - at) for x in best.positions)
+    is_coarse = any(abs(e) * reach ** (order - k) > Fraction(1, 100) for e, k in errors)
     width = (sum(n for n in integers if n > 0) * (2**sample_bits - 1)).bit_length() + 1
     widths = f"{weight_bits}-bit weights and {sample_bits}-bit samples"
     count = f"{len(tested)} subset{'s' * (len(tested) > 1)}"
@@ -159,7 +164,7 @@ def expected(positions, failed, at, order, degree, limit, most, logger, real):
     for x in best.positions:
         rivals = [cells(s) for s in ranked if x not in s.positions]
         lines += [[exactly(x), *(rivals + [["-"] * len(header) + ["none accurate enough"]])[0]]]
-    return lines, []
+    return lines, WARNING * is_coarse, []
 
 
 def run_program(arguments):
@@ -167,17 +172,38 @@ def run_program(arguments):
     return run, [re.split("  +", line.strip()) for line in run.stdout.splitlines() if line]
 
 
+def shift_in(report):
+    operator, size = re.search(r"sample\) ([*/]) 2\^(\d+)", report).groups()
+    return int(size) if operator == "/" else -int(size)
+
+
+warned = Counter()
+
+
+def check_logger(run):
+    """Unless the user is warned, the logger shows a steady derivative to within 1%. This goes by
+    the printed integers, and not by the rule for the warning."""
+    order = int(run.stdout.split()[1])
+    at = Fraction(run.stdout.split()[3].rstrip(","))
+    rows = [line.split() for line in run.stdout.split("\n\n")[1].splitlines()[1:]]
+    total = sum(int(row[3]) * (Fraction(row[0]) - at) ** order for row in rows)
+    shown = total / math.factorial(order) / Fraction(2) ** shift_in(run.stdout)
+    assert run.stderr or abs(shown - 1) <= Fraction(1, 100), (shown, run)
+    warned[bool(run.stderr)] += 1
+
+
 def check_shift(arguments, shift, own, model):
     """Runs a tower again with --shift. Without it, the tower's scale is 2^own."""
     run, printed = run_program([*arguments, "--shift", str(shift)])
     try:
-        lines, _ = model(shift)
+        lines, warning, _ = model(shift)
     except BadShift as reason:
         message = f"weights: --shift {shift} {reason}; without it, the scale is 2^{own}\n"
         assert (run.returncode, run.stdout, run.stderr) == (1, "", message), (message, run)
         return "all zero" if shift < own else "overflow"
 
-    assert (run.returncode, printed) == (0, lines), (lines, run)
+    assert (run.returncode, printed, run.stderr) == (0, lines, warning), (lines, warning, run)
+    check_logger(run)
     return "smaller" if shift < own else "larger" if shift > own else "own"
 
 
@@ -231,7 +257,7 @@ def check(seed):
         logger, real = (weight_bits, sample_bits, shift), (bound, max_bias, noise)
         return expected(positions, failed, at, order, degree, limit, most, logger, real)
 
-    lines, offers = model(None)
+    lines, warning, offers = model(None)
     run, printed = run_program(arguments)
     assert (run.returncode, printed) == ((0, lines) if lines else (1, [])), (arguments, lines, run)
 
@@ -247,9 +273,11 @@ def check(seed):
     if not lines:
         return "offer" if offers else 1
 
+    assert run.stderr == warning, (warning, run)
+    check_logger(run)
+
     # Most of these shifts are near an end of the range that the word allows.
-    operator, size = re.search(r"sample\) ([*/]) 2\^(\d+)", run.stdout).groups()
-    own = int(size) if operator == "/" else -int(size)
+    own = shift_in(run.stdout)
     near = [0, 1, 1, 1, -rng.randint(1, weight_bits), rng.randint(-1, 1) - weight_bits]
     shift = rng.choice([own + change for change in near] + [rng.randint(-255, 255)])
     return check_shift(arguments, shift, own, model)
@@ -259,3 +287,4 @@ outcomes = Counter(check(seed) for seed in range(2000))
 reports = [outcomes[name] for name in ("all zero", "smaller", "own", "larger", "overflow")]
 assert sum(reports) > 800 and min(reports) > 10, outcomes
 assert outcomes[1] > 200 and outcomes["offer"] > 30, outcomes
+assert min(warned[True], warned[False]) > 200, warned
