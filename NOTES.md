@@ -13,9 +13,11 @@
 10. Integers that are printed with `--shift N` are on the scale 2^N, and no other.
 11. `--shift` never changes which sensors are chosen. Giving the shift that the program would have picked prints the same report as leaving it out.
 12. A `--shift` whose rounded integers leave the signed word, or are all zero, is refused with exit code 1 and no report.
+13. A report comes with the warning if and only if its integers are too coarse, by README.md's rule.
 
 ## Other rules
-- Accuracy is `--degree` with `--max-error` and `--max-bias`, judged on the exact weights alone. The integers' error is only printed, so narrow words or close sensors can take the logger past either limit, or past the total error.
+- Accuracy is `--degree` with `--max-error` and `--max-bias`, judged on the exact weights alone. The integers' error is only printed, so narrow words or close sensors can take the logger past either limit, or past the total error, even without a warning.
+- The warning judges only the chosen sensors. It's written even if the report was lost, since a part of that may have been read. If the warning itself is lost, the exit code stays the same.
 - `--bound` is on the derivative of order `--degree` plus 1, even for a subset of higher degree. Alone, it changes no choice.
 - The worst bias and the total error are rounded up to four digits when they're printed. Every comparison uses their exact values.
 - A refusal for accuracy names `--max-bias` whenever it was given. It offers a larger one just if some tested subset failed only that limit: the least of their worst biases. That's written as any figure is, so an exponent past 999 has to be respelled before it's given back.

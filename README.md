@@ -132,6 +132,17 @@ The integers still total zero, and the same sensors are chosen. A smaller shift 
 
 Only the chosen sensors are judged, so try each fallback with `--failed` before you settle on a shift.
 
+## When the integers are too coarse
+A small `--shift`, a narrow word or close sensors can leave the integers far from their weights. Let d be the derivative, and R the greatest distance from `--at` to a chosen sensor. The integers are *too coarse* if any term c f^(k) of the `Rounding error` row has |c| * R^(d - k) above 1/100. That goes by the exact values, and not the four digits that are printed. The report and the exit code are then as usual, with or without `--shift`, and a warning follows on standard error. This logger would show twice the true slope:
+
+    $ tmp/weights 2 1 0 --shift 0
+    ...
+    Rounding error   1 f^(1) + 0.1667 f^(3)
+    ...
+    weights: warning: the integers are too coarse; see Rounding error
+
+Try a larger `--shift` or more `--weight-bits`. Integers without a warning still add some error, which the worst bias and the total error leave out, so read that row either way.
+
 ## Options
 Positions are read exactly, as decimals or as ratios such as 10/3, and may come in any order. A decimal, there or in an option, may end in an exponent from -999 to 999, as in 2.5e-1 or 1E3. A ratio or an N can't have one. The report rounds the leading error to the nearest four digits, so allow a little more if you copy one to `--max-error`.
 
@@ -192,6 +203,7 @@ Accuracy, noise gain, worst bias and total error are always those of the exact w
 - Without `--shift`, the shift is the largest at which the exact weights fit, and some integer is at least 2^(bits - 2) - 1 in size.
 - With `--shift N`, the scale is 2^N.
 - A shift is refused if and only if an integer is outside the word, or all are zero. So it's accepted if the largest exact weight is from 1 to 2^(bits - 1) - 1 steps in size. Giving the program's own shift makes the same integers. This is proved of the function that makes the integers. That the command refuses no other shift is only tested.
+- The warning is written if and only if there's a report whose integers are too coarse.
 - An accumulator of the computed width holds every running total of integer * sample, for any samples that fit `--sample-bits`, be they all signed or all unsigned. Some would overflow one that's a bit narrower. The width leaves no room for a scale such as `* 2^14` that multiplies the total afterward.
 
 **Text**
@@ -206,11 +218,11 @@ That each position lands exactly on the grid, and that reducing a fraction leave
 - The default for `--max-sensors`, and that `--failed` gives the very subset that was offered.
 - Which weights are rounded up, and that fractions are in lowest terms.
 - That a figure is rounded up no further than it has to be, and that the offered `--max-bias` is then accepted.
-- Splitting the command line into options, the other figures that are rounded to four digits, the messages and exit codes, and the rest of the report, which includes putting each number in its place.
+- Splitting the command line into options, the other figures that are rounded to four digits, the refusals' messages, the exit codes, and the rest of the report, which includes putting each number in its place.
 
 src/search.tests compares the search with a slow model that uses Lagrange's polynomials. test/model.py compares the whole output on 2,000 small towers with a model in Python's fractions, and again with a `--shift` for each that has an answer, test/profiles.py tries the printed weights on profiles within the bound, test/large.py checks towers of 20 to 60 sensors, test/lost_output.py checks the exit code when standard output can't be written, and test/scaling.py checks that a subset costs no more on towers of hundreds, and only a few times as much with `--noise`, and that a search of 50,000 sensors is refused at once.
 
 ## The code
-src/fornberg.stet is the recurrence, and src/formula.stet gets a subset's weights, error and noise gain from it. src/bound.stet adds the worst bias and the total error. src/search.stet walks the subsets, src/contest.stet keeps the winners, and src/fixed_point.stet makes the integers. src/answer.stet gathers the numbers that src/report.stet prints.
+src/fornberg.stet is the recurrence, and src/formula.stet gets a subset's weights, error and noise gain from it. src/bound.stet adds the worst bias and the total error. src/search.stet walks the subsets, src/contest.stet keeps the winners, and src/fixed_point.stet makes the integers. src/answer.stet gathers the numbers that src/report.stet prints, and src/coarse.stet says whether they need a warning.
 
-To review the claims, start with those on `Answer` and on `solve` in src/main.stet. Their terms are defined in src/ratio.stet, src/stencil.stet and src/numeral.stet, which never run. The lemmas are in src/proofs/.
+To review the claims, start with those on `Answer`, and on `solve` and `main` in src/main.stet. Their terms are defined in src/ratio.stet, src/stencil.stet and src/numeral.stet, which never run. The lemmas are in src/proofs/.

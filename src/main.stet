@@ -5,6 +5,7 @@ import io
 import system
 import ./answer { Answer, NoneAccurate, Summary, is_outcome }
 import ./bound { Bound }
+import ./coarse { has_large_term, is_too_coarse }
 import ./contest { Category }
 import ./fixed_point { BadShift, Logger, SampleBits, Shift, WeightBits }
 import ./formula { Order, is_ascending }
@@ -372,7 +373,16 @@ claim before Search.run(search) {
     or any cli.read<Options>(_, _, _, _, _) returned options { options.max_sensors is not none }
 }
 
+const coarse_warning = "weights: warning: the integers are too coarse; see Rounding error"
+
 fn main() -> u8 {
+  // A report comes with the warning if and only if its integers are too coarse.
+  claim before report.describe(described) { solve(_) returned described }
+  claim (io.print_error(coarse_warning) called) == any solve(_) returned solved {
+    Answer { rounding_errors, chosen, search, .. } = solved
+    has_large_term(rounding_errors, search.order, chosen.positions, search.grid.at)
+  }
+
   options = cli.read<Options>("weights", prints_help: false) catch e {
     if e.reason is :help { return print(e.help.map(line => "{line}\n").join("")) }
     return cli.report(e)
@@ -382,7 +392,13 @@ fn main() -> u8 {
     return io.report(refusal.exit_code(), "weights: {system.unquoted_line(refusal.text())}")
   }
 
-  print(report.describe(solution))
+  exit_code = print(report.describe(solution))
+  Answer { rounding_errors, chosen, search, .. } = solution
+  if is_too_coarse(rounding_errors, search.order, chosen.positions, search.grid.at) {
+    io.print_error(coarse_warning)
+  }
+
+  exit_code
 }
 
 // Returns the exit code.

@@ -439,7 +439,7 @@ test "every limit applies along with --noise" with scenarios {
     """
   with_tool(() => {
     expect run_command("0 1.5 3 4 6 9 --at 3 --derivative 2 {limits}")
-      == CommandResult { stdout: expected }
+      == CommandResult { stdout: expected, stderr: warning }
   })
 }
 
@@ -505,7 +505,8 @@ test "a shift of zero divides by 2^0" with scenarios {
 
     """
   with_tool(() => {
-    expect run_command("0 0.1 0.3 --at 0.1 --shift 0") == CommandResult { stdout: expected }
+    expect run_command("0 0.1 0.3 --at 0.1 --shift 0")
+      == CommandResult { stdout: expected, stderr: warning }
   })
 }
 
@@ -572,7 +573,7 @@ test "at a given shift, the weights are still rounded together" with scenarios {
     """
   with_tool(() => {
     expect run_command("0 3 6 --derivative 2 --shift 8 --weight-bits 8")
-      == CommandResult { stdout: expected }
+      == CommandResult { stdout: expected, stderr: warning }
   })
 }
 

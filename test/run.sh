@@ -12,4 +12,8 @@ if [ -w /dev/full ]; then
     [ "$code" = 3 ]
     grep -qF 'output was lost' err
   done
+
+  # A warning that can't be written doesn't change the exit code.
+  "$PROGRAM" 2 1 0 --shift 0 > out 2> /dev/full
+  grep -qF 'Rounding error   1 f^(1)' out
 fi
