@@ -876,6 +876,15 @@ test "a default search that would take days is refused" with scenarios {
   })
 }
 
+test "a search with nothing to test is refused at once" with scenarios {
+  most = each(7, 8)
+  reason = "no subset of up to {most} sensors is exact to --degree 10"
+  with_tool(() => {
+    expect run_command("{evenly_spaced(60)} --degree 10 --max-sensors {most}")
+      == refused(1, "{reason}; raise --max-sensors to test larger ones")
+  })
+}
+
 test "a search's length leaves out the failed sensors" with scenarios {
   failures = List.filled_by(48, i => "--failed {i + 13}").join(" ")
   with_tool(() => {
