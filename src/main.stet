@@ -373,6 +373,9 @@ claim before Search.run(search) {
     or any cli.read<Options>(_, _, _, _, _) returned options { options.max_sensors is not none }
 }
 
+// Nor does one that has nothing to test.
+claim before Search.run(search) { search.length() > 0 }
+
 const coarse_warning = "weights: warning: the integers are too coarse; see Rounding error"
 
 fn main() -> u8 {

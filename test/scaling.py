@@ -3,7 +3,7 @@
 
 The yardstick is the processor time for one subset of an 18-sensor tower. Those have nine sensors on
 average, so a subset of two or three has to cost less, on any machine and any tower. The same yardstick
-bounds the time to refuse a search that's too long, and what --max-bias and --noise add to a subset.
+bounds the time to refuse a search that's too long or empty, and what --max-bias and --noise add to a subset.
 """
 import math
 import os
@@ -54,16 +54,24 @@ check_real_error("1e-999", "1e-999")
 check_real_error("1e-999", "1e999")
 
 
-def check_refusal(positions):
-    """A search that's too long is refused in about the time that it takes to read the positions."""
+def check_refusal(positions, options, exit_code, reason):
+    """A search that's too long, or has nothing to test, is refused in about the time that it takes
+    to read the positions."""
+    command = [os.environ["PROGRAM"], *positions, *options.split()]
     start = processor_seconds()
-    run = subprocess.run([os.environ["PROGRAM"], *positions], capture_output=True, text=True)
+    run = subprocess.run(command, capture_output=True, text=True, timeout=60)
     cost = (processor_seconds() - start) / len(positions) / yardstick
-    assert run.returncode == 2 and f"{math.comb(len(positions) + 1, 3):,}" in run.stderr, run.stderr
+    assert run.returncode == exit_code and reason in run.stderr, run.stderr
     assert cost < 20, f"refusing {len(positions)} sensors costs {cost:.0f} yardsticks for each"
 
 
 heights = random.Random(2).sample(range(1, 80_000), 50_000)
 for order in heights, sorted(heights), sorted(heights, reverse=True):
     for spelling in "{}", "{}e-3", "1/{}":
-        check_refusal([spelling.format(height) for height in order])
+        positions = [spelling.format(height) for height in order]
+        check_refusal(positions, "", 2, f"{math.comb(len(positions) + 1, 3):,}")
+
+for spelling in "{}", "1/{}":
+    positions = [spelling.format(height) for height in heights]
+    for options in "--degree 10 --max-sensors 9", "-d 9 --degree 9 --max-sensors 9", "--degree 50001":
+        check_refusal(positions, options, 1, "is exact to --degree")
