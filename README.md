@@ -168,7 +168,7 @@ The million subsets of 20 sensors take about a second on four cores, or twice th
     $ tmp/weights $(seq 60) --degree 10
     weights: this would test 418,094,152,866 subsets; give --max-sensors 11 to go ahead
 
-A search just within that limit, such as that of 843 sensors, takes about two minutes. With `--max-sensors`, no search is refused for its length.
+A search just within that limit, such as that of 843 sensors, takes about two minutes. With `--max-sensors`, no search is refused for its length, and one that leaves no subset to test is refused at once.
 
 It exits with 1 if no tested subset is accurate enough, and then says if there are larger ones that it didn't test. It also exits with 1 if the integers for `--shift` don't fit the word, or are all zero. It exits with 2 for an invalid argument or a default search that's too long, and with 3 if output was lost, be it the report or the help.
 
@@ -196,6 +196,7 @@ Accuracy, noise gain, worst bias and total error are always those of the exact w
 - The working sensors are just those whose position doesn't equal a `--failed` one. No failed position is in the chosen subset, or in either table of alternatives.
 - The search uses the positions and options that were given, and the defaults for `--at` and `--degree`. It's the same search whatever `--shift` is.
 - A layout is refused if and only if it has a repeated position, a `--failed` position with no sensor, or no more working sensors than `--derivative`.
+- No search starts if it has no subset to test, and no other is refused for accuracy before it has run.
 - Without `--max-sensors`, no search of more than 100,000,000 subsets starts. Only such a search is refused for its length, and only if its layout is valid. The refusal's count is exactly the number of subsets that would be tested with the `--max-sensors` that it offers.
 
 **The integers**
@@ -220,7 +221,7 @@ That each position lands exactly on the grid, and that reducing a fraction leave
 - That a figure is rounded up no further than it has to be, and that the offered `--max-bias` is then accepted.
 - Splitting the command line into options, the other figures that are rounded to four digits, the refusals' messages, the exit codes, and the rest of the report, which includes putting each number in its place.
 
-src/search.tests compares the search with a slow model that uses Lagrange's polynomials. test/model.py compares the whole output on 2,000 small towers with a model in Python's fractions, and again with a `--shift` for each that has an answer, test/profiles.py tries the printed weights on profiles within the bound, test/large.py checks towers of 20 to 60 sensors, test/lost_output.py checks the exit code when standard output can't be written, and test/scaling.py checks that a subset costs no more on towers of hundreds, and only a few times as much with `--noise`, and that a search of 50,000 sensors is refused at once.
+src/search.tests compares the search with a slow model that uses Lagrange's polynomials. test/model.py compares the whole output on 2,000 small towers with a model in Python's fractions, and again with a `--shift` for each that has an answer, test/profiles.py tries the printed weights on profiles within the bound, test/large.py checks towers of 20 to 60 sensors, test/lost_output.py checks the exit code when standard output can't be written, and test/scaling.py checks that a subset costs no more on towers of hundreds, and only a few times as much with `--noise`, and that a search of 50,000 sensors is refused at once if it's too long or has nothing to test.
 
 ## The code
 src/fornberg.stet is the recurrence, and src/formula.stet gets a subset's weights, error and noise gain from it. src/bound.stet adds the worst bias and the total error. src/search.stet walks the subsets, src/contest.stet keeps the winners, and src/fixed_point.stet makes the integers. src/answer.stet gathers the numbers that src/report.stet prints, and src/coarse.stet says whether they need a warning.

@@ -14,7 +14,7 @@ import ./grid { Grid, are_distinct }
 import ./ratio { over }
 import ./report
 import ./search {
-  Accuracy, Search, default_max_sensors, fewest_sensors, count_subsets, subset_count,
+  Accuracy, Search, default_max_sensors, fewest_sensors, count_subsets, has_subsets, subset_count,
 }
 
 // Derives exact weights that estimate a derivative from unevenly spaced sensors, and converts them
@@ -106,11 +106,16 @@ fn offer(nearest_miss: Fraction?) -> Text {
   if nearest_miss is some(bias) { "; try --max-bias {bias.approximate_up()}" } else { "" }
 }
 
-fn found_nothing(search: Search, nearest_miss: Fraction?) -> Refusal {
-  if search.max_sensors < search.working.size {
-    :not_accurate_up_to(search.max_sensors, search.accuracy, nearest_miss)
+fn found_nothing(
+  accuracy: Accuracy,
+  working: Size,
+  max_sensors: Int,
+  nearest_miss: Fraction?,
+) -> Refusal {
+  if max_sensors < working {
+    :not_accurate_up_to(max_sensors, accuracy, nearest_miss)
   } else {
-    :not_accurate(search.accuracy, nearest_miss)
+    :not_accurate(accuracy, nearest_miss)
   }
 }
 
@@ -252,9 +257,17 @@ const max_unasked_subsets = 100_000_000
 // The defaults count the failed sensors too, so that --failed gives the very subset that was
 // offered for that failure.
 fn plan(options: Options) -> Search {
-  claim (succeeds or fails :too_long(_, _)) == options.are_workable()
+  claim options.are_workable()
+    == (succeeds or fails :too_long(_, _) | :not_accurate(_, _) | :not_accurate_up_to(_, _, _))
   claim if succeeds { options.ask_for(result) and result.is_valid() }
-  claim if succeeds { result.length() == options.search_length(result.max_sensors) }
+  claim if succeeds {
+    result.length() == options.search_length(result.max_sensors) > 0
+  }
+
+  // A search is skipped only if it has nothing to test.
+  claim if fails :not_accurate(_, least) | :not_accurate_up_to(_, _, least) {
+    least is none and options.search_length(options.max_sensors else options.working_count()) == 0
+  }
 
   // Only a default search is refused for its length, and just if it's over the limit.
   claim if succeeds and options.max_sensors is none { result.length() <= 100_000_000 }
@@ -279,8 +292,15 @@ fn plan(options: Options) -> Search {
   }
 
   max_sensors = options.max_sensors else default_max_sensors(positions.size, order, accuracy)
+  fewest = fewest_sensors(order, accuracy)
+  proof has_subsets(working.size, fewest, max_sensors)
+  proof has_subsets(working.size, fewest, working.size)
+  if min(max_sensors, working.size) < fewest {
+    fail found_nothing(accuracy, working.size, max_sensors, none)
+  }
+
   if options.max_sensors is none {
-    subsets = count_subsets(working.size, fewest_sensors(order, accuracy), max_sensors)
+    subsets = count_subsets(working.size, fewest, max_sensors)
     if subsets.compare(Integer.from_int(max_unasked_subsets)) > 0 {
       fail Refusal.too_long(subsets, max_sensors)
     }
@@ -356,7 +376,10 @@ fn solve(options: Options) -> Answer {
   Options { weight_bits, sample_bits, shift, .. } = options
   answer.find(search, Logger { weight_bits, sample_bits, shift }) catch e {
     match e {
-      NoneAccurate(missed) => fail found_nothing(search, missed.nearest_miss)
+      NoneAccurate(missed) => {
+        Search { accuracy, working, max_sensors, .. } = search
+        fail found_nothing(accuracy, working.size, max_sensors, missed.nearest_miss)
+      }
       BadShift(reason) => fail Refusal.bad_shift(reason)
     }
   }

@@ -982,9 +982,16 @@ fn default_options(sensors: Size, derivative: Order, degree: Int) -> Options {
   }
 }
 
-// Returns the largest size that the search would test, even if it's refused for its length.
+// Returns the largest size that the search would test, even if it's refused for its length. One
+// that's refused as out of reach, with no word of larger subsets, goes up to the whole tower.
 fn largest_size(options: Options) -> Int {
-  plan(options).max_sensors catch :too_long(_, max_sensors) { max_sensors }
+  plan(options).max_sensors catch e {
+    match e {
+      :too_long(_, max_sensors) => max_sensors
+      :not_accurate(_, _) => options.positions.size
+      else => fail e
+    }
+  }
 }
 
 test "the default tests as many sizes as a million subsets allow" (
@@ -1013,6 +1020,12 @@ test "just the default searches of over 100,000,000 subsets are refused, and can
   options = Options { ..whole_tower, failed }
   most = largest_size(whole_tower)
   subsets = count_by_pascal(sensors - failed.size, max(derivative + 1, degree), most)
+
+  if subsets == 0 {
+    expect plan(options) fails :not_accurate(_, none)
+    expect plan(Options { ..options, max_sensors: most }) fails :not_accurate(_, none)
+    return
+  }
 
   asked_for = plan(Options { ..options, max_sensors: most })
   if subsets > 100_000_000 {

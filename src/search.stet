@@ -297,6 +297,8 @@ const default_subsets = 1 << 20
 // largest that keeps the tested ones within `default_subsets`, or else the smallest that's sure to
 // reach the degree.
 pub fn default_max_sensors(sensor_count: Size, order: Order, accuracy: Accuracy) -> Size {
+  claim result >= min(sensor_count, accuracy.degree + 1)
+
   var subsets_of_size = Integer.from_int(1), room = Integer.from_int(default_subsets)
   for size in 1..=sensor_count {
     subsets_of_size = next_binomial(subsets_of_size, sensor_count, size)

@@ -26,6 +26,18 @@ proof fn none_is_larger(sensors: Int, fewest: Int, most: Int) {
   }
 }
 
+pub proof fn has_subsets(sensors: Int, fewest: Int, most: Int) {
+  require sensors >= 0
+
+  count = subset_count(sensors, fewest, most)
+  claim if max(fewest, 0) <= min(most, sensors) { count > 0 } else { count == 0 }
+
+  if sensors > 0 {
+    has_subsets(sensors - 1, fewest, most)
+    has_subsets(sensors - 1, fewest - 1, most - 1)
+  }
+}
+
 proof fn add_one_size(sensors: Int, fewest: Int, size: Int) {
   claim subset_count(sensors, fewest, size)
     == subset_count(sensors, fewest, size - 1)
