@@ -173,6 +173,21 @@ test "a refusal says so if larger subsets weren't tested" with scenarios {
   })
 }
 
+test "it doesn't advise larger subsets if there are too few sensors for the degree" with scenarios {
+  tower = "0.5 2.3 7.85 16.2 24.75 33.1 41.6 --max-sensors 4"
+  reason = "no subset of up to 4 sensors is exact to --degree 7"
+  with_tool(() => {
+    expect run_command("{tower} --degree 8")
+      == refused(1, "no tested subset is exact to --degree 8")
+    expect run_command("{tower} --degree 7 --failed 0.5")
+      == refused(1, "no tested subset is exact to --degree 7")
+    expect run_command("{tower} --degree 8 --max-error 1")
+      == refused(1, "no tested subset is exact to --degree 8 and within --max-error")
+    expect run_command("{tower} --degree 7")
+      == refused(1, "{reason}; raise --max-sensors to test larger ones")
+  })
+}
+
 test "--bound prints the worst bias, rounded up" with scenarios {
   expected = """
     Derivative 1 at 0, from 2 of 3 sensors
