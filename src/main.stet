@@ -372,6 +372,11 @@ fn solve(options: Options) -> Answer {
     }
   }
 
+  // Raising --max-sensors is advised only if that would test more subsets.
+  claim if fails :not_accurate_up_to(most, _, _) {
+    options.search_length(most) < options.search_length(options.working_count())
+  }
+
   search = plan(options)
   Options { weight_bits, sample_bits, shift, .. } = options
   answer.find(search, Logger { weight_bits, sample_bits, shift }) catch e {

@@ -263,7 +263,7 @@ def check(seed):
 
     # A refusal names the limit on sizes just when that left some subsets untested.
     working = len(set(positions) - set(failed))
-    is_cut_short = not lines and most < working and order < working
+    is_cut_short = not lines and most < working and order < working and degree <= working
     assert (f"up to {most} sensors" in run.stderr) == is_cut_short, (arguments, run)
     assert ("--max-sensors" in run.stderr) == is_cut_short, (arguments, run)
 
