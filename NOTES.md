@@ -15,6 +15,7 @@
 12. A `--shift` whose rounded integers leave the signed word, or are all zero, is refused with exit code 1 and no report.
 13. A report comes with the warning if and only if its integers are too coarse, by README.md's rule.
 14. A search with no subset to test is refused without being started.
+15. Raising `--max-sensors` is advised only if that would test more subsets.
 
 ## Other rules
 - Accuracy is `--degree` with `--max-error` and `--max-bias`, judged on the exact weights alone. The integers' error is only printed, so narrow words or close sensors can take the logger past either limit, or past the total error, even without a warning.

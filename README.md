@@ -170,7 +170,7 @@ The million subsets of 20 sensors take about a second on four cores, or twice th
 
 A search just within that limit, such as that of 843 sensors, takes about two minutes. With `--max-sensors`, no search is refused for its length, and one that leaves no subset to test is refused at once.
 
-It exits with 1 if no tested subset is accurate enough, and then says if there are larger ones that it didn't test. It also exits with 1 if the integers for `--shift` don't fit the word, or are all zero. It exits with 2 for an invalid argument or a default search that's too long, and with 3 if output was lost, be it the report or the help.
+It exits with 1 if no tested subset is accurate enough, and then says if there are larger ones that it didn't test, unless `--degree` is above the number of working sensors, which no size could reach. It also exits with 1 if the integers for `--shift` don't fit the word, or are all zero. It exits with 2 for an invalid argument or a default search that's too long, and with 3 if output was lost, be it the report or the help.
 
 ## What's proved
 The proofs start from the options that were parsed, and end at the numbers that are handed to the report. They cover the runs that finish without a panic, and say nothing of how long a run takes.
@@ -193,6 +193,7 @@ Accuracy, noise gain, worst bias and total error are always those of the exact w
 - A tie in total error goes to less noise gain. A tie in noise gain goes to fewer sensors, and then to those listed first.
 - An accepted subset that has less noise gain than the winner always has more worst bias.
 - It says that none is accurate enough only if no tested subset is. If some failed only `--max-bias`, it offers the least of their worst biases as a new limit, and otherwise it offers none.
+- It advises raising `--max-sensors` only if that would test more subsets.
 - The working sensors are just those whose position doesn't equal a `--failed` one. No failed position is in the chosen subset, or in either table of alternatives.
 - The search uses the positions and options that were given, and the defaults for `--at` and `--degree`. It's the same search whatever `--shift` is.
 - A layout is refused if and only if it has a repeated position, a `--failed` position with no sensor, or no more working sensors than `--derivative`.

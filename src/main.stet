@@ -14,7 +14,8 @@ import ./grid { Grid, are_distinct }
 import ./ratio { over }
 import ./report
 import ./search {
-  Accuracy, Search, default_max_sensors, fewest_sensors, count_subsets, has_subsets, subset_count,
+  Accuracy, Search, default_max_sensors, fewest_sensors, count_subsets, has_subsets,
+  limit_leaves_some_out, subset_count,
 }
 
 // Derives exact weights that estimate a derivative from unevenly spaced sensors, and converts them
@@ -112,7 +113,7 @@ fn found_nothing(
   max_sensors: Int,
   nearest_miss: Fraction?,
 ) -> Refusal {
-  if max_sensors < working {
+  if max_sensors < working and accuracy.degree <= working {
     :not_accurate_up_to(max_sensors, accuracy, nearest_miss)
   } else {
     :not_accurate(accuracy, nearest_miss)
@@ -158,9 +159,11 @@ spec fn Options.are_workable(self) -> Bool {
     and @working_count() > @derivative
 }
 
+spec fn Options.fewest_sensors(self) -> Int { max(@derivative + 1, @degree else 0) }
+
 // How many subsets these options would test, with that --max-sensors.
 spec fn Options.search_length(self, max_sensors: Int) -> Int {
-  subset_count(@working_count(), max(@derivative + 1, @degree else 0), max_sensors)
+  subset_count(@working_count(), @fewest_sensors(), max_sensors)
 }
 
 spec fn Options.ask_for(self, search: Search) -> Bool {
@@ -269,6 +272,10 @@ fn plan(options: Options) -> Search {
     least is none and options.search_length(options.max_sensors else options.working_count()) == 0
   }
 
+  claim if fails :not_accurate_up_to(most, _, _) {
+    most < options.working_count() and options.fewest_sensors() <= options.working_count()
+  }
+
   // Only a default search is refused for its length, and just if it's over the limit.
   claim if succeeds and options.max_sensors is none { result.length() <= 100_000_000 }
   claim if fails :too_long(subsets, max_sensors) {
@@ -375,6 +382,10 @@ fn solve(options: Options) -> Answer {
   // Raising --max-sensors is advised only if that would test more subsets.
   claim if fails :not_accurate_up_to(most, _, _) {
     options.search_length(most) < options.search_length(options.working_count())
+  } by {
+    if fails :not_accurate_up_to(most, _, _) {
+      limit_leaves_some_out(options.working_count(), options.fewest_sensors(), most)
+    }
   }
 
   search = plan(options)

@@ -38,6 +38,16 @@ pub proof fn has_subsets(sensors: Int, fewest: Int, most: Int) {
   }
 }
 
+pub proof fn limit_leaves_some_out(sensors: Int, fewest: Int, most: Int) {
+  require 0 <= sensors, most < sensors, fewest <= sensors
+  decreases sensors - most
+  claim subset_count(sensors, fewest, most) < subset_count(sensors, fewest, sensors)
+
+  add_one_size(sensors, fewest, most + 1)
+  has_subsets(sensors, most + 1, most + 1)
+  if most + 1 < sensors { limit_leaves_some_out(sensors, fewest, most + 1) }
+}
+
 proof fn add_one_size(sensors: Int, fewest: Int, size: Int) {
   claim subset_count(sensors, fewest, size)
     == subset_count(sensors, fewest, size - 1)
