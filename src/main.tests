@@ -298,6 +298,32 @@ test "the offer leaves out subsets that miss another limit, or have a failed sen
   })
 }
 
+test "an offer's exponent stays within what's accepted, so it can be given back" with scenarios {
+  (tower, figure) = each(
+    ("0 1 2 --bound 1e-999", "0.1667e-999"),
+    ("0 1 2 --bound 1e999 --at 1e3", "664100000000e999"),
+    ("0 1 2 --bound 6e-999", "1e-999"),
+    ("0 1 2 --bound 5.9999e-999", "1e-999"),
+    ("0 1 2 --bound 59.994e999", "9.999e999"),
+    ("0 1 2 --bound 59.995e999", "10e999"),
+    ("0 1 2 --bound 100e999", "16.67e999"),
+    ("0 1e-999 2e-999 --bound 1e-999", "0.{"0".repeat(1998)}1667e-999"),
+    ("0 1e999 2e999 --bound 1e999", "1667{"0".repeat(1994)}e999"),
+  )
+
+  reason = "no tested subset is exact to --degree 2 and within --max-bias"
+  with_tool(() => {
+    expect run_command("{tower} --max-bias 0") == refused(1, "{reason}; try --max-bias {figure}")
+    expect run_command("{tower} --max-bias {figure}").exit_code == 0
+  })
+}
+
+test "the report's own figures keep their exponents" with scenarios {
+  with_tool(() => {
+    expect run_command("0 1 2 --bound 1e-999").stdout.contains("Worst bias       1.667e-1000\n")
+  })
+}
+
 const tower_at_30 = "0.5 2.3 7.85 16.2 24.75 33.1 41.6 --at 30"
 
 test "with --noise, the least total error wins" with scenarios {
