@@ -11,6 +11,7 @@ import ./fixed_point { BadShift, Logger, SampleBits, Shift, WeightBits }
 import ./formula { Order, is_ascending }
 import ./fraction { Fraction, NonNegative }
 import ./grid { Grid, are_distinct }
+import ./numeral { value_of_input }
 import ./ratio { over }
 import ./report
 import ./search {
@@ -104,6 +105,13 @@ fn describe(accuracy: Accuracy) -> Text {
 }
 
 fn offer(nearest_miss: Fraction?) -> Text {
+  // The limit can be given back just as it's written, and that bias is then within it.
+  claim if nearest_miss is some(bias) {
+    result.bytes.strip_prefix("; try --max-bias ") is some(written)
+      and value_of_input(written) is some(limit)
+      and bias.value().is_at_most(limit)
+  }
+
   if nearest_miss is some(bias) { "; try --max-bias {bias.approximate_up()}" } else { "" }
 }
 

@@ -73,6 +73,28 @@ def check(seed):
     return closest > 0.999
 
 
+def check_offer(seed):
+    """An offer of any size can be given back as it's written, and is then the worst bias."""
+    rng = random.Random(seed)
+    unit = rng.choice([0, 0, rng.randint(-3, 3), rng.randint(-999, 999)])
+    at, *positions = (f"{n}e{unit}" for n in rng.sample(range(-9, 9), 5))
+    bound = f"{rng.randint(1, 9999) / 100}e{rng.choice([-1, 1]) * rng.randint(995, 999)}"
+    command = [*positions, "--at", at, "--bound", bound]
+    offer = re.search(r"try --max-bias (\S+)", run(*command, "--max-bias", 0).stderr)[1]
+    taken = run(*command, "--max-bias", offer)
+    assert taken.returncode == 0 and worst_bias_in(taken.stdout) == Fraction(offer), taken
+
+    # It's spelled as in the report, unless that exponent is out of range.
+    figure = re.search(r"Worst bias +(\S+)", taken.stdout)[1]
+    exponent = int(figure.partition("e")[2] or 0)
+    is_held = abs(exponent) > 999
+    assert offer.endswith("e999" if exponent > 0 else "e-999") if is_held else offer == figure, taken
+    return is_held and exponent // abs(exponent)
+
+
+held = Counter(check_offer(seed) for seed in range(200))
+assert min(held[-1], held[0], held[1]) > 10, held
+
 # The figure isn't merely large: some profiles come within its rounding.
 is_reached = Counter(check(seed) for seed in range(150))
 assert is_reached[True] > 10, is_reached
