@@ -16,13 +16,14 @@
 13. A report comes with the warning if and only if its integers are too coarse, by README.md's rule.
 14. A search with no subset to test is refused without being started.
 15. Raising `--max-sensors` is advised only if that would test more subsets.
+16. An offered `--max-bias` can be given back just as it's written, and then leaves a subset.
 
 ## Other rules
 - Accuracy is `--degree` with `--max-error` and `--max-bias`, judged on the exact weights alone. The integers' error is only printed, so narrow words or close sensors can take the logger past either limit, or past the total error, even without a warning.
 - The warning judges only the chosen sensors. It's written even if the report was lost, since a part of that may have been read. If the warning itself is lost, the exit code stays the same.
 - `--bound` is on the derivative of order `--degree` plus 1, even for a subset of higher degree. Alone, it changes no choice.
 - The worst bias and the total error are rounded up to four digits when they're printed. Every comparison uses their exact values.
-- A refusal for accuracy names `--max-bias` whenever it was given. It offers a larger one just if some tested subset failed only that limit: the least of their worst biases. That's written as any figure is, so an exponent past 999 has to be respelled before it's given back.
+- A refusal for accuracy names `--max-bias` whenever it was given. It offers a larger one just if some tested subset failed only that limit: the least of their worst biases.
 - Derivative 0 is refused.
 - An exponent is judged by its value, so it may have any number of leading zeros, and `0e1000` is refused.
 - A tie in total error goes to less noise gain. A tie in noise gain goes to fewer sensors, and then to those that were listed first.

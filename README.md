@@ -90,6 +90,8 @@ If `--max-bias` leaves no subset, the refusal offers the least limit that would 
     $ tmp/weights 0.5 2.3 7.85 16.2 24.75 33.1 41.6 --at 30 --bound 0.008 --max-bias 0.05
     weights: no tested subset is exact to --degree 2 and within --max-bias; try --max-bias 0.05496
 
+An offer can be given back just as it's written. Its exponent is held at -999 or 999 if it would pass them, as in `0.1667e-999`.
+
 ### How to pick M
 M is in the samples' unit per unit of position to the power p, so pick it again if you change `--degree` or its default.
 - If you have a model of the profile, take the largest size of its derivative p. For a step A tanh((z - c) / L), the third derivative peaks at 2A / L^3. Above, that's 2 * 2 / 8^3 = 0.0078, rounded up to 0.008.
@@ -210,6 +212,7 @@ Accuracy, noise gain, worst bias and total error are always those of the exact w
 
 **Text**
 - A ratio, or a decimal with or without an exponent from -999 to 999, is read as exactly the number that it spells. Any other text is refused. Each row of the weights' table spells its position, exact weight and integer.
+- An offered `--max-bias` is written as a number that's accepted, and is read as no less than the worst bias that it stands for.
 
 ## What's checked on every run
 That each position lands exactly on the grid, and that reducing a fraction leaves no remainder. Otherwise the program panics, and prints no weights.
@@ -219,7 +222,7 @@ That each position lands exactly on the grid, and that reducing a fraction leave
 - That n sensors are never exact beyond degree n. The search relies on that to skip the sizes below the printed ones, and so does a stated degree of n.
 - The default for `--max-sensors`, and that `--failed` gives the very subset that was offered.
 - Which weights are rounded up, and that fractions are in lowest terms.
-- That a figure is rounded up no further than it has to be, and that the offered `--max-bias` is then accepted.
+- That a figure is rounded up no further than it has to be, and that a second run with the offered `--max-bias` prints a report.
 - Splitting the command line into options, the other figures that are rounded to four digits, the refusals' messages, the exit codes, and the rest of the report, which includes putting each number in its place.
 
 src/search.tests compares the search with a slow model that uses Lagrange's polynomials. test/model.py compares the whole output on 2,000 small towers with a model in Python's fractions, and again with a `--shift` for each that has an answer, test/profiles.py tries the printed weights on profiles within the bound, test/large.py checks towers of 20 to 60 sensors, test/lost_output.py checks the exit code when standard output can't be written, and test/scaling.py checks that a subset costs no more on towers of hundreds, and only a few times as much with `--noise`, and that a search of 50,000 sensors is refused at once if it's too long or has nothing to test.

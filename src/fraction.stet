@@ -4,7 +4,7 @@ import system
 import ./numeral { shows, spells, value_of, value_of_figure, value_of_input }
 import ./ratio { Ratio, over }
 
-part proofs/ordering, proofs/roots
+part proofs/exponents, proofs/ordering, proofs/roots
 
 // A fraction isn't kept in lowest terms, because a gcd costs more than all the other work on a
 // subset of sensors. So use `compare`, and not `==`.
@@ -133,7 +133,9 @@ pub Fraction is FromText {
   }
 }
 
-type Exponent = Int where -999 <= it <= 999
+const max_exponent = 999
+
+type Exponent = Int where -max_exponent <= it <= max_exponent
 
 // Reads a whole number, a decimal or a ratio of whole numbers, each with an optional sign. Any but
 // a ratio may end in an exponent.
@@ -198,9 +200,22 @@ pub fn Fraction.approximate(self) -> Text {
 pub fn Fraction.approximate_up(self) -> Text {
   claim value_of_figure(result) is some(shown) and @value().is_at_most(shown)
 
-  figure = find_figure(@lowest_exponent(), places => @times_ten_to(places).rounded(:ceiling))
-  prove @value().is_at_most(figure.value())
-  figure.text()
+  @figure_up().text()
+}
+
+// The same figure, in a form that `parse` accepts. If need be, the point moves and not the
+// exponent.
+pub fn Fraction.approximate_up_as_input(self) -> Text {
+  claim value_of_input(result) is some(read) and @value().is_at_most(read)
+
+  figure = @figure_up()
+  figure.with_exponent(figure.exponent().clamp(-max_exponent, max_exponent))
+}
+
+fn Fraction.figure_up(self) -> Figure {
+  claim @value().is_at_most(result.value())
+
+  find_figure(@lowest_exponent(), places => @times_ten_to(places).rounded(:ceiling))
 }
 
 // Whether `root` is at least the square root.
@@ -259,22 +274,32 @@ fn find_figure(lowest_exponent: Int, digits_to: fn(Int) -> Integer) -> Figure {
   }
 }
 
+// The power of ten that the leading digit stands for.
+fn Figure.exponent(self) -> Int { significant_digits - 1 - @places }
+
 fn Figure.text(self) -> Text {
   claim shows(result, @value())
 
+  @with_exponent(@exponent())
+}
+
+// Writes the figure with this exponent, unless it's near enough to 1 to need none.
+fn Figure.with_exponent(self, exponent: Int) -> Text {
+  claim shows(result, @value())
+  claim if exponent.abs() <= 999 { value_of_input(result) == value_of_figure(result) }
+
   if @digits.is_zero() { return "0" }
+  if -4 <= @exponent() < significant_digits {
+    plain = with_point(@digits, @places)
+    proof numeral.plain_is_input(plain)
+    return plain
+  }
 
-  exponent = significant_digits - 1 - @places
-  if -4 <= exponent < significant_digits { return with_point(@digits, @places) }
-
-  significand = with_point(@digits, significant_digits - 1)
+  places = @places + exponent
+  significand = with_point(@digits.mul(power_of_ten(max(-places, 0))), max(places, 0))
   proof {
-    numeral.exponent_is_shown(significand, over(@digits.value(), power(10, 3)), exponent)
-    if exponent > 0 {
-      big.exponents_add(10, 3, -@places)
-    } else {
-      big.exponents_add(10, 3, -exponent)
-    }
+    numeral.exponent_is_shown(significand, with_places(@digits.value(), places), exponent)
+    point_is_moved(@digits.value(), @places, exponent)
   }
 
   "{significand}e{exponent}"
@@ -294,7 +319,7 @@ fn Fraction.rounded(self, rounding: Round) -> Integer {
 
 // Writes `digits` / 10^`places`, with no zeros at the end of its fractional part.
 fn with_point(digits: Integer, places: Size) -> Text {
-  claim spells(result, over(digits.value(), power(10, places)))
+  claim spells(result, over(digits.value(), power(10, places))) and not result.bytes.has('/')
 
   sign = if digits.negative { "-" } else { "" }
   padded = digits.magnitude.decimal().pad_start(places + 1, '0')

@@ -112,7 +112,7 @@ fn offer(nearest_miss: Fraction?) -> Text {
       and bias.value().is_at_most(limit)
   }
 
-  if nearest_miss is some(bias) { "; try --max-bias {bias.approximate_up()}" } else { "" }
+  if nearest_miss is some(bias) { "; try --max-bias {bias.approximate_up_as_input()}" } else { "" }
 }
 
 fn found_nothing(

@@ -77,14 +77,25 @@ pub proof fn decimal_is_spelled(n: Int, digits: [u8], point: Int, end: Int) {
 
 proof fn has_no_exponent(text: [u8]) {
   require value_of(text) is not none
-  claim not text.has('e')
+  claim not text.has('e') and not text.has('E')
+}
+
+pub proof fn plain_is_input(text: [u8]) {
+  require value_of(text) is not none
+  claim value_of_input(text) == value_of_figure(text)
+
+  has_no_exponent(text)
 }
 
 pub proof fn exponent_is_shown(text: [u8], significand: Ratio, exponent: Int) {
   require spells(text, significand)
 
   scale = over(power(10, exponent), power(10, -exponent))
-  claim shows(text + "e" + signed_decimal(exponent), significand.times(scale))
+  figure = text + "e" + signed_decimal(exponent)
+  claim shows(figure, significand.times(scale))
+  claim if exponent.abs() <= 999 and not text.has('/') {
+    value_of_input(figure) == value_of_figure(figure)
+  }
 
   has_no_exponent(text)
   if value_of(text) is some(value) { ratio.equal_products(value, scale, significand, scale) }

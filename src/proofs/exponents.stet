@@ -1,0 +1,36 @@
+// Why a figure keeps its value, whichever exponent it's written with.
+part of fraction
+
+// Between them, the two powers make 10^n for any sign of n.
+spec fn ten_to(n: Int) -> Ratio { over(power(10, n), power(10, -n)) }
+
+proof fn tens_multiply(a: Int, b: Int) {
+  claim ten_to(a).times(ten_to(b)).equals(ten_to(a + b))
+
+  (a_up, b_up, sum_down) = (max(a, 0), max(b, 0), max(-a - b, 0))
+  (a_down, b_down, sum_up) = (max(-a, 0), max(-b, 0), max(a + b, 0))
+  prove power(10, a) * power(10, b) == power(10, a_up + b_up) by {
+    big.exponents_add(10, a_up, b_up)
+  }
+
+  prove power(10, -a) * power(10, -b) == power(10, a_down + b_down) by {
+    big.exponents_add(10, a_down, b_down)
+  }
+
+  big.exponents_add(10, a_up + b_up, sum_down)
+  big.exponents_add(10, a_down + b_down, sum_up)
+}
+
+proof fn point_is_moved(digits: Int, places: Int, exponent: Int) {
+  claim with_places(digits, places + exponent)
+    .times(ten_to(exponent))
+    .equals(with_places(digits, places))
+
+  tens_multiply(-places - exponent, exponent)
+  ratio.equal_products(
+    ratio.whole(digits),
+    ten_to(-places - exponent).times(ten_to(exponent)),
+    ratio.whole(digits),
+    ten_to(-places),
+  )
+}
