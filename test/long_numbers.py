@@ -1,0 +1,30 @@
+#!/usr/bin/env python3
+"""Checks what one long number adds to a search, against the same search with short numbers."""
+import os
+import resource
+import subprocess
+
+
+def processor_seconds(arguments):
+    before = resource.getrusage(resource.RUSAGE_CHILDREN)
+    subprocess.check_output([os.environ["PROGRAM"], *arguments], stderr=subprocess.DEVNULL)
+    after = resource.getrusage(resource.RUSAGE_CHILDREN)
+    return after.ru_utime + after.ru_stime - before.ru_utime - before.ru_stime
+
+
+def check(short, long, limit):
+    """Tries again if it's over the limit, as the scripts that run beside this one can slow a run."""
+    for _ in range(3):
+        cost = processor_seconds(long) / processor_seconds(short)
+        if cost < limit or cost > 3 * limit:
+            break
+    assert cost < limit, f"{' '.join(long)} takes {cost:.1f} times as long"
+
+
+ALMOST_ZERO = "-2.220446049250313e-16"
+NOISE = "--bound 0.008 --noise 0.05".split()
+tenths = [str(n / 10) for n in range(-10, 10)]
+gapped = tenths[:10] + tenths[11:]
+
+check([*gapped, *NOISE], [*gapped, ALMOST_ZERO, "--failed", ALMOST_ZERO, *NOISE], 1.5)
+check([*tenths, "--at", "0", *NOISE], [*tenths, "--at", ALMOST_ZERO, *NOISE], 6)
