@@ -1,5 +1,6 @@
 // These tests run the real main on a simulated machine.
 import server/scenarios { CommandResult, run_command }
+import ./formula { Formula }
 import ./helpers { LowOrder, number }
 
 fn with_tool(scene: fn()) { scenarios.run(main, autostart: false, scene) }
@@ -1119,6 +1120,49 @@ test "just the default searches of over 100,000,000 subsets are refused, and can
   } else {
     expect plan(options) == asked_for
   }
+}
+
+type Place = Int where 0 <= it < 12
+type Long = at | working_sensor | failed_sensor
+
+// The length of the denominator that all of a search's work on these options has to carry.
+fn denominator_bits(options: Options) -> Int {
+  search = plan(options)
+  Formula(search.grid, search.order, search.working).weights().denominator.magnitude.bit_length()
+}
+
+// Twelve sensors have 66 gaps, and only 11 of them end at any one sensor.
+test "one long number's digits are carried at most twice for each sensor, and not if it has failed" (
+  long: Long,
+  place: Place,
+  derivative: LowOrder,
+  nudge: u64,
+) {
+  short = Options { ..default_options(12, derivative, derivative), at: number("11/2") }
+  tiny = number("{nudge}1e-300")
+  options = match long {
+    :at => Options { ..short, at: short.positions[place].add(tiny) }
+    :working_sensor => {
+      positions = List.filled_by(12, i => {
+        if i == place { short.positions[i].add(tiny) } else { short.positions[i] }
+      })
+
+      Options { ..short, positions }
+    }
+    :failed_sensor => Options {
+      ..short,
+      positions: short.positions[..place] + [tiny] + short.positions[place..],
+      failed: [tiny],
+    }
+  }
+
+  allowed = if long is :failed_sensor {
+    0
+  } else {
+    2 * 12 * tiny.denominator.magnitude.bit_length()
+  }
+
+  expect denominator_bits(options) <= denominator_bits(short) + allowed
 }
 
 test "the longest default search is allowed" {

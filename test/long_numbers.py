@@ -28,3 +28,13 @@ gapped = tenths[:10] + tenths[11:]
 
 check([*gapped, *NOISE], [*gapped, ALMOST_ZERO, "--failed", ALMOST_ZERO, *NOISE], 1.5)
 check([*tenths, "--at", "0", *NOISE], [*tenths, "--at", ALMOST_ZERO, *NOISE], 6)
+check([*tenths, *NOISE], [*tenths[:10], ALMOST_ZERO, *tenths[11:], *NOISE], 10)
+
+# The same holds without --noise, with limits, and if it's the default --at that's long.
+fewer = tenths[:18]
+LIMITS = "-d 2 --max-error 1 --bound 1 --max-bias 1".split()
+for options in [], LIMITS:
+    check([*fewer, *options], [*fewer, "--at", "0.30000000000000004", *options], 6)
+    check([*fewer, *options], ["-1.0000000000000002", *fewer[1:], *options], 10)
+    outermost = ["0.8000000000000002", "--failed", "0.8000000000000002"]
+    check([*fewer, *options], [*fewer, *outermost, *options], 6)

@@ -12,7 +12,7 @@ import random
 import re
 import subprocess
 from collections import Counter
-from decimal import ROUND_CEILING, ROUND_FLOOR, ROUND_HALF_EVEN, Context, Decimal
+from decimal import ROUND_CEILING, ROUND_FLOOR, ROUND_HALF_EVEN, Context
 from fractions import Fraction
 
 WARNING = "weights: warning: the integers are too coarse; see Rounding error\n"
@@ -32,7 +32,7 @@ def rough_root(square):
 
 
 def exactly(value):
-    number = Decimal(value.numerator) / value.denominator
+    number = Context(200).divide(value.numerator, value.denominator)
     return f"{number:f}" if number == value else str(value)
 
 
@@ -207,13 +207,21 @@ def check_shift(arguments, shift, own, model):
     return "smaller" if shift < own else "larger" if shift > own else "own"
 
 
-def check(seed):
+def check(seed, has_long_numbers=False):
     rng = random.Random(seed)
 
     # A narrow range of positions makes ties and lucky layouts common.
     step = rng.choice([1, Fraction(1, 4), Fraction(10, 3), Fraction(1, 1000), 5000])
     reach = rng.choice([4, 4, 900])
     positions = [Fraction(n * step) for n in rng.sample(range(-reach, reach), rng.randint(2, 7))]
+
+    def lengthened(value):
+        """Moves some numbers by a hair, as floating point would."""
+        if not has_long_numbers or rng.random() < 0.7:
+            return value
+        return value + Fraction(rng.randint(-(10**16), 10**16), 10 ** rng.randint(26, 32))
+
+    positions = [lengthened(x) for x in positions]
 
     def written(value):
         spellings = [exactly(value), f"{value.numerator * 3}/{value.denominator * 3}"]
@@ -233,7 +241,8 @@ def check(seed):
 
     failed = [option("--failed", x, None) for x in rng.choices(positions, k=rng.randint(0, 2))]
     middle = (min(positions) + max(positions)) / 2
-    at = option("--at", Fraction(rng.randint(-3 * reach, 3 * reach), 2) * step, middle)
+    at = lengthened(Fraction(rng.randint(-3 * reach, 3 * reach), 2) * step)
+    at = option("--at", at, middle)
     order = option("--derivative", rng.randint(1, 3), 1)
     degree = option("--degree", order + rng.randint(0, 3), order + 1)
 
@@ -287,4 +296,7 @@ outcomes = Counter(check(seed) for seed in range(2000))
 reports = [outcomes[name] for name in ("all zero", "smaller", "own", "larger", "overflow")]
 assert sum(reports) > 800 and min(reports) > 10, outcomes
 assert outcomes[1] > 200 and outcomes["offer"] > 30, outcomes
+
+outcomes = Counter(check(seed, has_long_numbers=True) for seed in range(2000, 2500))
+assert outcomes.total() - outcomes[1] - outcomes["offer"] > 200, outcomes
 assert min(warned[True], warned[False]) > 200, warned
