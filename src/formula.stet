@@ -78,11 +78,7 @@ spec fn stencil_at(nodes: [Integer], steps: Int, order: Int) -> Stencil {
 pub spec fn stencil_for(grid: Grid, order: Int, sensors: [Size]) -> Stencil {
   opaque
   zero = Integer { negative: false, magnitude: big.Nat { limbs: [] } }
-  stencil_at(
-    sensors.map(sensor => grid.nodes.get(sensor) else zero),
-    grid.steps_per_unit.value(),
-    order,
-  )
+  stencil_at(sensors.map(sensor => grid.node(sensor) else zero), grid.steps_per_unit.value(), order)
 }
 
 // A subset lists its sensors' indexes in this order, so that it has just one spelling.
@@ -109,7 +105,7 @@ pub spec fn Formula.has_weights(self) -> Bool { common_denominator(@table.nodes)
 pub spec fn Formula.is_on(self, grid: Grid) -> Bool {
   @steps_per_unit == grid.steps_per_unit
     and @table.nodes.size == @sensors.size
-    and every i, sensor in @sensors { grid.nodes.get(sensor) == @table.nodes[i] }
+    and every i, sensor in @sensors { grid.node(sensor) == @table.nodes[i] }
 }
 
 pub fn Formula.new(grid: Grid, order: Order, sensors: [Size]) -> Formula {
@@ -131,7 +127,7 @@ pub fn Formula.add(edit self, grid: Grid, sensor: Size) {
   claim @sensors == old @sensors + [sensor] and @order == old @order
   claim if (old self).is_on(grid) { @is_on(grid) }
 
-  @table.add(grid.nodes[sensor])
+  @table.add(grid.nodes[sensor] else panic("a failed sensor is never used"))
   @sensors.push(sensor)
 }
 

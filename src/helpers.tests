@@ -8,13 +8,17 @@ pub type LowOrder = Int where 1 <= it <= 3
 
 pub fn number(text: Str) -> Fraction { fraction.parse(text) else panic("not a number") }
 
+fn whole_grid(positions: [Fraction], at: Fraction) -> Grid {
+  Grid(positions, at, List.filled_by(positions.size, i => Size(i)))
+}
+
 pub fn grid_of(positions: Str, at: Str) -> Grid {
-  Grid(positions.words().map(word => number(word)), number(at))
+  whole_grid(positions.words().map(word => number(word)), number(at))
 }
 
 // Leaves out repeated positions, which the command refuses.
 pub fn grid_in_quarters(layout: [Quarters], at: Quarters) -> Grid {
-  Grid(Set.of(layout).keys().map(quarters => number("{quarters}/4")), number("{at}/4"))
+  whole_grid(Set.of(layout).keys().map(quarters => number("{quarters}/4")), number("{at}/4"))
 }
 
 pub fn all_sensors(grid: Grid) -> List<Size> { List.filled_by(grid.nodes.size, i => Size(i)) }

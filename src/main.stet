@@ -321,7 +321,7 @@ fn plan(options: Options) -> Search {
     }
   }
 
-  grid = Grid(positions, options.at else middle(positions))
+  grid = Grid(positions, options.at else middle(positions), working)
   Search { grid, order, accuracy, working, max_sensors }
 }
 
