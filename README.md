@@ -215,7 +215,7 @@ Accuracy, noise gain, worst bias and total error are always those of the exact w
 - An offered `--max-bias` is written as a number that's accepted, and is read as no less than the worst bias that it stands for.
 
 ## What's checked on every run
-That each position lands exactly on the grid, and that reducing a fraction leaves no remainder. Otherwise the program panics, and prints no weights.
+That each working position lands exactly on the grid, and that taking a common factor out of a fraction leaves no remainder. Otherwise the program panics, and prints no weights.
 
 ## What's only tested
 - That the program finishes without a panic.
@@ -228,6 +228,6 @@ That each position lands exactly on the grid, and that reducing a fraction leave
 src/search.tests compares the search with a slow model that uses Lagrange's polynomials. test/model.py compares the whole output on 2,000 small towers with a model in Python's fractions, and again with a `--shift` for each that has an answer, test/profiles.py tries the printed weights on profiles within the bound, test/large.py checks towers of 20 to 60 sensors, test/lost_output.py checks the exit code when standard output can't be written, and test/scaling.py checks that a subset costs no more on towers of hundreds, and only a few times as much with `--noise`, and that a search of 50,000 sensors is refused at once if it's too long or has nothing to test.
 
 ## The code
-src/fornberg.stet is the recurrence, and src/formula.stet gets a subset's weights, error and noise gain from it. src/bound.stet adds the worst bias and the total error. src/search.stet walks the subsets, src/contest.stet keeps the winners, and src/fixed_point.stet makes the integers. src/answer.stet gathers the numbers that src/report.stet prints, and src/coarse.stet says whether they need a warning.
+src/grid.stet makes whole numbers of the positions, and src/lattice.stet keeps their gaps short. src/fornberg.stet is the recurrence, and src/formula.stet gets a subset's weights, error and noise gain from it. src/bound.stet adds the worst bias and the total error. src/search.stet walks the subsets, src/contest.stet keeps the winners, and src/fixed_point.stet makes the integers. src/answer.stet gathers the numbers that src/report.stet prints, and src/coarse.stet says whether they need a warning.
 
 To review the claims, start with those on `Answer`, and on `solve` and `main` in src/main.stet. Their terms are defined in src/ratio.stet, src/stencil.stet and src/numeral.stet, which never run. The lemmas are in src/proofs/.

@@ -167,6 +167,8 @@ pub fn find(search: Search, logger: Logger) -> Answer {
   proof {
     formula.is_for_its_sensors(search.grid)
     formula.is_at_its_positions(search.grid, exact, values(chosen.positions), values(weights))
+    formula.stencil()
+      .matches_through(formula.stencil_with(exact), chosen.with_weights(values(weights), search))
     holds_for_match(chosen, search, chosen.with_weights(values(weights), search))
   }
 

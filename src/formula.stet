@@ -1,6 +1,6 @@
 // The finite-difference formula of one subset of the sensors: its weights, accuracy and noise gain.
 import big { Integer, power }
-import ./fornberg { Table, column, common_denominator, exact_degree }
+import ./fornberg { Table, column, common_denominator, exact_degree, is_column }
 import ./fraction { Fraction }
 import ./grid { Grid, are_distinct }
 import ./polynomial { derivative_at_zero, factorial, power_sum, total, values, weighted_sum }
@@ -78,7 +78,11 @@ spec fn stencil_at(nodes: [Integer], steps: Int, order: Int) -> Stencil {
 pub spec fn stencil_for(grid: Grid, order: Int, sensors: [Size]) -> Stencil {
   opaque
   zero = Integer { negative: false, magnitude: big.Nat { limbs: [] } }
-  stencil_at(sensors.map(sensor => grid.node(sensor) else zero), grid.steps_per_unit.value(), order)
+  stencil_at(
+    sensors.map(sensor => grid.steps_of(sensor) else zero),
+    grid.steps_per_unit.value(),
+    order,
+  )
 }
 
 // A subset lists its sensors' indexes in this order, so that it has just one spelling.
@@ -105,7 +109,7 @@ pub spec fn Formula.has_weights(self) -> Bool { common_denominator(@table.nodes)
 pub spec fn Formula.is_on(self, grid: Grid) -> Bool {
   @steps_per_unit == grid.steps_per_unit
     and @table.nodes.size == @sensors.size
-    and every i, sensor in @sensors { grid.node(sensor) == @table.nodes[i] }
+    and every i, sensor in @sensors { grid.steps_of(sensor) == @table.nodes[i] }
 }
 
 pub fn Formula.new(grid: Grid, order: Order, sensors: [Size]) -> Formula {
@@ -124,10 +128,12 @@ pub fn Formula.new(grid: Grid, order: Order, sensors: [Size]) -> Formula {
 }
 
 pub fn Formula.add(edit self, grid: Grid, sensor: Size) {
-  claim @sensors == old @sensors + [sensor] and @order == old @order
-  claim if (old self).is_on(grid) { @is_on(grid) }
+  proved require @is_on(grid)
+  claim @sensors == old @sensors + [sensor] and @order == old @order and @is_on(grid)
 
-  @table.add(grid.nodes[sensor] else panic("a failed sensor is never used"))
+  node = grid.node_of(sensor)
+  gaps = @sensors.map(earlier => grid.lattice.gap(grid.node_of(earlier), node))
+  @table.add(node.steps, gaps, grid.lattice.stride)
   @sensors.push(sensor)
 }
 
@@ -147,7 +153,7 @@ pub fn Formula.weights(self) -> Weights {
   }
 
   claim result.numerators.size == @table.nodes.size and total(result.numerators) == 0
-  claim @stencil_with(result) == @stencil() and @has_weights()
+  claim @stencil_with(result).matches(@stencil()) and @has_weights()
   claim if @has_enough_sensors() { not result.are_all_zero() } by {
     some_weight_is_not_zero(
       values(result.numerators),
@@ -161,7 +167,15 @@ pub fn Formula.weights(self) -> Weights {
   per_unit = @steps_per_unit.pow(@order)
   factor = if @table.denominator.negative { per_unit.neg() } else { per_unit }
   numerators = @table.numerators(factor)
-  Weights { numerators, denominator: @table.denominator.abs() }
+  denominator = @table.denominator.abs()
+  proof column_matches(
+    numerators,
+    denominator.value(),
+    @table.nodes,
+    @steps_per_unit.value(),
+    @order,
+  )
+  Weights { numerators, denominator }
 }
 
 // The highest degree up to which the weights differentiate every polynomial without error.
@@ -183,12 +197,13 @@ pub fn Formula.noise_gain(self) -> Fraction {
 
   weights = @weights()
   proof squares_on_grid(
-    @stencil().taps,
+    @stencil_with(weights).taps,
     values(weights.numerators),
     weights.denominator.value(),
     @table.nodes,
     @steps_per_unit.value(),
   )
+  proof @stencil_with(weights).has_same_gain(@stencil())
   weights.noise_gain()
 }
 
@@ -196,7 +211,9 @@ pub fn Formula.noise_gain(self) -> Fraction {
 pub fn Formula.leading_error(self) -> Fraction {
   claim result.value().equals(@stencil().error(@degree() + 1))
 
-  @error_term(@weights(), @degree() + 1)
+  weights = @weights()
+  proof @stencil_with(weights).has_same_error(@stencil(), @degree() + 1)
+  @error_term(weights, @degree() + 1)
 }
 
 // The error that `weights` make, at this formula's sensors, on (x - at)^degree / degree!. In the
@@ -246,7 +263,15 @@ pub fn Formula.bias_gain(self, degree: Size) -> Fraction {
     @order,
     degree,
   )
-  Fraction(sum, weights.denominator.mul(@steps_per_unit.pow(degree)).mul(factorial_of(degree)))
+  gain =
+    Fraction(sum, weights.denominator.mul(@steps_per_unit.pow(degree)).mul(factorial_of(degree)))
+  proof @stencil_with(weights).has_same_bias_gain(@stencil(), degree)
+  proof ratio.equals_is_transitive(
+    gain.value(),
+    @stencil_with(weights).bias_gain(degree),
+    @stencil().bias_gain(degree),
+  )
+  gain
 }
 
 fn factorial_of(n: Size) -> Integer {

@@ -11,8 +11,11 @@
 // k at 0. The paper gets w[k] back from the last row and its factor c1, and here it's simply kept.
 //
 // All the weights are fractions over one denominator, which each step multiplies by w(x). That's a
-// multiple of every divisor above, so a step needs no division and no gcd.
-import big { Integer }
+// multiple of every divisor above, so a step needs no gcd. If several of those gaps are whole
+// numbers of one long stride, then one stride will do for them all, and the rest are left out.
+import big { Integer, power }
+import ./fraction { divide_exactly }
+import ./lattice { Gap }
 import ./polynomial { derivative_at_zero, factorial, power_sum, total, values, weighted_sum }
 
 part proofs/recurrence, proofs/exactness
@@ -24,10 +27,11 @@ pub type Table {
   pub readonly denominator: Integer,
   node_polynomial: List<Integer>,
 }
-  // The table holds what the recurrence gives, which proofs/recurrence.stet spells out.
+  // The table's fractions equal those that the recurrence gives, which proofs/recurrence.stet
+  // spells out.
   claim @rows.size == @nodes.size
-  claim every i in 0..@rows.size { is_row(@rows[i], @nodes, i, @order) }
-  claim @denominator.value() == common_denominator(@nodes)
+  claim every i in 0..@rows.size { is_row(@rows[i], @denominator.value(), @nodes, i, @order) }
+  claim (@denominator.value() == 0) == (common_denominator(@nodes) == 0)
   claim @node_polynomial.size == @order + 1
   claim every k in 0..=@order { @node_polynomial[k].value() == derivative(@nodes, k) }
 
@@ -39,25 +43,57 @@ pub fn Table.new(order: Size) -> Table {
   Table { order, nodes: [], rows: [], denominator: Integer.from_int(1), node_polynomial }
 }
 
-// Runs one step of the recurrence in place. A repeated node makes the denominator zero.
-pub fn Table.add(edit self, node: Integer) {
+// Runs one step of the recurrence in place, given the gaps to the new node from the others. Those
+// that are in strides have to be all of one lattice's. A repeated node makes the denominator zero.
+pub fn Table.add(edit self, node: Integer, gaps: [Gap], stride: Integer) {
+  proved require are_gaps(gaps, stride, @nodes, node)
   claim @nodes == old @nodes + [node] and @order == old @order
 
+  (growth, cofactors) = common_multiple(gaps, stride)
+  denominator = @denominator.mul(growth)
   spec grown = @nodes + [node]
   proof one_more_node(@nodes, node)
-  (product, cofactors) = gap_products(@nodes, node)
   for i in 0..@rows.size {
-    invariant every j in 0..i { is_row(@rows[j], grown, j, @order) }
+    invariant every j in 0..i { is_row(@rows[j], denominator.value(), grown, j, @order) }
 
     spec before = @rows[i]
-    multiply_by_root(edit @rows[i], node)
-    multiply_by(edit @rows[i], cofactors[i].neg())
-    proof row_is_updated(before, @rows[i], @nodes, node, i, @order)
+    multiply_by_gap(edit @rows[i], node)
+    multiply_by(edit @rows[i], cofactors[i])
+    proof row_is_updated(
+      before,
+      @rows[i],
+      @denominator.value(),
+      growth.value(),
+      cofactors[i].value(),
+      @nodes,
+      node,
+      i,
+      @order,
+    )
   }
 
-  @rows.push(@node_polynomial.map(entry => entry.mul(@denominator)))
-  @denominator = @denominator.mul(product)
-  multiply_by_root(edit @node_polynomial, node)
+  // The new row is over w(x), which has the strides that were left out of `growth`. The old
+  // denominator has just as many, one from each earlier step on the lattice but the first.
+  left_out = gaps.count(gap => gap.is_in_strides) - 1
+  var factor = replace(edit @denominator, denominator)
+  if left_out > 0 { factor = divide_exactly(factor, stride.pow(left_out)) }
+  row = @node_polynomial.map(entry => entry.mul(factor))
+  proof gaps_multiply(gaps, stride, @nodes, node)
+  prove value_at(@nodes, node) == growth.value() * power(stride.value(), left_out)
+  proof row_is_new(
+    row,
+    factor.value(),
+    power(stride.value(), left_out),
+    growth.value(),
+    @nodes,
+    node,
+    @order,
+  )
+  @rows.push(row)
+
+  // The node polynomial's factor is (t - x), and not (x - t).
+  multiply_by_gap(edit @node_polynomial, node)
+  for k in 0..=@order { @node_polynomial[k] = @node_polynomial[k].neg() }
   @nodes.push(node)
 }
 
@@ -72,7 +108,8 @@ pub fn Table.degree(self) -> Int {
 // Returns the numerators of the weights for the table's order, each times `factor`.
 pub fn Table.numerators(self, factor: Integer) -> List<Integer> {
   require not @denominator.is_zero()
-  claim result.size == @nodes.size and values(result) == column(@nodes, @order, factor.value())
+  claim result.size == @nodes.size
+    and is_column(result, @nodes, @order, factor.value() * @denominator.value())
   claim if @order >= 1 { total(result) == 0 }
   claim every p: List<Integer> {
     if p.size - 1 <= @degree() {
@@ -80,11 +117,11 @@ pub fn Table.numerators(self, factor: Integer) -> List<Integer> {
         == factor.value() * @denominator.value() * derivative_at_zero(p, @order)
     }
   } by {
-    exact_for_polynomial(result, @nodes, @order, factor.value(), p)
+    exact_for_polynomial(result, @nodes, @order, factor.value() * @denominator.value(), p)
   }
 
   numerators = @rows.map(row => row[@order].mul(factor))
-  proof total_is_estimate_of_one(numerators, @nodes, @order, factor.value())
+  proof total_is_estimate_of_one(numerators, @nodes, @order, factor.value() * @denominator.value())
   prove if @nodes.size > 0 { error(@nodes, @order, []) == 0 } by {
     exact_below_size(@nodes, @order, [])
   }
@@ -92,22 +129,25 @@ pub fn Table.numerators(self, factor: Integer) -> List<Integer> {
   numerators
 }
 
-// Turns a function's derivatives at 0 into those of the function times (t - root).
-fn multiply_by_root(edit derivatives: [Integer], root: Integer) {
+// Turns a function's derivatives at 0 into those of the function times (x - t).
+fn multiply_by_gap(edit derivatives: [Integer], x: Integer) {
   claim every k in 0..derivatives.size {
-    derivatives[k].value() == times_root(old derivatives, root, k)
+    derivatives[k].value() == times_gap(old derivatives, x, k)
   }
 
   for k in reverse 1..derivatives.size {
     invariant every j in 0..min(k, derivatives.size) { derivatives[j] == (old derivatives)[j] }
     invariant every j in k..derivatives.size {
-      derivatives[j].value() == times_root(old derivatives, root, j)
+      derivatives[j].value() == times_gap(old derivatives, x, j)
     }
 
-    derivatives[k] = derivatives[k - 1].mul_int(k).sub(derivatives[k].mul(root))
+    // Multiplying by 1 would cost as much as any other product of short numbers.
+    own = derivatives[k].mul(x)
+    lower = derivatives[k - 1]
+    derivatives[k] = if k == 1 { own.sub(lower) } else { own.sub(lower.mul_int(k)) }
   }
 
-  derivatives[0] = derivatives[0].mul(root).neg()
+  derivatives[0] = derivatives[0].mul(x)
 }
 
 fn multiply_by(edit row: [Integer], factor: Integer) {
@@ -116,32 +156,54 @@ fn multiply_by(edit row: [Integer], factor: Integer) {
   for k in 0..row.size { row[k] = row[k].mul(factor) }
 }
 
-// Returns the product of the gaps from the nodes to `x`, and for each node that of the other gaps.
-fn gap_products(nodes: [Integer], x: Integer) -> (Integer, List<Integer>) {
-  claim result.0.value() == value_at(nodes, x) and result.1.size == nodes.size
-  claim every i in 0..nodes.size { result.1[i].value() == cofactor(nodes, i, x) }
+// Returns a multiple of all the gaps, and for each gap how many times it goes into that. Those in
+// strides share one stride between them.
+fn common_multiple(gaps: [Gap], stride: Integer) -> (Integer, List<Integer>) {
+  claim result.0.value()
+    == product_of_sizes(gaps) * if gaps.any(gap => gap.is_in_strides) { stride.value() } else { 1 }
+  claim result.1.size == gaps.size and every i, gap in gaps {
+    result.1[i].value() * gap.in_steps(stride) == result.0.value()
+  }
 
-  gaps = nodes.map(node => x.sub(node))
-  prove every i in 0..nodes.size { gaps[i].value() == x.value() - nodes[i].value() }
+  var (product, cofactors) = gap_products(gaps)
+  if not gaps.any(gap => gap.is_in_strides) { return (product, cofactors) }
+  for i, gap in gaps {
+    invariant every j in 0..i {
+      cofactors[j].value() * gaps[j].in_steps(stride) == product.value() * stride.value()
+    }
+
+    if not gap.is_in_strides { cofactors[i] = cofactors[i].mul(stride) }
+  }
+
+  (product.mul(stride), cofactors)
+}
+
+// Returns the product of the gaps' sizes, and for each gap that of the others.
+fn gap_products(gaps: [Gap]) -> (Integer, List<Integer>) {
+  claim result.0.value() == product_of_sizes(gaps) and result.1.size == gaps.size
+  claim every i, gap in gaps { result.1[i].value() * gap.size.value() == result.0.value() }
+
   var cofactors = List<Integer>(), before = Integer.from_int(1), after = Integer.from_int(1)
   for i, gap in gaps {
-    invariant before.value() == value_at(nodes[..i], x) and cofactors.size == i
+    invariant before.value() == product_of_sizes(gaps[..i]) and cofactors.size == i
+    invariant every j in 0..i { cofactors[j].value() == product_of_sizes(gaps[..j]) }
 
-    next = before.mul(gap)
+    next = before.mul(gap.size)
     cofactors.push(before)
     before = next
   }
 
-  for i in reverse 0..gaps.size {
-    invariant after.value() == value_at(nodes[i..], x) and cofactors.size == nodes.size
-    invariant every j in 0..i { cofactors[j].value() == value_at(nodes[..j], x) }
+  // The last cofactor is finished already.
+  for i in reverse 1..gaps.size {
+    invariant cofactors.size == gaps.size
+    invariant product_of_sizes(gaps[..min(i, gaps.size)]) * after.value() == before.value()
+    invariant every j in 0..i - 1 { cofactors[j].value() == product_of_sizes(gaps[..j]) }
+    invariant every j in max(i - 1, 0)..gaps.size {
+      cofactors[j].value() * gaps[j].size.value() == before.value()
+    }
 
-    // The later cofactors are finished.
-    invariant every j in i..nodes.size { cofactors[j].value() == cofactor(nodes, j, x) }
-
-    proof gap_times_cofactor(nodes[i..], 0, x)
-    cofactors[i] = cofactors[i].mul(after)
-    after = after.mul(gaps[i])
+    after = after.mul(gaps[i].size)
+    cofactors[i - 1] = cofactors[i - 1].mul(after)
   }
 
   (before, cofactors)

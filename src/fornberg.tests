@@ -1,11 +1,17 @@
 import ./fraction { Fraction }
+import ./lattice { Lattice }
 
 type Order = Int where 0 <= it <= 5
 type Nodes = List<Int> where it.size <= 8
 
 fn table_of(nodes: [Int], order: Size) -> Table {
   var table = Table(order)
-  for node in nodes { table.add(Integer.from_int(node)) }
+  lattice = Lattice { origin: Integer.from_int(1), stride: Integer.from_int(each(1, 2, 3)) }
+  placed = nodes.map(steps => lattice.node(Integer.from_int(steps)))
+  for i, node in placed {
+    table.add(node.steps, placed[..i].map(earlier => lattice.gap(earlier, node)), lattice.stride)
+  }
+
   table
 }
 

@@ -143,8 +143,11 @@ proof fn derivative_of_power(degree: Int, k: Int) {
   if degree > 0 { derivative_of_power(degree - 1, k - 1) }
 }
 
-spec fn is_column(weights: [Integer], nodes: [Integer], k: Int, factor: Int) -> Bool {
-  every i in 0..weights.size { weights[i].value() == numerator(nodes, i, k) * factor }
+// Whether the weights are `factor` times the recurrence's fractions of order k.
+pub spec fn is_column(weights: [Integer], nodes: [Integer], k: Int, factor: Int) -> Bool {
+  every i in 0..weights.size {
+    weights[i].value() * common_denominator(nodes) == numerator(nodes, i, k) * factor
+  }
 }
 
 proof fn split_highest_power(
@@ -155,11 +158,11 @@ proof fn split_highest_power(
   p: [Integer],
 ) {
   require weights.size <= nodes.size, is_column(weights, nodes, k, factor)
-  claim weighted_sum(weights, nodes, p)
+  claim weighted_sum(weights, nodes, p) * common_denominator(nodes)
     == if p.size == 0 {
       0
     } else {
-      weighted_sum(weights, nodes, p[..p.size - 1])
+      weighted_sum(weights, nodes, p[..p.size - 1]) * common_denominator(nodes)
         + p[p.size - 1].value() * factor * estimate(nodes, k, zeros(p.size - 1), weights.size)
     }
 
@@ -167,7 +170,7 @@ proof fn split_highest_power(
     last = weights.size - 1
     split_highest_power(weights[..last], nodes, k, factor, p)
     zeros_are_a_power(p.size - 1, nodes[last])
-    prove weights[last].value() == numerator(nodes, last, k) * factor
+    prove weights[last].value() * common_denominator(nodes) == numerator(nodes, last, k) * factor
   }
 }
 
@@ -181,8 +184,7 @@ proof fn exact_for_polynomial(
   require weights.size == nodes.size, is_column(weights, nodes, k, factor)
   require common_denominator(nodes) != 0
   require p.size <= nodes.size or (p.size == nodes.size + 1 and derivative(nodes, k) == 0)
-  claim weighted_sum(weights, nodes, p)
-    == factor * common_denominator(nodes) * derivative_at_zero(p, k)
+  claim weighted_sum(weights, nodes, p) == factor * derivative_at_zero(p, k)
 
   split_highest_power(weights, nodes, k, factor, p)
   if p.size > 0 {
@@ -199,7 +201,7 @@ proof fn exact_for_polynomial(
 
 proof fn total_is_estimate_of_one(weights: [Integer], nodes: [Integer], k: Int, factor: Int) {
   require weights.size <= nodes.size, is_column(weights, nodes, k, factor)
-  claim total(weights) == factor * estimate(nodes, k, [], weights.size)
+  claim total(weights) * common_denominator(nodes) == factor * estimate(nodes, k, [], weights.size)
 
   if weights.size > 0 {
     total_is_estimate_of_one(weights[..weights.size - 1], nodes, k, factor)

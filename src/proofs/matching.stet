@@ -62,6 +62,11 @@ proof fn equal_squares(ours: [Tap], theirs: [Tap]) {
   }
 }
 
+pub proof fn Stencil.matches_through(self, middle: Stencil, other: Stencil) {
+  require middle.matches(self), middle.matches(other)
+  claim @matches(other)
+}
+
 pub proof fn Stencil.has_same_error(self, other: Stencil, degree: Int) {
   require @matches(other)
   claim @error(degree).equals(other.error(degree))
@@ -89,13 +94,21 @@ pub proof fn Stencil.has_same_gain(self, other: Stencil) {
   equal_squares(@taps, other.taps)
 }
 
-pub proof fn Stencil.has_same_bias(self, other: Stencil, bound: Ratio, degree: Int) {
+pub proof fn Stencil.has_same_bias_gain(self, other: Stencil, degree: Int) {
   require @matches(other)
-  claim @worst_bias(bound, degree).equals(other.worst_bias(bound, degree))
+  claim @bias_gain(degree).equals(other.bias_gain(degree))
 
   equal_absolute_moments(@taps, other.taps, degree)
   share = over(1, factorial(degree))
   equal_products(absolute_moment(@taps, degree), share, absolute_moment(other.taps, degree), share)
+}
+
+pub proof fn Stencil.has_same_bias(self, other: Stencil, bound: Ratio, degree: Int) {
+  require @matches(other)
+  claim @worst_bias(bound, degree).equals(other.worst_bias(bound, degree))
+
+  @has_same_bias_gain(other, degree)
+  equal_products(bound, @bias_gain(degree), bound, other.bias_gain(degree))
 }
 
 // A total error can be worked out from any fractions that equal the bias and the gain.

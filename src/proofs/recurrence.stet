@@ -48,15 +48,24 @@ pub spec fn exact_degree(nodes: [Integer], k: Int) -> Int {
   if derivative(nodes, k) == 0 { nodes.size } else { nodes.size - 1 }
 }
 
-spec fn is_row(row: [Integer], nodes: [Integer], i: Int, order: Int) -> Bool {
-  row.size == order + 1 and every k in 0..row.size { row[k].value() == numerator(nodes, i, k) }
+// Whether the row's fractions, over this denominator, equal the recurrence's.
+spec fn is_row(row: [Integer], denominator: Int, nodes: [Integer], i: Int, order: Int) -> Bool {
+  row.size == order + 1 and every k in 0..row.size {
+    row[k].value() * common_denominator(nodes) == numerator(nodes, i, k) * denominator
+  }
 }
 
-spec fn times_root(derivatives: [Integer], root: Integer, k: Int) -> Int {
+pub spec fn are_gaps(gaps: [Gap], stride: Integer, nodes: [Integer], x: Integer) -> Bool {
+  stride.value() > 0
+    and gaps.size == nodes.size
+    and every i, gap in gaps { gap.in_steps(stride) == x.value() - nodes[i].value() }
+}
+
+spec fn times_gap(derivatives: [Integer], x: Integer, k: Int) -> Int {
   require 0 <= k < derivatives.size
 
   lower = if k == 0 { 0 } else { k * derivatives[k - 1].value() }
-  lower - root.value() * derivatives[k].value()
+  x.value() * derivatives[k].value() - lower
 }
 
 proof fn gap_times_cofactor(roots: [Integer], i: Int, x: Integer) {
@@ -74,20 +83,67 @@ proof fn one_more_node(nodes: [Integer], x: Integer) {
   claim common_denominator(nodes + [x]) == common_denominator(nodes) * value_at(nodes, x)
 }
 
+spec fn product_of_sizes(gaps: [Gap]) -> Int {
+  gap = gaps.last() else return 1
+  product_of_sizes(gaps[..gaps.size - 1]) * gap.size.value()
+}
+
+proof fn gaps_multiply(gaps: [Gap], stride: Integer, nodes: [Integer], x: Integer) {
+  require are_gaps(gaps, stride, nodes, x)
+  claim value_at(nodes, x)
+    == product_of_sizes(gaps) * power(stride.value(), gaps.count(gap => gap.is_in_strides))
+
+  if gaps.size > 0 {
+    gaps_multiply(gaps[..gaps.size - 1], stride, nodes[..nodes.size - 1], x)
+  }
+}
+
 proof fn row_is_updated(
   before: [Integer],
   after: [Integer],
+  denominator: Int,
+  growth: Int,
+  factor: Int,
   nodes: [Integer],
   x: Integer,
   i: Int,
   order: Int,
 ) {
-  require 0 <= i < nodes.size, is_row(before, nodes, i, order), after.size == before.size
-  require every k in 0..after.size {
-    after[k].value() == times_root(before, x, k) * -cofactor(nodes, i, x)
-  }
+  require 0 <= i < nodes.size,
+    is_row(before, denominator, nodes, i, order),
+    after.size == before.size
+  require factor * (x.value() - nodes[i].value()) == growth
+  require every k in 0..after.size { after[k].value() == times_gap(before, x, k) * factor }
 
-  claim is_row(after, nodes + [x], i, order)
+  claim is_row(after, denominator * growth, nodes + [x], i, order)
+
+  one_more_node(nodes, x)
+  gap_times_cofactor(nodes, i, x)
+  prove every k in 0..after.size {
+    after[k].value() * common_denominator(nodes + [x])
+      == numerator(nodes + [x], i, k) * (denominator * growth)
+  } by {
+    unscaled = x.value() * numerator(nodes, i, k) - k * numerator(nodes, i, k - 1)
+    prove times_gap(before, x, k) * common_denominator(nodes) == unscaled * denominator
+    prove numerator(nodes + [x], i, k) == unscaled * cofactor(nodes, i, x)
+    prove factor * value_at(nodes, x) == cofactor(nodes, i, x) * growth
+  }
+}
+
+proof fn row_is_new(
+  row: [Integer],
+  factor: Int,
+  left_out: Int,
+  growth: Int,
+  nodes: [Integer],
+  x: Integer,
+  order: Int,
+) {
+  require value_at(nodes, x) == growth * left_out, row.size == order + 1
+  require every k in 0..row.size { row[k].value() == derivative(nodes, k) * factor }
+  claim is_row(row, factor * left_out * growth, nodes + [x], nodes.size, order)
+
+  one_more_node(nodes, x)
 }
 
 proof fn zero_only_at_roots(roots: [Integer], x: Integer) {

@@ -158,6 +158,20 @@ proof fn squares_on_grid(
   }
 }
 
+// The table's weights are the recurrence's, though its denominator may be smaller.
+proof fn column_matches(
+  numerators: [Integer],
+  denominator: Int,
+  nodes: [Integer],
+  steps: Int,
+  order: Int,
+) {
+  require numerators.size == nodes.size, steps > 0, denominator > 0, common_denominator(nodes) != 0
+  require is_column(numerators, nodes, order, power(steps, order) * denominator)
+  claim on_grid(values(numerators), denominator, nodes, steps, order)
+    .matches(stencil_at(nodes, steps, order))
+}
+
 proof fn error_up_to_size(nodes: [Integer], steps: Int, order: Int, degree: Int) {
   require common_denominator(nodes) != 0, steps > 0, 0 <= degree <= nodes.size
   claim (stencil_at(nodes, steps, order).error(degree).numerator == 0)
@@ -197,11 +211,14 @@ proof fn some_weight_is_not_zero(
     steps > 0,
     denominator > 0,
     common_denominator(nodes) != 0
-  require on_grid(numerators, denominator, nodes, steps, order) == stencil_at(nodes, steps, order)
+  require on_grid(numerators, denominator, nodes, steps, order)
+    .matches(stencil_at(nodes, steps, order))
   claim any numerator in numerators { numerator != 0 }
 
   error_up_to_size(nodes, steps, order, order)
   error_on_grid(numerators, denominator, nodes, steps, order, order)
+  on_grid(numerators, denominator, nodes, steps, order)
+    .has_same_error(stencil_at(nodes, steps, order), order)
   zero_weights_give_zero(numerators, nodes, order)
 }
 
