@@ -87,8 +87,14 @@ pub spec fn Bound.scale(self) -> Int {
   common_denominator(@size.value(), noise.value())
 }
 
-// Ranks formulas as `squared_error` does, at less cost.
-pub fn Bound.score(self, formula: Formula, degree: Size) -> Frozen<Fraction>? {
+// Ranks formulas as `squared_error` does, at less cost. `noise_gain` is the formula's own.
+pub fn Bound.score(
+  self,
+  formula: Formula,
+  degree: Size,
+  noise_gain: Fraction,
+) -> Frozen<Fraction>? {
+  proved require noise_gain.value().equals(formula.stencil().noise_gain())
   claim if @noise is some(noise) {
     result is some(score)
       and score.value().equals(
@@ -99,7 +105,7 @@ pub fn Bound.score(self, formula: Formula, degree: Size) -> Frozen<Fraction>? {
   }
 
   costs = try @costs
-  (bias_gain, noise_gain) = (formula.bias_gain(degree), formula.noise_gain())
+  bias_gain = formula.bias_gain(degree)
   proof if @noise is some(noise) {
     score_is_in_proportion(
       formula.stencil(),
@@ -113,5 +119,6 @@ pub fn Bound.score(self, formula: Formula, degree: Size) -> Frozen<Fraction>? {
     )
   }
 
-  Frozen.of(costs.bias.mul(bias_gain.mul(bias_gain)).add(costs.noise.mul(noise_gain)))
+  // Both terms have the square of the weights' denominator, so the sum needs it only once.
+  Frozen.of(costs.bias.mul(bias_gain.mul(bias_gain)).add_coarser(costs.noise.mul(noise_gain)))
 }

@@ -76,6 +76,14 @@ pub fn Fraction.add(self, other: Fraction) -> Fraction {
   Fraction(sum, @denominator.mul(other.denominator))
 }
 
+// The same sum, but over this fraction's denominator, which has to be a multiple of the other's.
+pub fn Fraction.add_coarser(self, other: Fraction) -> Fraction {
+  claim result.value().equals(@value().plus(other.value()))
+
+  factor = divide_exactly(@denominator, other.denominator)
+  Fraction(@numerator.add(other.numerator.mul(factor)), @denominator)
+}
+
 pub fn Fraction.sub(self, other: Fraction) -> Fraction {
   claim result.value() == @value().minus(other.value())
 

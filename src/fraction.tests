@@ -69,6 +69,11 @@ test "differences and midpoints" {
   expect "{ratio(1, 3).midpoint(ratio(1, -2)).abs()}" == "1/12"
 }
 
+test "a sum with a coarser fraction keeps the finer denominator" {
+  sum = ratio(5, 12).add_coarser(ratio(-1, 4))
+  expect "{sum.numerator}/{sum.denominator}" == "2/12"
+}
+
 test "a position is written as a decimal if it has one" {
   expect ratio(-1, 16).decimal_or_ratio() == "-0.0625"
   expect ratio(300, 3).decimal_or_ratio() == "100"

@@ -264,8 +264,9 @@ fn Search.verdict(self, formula: Formula) -> Verdict {
     return :too_biased(bias)
   }
 
-  score = @accuracy.bound?.score(formula, next_degree)
-  :accurate(Candidate { sensors: formula.sensors, noise_gain: formula.noise_gain(), score })
+  noise_gain = formula.noise_gain()
+  score = @accuracy.bound?.score(formula, next_degree, noise_gain)
+  :accurate(Candidate { sensors: formula.sensors, noise_gain, score })
 }
 
 fn Standings.merge(edit self, other: Standings) {
