@@ -1,5 +1,8 @@
 # Notes
 
+## Open questions
+- Should inputs take larger exponents, for the sake of extreme offers? An offered `--max-bias` beyond about 1e132000 or 1e-132000 is written with more digits than Linux lets one argument have, and no accepted spelling is shorter. The program would accept it, but rule 16 then fails in the shell. It takes something like positions near 1e999 at `--degree 135`.
+
 ## Rules that always hold
 1. The exact weights differentiate every polynomial up to the stated degree without error.
 2. The integer weights total zero, so a tower at one temperature never shows a gradient.
@@ -7,7 +10,7 @@
 4. A sensor that has failed is never used.
 5. Each integer weight fits the logger's word, and is less than one step from its exact weight. They're never all zero.
 6. An accumulator of the printed width never overflows, whatever the sensors read, and no narrower one would do.
-7. A number is read as exactly the value that it spells, however it's written.
+7. A number is read as exactly the value that it spells, however it's written, and is never rounded to save time.
 8. Without `--max-sensors`, no search of more than 100,000,000 subsets is started. No smaller one is refused for its length, and with `--max-sensors` none is.
 9. On any profile within `--bound`, read without noise, the exact weights are never off by more than the printed worst bias.
 10. Integers that are printed with `--shift N` are on the scale 2^N, and no other.

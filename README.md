@@ -165,12 +165,23 @@ Positions are read exactly, as decimals or as ratios such as 10/3, and may come 
 
 A NUMBER may be zero, but not negative.
 
-The million subsets of 20 sensors take about a second on four cores, or twice that with `--noise`. With more sensors, the default tests as many of the smaller sizes as a million subsets allow, and the output says which. It always goes up to one more sensor than `--degree`, though, which can take far longer. If that makes more than 100,000,000 subsets of the working sensors, it refuses to start:
+The million subsets of 20 sensors take about a second on four cores, or up to twice that with `--noise`. With more sensors, the default tests as many of the smaller sizes as a million subsets allow, and the output says which. It always goes up to one more sensor than `--degree`, though, which can take far longer. If that makes more than 100,000,000 subsets of the working sensors, it refuses to start:
 
     $ tmp/weights $(seq 60) --degree 10
     weights: this would test 418,094,152,866 subsets; give --max-sensors 11 to go ahead
 
 A search just within that limit, such as that of 843 sensors, takes about two minutes. With `--max-sensors`, no search is refused for its length, and one that leaves no subset to test is refused at once.
+
+Those times are for short numbers and low degrees. No number is ever rounded to save time, so **give only the digits that you measured**, and not all that a script prints from floating point. For 20 sensors with `--noise`:
+
+| Long numbers | Time, against short ones |
+|-|-|
+| A failed sensor at -2.220446049250313e-16 | The same, unless it's outermost and so makes the default `--at` long |
+| That number as `--at`, or as one working position | 3 to 5 times as long |
+| Every position, with 16 decimal places | About 7 times |
+| Every position, with 31 decimal places as that number has | About 25 times, or half a minute |
+
+More places cost more still, and so does a high degree: `$(seq 200) --degree 199` takes about a minute for just 201 subsets.
 
 It exits with 1 if no tested subset is accurate enough, and then says if there are larger ones that it didn't test, unless `--degree` is above the number of working sensors, which no size could reach. It also exits with 1 if the integers for `--shift` don't fit the word, or are all zero. It exits with 2 for an invalid argument or a default search that's too long, and with 3 if output was lost, be it the report or the help.
 
@@ -207,7 +218,7 @@ Accuracy, noise gain, worst bias and total error are always those of the exact w
 - Without `--shift`, the shift is the largest at which the exact weights fit, and some integer is at least 2^(bits - 2) - 1 in size.
 - With `--shift N`, the scale is 2^N.
 - A shift is refused if and only if an integer is outside the word, or all are zero. So it's accepted if the largest exact weight is from 1 to 2^(bits - 1) - 1 steps in size. Giving the program's own shift makes the same integers. This is proved of the function that makes the integers. That the command refuses no other shift is only tested.
-- The warning is written if and only if there's a report whose integers are too coarse.
+- The warning is written if and only if there's a report, and its integers are too coarse by the rule above.
 - An accumulator of the computed width holds every running total of integer * sample, for any samples that fit `--sample-bits`, be they all signed or all unsigned. Some would overflow one that's a bit narrower. The width leaves no room for a scale such as `* 2^14` that multiplies the total afterward.
 
 **Text**
@@ -225,7 +236,7 @@ That each working position lands exactly on the grid, and that taking a common f
 - That a figure is rounded up no further than it has to be, and that a second run with the offered `--max-bias` prints a report.
 - Splitting the command line into options, the other figures that are rounded to four digits, the refusals' messages, the exit codes, and the rest of the report, which includes putting each number in its place.
 
-src/search.tests compares the search with a slow model that uses Lagrange's polynomials. test/model.py compares the whole output on 2,000 small towers with a model in Python's fractions, and again with a `--shift` for each that has an answer, test/profiles.py tries the printed weights on profiles within the bound, test/large.py checks towers of 20 to 60 sensors, test/lost_output.py checks the exit code when standard output can't be written, and test/scaling.py checks that a subset costs no more on towers of hundreds, and only a few times as much with `--noise`, and that a search of 50,000 sensors is refused at once if it's too long or has nothing to test.
+src/search.tests compares the search with a slow model that uses Lagrange's polynomials. test/model.py compares the whole output on 2,500 small towers, 500 of them drawn with long numbers, with a model in Python's fractions, and again with a `--shift` for each that has an answer, test/profiles.py tries the printed weights on profiles within the bound and gives offers back, test/large.py checks towers of 20 to 60 sensors, test/long_numbers.py times searches that have one long number, test/lost_output.py checks the exit code when standard output can't be written, and test/scaling.py checks that a subset costs no more on towers of hundreds, and only a few times as much with `--noise`, and that a search of 50,000 sensors is refused at once if it's too long or has nothing to test.
 
 ## The code
 src/grid.stet makes whole numbers of the positions, and src/lattice.stet keeps their gaps short. src/fornberg.stet is the recurrence, and src/formula.stet gets a subset's weights, error and noise gain from it. src/bound.stet adds the worst bias and the total error. src/search.stet walks the subsets, src/contest.stet keeps the winners, and src/fixed_point.stet makes the integers. src/answer.stet gathers the numbers that src/report.stet prints, and src/coarse.stet says whether they need a warning.
