@@ -158,6 +158,8 @@ pub fn find(search: Search, logger: Logger) -> Answer {
   claim before Search.run(started) { started == search }
 
   standings = search.run()
+
+  // The nearest miss among the tested subsets is the nearest of all that the search covers.
   proof search.has_nearest_miss(standings)
   chosen = summarize_best(search, standings, :overall)
     else fail NoneAccurate { nearest_miss: standings.nearest_miss }

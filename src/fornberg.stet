@@ -79,6 +79,8 @@ pub fn Table.add(edit self, node: Integer, gaps: [Gap], stride: Integer) {
   if left_out > 0 { factor = divide_exactly(factor, stride.pow(left_out)) }
   row = @node_polynomial.map(entry => entry.mul(factor))
   proof gaps_multiply(gaps, stride, @nodes, node)
+
+  // So w(x) is `growth`, times the strides that were left out.
   prove value_at(@nodes, node) == growth.value() * power(stride.value(), left_out)
   proof row_is_new(
     row,
@@ -136,7 +138,6 @@ fn multiply_by_gap(edit derivatives: [Integer], x: Integer) {
   }
 
   for k in reverse 1..derivatives.size {
-    invariant every j in 0..min(k, derivatives.size) { derivatives[j] == (old derivatives)[j] }
     invariant every j in k..derivatives.size {
       derivatives[j].value() == times_gap(old derivatives, x, j)
     }

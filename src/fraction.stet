@@ -297,11 +297,7 @@ fn Figure.with_exponent(self, exponent: Int) -> Text {
   claim if exponent.abs() <= 999 { value_of_input(result) == value_of_figure(result) }
 
   if @digits.is_zero() { return "0" }
-  if -4 <= @exponent() < significant_digits {
-    plain = with_point(@digits, @places)
-    proof numeral.plain_is_input(plain)
-    return plain
-  }
+  if -4 <= @exponent() < significant_digits { return with_point(@digits, @places) }
 
   places = @places + exponent
   significand = with_point(@digits.mul(power_of_ten(max(-places, 0))), max(places, 0))

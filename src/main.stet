@@ -309,7 +309,6 @@ fn plan(options: Options) -> Search {
   max_sensors = options.max_sensors else default_max_sensors(positions.size, order, accuracy)
   fewest = fewest_sensors(order, accuracy)
   proof has_subsets(working.size, fewest, max_sensors)
-  proof has_subsets(working.size, fewest, working.size)
   if min(max_sensors, working.size) < fewest {
     fail found_nothing(accuracy, working.size, max_sensors, none)
   }

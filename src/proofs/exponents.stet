@@ -1,7 +1,7 @@
 // Why a figure keeps its value, whichever exponent it's written with.
 part of fraction
 
-// Between them, the two powers make 10^n for any sign of n.
+// A power is 1 if its exponent is negative, so this is 10^n for any sign of n.
 spec fn ten_to(n: Int) -> Ratio { over(power(10, n), power(10, -n)) }
 
 proof fn tens_multiply(a: Int, b: Int) {
@@ -9,6 +9,8 @@ proof fn tens_multiply(a: Int, b: Int) {
 
   (a_up, b_up, sum_down) = (max(a, 0), max(b, 0), max(-a - b, 0))
   (a_down, b_down, sum_up) = (max(-a, 0), max(-b, 0), max(a + b, 0))
+
+  // The numerators multiply, and so do the denominators.
   prove power(10, a) * power(10, b) == power(10, a_up + b_up) by {
     big.exponents_add(10, a_up, b_up)
   }
@@ -27,10 +29,4 @@ proof fn point_is_moved(digits: Int, places: Int, exponent: Int) {
     .equals(with_places(digits, places))
 
   tens_multiply(-places - exponent, exponent)
-  ratio.equal_products(
-    ratio.whole(digits),
-    ten_to(-places - exponent).times(ten_to(exponent)),
-    ratio.whole(digits),
-    ten_to(-places),
-  )
 }

@@ -99,8 +99,6 @@ pub proof fn Stencil.has_same_bias_gain(self, other: Stencil, degree: Int) {
   claim @bias_gain(degree).equals(other.bias_gain(degree))
 
   equal_absolute_moments(@taps, other.taps, degree)
-  share = over(1, factorial(degree))
-  equal_products(absolute_moment(@taps, degree), share, absolute_moment(other.taps, degree), share)
 }
 
 pub proof fn Stencil.has_same_bias(self, other: Stencil, bound: Ratio, degree: Int) {
@@ -108,7 +106,6 @@ pub proof fn Stencil.has_same_bias(self, other: Stencil, bound: Ratio, degree: I
   claim @worst_bias(bound, degree).equals(other.worst_bias(bound, degree))
 
   @has_same_bias_gain(other, degree)
-  equal_products(bound, @bias_gain(degree), bound, other.bias_gain(degree))
 }
 
 // A total error can be worked out from any fractions that equal the bias and the gain.

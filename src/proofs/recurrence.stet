@@ -126,7 +126,6 @@ proof fn row_is_updated(
     unscaled = x.value() * numerator(nodes, i, k) - k * numerator(nodes, i, k - 1)
     prove times_gap(before, x, k) * common_denominator(nodes) == unscaled * denominator
     prove numerator(nodes + [x], i, k) == unscaled * cofactor(nodes, i, x)
-    prove factor * value_at(nodes, x) == cofactor(nodes, i, x) * growth
   }
 }
 
@@ -142,8 +141,6 @@ proof fn row_is_new(
   require value_at(nodes, x) == growth * left_out, row.size == order + 1
   require every k in 0..row.size { row[k].value() == derivative(nodes, k) * factor }
   claim is_row(row, factor * left_out * growth, nodes + [x], nodes.size, order)
-
-  one_more_node(nodes, x)
 }
 
 proof fn zero_only_at_roots(roots: [Integer], x: Integer) {

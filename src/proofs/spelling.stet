@@ -80,13 +80,6 @@ proof fn has_no_exponent(text: [u8]) {
   claim not text.has('e') and not text.has('E')
 }
 
-pub proof fn plain_is_input(text: [u8]) {
-  require value_of(text) is not none
-  claim value_of_input(text) == value_of_figure(text)
-
-  has_no_exponent(text)
-}
-
 pub proof fn exponent_is_shown(text: [u8], significand: Ratio, exponent: Int) {
   require spells(text, significand)
 
@@ -98,5 +91,4 @@ pub proof fn exponent_is_shown(text: [u8], significand: Ratio, exponent: Int) {
   }
 
   has_no_exponent(text)
-  if value_of(text) is some(value) { ratio.equal_products(value, scale, significand, scale) }
 }
