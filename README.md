@@ -90,7 +90,7 @@ If `--max-bias` leaves no subset, the refusal offers the least limit that would 
     $ tmp/weights 0.5 2.3 7.85 16.2 24.75 33.1 41.6 --at 30 --bound 0.008 --max-bias 0.05
     weights: no tested subset is exact to --degree 2 and within --max-bias; try --max-bias 0.05496
 
-An offer can be given back just as it's written. Its exponent is held at -999 or 999 if it would pass them, as in `0.1667e-999`.
+An offer can be given back just as it's written. Its exponent is held at -999 or 999 if it would pass them, as in `0.1667e-999`. An offer beyond about 1e132000 or 1e-132000 is too long for a command line.
 
 ### How to pick M
 M is in the samples' unit per unit of position to the power p, so pick it again if you change `--degree` or its default.
