@@ -68,6 +68,7 @@ test "a layout that has no weights is refused" with scenarios {
     expect run_command("1 2 --failed 3") == refused(2, "--failed: there's no sensor at 3")
     expect run_command("1 2 --failed 2") == too_few
     expect run_command("1 2 -d 2") == too_few
+    expect run_command("1 2 3 --derivative 2 --failed 2") == too_few
     expect run_command("1 2 -d {Int.max_value()}") == too_few
   })
 }
@@ -948,6 +949,210 @@ test "a long --at is used with all of its digits" with scenarios {
     """
   with_tool(() => {
     expect run_command("{tower} --at -2.220446049250313e-16") == CommandResult { stdout: expected }
+  })
+}
+
+test "a tighter --max-error can give a larger worst bias" with scenarios {
+  expected = """
+    Derivative 1 at 30, from 4 of 7 sensors
+
+    position     exact weight   roughly  integer
+         0.5   222700/9485469   0.02348    12309
+        7.85  -152288/3314115  -0.04595   -24092
+        16.2   -54285/3329813   -0.0163    -8547
+        41.6   273239/7046595   0.03878    20330
+
+    Exact to degree  3
+    Leading error    284.6 f^(4)
+    Noise gain       0.004432
+    Worst bias       1.608
+    Fixed point      sum(integer * sample) / 2^19
+    Rounding error   2.079e-5 f^(1) - 0.000244 f^(2) + 0.002732 f^(3) - 0.01852 f^(4)
+    Accumulator      32 bits, signed, for 16-bit weights and 16-bit samples
+
+    Tested 120 subsets of 2 to 7 sensors, and found 68 accurate enough.
+    The quietest of each size:
+    sensors  noise gain  degree  leading error  worst bias  positions
+    3        0.01114     2       -5.882 f^(3)   2.695       2.3 7.85 41.6
+    4        0.004432    3       284.6 f^(4)    1.608       0.5 7.85 16.2 41.6
+    5        0.03014     4       695.2 f^(5)    2.454       0.5 7.85 16.2 33.1 41.6
+    6        0.04626     5       313.4 f^(6)    1.754       0.5 2.3 7.85 16.2 24.75 33.1
+    7        0.05854     6       287.3 f^(7)    2.083       0.5 2.3 7.85 16.2 24.75 33.1 41.6
+
+    The quietest if a chosen sensor fails (--failed gives its weights):
+    failed  noise gain  degree  leading error  worst bias  positions
+    0.5     0.005365    3       172 f^(4)      0.5623      2.3 16.2 33.1 41.6
+    7.85    0.004904    3       184.5 f^(4)    0.5432      0.5 16.2 33.1 41.6
+    16.2    0.005889    3       303.9 f^(4)    1.884       0.5 7.85 24.75 41.6
+    41.6    0.03514     2       -5.225 f^(3)   0.1043      7.85 24.75 33.1
+
+    """
+  with_tool(() => {
+    expect run_command("{tower_at_30} --bound 0.008 --max-error 7")
+      == CommandResult { stdout: expected }
+    expect run_command("{tower_at_30} --bound 0.008").stdout.contains("Worst bias       0.1981\n")
+  })
+}
+
+test "a second number after --failed is one more sensor" with scenarios {
+  expected = """
+    Derivative 1 at 20, from 3 of 8 sensors
+
+    position  exact weight   roughly  integer
+         2.3   -1160/40479  -0.02866   -30049
+        41.6       25/1834   0.01363    14294
+        33.2       65/4326   0.01503    15755
+
+    Exact to degree  2
+    Leading error    55.14 f^(3)
+    Noise gain       0.001233
+    Fixed point      sum(integer * sample) / 2^20
+    Rounding error   7.343e-6 f^(1) + 5.18e-5 f^(2) + 0.0007002 f^(3)
+    Accumulator      32 bits, signed, for 16-bit weights and 16-bit samples
+
+    Tested 120 subsets of 2 to 7 sensors, and found 99 accurate enough.
+    The quietest of each size:
+    sensors  noise gain  degree  leading error  positions
+    3        0.001233    2       55.14 f^(3)    2.3 41.6 33.2
+    4        0.009212    3       -121.3 f^(4)   7.85 16.2 33.1 41.6
+    5        0.01019     4       -468.2 f^(5)   2.3 7.85 24.75 33.1 41.6
+    6        0.03746     5       106.6 f^(6)    2.3 7.85 16.2 24.75 41.6 33.2
+    7        1.363       6       20.01 f^(7)    2.3 7.85 16.2 24.75 33.1 41.6 33.2
+
+    The quietest if a chosen sensor fails (--failed gives its weights):
+    failed  noise gain  degree  leading error  positions
+    2.3     0.003003    2       25.9 f^(3)     7.85 24.75 33.2
+    41.6    0.002513    2       29.83 f^(3)    2.3 7.85 33.2
+    33.2    0.001233    2       55.2 f^(3)     2.3 33.1 41.6
+
+    """
+  with_tool(() => {
+    expect run_command("0.5 2.3 7.85 16.2 24.75 33.1 41.6 --at 20 --failed 0.5 33.2")
+      == CommandResult { stdout: expected }
+  })
+}
+
+test "a third derivative beyond the sensors, in the widest words" with scenarios {
+  widest = "--weight-bits 64 --sample-bits 64"
+  expected = """
+    Derivative 3 at 13, from 5 of 6 sensors
+
+    position  exact weight  roughly               integer
+        10/3    -2673/3250  -0.8225  -3792934377617356267
+           0        29/300  0.09667    445796315114647497
+         7.5     -608/1125  -0.5404  -2492360088181201640
+           5           6/5      1.2   5534023222112865485
+          12        31/468  0.06624    305474928571044925
+
+    Exact to degree  4
+    Leading error    -25.59 f^(5)
+    Noise gain       2.422
+    Fixed point      sum(integer * sample) / 2^62
+    Rounding error   3.614e-19 f^(1) - 4.999e-18 f^(2) + 2.723e-17 f^(3) - 9.643e-17 f^(4) + 2.593e-16 f^(5)
+    Accumulator      128 bits, signed, for 64-bit weights and 64-bit samples
+
+    Tested 22 subsets of 4 to 6 sensors, and found 7 accurate enough.
+    The quietest of each size:
+    sensors  noise gain  degree  leading error  positions
+    5        2.422       4       -25.59 f^(5)   10/3 0 7.5 5 12
+    6        520.7       5       -81.25 f^(6)   10/3 0 7.5 1/7 5 12
+
+    The quietest if a chosen sensor fails (--failed gives its weights):
+    failed  noise gain  degree  leading error  positions
+    10/3    14.28       4       -29.98 f^(5)   0 7.5 1/7 5 12
+    0       2.559       4       -25.42 f^(5)   10/3 7.5 1/7 5 12
+    7.5     98.67       4       -37.24 f^(5)   10/3 0 1/7 5 12
+    5       36.19       4       -32.68 f^(5)   10/3 0 7.5 1/7 12
+    12      340.4       4       -47.03 f^(5)   10/3 0 7.5 1/7 5
+
+    """
+  with_tool(() => {
+    expect run_command("10/3 0 7.5 1/7 5 12 --at 13 --derivative 3 {widest}")
+      == CommandResult { stdout: expected }
+  })
+}
+
+test "a shift may take an integer to the word's most negative value" with scenarios {
+  expected = """
+    Derivative 2 at 1, from 3 of 3 sensors
+
+    position  exact weight  roughly  integer
+           0             1        1       64
+           1            -2       -2     -128
+           2             1        1       64
+
+    Exact to degree  3
+    Leading error    0.08333 f^(4)
+    Noise gain       6
+    Fixed point      sum(integer * sample) / 2^6
+    Rounding error   none
+    Accumulator      24 bits, signed, for 8-bit weights and 16-bit samples
+
+    Tested 1 subset of 3 sensors, and found 1 accurate enough.
+    The quietest of each size:
+    sensors  noise gain  degree  leading error  positions
+    3        6           3       0.08333 f^(4)  0 1 2
+
+    The quietest if a chosen sensor fails (--failed gives its weights):
+    failed  noise gain  degree  leading error  positions
+    0       -           -       -              none accurate enough
+    1       -           -       -              none accurate enough
+    2       -           -       -              none accurate enough
+
+    """
+  with_tool(() => {
+    expect run_command("0 1 2 --derivative 2 --weight-bits 8 --shift 6")
+      == CommandResult { stdout: expected }
+  })
+}
+
+test "long positions are used with all of their digits, beside one that has failed" with scenarios {
+  almost_zero = "-2.220446049250313e-16"
+  positions = "-0.2 -0.1 0.30000000000000004 0.1 {almost_zero} 0.2 0.4"
+  expected = """
+    Derivative 1 at 0.25, from 3 of 7 sensors
+
+               position                                                        exact weight  roughly  integer
+    0.30000000000000004  125000000000000000000000000000000/12500000000000007500000000000001       10    20480
+                    0.1                                                -10/5000000000000001   -2e-15        0
+                    0.2                                 -24999999999999990/2500000000000001      -10   -20480
+
+    Exact to degree  2
+    Leading error    0.0004167 f^(3)
+    Noise gain       200
+    Worst bias       0.1251
+    Total error      0.7181
+    Fixed point      sum(integer * sample) / 2^11
+    Rounding error   4e-16 f^(1) + 2e-17 f^(2) - 8.333e-19 f^(3)
+    Accumulator      32 bits, signed, for 16-bit weights and 16-bit samples
+
+    Tested 57 subsets of 2 to 6 sensors, and found 43 accurate enough.
+    The best of each size:
+    sensors  noise gain  degree  leading error    worst bias  total error  positions
+    2        22.22       2       0.00375 f^(3)    1.125       1.15         0.1 0.4
+    3        200         2       0.0004167 f^(3)  0.1251      0.7181       0.30000000000000004 0.1 0.2
+    4        183.1       3       6.25e-5 f^(4)    0.3797      0.7759       -0.2 0.30000000000000004 0.1 0.2
+    5        253.5       4       -4.688e-7 f^(5)  0.2813      0.8443       -0.1 0.30000000000000004 0.1 0.2 0.4
+    6        245         5       -6.25e-8 f^(6)   0.419       0.8877       -0.2 -0.1 0.30000000000000004 0.1 0.2 0.4
+
+    The best if a chosen sensor fails (--failed gives its weights):
+    failed               noise gain  degree  leading error    worst bias  total error  positions
+    0.30000000000000004  22.22       2       0.00375 f^(3)    1.125       1.15         0.1 0.4
+    0.1                  200         2       0.0004167 f^(3)  0.1251      0.7181       -0.1 0.30000000000000004 0.2
+    0.2                  22.22       2       0.00375 f^(3)    1.125       1.15         0.1 0.4
+
+    """
+  with_tool(() => {
+    expect run_command("{positions} --at 0.25 --failed {almost_zero} --bound 300 --noise 0.05")
+      == CommandResult { stdout: expected }
+  })
+}
+
+test "a fallback that was offered may not fit the shift" with scenarios {
+  reason = "makes an integer too large for --weight-bits 16; without it, the scale is 2^15"
+  with_tool(() => {
+    expect run_command("0.5 2.3 7.85 16.2 24.75 33.1 41.6 --at 2 {on_one_scale} --failed 7.85")
+      == refused(1, "--shift 16 {reason}")
   })
 }
 
