@@ -11,8 +11,8 @@ import ./fixed_point { BadShift, Logger, SampleBits, Shift, WeightBits }
 import ./formula { Order, is_ascending }
 import ./fraction { Fraction, NonNegative }
 import ./grid { Grid, are_distinct }
-import ./numeral { value_of_input }
 import ./ratio { over }
+import ./refusal { Refusal, found_nothing }
 import ./report
 import ./search {
   Accuracy, Search, default_max_sensors, fewest_sensors, count_subsets, has_subsets,
@@ -57,81 +57,6 @@ Options is cli.Cli {
   weight_bits as "--weight-bits N"
   sample_bits as "--sample-bits N"
   shift as "--shift N"
-}
-
-type Refusal =
-  | repeated_position(Fraction)
-  | no_such_sensor(Fraction)
-  | too_few_sensors
-  | too_long(subsets: Integer, max_sensors: Int)
-  | not_accurate(Accuracy, nearest_miss: Fraction?)
-  // Larger subsets weren't tested.
-  | not_accurate_up_to(max_sensors: Int, Accuracy, nearest_miss: Fraction?)
-  | bad_shift(BadShift)
-
-Refusal is Shown {
-  fn text(self) -> Text {
-    match self {
-      :repeated_position(position) => "two sensors are at {position.decimal_or_ratio()}"
-      :no_such_sensor(position) => "--failed: there's no sensor at {position.decimal_or_ratio()}"
-      :too_few_sensors => "a derivative needs more working sensors than its order"
-      :too_long(subsets, max_sensors) => {
-        reason = "this would test {subsets.decimal().with_commas()} subsets"
-        "{reason}; give --max-sensors {max_sensors} to go ahead"
-      }
-      :not_accurate(accuracy, nearest_miss) => {
-        "no tested subset is {describe(accuracy)}{offer(nearest_miss)}"
-      }
-      :not_accurate_up_to(max_sensors, accuracy, nearest_miss) => {
-        reason = "no subset of up to {max_sensors} sensors is {describe(accuracy)}"
-        "{reason}; raise --max-sensors to test larger ones{offer(nearest_miss)}"
-      }
-      :bad_shift(BadShift { shift, bits, misfit, own_shift }) => {
-        reason = match misfit {
-          :overflow => "makes an integer too large for --weight-bits {bits}"
-          :all_zero => "rounds every weight to zero"
-        }
-
-        "--shift {shift} {reason}; without it, the scale is 2^{own_shift}"
-      }
-    }
-  }
-}
-
-fn describe(accuracy: Accuracy) -> Text {
-  error = if accuracy.max_error is none { "" } else { " and within --max-error" }
-  bias = if accuracy.bound?.max_bias is none { "" } else { " and within --max-bias" }
-  "exact to --degree {accuracy.degree}{error}{bias}"
-}
-
-fn offer(nearest_miss: Fraction?) -> Text {
-  // The limit can be given back just as it's written, and that bias is then within it.
-  claim if nearest_miss is some(bias) {
-    result.bytes.strip_prefix("; try --max-bias ") is some(written)
-      and value_of_input(written) is some(limit)
-      and bias.value().is_at_most(limit)
-  }
-
-  if nearest_miss is some(bias) { "; try --max-bias {bias.approximate_up_as_input()}" } else { "" }
-}
-
-fn found_nothing(
-  accuracy: Accuracy,
-  working: Size,
-  max_sensors: Int,
-  nearest_miss: Fraction?,
-) -> Refusal {
-  if max_sensors < working and accuracy.degree <= working {
-    :not_accurate_up_to(max_sensors, accuracy, nearest_miss)
-  } else {
-    :not_accurate(accuracy, nearest_miss)
-  }
-}
-
-table Refusal.exit_code(self) -> u8 {
-  :too_few_sensors or :not_accurate(_, _) or :not_accurate_up_to(_, _, _) => 1
-  :bad_shift(_) => 1
-  :repeated_position(_) or :no_such_sensor(_) or :too_long(_, _) => 2
 }
 
 // Positions are matched by their values, however they were written.
@@ -268,19 +193,18 @@ const max_unasked_subsets = 100_000_000
 // The defaults count the failed sensors too, so that --failed gives the very subset that was
 // offered for that failure.
 fn plan(options: Options) -> Search {
-  claim options.are_workable()
-    == (succeeds or fails :too_long(_, _) | :not_accurate(_, _) | :not_accurate_up_to(_, _, _))
+  claim options.are_workable() == (succeeds or fails :too_long(_, _) | :not_accurate(_, _, _))
   claim if succeeds { options.ask_for(result) and result.is_valid() }
   claim if succeeds {
     result.length() == options.search_length(result.max_sensors) > 0
   }
 
   // A search is skipped only if it has nothing to test.
-  claim if fails :not_accurate(_, least) | :not_accurate_up_to(_, _, least) {
+  claim if fails :not_accurate(_, _, least) {
     least is none and options.search_length(options.max_sensors else options.working_count()) == 0
   }
 
-  claim if fails :not_accurate_up_to(most, _, _) {
+  claim if fails :not_accurate(_, some(most), _) {
     most < options.working_count() and options.fewest_sensors() <= options.working_count()
   }
 
@@ -381,16 +305,14 @@ fn solve(options: Options) -> Answer {
   // A refusal for accuracy offers the least worst bias of those that failed only --max-bias, if any
   // did.
   claim if plan(options) returns search {
-    if fails :not_accurate(_, least) | :not_accurate_up_to(_, _, least) {
-      search.is_nearest_miss(least)
-    }
+    if fails :not_accurate(_, _, least) { search.is_nearest_miss(least) }
   }
 
   // Raising --max-sensors is advised only if that would test more subsets.
-  claim if fails :not_accurate_up_to(most, _, _) {
+  claim if fails :not_accurate(_, some(most), _) {
     options.search_length(most) < options.search_length(options.working_count())
   } by {
-    if fails :not_accurate_up_to(most, _, _) {
+    if fails :not_accurate(_, some(most), _) {
       limit_leaves_some_out(options.working_count(), options.fewest_sensors(), most)
     }
   }

@@ -1280,7 +1280,7 @@ fn largest_size(options: Options) -> Int {
   plan(options).max_sensors catch e {
     match e {
       :too_long(_, max_sensors) => max_sensors
-      :not_accurate(_, _) => options.positions.size
+      :not_accurate(_, none, _) => options.positions.size
       else => fail e
     }
   }
@@ -1314,8 +1314,8 @@ test "just the default searches of over 100,000,000 subsets are refused, and can
   subsets = count_by_pascal(sensors - failed.size, max(derivative + 1, degree), most)
 
   if subsets == 0 {
-    expect plan(options) fails :not_accurate(_, none)
-    expect plan(Options { ..options, max_sensors: most }) fails :not_accurate(_, none)
+    expect plan(options) fails :not_accurate(_, none, none)
+    expect plan(Options { ..options, max_sensors: most }) fails :not_accurate(_, none, none)
     return
   }
 
