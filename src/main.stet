@@ -7,184 +7,15 @@ import ./answer { Answer, NoneAccurate, Summary, is_outcome }
 import ./bound { Bound }
 import ./coarse { has_large_term, is_too_coarse }
 import ./contest { Category }
-import ./fixed_point { BadShift, Logger, SampleBits, Shift, WeightBits }
-import ./formula { Order, is_ascending }
-import ./fraction { Fraction, NonNegative }
-import ./grid { Grid, are_distinct }
-import ./ratio { over }
+import ./fixed_point { BadShift, Logger, Shift }
+import ./grid { Grid }
+import ./layout { first_repeat, is_among, middle, working_sensors }
+import ./options { Options }
 import ./refusal { Refusal, found_nothing }
 import ./report
 import ./search {
   Accuracy, Search, default_max_sensors, fewest_sensors, count_subsets, has_subsets,
-  limit_leaves_some_out, subset_count,
-}
-
-// Derives exact weights that estimate a derivative from unevenly spaced sensors, and converts them
-// to small integers for a fixed-point logger.
-data Options {
-  positions: Positions,  // where each sensor is, as in 12, -0.75 or 10/3
-  at: Fraction?,  // where to estimate (default: midway between the outermost sensors)
-  derivative: Order = 1,  // which derivative to estimate
-  degree: Int?,  // be exact up to this degree (default: one above the derivative)
-  max_error: NonNegative?,  // limit the error's coefficient for the next degree
-  bound: NonNegative?,  // the profile's derivative of that next degree is at most this in size
-  max_bias: NonNegative?,  // limit the worst bias (needs --bound)
-  noise: NonNegative?,  // a reading's standard deviation: least total error wins (needs --bound)
-  max_sensors: SensorCount?,  // use at most N sensors (default: all, if there are up to 20)
-  failed: List<Fraction>,  // leave out the sensor at this position
-  weight_bits: WeightBits = 16,  // the width of the logger's signed weights
-  sample_bits: SampleBits = 16,  // the width of its readings, signed or unsigned
-  shift: Shift?,  // multiply the weights by 2^N (default: the largest that fits)
-}
-  where (degree else derivative) >= derivative, "--degree is below --derivative",
-    max_bias is none or bound is not none, "--max-bias needs --bound",
-    noise is none or bound is not none, "--noise needs --bound"
-
-type Positions = List<Fraction> where it.size >= 2, "give at least two"
-type SensorCount = Int where it >= 2
-
-Options is cli.Cli {
-  positions as "POSITION"
-  at as "--at POSITION"
-  derivative as "-d --derivative N"
-  degree as "--degree N"
-  max_error as "--max-error NUMBER"
-  bound as "--bound NUMBER"
-  max_bias as "--max-bias NUMBER"
-  noise as "--noise NUMBER"
-  max_sensors as "--max-sensors N"
-  failed as "--failed POSITION"
-  weight_bits as "--weight-bits N"
-  sample_bits as "--sample-bits N"
-  shift as "--shift N"
-}
-
-// Positions are matched by their values, however they were written.
-spec fn is_among(wanted: Fraction, positions: [Fraction]) -> Bool {
-  any position in positions { position.equals(wanted) }
-}
-
-spec fn is_midway(point: Fraction, positions: [Fraction]) -> Bool {
-  any lowest in positions {
-    any highest in positions {
-      point.value() == lowest.value().plus(highest.value()).times(over(1, 2))
-        and every position in positions {
-          lowest.is_at_most(position) and position.is_at_most(highest)
-        }
-    }
-  }
-}
-
-// Whether `working` has every sensor that hasn't failed, and no other.
-spec fn are_working(working: [Size], positions: [Fraction], failed: [Fraction]) -> Bool {
-  (every sensor in working {
-    sensor < positions.size and not is_among(positions[sensor], failed)
-  }) and every sensor, position in positions { is_among(position, failed) or working.has(sensor) }
-}
-
-spec fn Options.working_count(self) -> Int {
-  @positions.count(position => not is_among(position, @failed))
-}
-
-spec fn Options.are_workable(self) -> Bool {
-  are_distinct(@positions)
-    and (every position in @failed { is_among(position, @positions) })
-    and @working_count() > @derivative
-}
-
-spec fn Options.fewest_sensors(self) -> Int { max(@derivative + 1, @degree else 0) }
-
-// How many subsets these options would test, with that --max-sensors.
-spec fn Options.search_length(self, max_sensors: Int) -> Int {
-  subset_count(@working_count(), @fewest_sensors(), max_sensors)
-}
-
-spec fn Options.ask_for(self, search: Search) -> Bool {
-  search.grid.positions == @positions
-    and (if @at is some(at) { search.grid.at == at } else { is_midway(search.grid.at, @positions) })
-    and search.order == @derivative
-    and search.accuracy.degree == (@degree else (@derivative + 1))
-    and search.accuracy.max_error == @max_error
-    and search.accuracy.bound?.size == @bound
-    and search.accuracy.bound?.max_bias == @max_bias
-    and search.accuracy.bound?.noise == @noise
-    and are_working(search.working, @positions, @failed)
-    and if @max_sensors is some(most) { search.max_sensors == most }
-}
-
-fn has_position(positions: [Fraction], wanted: Fraction) -> Bool {
-  claim result == is_among(wanted, positions)
-
-  positions.any(position => position.compare(wanted) == 0)
-}
-
-// Returns the first position that equals an earlier one.
-fn first_repeat(positions: [Fraction]) -> Fraction? {
-  claim (result is none) == are_distinct(positions)
-
-  // Sorting rules out a repeat much sooner than comparing every pair.
-  var sorted = copy positions
-  sorted.sort_with((a, b) => a.compare(b) < 0)
-  if is_increasing(sorted) { return none }
-
-  for i, position in positions {
-    if has_position(positions[..i], position) { return position }
-  }
-
-  none
-}
-
-fn is_increasing(positions: [Fraction]) -> Bool {
-  claim if result { are_distinct(positions) }
-
-  for i in 1..positions.size {
-    invariant every later in 0..i {
-      every earlier in 0..later { not positions[later].is_at_most(positions[earlier]) }
-    }
-
-    if positions[i - 1].compare(positions[i]) >= 0 { return false }
-  }
-
-  true
-}
-
-fn middle(positions: Positions) -> Fraction {
-  claim is_midway(result, positions)
-
-  var lowest = positions[0], highest = positions[0]
-  for done, position in positions {
-    invariant positions.has(lowest) and positions.has(highest)
-    invariant every earlier in positions[..done] {
-      lowest.is_at_most(earlier) and earlier.is_at_most(highest)
-    }
-
-    if position.compare(lowest) < 0 { lowest = position }
-    if position.compare(highest) > 0 { highest = position }
-  }
-
-  lowest.midpoint(highest)
-}
-
-fn working_sensors(positions: [Fraction], failed: [Fraction]) -> List<Size> {
-  claim succeeds == every position in failed { is_among(position, positions) }
-  claim if succeeds {
-    are_working(result, positions, failed) and is_ascending(result)
-  }
-
-  claim if succeeds {
-    result.size == positions.count(position => not is_among(position, failed))
-  }
-
-  for position in failed {
-    if not has_position(positions, position) { fail Refusal.no_such_sensor(position) }
-  }
-
-  var working = List<Size>()
-  for sensor, position in positions {
-    if not has_position(failed, position) { working.push(sensor) }
-  }
-
-  working
+  limit_leaves_some_out,
 }
 
 // A longer search would look like a hang, so it has to be asked for with --max-sensors.
@@ -248,20 +79,20 @@ fn plan(options: Options) -> Search {
   Search { grid, order, accuracy, working, max_sensors }
 }
 
-spec fn Options.allow(self, winner: Summary?) -> Bool {
+spec fn uses_working_sensors(winner: Summary?, options: Options) -> Bool {
   summary = winner else return true
   every position in summary.positions {
-    @positions.has(position) and not is_among(position, @failed)
+    options.positions.has(position) and not is_among(position, options.failed)
   }
 }
 
-proof fn Options.allow_any_winner(self, search: Search, winner: Summary?, category: Category) {
-  require @ask_for(search), is_outcome(winner, search, category)
-  claim @allow(winner)
+proof fn any_winner_works(options: Options, search: Search, winner: Summary?, category: Category) {
+  require options.ask_for(search), is_outcome(winner, search, category)
+  claim uses_working_sensors(winner, options)
 
   if winner is some(summary) {
     prove every sensor in summary.sensors {
-      sensor < @positions.size and not is_among(@positions[sensor], @failed)
+      sensor < options.positions.size and not is_among(options.positions[sensor], options.failed)
     }
   }
 }
@@ -278,20 +109,20 @@ fn solve(options: Options) -> Answer {
   claim if succeeds and options.shift is some(given) { result.fixed.shift == given }
 
   // Each position that's printed was given, and hasn't failed.
-  claim if succeeds { options.allow(result.chosen) } by {
-    options.allow_any_winner(result.search, result.chosen, :overall)
+  claim if succeeds { uses_working_sensors(result.chosen, options) } by {
+    any_winner_works(options, result.search, result.chosen, :overall)
   }
 
   claim if succeeds {
-    every i, winner in result.by_size { options.allow(winner) }
+    every i, winner in result.by_size { uses_working_sensors(winner, options) }
   } by {
-    options.allow_any_winner(result.search, winner, :of_size(result.fewest + i))
+    any_winner_works(options, result.search, winner, :of_size(result.fewest + i))
   }
 
   claim if succeeds {
-    every i, winner in result.fallbacks { options.allow(winner) }
+    every i, winner in result.fallbacks { uses_working_sensors(winner, options) }
   } by {
-    options.allow_any_winner(result.search, winner, :without(result.chosen.sensors[i]))
+    any_winner_works(options, result.search, winner, :without(result.chosen.sensors[i]))
   }
 
   // A search that was planned is refused only for a --shift that was given, or if no subset of the

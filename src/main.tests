@@ -1,6 +1,6 @@
 // These tests run the real main on a simulated machine.
 import server/scenarios { CommandResult, run_command }
-import ./formula { Formula }
+import ./formula { Formula, Order }
 import ./helpers { LowOrder, number }
 
 fn with_tool(scene: fn()) { scenarios.run(main, autostart: false, scene) }
