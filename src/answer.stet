@@ -1,5 +1,6 @@
 // The numbers that the command prints. The report only has to write them out.
 import big { Integer, power }
+import ./coarse { has_large_term, is_too_coarse }
 import ./contest { Category }
 import ./fixed_point { BadShift, FixedPoint, Logger, are_usable, is_near }
 import ./formula { Formula, Weights, is_ascending }
@@ -79,6 +80,7 @@ pub type Answer {
 
   // What the integers add to the weights' error, from degree 1 up to that of the leading error.
   pub readonly rounding_errors: List<Fraction>,
+  pub readonly is_too_coarse: Bool,  // If so, the report needs a warning.
 
   // The sizes that were tested, and the winner at each of them.
   pub readonly fewest: Int,
@@ -127,6 +129,9 @@ pub type Answer {
       i + 1,
     )
   }
+
+  claim @is_too_coarse
+    == has_large_term(@rounding_errors, @search.order, @chosen.positions, @search.grid.at)
 
   // Each subset of the working sensors was tested once if it has one of these sizes, and else not.
   claim every subset: List<Size> {
@@ -227,6 +232,7 @@ pub fn find(search: Search, logger: Logger) -> Answer {
     weights,
     fixed,
     rounding_errors,
+    is_too_coarse: is_too_coarse(rounding_errors, search.order, chosen.positions, search.grid.at),
     fewest,
     most,
     by_size,

@@ -1,10 +1,8 @@
 // weights POSITION... [OPTIONS]
 import cli
 import io
-import system
-import ./answer { Answer }
-import ./coarse { has_large_term, is_too_coarse }
 import ./options { Options }
+import ./output { coarse_warning }
 import ./report
 import ./search { Search }
 import ./solve { solve }
@@ -18,39 +16,18 @@ claim before Search.run(search) {
 // Nor does one that has nothing to test.
 claim before Search.run(search) { search.length() > 0 }
 
-const coarse_warning = "weights: warning: the integers are too coarse; see Rounding error"
-
 fn main() -> u8 {
   // A report comes with the warning if and only if its integers are too coarse.
   claim before report.describe(described) { solve(_) returned described }
-  claim (io.print_error(coarse_warning) called) == any solve(_) returned solved {
-    Answer { rounding_errors, chosen, search, .. } = solved
-    has_large_term(rounding_errors, search.order, chosen.positions, search.grid.at)
-  }
+  claim (io.print_error(coarse_warning) called)
+    == any solve(_) returned solved { solved.is_too_coarse }
 
   options = cli.read<Options>("weights", prints_help: false) catch e {
-    if e.reason is :help { return print(e.help.map(line => "{line}\n").join("")) }
-    return cli.report(e)
+    return output.help_or_complain(e)
   }
 
-  solution = solve(options) catch refusal {
-    return io.report(refusal.exit_code(), "weights: {system.unquoted_line(refusal.text())}")
-  }
-
-  exit_code = print(report.describe(solution))
-  Answer { rounding_errors, chosen, search, .. } = solution
-  if is_too_coarse(rounding_errors, search.order, chosen.positions, search.grid.at) {
-    io.print_error(coarse_warning)
-  }
-
+  answer = solve(options) catch refusal { return output.refuse(refusal) }
+  exit_code = output.print(report.describe(answer))
+  if answer.is_too_coarse { io.print_error(coarse_warning) }
   exit_code
-}
-
-// Returns the exit code.
-fn print(output: Str) -> u8 {
-  io.with_stdout(add => add(output)) catch e {
-    return io.report(3, "weights: output was lost: {e}")
-  }
-
-  0
 }
