@@ -1,12 +1,13 @@
 // The numbers that the command prints. The report only has to write them out.
 import big { Integer, power }
+import ./accuracy { Accuracy }
 import ./coarse { has_large_term, is_too_coarse }
 import ./contest { Category }
 import ./fixed_point { BadShift, FixedPoint, Logger, are_usable, is_near }
 import ./formula { Formula, Weights, is_ascending }
 import ./fraction { Fraction }
 import ./ratio { Ratio, over }
-import ./search { Accuracy, Search, Standings, fewest_sensors }
+import ./search { Search, Standings, fewest_sensors }
 import ./stencil { Stencil, stencil_of }
 
 part proofs/printed

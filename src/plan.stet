@@ -1,14 +1,13 @@
 // Turns the options into a search, or refuses them before any subset is tested.
 import big { Integer }
+import ./accuracy { Accuracy }
 import ./bound { Bound }
 import ./fixed_point { Shift }
 import ./grid { Grid }
 import ./layout { first_repeat, middle, working_sensors }
 import ./options { Options }
 import ./refusal { Refusal, found_nothing }
-import ./search {
-  Accuracy, Search, count_subsets, default_max_sensors, fewest_sensors, has_subsets,
-}
+import ./search { Search, count_subsets, default_max_sensors, fewest_sensors, has_subsets }
 
 // A longer search would look like a hang, so it has to be asked for with --max-sensors.
 const max_unasked_subsets = 100_000_000

@@ -1,9 +1,9 @@
 // Why the command prints no report for options that it has read, and how it says so.
 import big { Integer }
+import ./accuracy { Accuracy }
 import ./fixed_point { BadShift }
 import ./fraction { Fraction }
 import ./numeral { value_of_input }
-import ./search { Accuracy }
 
 pub type Refusal =
   | repeated_position(Fraction)

@@ -1,59 +1,14 @@
 // Tests the subsets of the sensors, to find the best that are accurate enough.
 import big { Integer }
-import ./bound { Bound }
+import ./accuracy { Accuracy }
 import ./contest { Candidate, Category, Contest, is_winner, wins_a_tie }
 import ./formula { Formula, Order, is_ascending, stencil_for }
-import ./fraction { Fraction, NonNegative, divide_exactly }
+import ./fraction { Fraction, divide_exactly }
 import ./grid { Grid, are_distinct }
 import ./ratio { Ratio }
 import ./stencil { Stencil }
 
 part proofs/coverage, proofs/counting, proofs/choice, proofs/misses
-
-// A formula has to be exact up to `degree`, and its error term for the next degree has to be no
-// larger than `max_error`. The bound is on the derivative of that next degree too.
-pub data Accuracy { degree: Int, max_error: NonNegative? = none, bound: Bound? = none }
-  where degree >= 0
-
-pub spec fn Accuracy.accepts(self, stencil: Stencil) -> Bool {
-  @accepts_but_for_bias(stencil) and if @bound is some(bound) { bound.allows(stencil, @degree + 1) }
-}
-
-pub spec fn Accuracy.accepts_but_for_bias(self, stencil: Stencil) -> Bool {
-  stencil.is_exact_to(@degree)
-    and if @max_error is some(limit) { stencil.error(@degree + 1).abs().is_at_most(limit.value()) }
-}
-
-// Without a bound, or without the noise, these are the same for all stencils and decide nothing.
-pub spec fn Accuracy.worst_bias(self, stencil: Stencil) -> Ratio {
-  bound = @bound else return ratio.whole(0)
-  stencil.worst_bias(bound.size.value(), @degree + 1)
-}
-
-pub spec fn Accuracy.squared_error(self, stencil: Stencil) -> Ratio {
-  bound = @bound else return ratio.whole(0)
-  noise = bound.noise else return ratio.whole(0)
-  stencil.squared_error(bound.size.value(), @degree + 1, noise.value())
-}
-
-fn Accuracy.is_met_but_for_bias(self, formula: Formula) -> Bool {
-  claim if result { formula.degree() >= @degree }
-  claim if formula.has_enough_sensors() and formula.degree() >= @degree and @max_error is none {
-    result
-  }
-
-  // At the sizes that are tested, a subset within the limits is accepted, and no other is.
-  claim if formula.has_weights() and formula.sensors.size >= max(formula.order + 1, @degree) {
-    result == @accepts_but_for_bias(formula.stencil())
-  }
-
-  if not formula.has_enough_sensors() { return false }
-  if formula.degree() != @degree { return formula.degree() > @degree }
-  limit = @max_error else return true
-  error = formula.leading_error()
-  proof ratio.equal_sizes(error.value(), formula.stencil().error(@degree + 1), limit.value())
-  error.abs().compare(limit) <= 0
-}
 
 pub data Search {
   grid: Grid,

@@ -1,4 +1,5 @@
 import big { Integer }
+import ./bound { Bound }
 import ./helpers { Layout, LowOrder, Quarters, all_sensors, grid_in_quarters, grid_of, number }
 
 // The model gets its weights by multiplying out Lagrange's polynomials, and its accuracy by trying
