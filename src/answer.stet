@@ -7,7 +7,8 @@ import ./fixed_point { BadShift, FixedPoint, Logger, are_usable, is_near }
 import ./formula { Formula, Weights, is_ascending }
 import ./fraction { Fraction }
 import ./ratio { Ratio, over }
-import ./search { Search, Standings, fewest_sensors }
+import ./search { Search, Standings }
+import ./sizes { fewest_sensors }
 import ./stencil { Stencil, stencil_of }
 
 part proofs/printed

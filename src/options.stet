@@ -5,7 +5,8 @@ import ./formula { Order }
 import ./fraction { Fraction, NonNegative }
 import ./grid { are_distinct }
 import ./layout { Positions, are_working, is_among, is_midway }
-import ./search { Search, subset_count }
+import ./search { Search }
+import ./sizes { subset_count }
 
 // Derives exact weights that estimate a derivative from unevenly spaced sensors, and converts them
 // to small integers for a fixed-point logger.

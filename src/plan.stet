@@ -7,7 +7,8 @@ import ./grid { Grid }
 import ./layout { first_repeat, middle, working_sensors }
 import ./options { Options }
 import ./refusal { Refusal, found_nothing }
-import ./search { Search, count_subsets, default_max_sensors, fewest_sensors, has_subsets }
+import ./search { Search }
+import ./sizes { count_subsets, default_max_sensors, fewest_sensors, has_subsets }
 
 // A longer search would look like a hang, so it has to be asked for with --max-sensors.
 const max_unasked_subsets = 100_000_000

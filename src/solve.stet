@@ -6,7 +6,8 @@ import ./layout { is_among }
 import ./options { Options }
 import ./plan { plan }
 import ./refusal { Refusal, found_nothing }
-import ./search { Search, limit_leaves_some_out }
+import ./search { Search }
+import ./sizes { limit_leaves_some_out }
 
 spec fn uses_working_sensors(winner: Summary?, options: Options) -> Bool {
   summary = winner else return true
