@@ -7,8 +7,9 @@ import ./fixed_point { BadShift, FixedPoint, Logger, are_usable, is_near }
 import ./formula { Formula, Weights, is_ascending }
 import ./fraction { Fraction }
 import ./ratio { Ratio, over }
-import ./search { Search, Standings }
+import ./search { Search }
 import ./sizes { fewest_sensors }
+import ./standings { Standings }
 import ./stencil { Stencil, stencil_of }
 
 part proofs/printed

@@ -1,11 +1,12 @@
 // Tests the subsets of the sensors, to find the best that are accurate enough.
 import ./accuracy { Accuracy }
-import ./contest { Candidate, Category, Contest, is_winner, wins_a_tie }
+import ./contest { Candidate, Category, is_winner, wins_a_tie }
 import ./formula { Formula, Order, is_ascending, stencil_for }
 import ./fraction { Fraction }
 import ./grid { Grid, are_distinct }
 import ./ratio { Ratio }
 import ./sizes { fewest_sensors, one_if, subset_count }
+import ./standings { Standings, Verdict, is_lesser }
 import ./stencil { Stencil }
 
 part proofs/coverage, proofs/length, proofs/choice, proofs/misses
@@ -68,9 +69,9 @@ pub spec fn Search.is_nearest_miss(self, least: Fraction?) -> Bool {
 
 // Whether the candidates are just the tested subsets that are accurate, with their true figures.
 spec fn Search.has_judged(self, standings: Standings) -> Bool {
-  standings.accurate.map(candidate => candidate.sensors)
+  standings.contest.entrants.map(candidate => candidate.sensors)
       == standings.tested.filter(subset => @is_accurate(subset))
-    and every candidate in standings.accurate { @has_true_figures(candidate) }
+    and every candidate in standings.contest.entrants { @has_true_figures(candidate) }
     and @is_nearest_among(standings.nearest_miss, standings.tested)
 }
 
@@ -135,52 +136,16 @@ pub proof fn Search.winner_is_quietest_for_its_bias(
   }
 }
 
-pub type Standings {
-  pub readonly tested_count: Int = 0,
-  pub readonly accurate_count: Int = 0,
-  pub readonly tested: ProofOnly<List<List<Size>>> = proof_only([]),
-  pub readonly accurate: ProofOnly<List<Candidate>> = proof_only([]),
-  contest: Contest,
-
-  // The least worst bias of the subsets that failed only the limit on it.
-  pub readonly nearest_miss: Fraction? = none,
-}
-  claim @tested.size == @tested_count
-  claim every subset in @tested { subset.size <= Size.max_items() }
-
-  // Every tested subset that was accurate enough has been entered in the contest.
-  claim @accurate.size == @accurate_count
-  claim @contest.entrants == @accurate
-
-fn Standings.new(sensor_count: Size) -> Standings {
-  claim result.accurate.size == 0 and result.tested.size == 0 and result.nearest_miss is none
-
-  Standings { contest: Contest(sensor_count) }
-}
-
 fn Search.judge(self, formula: Formula, edit standings: Standings) {
   proved require formula.is_on(@grid) and formula.order == @order
   claim standings.tested == (old standings).tested + [formula.sensors]
   claim if @is_on_track(old standings) { @is_on_track(standings) }
 
   spec before = standings
-  standings.tested_count += 1
-  standings.tested = proof_only(standings.tested + [formula.sensors])
   verdict = @verdict(formula)
-  match verdict {
-    :inexact => {}
-    :too_biased(bias) => keep_less(edit standings.nearest_miss, bias)
-    :accurate(candidate) => {
-      standings.accurate_count += 1
-      standings.contest.enter(candidate)
-      standings.accurate = proof_only(standings.accurate + [candidate])
-    }
-  }
-
+  standings.record(formula.sensors, verdict)
   proof @judging_stays_on_track(before, formula.sensors, verdict, standings)
 }
-
-type Verdict = inexact | too_biased(worst_bias: Fraction) | accurate(Candidate)
 
 spec fn Search.is_fair(self, verdict: Verdict, subset: [Size]) -> Bool {
   match verdict {
@@ -214,25 +179,6 @@ fn Search.verdict(self, formula: Formula) -> Verdict {
   :accurate(Candidate { sensors: formula.sensors, noise_gain, score })
 }
 
-fn Standings.merge(edit self, other: Standings) {
-  claim @accurate == old @accurate + other.accurate and @tested == old @tested + other.tested
-  claim is_lesser(@nearest_miss, old @nearest_miss, other.nearest_miss)
-
-  @tested_count += other.tested_count
-  @accurate_count += other.accurate_count
-  @contest = @contest.merged(other.contest)
-  if other.nearest_miss is some(bias) { keep_less(edit @nearest_miss, bias) }
-  @tested = proof_only(@tested + other.tested)
-  @accurate = proof_only(@accurate + other.accurate)
-}
-
-fn keep_less(edit least: Fraction?, bias: Fraction) {
-  claim is_lesser(least, old least, bias)
-
-  if least is some(held) and held.compare(bias) <= 0 { return }
-  least = bias
-}
-
 pub spec fn Search.all_work(self, sensors: [Size]) -> Bool {
   every sensor in sensors { @working.has(sensor) }
 }
@@ -244,7 +190,7 @@ pub fn Search.run(self) -> Standings {
   proved require @is_valid()
   claim @is_finished(result)
   claim result.tested_count == @length() by { @tests_its_length(result) }
-  claim every candidate in result.accurate { @all_work(candidate.sensors) } by {
+  claim every candidate in result.contest.entrants { @all_work(candidate.sensors) } by {
     @candidate_is_covered(result, candidate)
   }
 

@@ -6,7 +6,7 @@ proof fn Search.has_candidate(self, standings: Standings, subset: List<Size>) {
     @covers(subset),
     @is_accurate(subset),
     subset.size <= Size.max_items()
-  claim any candidate in standings.accurate { candidate.sensors == subset }
+  claim any candidate in standings.contest.entrants { candidate.sensors == subset }
 
   prove standings.tested.count_of(subset) == 1
 }
@@ -40,18 +40,18 @@ proof fn Search.winner_beats(
   category: Category,
   subset: List<Size>,
 ) {
-  require @is_finished(standings), is_winner(winner, category, standings.accurate)
+  require @is_finished(standings), is_winner(winner, category, standings.contest.entrants)
   require @is_eligible(subset, category), subset.size <= Size.max_items()
   claim winner is some(chosen) and @is_preferred(chosen.sensors, subset)
 
   @has_candidate(standings, subset)
-  if standings.accurate.find_where(candidate => candidate.sensors == subset) is some(i) {
-    if winner is some(chosen) { @true_figures_agree(chosen, standings.accurate[i]) }
+  if standings.contest.entrants.find_where(candidate => candidate.sensors == subset) is some(i) {
+    if winner is some(chosen) { @true_figures_agree(chosen, standings.contest.entrants[i]) }
   }
 }
 
 proof fn Search.winner_is_best(self, standings: Standings, winner: Candidate?, category: Category) {
-  require @is_finished(standings), is_winner(winner, category, standings.accurate)
+  require @is_finished(standings), is_winner(winner, category, standings.contest.entrants)
   claim @is_best(winner?.sensors, category)
 
   prove every subset: List<Size> {

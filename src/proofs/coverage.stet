@@ -99,8 +99,12 @@ proof fn Search.judging_stays_on_track(
 ) {
   require after.tested == before.tested + [subset]
   require if are_distinct(@grid.positions) and @covers(subset) { @is_fair(verdict, subset) }
-  require after.accurate
-    == if verdict is :accurate(candidate) { before.accurate + [candidate] } else { before.accurate }
+  require after.contest.entrants
+    == if verdict is :accurate(candidate) {
+      before.contest.entrants + [candidate]
+    } else {
+      before.contest.entrants
+    }
 
   miss = if verdict is :too_biased(bias) { some(bias) } else { none }
 
@@ -121,7 +125,7 @@ proof fn Search.judging_stays_on_track(
 proof fn Search.merge_stays_on_track(self, first: Standings, second: Standings, both: Standings) {
   require @is_on_track(first), @is_on_track(second)
   require both.tested == first.tested + second.tested,
-    both.accurate == first.accurate + second.accurate
+    both.contest.entrants == first.contest.entrants + second.contest.entrants
   require is_lesser(both.nearest_miss, first.nearest_miss, second.nearest_miss)
   claim @is_on_track(both)
 
@@ -136,7 +140,7 @@ proof fn Search.merge_stays_on_track(self, first: Standings, second: Standings, 
 }
 
 proof fn Search.candidate_is_covered(self, standings: Standings, candidate: Candidate) {
-  require @is_finished(standings), standings.accurate.has(candidate)
+  require @is_finished(standings), standings.contest.entrants.has(candidate)
   claim @covers(candidate.sensors) and @is_accurate(candidate.sensors)
 
   prove standings.tested.filter(subset => @is_accurate(subset)).has(candidate.sensors)

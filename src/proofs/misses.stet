@@ -11,12 +11,6 @@ spec fn Search.is_nearest_among(self, least: Fraction?, subsets: [List<Size>]) -
     }
 }
 
-spec fn is_lesser(least: Fraction?, first: Fraction?, second: Fraction?) -> Bool {
-  a = first else return least == second
-  b = second else return least == first
-  (least == first and a.is_at_most(b)) or (least == second and b.is_at_most(a))
-}
-
 proof fn Search.lesser_is_nearest(
   self,
   least: Fraction?,
