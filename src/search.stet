@@ -9,6 +9,7 @@ import ./sizes { fewest_sensors, one_if, subset_count }
 import ./standings { Standings, Verdict, is_lesser }
 import ./stencil { Stencil }
 
+part best
 part proofs/coverage, proofs/length, proofs/choice, proofs/misses
 
 pub data Search {
@@ -23,6 +24,10 @@ pub spec fn Search.is_valid(self) -> Bool {
   is_ascending(@working) and are_distinct(@grid.positions)
 }
 
+pub spec fn Search.all_work(self, sensors: [Size]) -> Bool {
+  every sensor in sensors { @working.has(sensor) }
+}
+
 spec fn Search.has_tested_size(self, subset: [Size]) -> Bool {
   @order < subset.size and @accuracy.degree <= subset.size <= @max_sensors
 }
@@ -35,36 +40,6 @@ pub spec fn Search.covers(self, subset: [Size]) -> Bool {
 // How many subsets the search has to test.
 pub spec fn Search.length(self) -> Int {
   subset_count(@working.size, max(@order + 1, @accuracy.degree), @max_sensors)
-}
-
-pub spec fn Search.stencil(self, subset: [Size]) -> Stencil { stencil_for(@grid, @order, subset) }
-
-pub spec fn Search.is_accurate(self, subset: [Size]) -> Bool {
-  opaque
-  @accuracy.accepts(@stencil(subset))
-}
-
-// Whether the subset fails only the limit on worst bias.
-spec fn Search.is_near_miss(self, subset: [Size]) -> Bool {
-  opaque
-  @accuracy.accepts_but_for_bias(@stencil(subset)) and not @accuracy.accepts(@stencil(subset))
-}
-
-spec fn Search.worst_bias(self, subset: [Size]) -> Ratio {
-  opaque
-  @accuracy.worst_bias(@stencil(subset))
-}
-
-// Whether `least` is the least worst bias of all the near misses, or is none as there aren't any.
-pub spec fn Search.is_nearest_miss(self, least: Fraction?) -> Bool {
-  bias = least
-    else return every subset: List<Size> { not (@covers(subset) and @is_near_miss(subset)) }
-  (any subset: List<Size> {
-    @covers(subset) and @is_near_miss(subset) and bias.value().equals(@worst_bias(subset))
-  })
-    and every subset: List<Size> {
-      if @covers(subset) and @is_near_miss(subset) { bias.value().is_at_most(@worst_bias(subset)) }
-    }
 }
 
 // Whether the candidates are just the tested subsets that are accurate, with their true figures.
@@ -87,100 +62,6 @@ spec fn Search.has_true_figures(self, candidate: Candidate) -> Bool {
 pub spec fn Search.is_finished(self, standings: Standings) -> Bool {
   @has_judged(standings)
     and every subset: List<Size> { standings.tested.count_of(subset) == one_if(@covers(subset)) }
-}
-
-pub spec fn Search.is_eligible(self, subset: [Size], category: Category) -> Bool {
-  @covers(subset) and @is_accurate(subset) and category.includes(subset)
-}
-
-spec fn Search.is_preferred(self, ours: [Size], theirs: [Size]) -> Bool {
-  our_error = @accuracy.squared_error(@stencil(ours))
-  their_error = @accuracy.squared_error(@stencil(theirs))
-  our_error.is_at_most(their_error)
-    and if our_error.equals(their_error) { @is_as_quiet(ours, theirs) }
-}
-
-spec fn Search.is_as_quiet(self, ours: [Size], theirs: [Size]) -> Bool {
-  (our_gain, their_gain) = (@stencil(ours).noise_gain(), @stencil(theirs).noise_gain())
-  our_gain.is_at_most(their_gain) and if our_gain.equals(their_gain) { wins_a_tie(ours, theirs) }
-}
-
-// Whether `winner` is the best of all the eligible subsets, or is none as there aren't any.
-// This is about every subset there is, and not just those that the search recorded.
-pub spec fn Search.is_best(self, winner: List<Size>?, category: Category) -> Bool {
-  chosen = winner else return every subset: List<Size> { not @is_eligible(subset, category) }
-  @is_eligible(chosen, category) and every subset: List<Size> {
-    if @is_eligible(subset, category) { @is_preferred(chosen, subset) }
-  }
-}
-
-// Choosing by total error never takes on noise for nothing: the winner is the quietest of the
-// eligible subsets that have no more worst bias than its own.
-pub proof fn Search.winner_is_quietest_for_its_bias(
-  self,
-  winner: List<Size>,
-  rival: List<Size>,
-  category: Category,
-) {
-  (ours, theirs) = (@stencil(winner), @stencil(rival))
-
-  require @is_best(winner, category), @is_eligible(rival, category)
-  require @accuracy.worst_bias(theirs).is_at_most(@accuracy.worst_bias(ours))
-
-  claim ours.noise_gain().is_at_most(theirs.noise_gain())
-
-  if @accuracy.bound is some(bound) and bound.noise is some(noise) {
-    if not ours.noise_gain().is_at_most(theirs.noise_gain()) {
-      theirs.has_no_more_error(ours, bound.size.value(), @accuracy.degree + 1, noise.value())
-    }
-  }
-}
-
-fn Search.judge(self, formula: Formula, edit standings: Standings) {
-  proved require formula.is_on(@grid) and formula.order == @order
-  claim standings.tested == (old standings).tested + [formula.sensors]
-  claim if @is_on_track(old standings) { @is_on_track(standings) }
-
-  spec before = standings
-  verdict = @verdict(formula)
-  standings.record(formula.sensors, verdict)
-  proof @judging_stays_on_track(before, formula.sensors, verdict, standings)
-}
-
-spec fn Search.is_fair(self, verdict: Verdict, subset: [Size]) -> Bool {
-  match verdict {
-    :inexact => not @is_accurate(subset) and not @is_near_miss(subset)
-    :too_biased(bias) => not @is_accurate(subset)
-      and @is_near_miss(subset)
-      and bias.value().equals(@worst_bias(subset))
-    :accurate(candidate) => @is_accurate(subset)
-      and not @is_near_miss(subset)
-      and candidate.sensors == subset
-      and @has_true_figures(candidate)
-  }
-}
-
-fn Search.verdict(self, formula: Formula) -> Verdict {
-  proved require formula.is_on(@grid) and formula.order == @order
-  claim if are_distinct(@grid.positions) and @covers(formula.sensors) {
-    @is_fair(result, formula.sensors)
-  }
-
-  proof formula.is_for_its_sensors(@grid)
-  if not @accuracy.is_met_but_for_bias(formula) { return :inexact }
-
-  next_degree = @accuracy.degree + 1
-  if @accuracy.bound?.excessive_bias(formula, next_degree) is some(bias) {
-    return :too_biased(bias)
-  }
-
-  noise_gain = formula.noise_gain()
-  score = @accuracy.bound?.score(formula, next_degree, noise_gain)
-  :accurate(Candidate { sensors: formula.sensors, noise_gain, score })
-}
-
-pub spec fn Search.all_work(self, sensors: [Size]) -> Bool {
-  every sensor in sensors { @working.has(sensor) }
 }
 
 // Tests every subset of the working sensors, from `fewest_sensors` up to `max_sensors` of them.
@@ -230,16 +111,6 @@ pub fn Search.run(self) -> Standings {
   prove every subset in standings.tested { @covers(subset) }
 
   standings
-}
-
-// Returns the sensors of the category's winner, from a search that has run.
-pub fn Search.best(self, standings: Standings, category: Category) -> List<Size>? {
-  proved require @is_finished(standings)
-  claim @is_best(result, category)
-
-  winner = standings.contest.winner(category)
-  proof @winner_is_best(standings, winner, category)
-  winner?.sensors
 }
 
 // This makes 1,024 parts, which keeps the cores busy on towers of up to about 40 sensors.
@@ -304,4 +175,47 @@ fn Search.extend(self, take start: Formula, spare: [Size], edit standings: Stand
     formula.add(@grid, sensor)
     if formula.sensors.size >= fewest { @judge(formula, edit standings) }
   }
+}
+
+fn Search.judge(self, formula: Formula, edit standings: Standings) {
+  proved require formula.is_on(@grid) and formula.order == @order
+  claim standings.tested == (old standings).tested + [formula.sensors]
+  claim if @is_on_track(old standings) { @is_on_track(standings) }
+
+  spec before = standings
+  verdict = @verdict(formula)
+  standings.record(formula.sensors, verdict)
+  proof @judging_stays_on_track(before, formula.sensors, verdict, standings)
+}
+
+spec fn Search.is_fair(self, verdict: Verdict, subset: [Size]) -> Bool {
+  match verdict {
+    :inexact => not @is_accurate(subset) and not @is_near_miss(subset)
+    :too_biased(bias) => not @is_accurate(subset)
+      and @is_near_miss(subset)
+      and bias.value().equals(@worst_bias(subset))
+    :accurate(candidate) => @is_accurate(subset)
+      and not @is_near_miss(subset)
+      and candidate.sensors == subset
+      and @has_true_figures(candidate)
+  }
+}
+
+fn Search.verdict(self, formula: Formula) -> Verdict {
+  proved require formula.is_on(@grid) and formula.order == @order
+  claim if are_distinct(@grid.positions) and @covers(formula.sensors) {
+    @is_fair(result, formula.sensors)
+  }
+
+  proof formula.is_for_its_sensors(@grid)
+  if not @accuracy.is_met_but_for_bias(formula) { return :inexact }
+
+  next_degree = @accuracy.degree + 1
+  if @accuracy.bound?.excessive_bias(formula, next_degree) is some(bias) {
+    return :too_biased(bias)
+  }
+
+  noise_gain = formula.noise_gain()
+  score = @accuracy.bound?.score(formula, next_degree, noise_gain)
+  :accurate(Candidate { sensors: formula.sensors, noise_gain, score })
 }
