@@ -84,7 +84,7 @@ pub spec fn Bound.scale(self) -> Int {
   claim result > 0
 
   noise = @noise else return 1
-  common_denominator(@size.value(), noise.value())
+  score_scale(@size.value(), noise.value())
 }
 
 // Ranks formulas as `squared_error` does, at less cost. `noise_gain` is the formula's own.

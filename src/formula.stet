@@ -1,6 +1,6 @@
 // The finite-difference formula of one subset of the sensors: its weights, accuracy and noise gain.
 import big { Integer, power }
-import ./fornberg { Table, column, common_denominator, exact_degree, is_column }
+import ./fornberg { Table, column, full_denominator, exact_degree, is_column }
 import ./fraction { Fraction }
 import ./grid { Grid, are_distinct }
 import ./polynomial { derivative_at_zero, factorial, power_sum, total, values, weighted_sum }
@@ -65,13 +65,13 @@ spec fn on_grid(
 
 // This turns weights per grid step into weights per unit, over a positive denominator.
 spec fn unit_factor(nodes: [Integer], steps: Int, order: Int) -> Int {
-  if common_denominator(nodes) < 0 { -power(steps, order) } else { power(steps, order) }
+  if full_denominator(nodes) < 0 { -power(steps, order) } else { power(steps, order) }
 }
 
 // The weights that Fornberg's recurrence defines for these nodes.
 spec fn stencil_at(nodes: [Integer], steps: Int, order: Int) -> Stencil {
   numerators = column(nodes, order, unit_factor(nodes, steps, order))
-  on_grid(numerators, common_denominator(nodes).abs(), nodes, steps, order)
+  on_grid(numerators, full_denominator(nodes).abs(), nodes, steps, order)
 }
 
 // The same for a subset of the sensors, whether or not any code has worked them out.
@@ -79,7 +79,7 @@ pub spec fn stencil_for(grid: Grid, order: Int, sensors: [Size]) -> Stencil {
   opaque
   zero = Integer { negative: false, magnitude: big.Nat { limbs: [] } }
   stencil_at(
-    sensors.map(sensor => grid.steps_of(sensor) else zero),
+    sensors.map(sensor => grid.node_of(sensor) else zero),
     grid.steps_per_unit.value(),
     order,
   )
@@ -103,13 +103,13 @@ pub spec fn Formula.stencil_with(self, weights: Weights) -> Stencil {
 }
 
 // Whether no two of the sensors are at the same position.
-pub spec fn Formula.has_weights(self) -> Bool { common_denominator(@table.nodes) != 0 }
+pub spec fn Formula.has_weights(self) -> Bool { full_denominator(@table.nodes) != 0 }
 
 // Whether the formula's nodes are those of its sensors.
 pub spec fn Formula.is_on(self, grid: Grid) -> Bool {
   @steps_per_unit == grid.steps_per_unit
     and @table.nodes.size == @sensors.size
-    and every i, sensor in @sensors { grid.steps_of(sensor) == @table.nodes[i] }
+    and every i, sensor in @sensors { grid.node_of(sensor) == @table.nodes[i] }
 }
 
 pub fn Formula.new(grid: Grid, order: Order, sensors: [Size]) -> Formula {
@@ -131,9 +131,9 @@ pub fn Formula.add(edit self, grid: Grid, sensor: Size) {
   proved require @is_on(grid)
   claim @sensors == old @sensors + [sensor] and @order == old @order and @is_on(grid)
 
-  node = grid.node_of(sensor)
-  gaps = @sensors.map(earlier => grid.lattice.gap(grid.node_of(earlier), node))
-  @table.add(node.steps, gaps, grid.lattice.stride)
+  point = grid.point_of(sensor)
+  gaps = @sensors.map(earlier => grid.lattice.gap(grid.point_of(earlier), point))
+  @table.add(point.node, gaps, grid.lattice.stride)
   @sensors.push(sensor)
 }
 

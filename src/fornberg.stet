@@ -31,7 +31,7 @@ pub type Table {
   // spells out.
   claim @rows.size == @nodes.size
   claim every i in 0..@rows.size { is_row(@rows[i], @denominator.value(), @nodes, i, @order) }
-  claim (@denominator.value() == 0) == (common_denominator(@nodes) == 0)
+  claim (@denominator.value() == 0) == (full_denominator(@nodes) == 0)
   claim @node_polynomial.size == @order + 1
   claim every k in 0..=@order { @node_polynomial[k].value() == derivative(@nodes, k) }
 
@@ -57,7 +57,7 @@ pub fn Table.add(edit self, node: Integer, gaps: [Gap], stride: Integer) {
     invariant every j in 0..i { is_row(@rows[j], denominator.value(), grown, j, @order) }
 
     spec before = @rows[i]
-    multiply_by_gap(edit @rows[i], node)
+    multiply_by_x_minus_t(edit @rows[i], node)
     multiply_by(edit @rows[i], cofactors[i])
     proof row_is_updated(
       before,
@@ -94,7 +94,7 @@ pub fn Table.add(edit self, node: Integer, gaps: [Gap], stride: Integer) {
   @rows.push(row)
 
   // The node polynomial's factor is (t - x), and not (x - t).
-  multiply_by_gap(edit @node_polynomial, node)
+  multiply_by_x_minus_t(edit @node_polynomial, node)
   for k in 0..=@order { @node_polynomial[k] = @node_polynomial[k].neg() }
   @nodes.push(node)
 }
@@ -132,14 +132,14 @@ pub fn Table.numerators(self, factor: Integer) -> List<Integer> {
 }
 
 // Turns a function's derivatives at 0 into those of the function times (x - t).
-fn multiply_by_gap(edit derivatives: [Integer], x: Integer) {
+fn multiply_by_x_minus_t(edit derivatives: [Integer], x: Integer) {
   claim every k in 0..derivatives.size {
-    derivatives[k].value() == times_gap(old derivatives, x, k)
+    derivatives[k].value() == times_x_minus_t(old derivatives, x, k)
   }
 
   for k in reverse 1..derivatives.size {
     invariant every j in k..derivatives.size {
-      derivatives[j].value() == times_gap(old derivatives, x, j)
+      derivatives[j].value() == times_x_minus_t(old derivatives, x, j)
     }
 
     // Multiplying by 1 would cost as much as any other product of short numbers.

@@ -7,9 +7,9 @@ type Nodes = List<Int> where it.size <= 8
 fn table_of(nodes: [Int], order: Size) -> Table {
   var table = Table(order)
   lattice = Lattice { origin: Integer.from_int(1), stride: Integer.from_int(each(1, 2, 3)) }
-  placed = nodes.map(steps => lattice.node(Integer.from_int(steps)))
-  for i, node in placed {
-    table.add(node.steps, placed[..i].map(earlier => lattice.gap(earlier, node)), lattice.stride)
+  points = nodes.map(node => lattice.locate(Integer.from_int(node)))
+  for i, point in points {
+    table.add(point.node, points[..i].map(earlier => lattice.gap(earlier, point)), lattice.stride)
   }
 
   table

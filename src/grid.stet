@@ -1,22 +1,23 @@
-// Puts the sensors on a grid of whole numbers, whose 0 is where the derivative is wanted.
+// Puts the sensors on a grid of whole numbers, whose 0 is where the derivative is wanted. The
+// number that a sensor lands on is its *node*.
 import big { Integer }
 import ./fraction { Fraction, divide_exactly }
-import ./lattice { Lattice, Node }
+import ./lattice { Lattice, Point }
 import ./ratio { over }
 
-// Sensor i is at positions[i], which is at + nodes[i].steps / steps_per_unit. A failed sensor has
-// no node, so its digits can't make the other nodes longer.
+// Sensor i is at positions[i], which is at + points[i].node / steps_per_unit. A failed sensor has
+// no point, so its digits can't make the others' nodes longer.
 pub type Grid {
   pub readonly positions: List<Fraction>,
   pub readonly at: Fraction,
-  pub readonly nodes: List<Node?>,
+  pub readonly points: List<Point?>,
   pub readonly steps_per_unit: Integer,
   pub readonly lattice: Lattice,
 }
-  claim @steps_per_unit.value() > 0 and @nodes.size == @positions.size
-  claim every i, entry in @nodes {
-    if entry is some(node) {
-      is_offset(node.steps, @steps_per_unit, @positions[i], @at) and @lattice.agrees(node)
+  claim @steps_per_unit.value() > 0 and @points.size == @positions.size
+  claim every i, entry in @points {
+    if entry is some(point) {
+      is_offset(point.node, @steps_per_unit, @positions[i], @at) and @lattice.agrees(point)
     }
   }
 
@@ -25,10 +26,10 @@ spec fn is_offset(node: Integer, steps: Integer, position: Fraction, at: Fractio
   over(node.value(), steps.value()).equals(position.value().minus(at.value()))
 }
 
-pub spec fn Grid.steps_of(self, sensor: Int) -> Integer? { (try @nodes.get(sensor))?.steps }
+pub spec fn Grid.node_of(self, sensor: Int) -> Integer? { (try @points.get(sensor))?.node }
 
-pub fn Grid.node_of(self, sensor: Size) -> read Node {
-  @nodes[sensor] else panic("a failed sensor is never used")
+pub fn Grid.point_of(self, sensor: Size) -> read Point {
+  @points[sensor] else panic("a failed sensor is never used")
 }
 
 pub spec fn are_distinct(positions: [Fraction]) -> Bool {
@@ -38,10 +39,10 @@ pub spec fn are_distinct(positions: [Fraction]) -> Bool {
 }
 
 pub proof fn Grid.nodes_differ(self, i: Int, j: Int) {
-  require are_distinct(@positions), 0 <= i < j < @nodes.size
-  claim if @nodes[i] is some(a) and @nodes[j] is some(b) { a.steps.value() != b.steps.value() }
+  require are_distinct(@positions), 0 <= i < j < @points.size
+  claim if @points[i] is some(a) and @points[j] is some(b) { a.node.value() != b.node.value() }
 
-  if @nodes[i] is some(a) and @nodes[j] is some(b) and a.steps.value() == b.steps.value() {
+  if @points[i] is some(a) and @points[j] is some(b) and a.node.value() == b.node.value() {
     (first, second) = (@positions[i].value(), @positions[j].value())
     ratio.cancel_subtraction(first, second, @at.value())
   }
@@ -66,16 +67,16 @@ pub fn Grid.new(positions: [Fraction], at: Fraction, working: [Size]) -> Grid {
   })
 
   lattice =
-    Lattice.through(simplest_first.map(sensor => steps_to(positions[sensor], at, steps_per_unit)))
-  var nodes: List<Node?> = List.filled(positions.size, none)
+    Lattice.through(simplest_first.map(sensor => node_at(positions[sensor], at, steps_per_unit)))
+  var points: List<Point?> = List.filled(positions.size, none)
   for sensor in working {
-    nodes[sensor] = lattice.node(steps_to(positions[sensor], at, steps_per_unit))
+    points[sensor] = lattice.locate(node_at(positions[sensor], at, steps_per_unit))
   }
 
-  Grid { positions, at, nodes, steps_per_unit, lattice }
+  Grid { positions, at, points, steps_per_unit, lattice }
 }
 
-fn steps_to(position: Fraction, at: Fraction, steps_per_unit: Integer) -> Integer {
+fn node_at(position: Fraction, at: Fraction, steps_per_unit: Integer) -> Integer {
   offset = position.sub(at)
   divide_exactly(offset.numerator.mul(steps_per_unit), offset.denominator)
 }

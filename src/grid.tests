@@ -1,7 +1,7 @@
 import ./helpers { grid_of, number }
 
 fn shown(grid: Grid) -> Text {
-  "{grid.nodes.map(node => node?.steps.decimal() else "-").join(" ")} / {grid.steps_per_unit}"
+  "{grid.points.map(point => point?.node.decimal() else "-").join(" ")} / {grid.steps_per_unit}"
 }
 
 test "the grid is the coarsest that has every sensor on it" {

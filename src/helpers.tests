@@ -21,4 +21,4 @@ pub fn grid_in_quarters(layout: [Quarters], at: Quarters) -> Grid {
   whole_grid(Set.of(layout).keys().map(quarters => number("{quarters}/4")), number("{at}/4"))
 }
 
-pub fn all_sensors(grid: Grid) -> List<Size> { List.filled_by(grid.nodes.size, i => Size(i)) }
+pub fn all_sensors(grid: Grid) -> List<Size> { List.filled_by(grid.points.size, i => Size(i)) }

@@ -85,7 +85,7 @@ pub fn Search.run(self) -> Standings {
     part = @run_part(firsts[at], spare)
   })
 
-  var standings = Standings(@grid.nodes.size)
+  var standings = Standings(@grid.points.size)
   for done, part in parts {
     invariant every subset: List<Size> {
       standings.tested.count_of(subset)
@@ -130,7 +130,7 @@ fn Search.run_part(self, first: [Size], spare: [Size]) -> Standings {
   claim @is_part(result, first, spare)
 
   fewest = fewest_sensors(@order, @accuracy)
-  var standings = Standings(@grid.nodes.size)
+  var standings = Standings(@grid.points.size)
   if first.size > @max_sensors or first.size + spare.size < fewest { return standings }
 
   formula = Formula(@grid, @order, first)

@@ -64,7 +64,7 @@ fn is_less(a: Fraction, b: Fraction) -> Bool { a.sub(b).numerator.negative }
 
 fn model_ranking(search: Search) -> List<Measures> {
   var subsets = List<Measures>()
-  for members in 0..1 << search.grid.nodes.size {
+  for members in 0..1 << search.grid.points.size {
     sensors = all_sensors(search.grid).filter(sensor => (members >> sensor) & 1 == 1)
     if sensors.size > search.max_sensors or sensors.any(s => not search.working.has(s)) { continue }
     if model_measures(search, sensors) is some(measures) { subsets.push(measures) }
@@ -97,7 +97,7 @@ fn expect_matches_model(search: Search) {
   expect standings.nearest_miss?.text() == misses.first()?.text()
   expect standings.accurate_count == ranked.size
   expect shown(standings.contest.winner(:overall)) == shown(ranked.first())
-  for i in 0..search.grid.nodes.size {
+  for i in 0..search.grid.points.size {
     expect shown(standings.contest.winner(:of_size(i + 1)))
       == shown(ranked.first_where(candidate => candidate.sensors.size == i + 1))
     expect shown(standings.contest.winner(:without(i)))

@@ -6,7 +6,7 @@
 // their error on 1 is zero, and so is their error on p.
 part of fornberg
 
-// What the first `count` weights of order k make of a polynomial, times the common denominator.
+// What the first `count` weights of order k make of a polynomial, times the full denominator.
 spec fn estimate(nodes: [Integer], k: Int, roots: [Integer], count: Int) -> Int {
   if not (0 < count <= nodes.size) { return 0 }
   estimate(nodes, k, roots, count - 1)
@@ -14,7 +14,7 @@ spec fn estimate(nodes: [Integer], k: Int, roots: [Integer], count: Int) -> Int 
 }
 
 spec fn error(nodes: [Integer], k: Int, roots: [Integer]) -> Int {
-  estimate(nodes, k, roots, nodes.size) - common_denominator(nodes) * derivative(roots, k)
+  estimate(nodes, k, roots, nodes.size) - full_denominator(nodes) * derivative(roots, k)
 }
 
 proof fn estimate_step(
@@ -78,7 +78,7 @@ proof fn exact_for_node_polynomial(nodes: [Integer], x: Integer, k: Int) {
 }
 
 proof fn error_is_proportional(nodes: [Integer], x: Integer, k: Int, roots: [Integer]) {
-  require common_denominator(nodes) != 0, roots.size <= nodes.size
+  require full_denominator(nodes) != 0, roots.size <= nodes.size
   decreases (nodes.size, roots.size + 1)
   claim error(nodes + [x], k, roots) == value_at(roots, x) * error(nodes + [x], k, [])
 
@@ -94,7 +94,7 @@ proof fn error_is_proportional(nodes: [Integer], x: Integer, k: Int, roots: [Int
 }
 
 proof fn exact_below_size(nodes: [Integer], k: Int, roots: [Integer]) {
-  require common_denominator(nodes) != 0, roots.size < nodes.size
+  require full_denominator(nodes) != 0, roots.size < nodes.size
   decreases (nodes.size, 0)
   claim error(nodes, k, roots) == 0
 
@@ -110,8 +110,8 @@ proof fn exact_below_size(nodes: [Integer], k: Int, roots: [Integer]) {
 
 // One degree higher, the error is the same as on the node polynomial, and so it may be zero too.
 proof fn error_at_size(nodes: [Integer], k: Int, roots: [Integer]) {
-  require common_denominator(nodes) != 0, roots.size == nodes.size
-  claim error(nodes, k, roots) == -common_denominator(nodes) * derivative(nodes, k)
+  require full_denominator(nodes) != 0, roots.size == nodes.size
+  claim error(nodes, k, roots) == -full_denominator(nodes) * derivative(nodes, k)
 
   if nodes.size > 0 {
     last = nodes.size - 1
@@ -146,7 +146,7 @@ proof fn derivative_of_power(degree: Int, k: Int) {
 // Whether the weights are `factor` times the recurrence's fractions of order k.
 pub spec fn is_column(weights: [Integer], nodes: [Integer], k: Int, factor: Int) -> Bool {
   every i in 0..weights.size {
-    weights[i].value() * common_denominator(nodes) == numerator(nodes, i, k) * factor
+    weights[i].value() * full_denominator(nodes) == numerator(nodes, i, k) * factor
   }
 }
 
@@ -158,11 +158,11 @@ proof fn split_highest_power(
   p: [Integer],
 ) {
   require weights.size <= nodes.size, is_column(weights, nodes, k, factor)
-  claim weighted_sum(weights, nodes, p) * common_denominator(nodes)
+  claim weighted_sum(weights, nodes, p) * full_denominator(nodes)
     == if p.size == 0 {
       0
     } else {
-      weighted_sum(weights, nodes, p[..p.size - 1]) * common_denominator(nodes)
+      weighted_sum(weights, nodes, p[..p.size - 1]) * full_denominator(nodes)
         + p[p.size - 1].value() * factor * estimate(nodes, k, zeros(p.size - 1), weights.size)
     }
 
@@ -170,7 +170,7 @@ proof fn split_highest_power(
     last = weights.size - 1
     split_highest_power(weights[..last], nodes, k, factor, p)
     zeros_are_a_power(p.size - 1, nodes[last])
-    prove weights[last].value() * common_denominator(nodes) == numerator(nodes, last, k) * factor
+    prove weights[last].value() * full_denominator(nodes) == numerator(nodes, last, k) * factor
   }
 }
 
@@ -182,7 +182,7 @@ proof fn exact_for_polynomial(
   p: [Integer],
 ) {
   require weights.size == nodes.size, is_column(weights, nodes, k, factor)
-  require common_denominator(nodes) != 0
+  require full_denominator(nodes) != 0
   require p.size <= nodes.size or (p.size == nodes.size + 1 and derivative(nodes, k) == 0)
   claim weighted_sum(weights, nodes, p) == factor * derivative_at_zero(p, k)
 
@@ -201,7 +201,7 @@ proof fn exact_for_polynomial(
 
 proof fn total_is_estimate_of_one(weights: [Integer], nodes: [Integer], k: Int, factor: Int) {
   require weights.size <= nodes.size, is_column(weights, nodes, k, factor)
-  claim total(weights) * common_denominator(nodes) == factor * estimate(nodes, k, [], weights.size)
+  claim total(weights) * full_denominator(nodes) == factor * estimate(nodes, k, [], weights.size)
 
   if weights.size > 0 {
     total_is_estimate_of_one(weights[..weights.size - 1], nodes, k, factor)
@@ -223,9 +223,9 @@ proof fn power_sum_is_estimate(nodes: [Integer], k: Int, factor: Int, degree: In
 // Among the powers up to the number of nodes, the weights are exact for just those up to
 // `exact_degree`.
 pub proof fn column_on_power(nodes: [Integer], k: Int, factor: Int, degree: Int) {
-  require common_denominator(nodes) != 0, factor != 0, 0 <= degree <= nodes.size
+  require full_denominator(nodes) != 0, factor != 0, 0 <= degree <= nodes.size
 
-  exact = factor * common_denominator(nodes) * if degree == k { factorial(k) } else { 0 }
+  exact = factor * full_denominator(nodes) * if degree == k { factorial(k) } else { 0 }
   claim (power_sum(column(nodes, k, factor), nodes, degree) == exact)
     == (degree <= exact_degree(nodes, k))
 

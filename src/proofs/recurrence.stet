@@ -21,10 +21,12 @@ spec fn cofactor(roots: [Integer], i: Int, x: Integer) -> Int {
   if 0 <= i < roots.size { value_at(roots[..i], x) * value_at(roots[i + 1..], x) } else { 0 }
 }
 
-pub spec fn common_denominator(nodes: [Integer]) -> Int {
+// The product of the gaps between all pairs of nodes. The recurrence's fractions are over this, and
+// the table's equal ones are over a denominator that may leave strides out.
+pub spec fn full_denominator(nodes: [Integer]) -> Int {
   if nodes.size == 0 { return 1 }
   earlier = nodes[..nodes.size - 1]
-  common_denominator(earlier) * value_at(earlier, nodes[nodes.size - 1])
+  full_denominator(earlier) * value_at(earlier, nodes[nodes.size - 1])
 }
 
 // The numerator of c[i][k].
@@ -32,7 +34,7 @@ spec fn numerator(nodes: [Integer], i: Int, k: Int) -> Int {
   if nodes.size == 0 { return 0 }
   earlier = nodes[..nodes.size - 1]
   x = nodes[nodes.size - 1]
-  if i == earlier.size { return derivative(earlier, k) * common_denominator(earlier) }
+  if i == earlier.size { return derivative(earlier, k) * full_denominator(earlier) }
   (x.value() * numerator(earlier, i, k) - k * numerator(earlier, i, k - 1))
     * cofactor(earlier, i, x)
 }
@@ -51,7 +53,7 @@ pub spec fn exact_degree(nodes: [Integer], k: Int) -> Int {
 // Whether the row's fractions, over this denominator, equal the recurrence's.
 spec fn is_row(row: [Integer], denominator: Int, nodes: [Integer], i: Int, order: Int) -> Bool {
   row.size == order + 1 and every k in 0..row.size {
-    row[k].value() * common_denominator(nodes) == numerator(nodes, i, k) * denominator
+    row[k].value() * full_denominator(nodes) == numerator(nodes, i, k) * denominator
   }
 }
 
@@ -61,7 +63,7 @@ pub spec fn are_gaps(gaps: [Gap], stride: Integer, nodes: [Integer], x: Integer)
     and every i, gap in gaps { gap.in_steps(stride) == x.value() - nodes[i].value() }
 }
 
-spec fn times_gap(derivatives: [Integer], x: Integer, k: Int) -> Int {
+spec fn times_x_minus_t(derivatives: [Integer], x: Integer, k: Int) -> Int {
   require 0 <= k < derivatives.size
 
   lower = if k == 0 { 0 } else { k * derivatives[k - 1].value() }
@@ -80,7 +82,7 @@ proof fn gap_times_cofactor(roots: [Integer], i: Int, x: Integer) {
 
 proof fn one_more_node(nodes: [Integer], x: Integer) {
   claim (nodes + [x])[..nodes.size] == nodes
-  claim common_denominator(nodes + [x]) == common_denominator(nodes) * value_at(nodes, x)
+  claim full_denominator(nodes + [x]) == full_denominator(nodes) * value_at(nodes, x)
 }
 
 spec fn product_of_sizes(gaps: [Gap]) -> Int {
@@ -113,18 +115,18 @@ proof fn row_is_updated(
     is_row(before, denominator, nodes, i, order),
     after.size == before.size
   require factor * (x.value() - nodes[i].value()) == growth
-  require every k in 0..after.size { after[k].value() == times_gap(before, x, k) * factor }
+  require every k in 0..after.size { after[k].value() == times_x_minus_t(before, x, k) * factor }
 
   claim is_row(after, denominator * growth, nodes + [x], i, order)
 
   one_more_node(nodes, x)
   gap_times_cofactor(nodes, i, x)
   prove every k in 0..after.size {
-    after[k].value() * common_denominator(nodes + [x])
+    after[k].value() * full_denominator(nodes + [x])
       == numerator(nodes + [x], i, k) * (denominator * growth)
   } by {
     unscaled = x.value() * numerator(nodes, i, k) - k * numerator(nodes, i, k - 1)
-    prove times_gap(before, x, k) * common_denominator(nodes) == unscaled * denominator
+    prove times_x_minus_t(before, x, k) * full_denominator(nodes) == unscaled * denominator
     prove numerator(nodes + [x], i, k) == unscaled * cofactor(nodes, i, x)
   }
 }
@@ -155,7 +157,7 @@ pub proof fn distinct_nodes_have_weights(nodes: [Integer]) {
     every i in 0..j { nodes[i].value() != nodes[j].value() }
   }
 
-  claim common_denominator(nodes) != 0
+  claim full_denominator(nodes) != 0
 
   if nodes.last() is some(last) {
     distinct_nodes_have_weights(nodes[..nodes.size - 1])

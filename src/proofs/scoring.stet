@@ -3,7 +3,8 @@ part of bound
 
 spec fn square(n: Int) -> Int { n * n }
 
-spec fn common_denominator(size: Ratio, noise: Ratio) -> Int {
+// The common denominator of the squares of a bound's size and noise.
+spec fn score_scale(size: Ratio, noise: Ratio) -> Int {
   square(size.denominator * noise.denominator)
 }
 
@@ -42,8 +43,7 @@ proof fn score_is_in_proportion(
   require bias_gain.equals(stencil.bias_gain(degree)), noise_gain.equals(stencil.noise_gain())
 
   score = bias_cost.times(bias_gain.times(bias_gain)).plus(noise_cost.times(noise_gain))
-  (scale, wanted) =
-    (whole(common_denominator(size, noise)), stencil.squared_error(size, degree, noise))
+  (scale, wanted) = (whole(score_scale(size, noise)), stencil.squared_error(size, degree, noise))
   claim score.equals(wanted.times(scale))
 
   bias = size.times(bias_gain)
@@ -59,7 +59,7 @@ proof fn score_is_in_proportion(
     bias_part.times(scale),
     noise_part.times(scale),
   )
-  scale_a_sum(bias_part, noise_part, common_denominator(size, noise))
+  scale_a_sum(bias_part, noise_part, score_scale(size, noise))
 
   ratio.equal_products(size, bias_gain, size, stencil.bias_gain(degree))
   stencil.has_squared_error(size, degree, noise, bias, noise_gain)

@@ -166,20 +166,20 @@ proof fn column_matches(
   steps: Int,
   order: Int,
 ) {
-  require numerators.size == nodes.size, steps > 0, denominator > 0, common_denominator(nodes) != 0
+  require numerators.size == nodes.size, steps > 0, denominator > 0, full_denominator(nodes) != 0
   require is_column(numerators, nodes, order, power(steps, order) * denominator)
   claim on_grid(values(numerators), denominator, nodes, steps, order)
     .matches(stencil_at(nodes, steps, order))
 }
 
 proof fn error_up_to_size(nodes: [Integer], steps: Int, order: Int, degree: Int) {
-  require common_denominator(nodes) != 0, steps > 0, 0 <= degree <= nodes.size
+  require full_denominator(nodes) != 0, steps > 0, 0 <= degree <= nodes.size
   claim (stencil_at(nodes, steps, order).error(degree).numerator == 0)
     == (degree <= exact_degree(nodes, order))
 
   factor = unit_factor(nodes, steps, order)
   numerators = column(nodes, order, factor)
-  denominator = common_denominator(nodes).abs()
+  denominator = full_denominator(nodes).abs()
   error_on_grid(numerators, denominator, nodes, steps, order, degree)
   fornberg.column_on_power(nodes, order, factor, degree)
   sum = power_sum(numerators, nodes, degree)
@@ -210,7 +210,7 @@ proof fn some_weight_is_not_zero(
   require numerators.size == nodes.size > order >= 0,
     steps > 0,
     denominator > 0,
-    common_denominator(nodes) != 0
+    full_denominator(nodes) != 0
   require on_grid(numerators, denominator, nodes, steps, order)
     .matches(stencil_at(nodes, steps, order))
   claim any numerator in numerators { numerator != 0 }
