@@ -10,12 +10,10 @@
 // where w is the *node polynomial*, the product of (t - x[i]), and w[k] is its derivative of order
 // k at 0. The paper gets w[k] back from the last row and its factor c1, and here it's simply kept.
 //
-// All the weights are fractions over one denominator, which each step multiplies by w(x). That's a
-// multiple of every divisor above, so a step needs no gcd. If several of those gaps are whole
-// numbers of one long stride, then one stride will do for them all, and the rest are left out.
-import big { Integer, power }
-import ./fraction { divide_exactly }
-import ./lattice { Gap }
+// All the weights are fractions over one denominator. Each step multiplies it by a common multiple
+// of the divisors above, which are the gaps to the new node, so a step needs no gcd.
+import big { Integer }
+import ./gaps { CommonMultiple, Gap, product_in_steps }
 import ./polynomial { derivative_at_zero, factorial, power_sum, total, values, weighted_sum }
 
 part proofs/recurrence, proofs/exactness
@@ -49,8 +47,8 @@ pub fn Table.add(edit self, node: Integer, gaps: [Gap], stride: Integer) {
   proved require are_gaps(gaps, stride, @nodes, node)
   claim @nodes == old @nodes + [node] and @order == old @order
 
-  (growth, cofactors) = common_multiple(gaps, stride)
-  denominator = @denominator.mul(growth)
+  multiple = CommonMultiple(gaps, stride)
+  denominator = @denominator.mul(multiple.size)
   spec grown = @nodes + [node]
   proof one_more_node(@nodes, node)
   for i in 0..@rows.size {
@@ -58,13 +56,13 @@ pub fn Table.add(edit self, node: Integer, gaps: [Gap], stride: Integer) {
 
     spec before = @rows[i]
     multiply_by_x_minus_t(edit @rows[i], node)
-    multiply_by(edit @rows[i], cofactors[i])
+    multiply_by(edit @rows[i], multiple.cofactors[i])
     proof row_is_updated(
       before,
       @rows[i],
       @denominator.value(),
-      growth.value(),
-      cofactors[i].value(),
+      multiple.size.value(),
+      multiple.cofactors[i].value(),
       @nodes,
       node,
       i,
@@ -72,21 +70,16 @@ pub fn Table.add(edit self, node: Integer, gaps: [Gap], stride: Integer) {
     )
   }
 
-  // The new row is over w(x), which has the strides that were left out of `growth`. The old
-  // denominator has just as many, one from each earlier step on the lattice but the first.
-  left_out = gaps.count(gap => gap.is_in_strides) - 1
-  var factor = replace(edit @denominator, denominator)
-  if left_out > 0 { factor = divide_exactly(factor, stride.pow(left_out)) }
+  // The new row is over w(x), which is the product of the gaps. `factor` is the new denominator
+  // divided by that.
+  factor = multiple.cancel_left_out(replace(edit @denominator, denominator))
   row = @node_polynomial.map(entry => entry.mul(factor))
   proof gaps_multiply(gaps, stride, @nodes, node)
-
-  // So w(x) is `growth`, times the strides that were left out.
-  prove value_at(@nodes, node) == growth.value() * power(stride.value(), left_out)
   proof row_is_new(
     row,
     factor.value(),
-    power(stride.value(), left_out),
-    growth.value(),
+    multiple.left_out_or_one(),
+    multiple.size.value(),
     @nodes,
     node,
     @order,
@@ -155,57 +148,4 @@ fn multiply_by(edit row: [Integer], factor: Integer) {
   claim every k in 0..row.size { row[k].value() == (old row)[k].value() * factor.value() }
 
   for k in 0..row.size { row[k] = row[k].mul(factor) }
-}
-
-// Returns a multiple of all the gaps, and for each gap how many times it goes into that. Those in
-// strides share one stride between them.
-fn common_multiple(gaps: [Gap], stride: Integer) -> (Integer, List<Integer>) {
-  claim result.0.value()
-    == product_of_sizes(gaps) * if gaps.any(gap => gap.is_in_strides) { stride.value() } else { 1 }
-  claim result.1.size == gaps.size and every i, gap in gaps {
-    result.1[i].value() * gap.in_steps(stride) == result.0.value()
-  }
-
-  var (product, cofactors) = gap_products(gaps)
-  if not gaps.any(gap => gap.is_in_strides) { return (product, cofactors) }
-  for i, gap in gaps {
-    invariant every j in 0..i {
-      cofactors[j].value() * gaps[j].in_steps(stride) == product.value() * stride.value()
-    }
-
-    if not gap.is_in_strides { cofactors[i] = cofactors[i].mul(stride) }
-  }
-
-  (product.mul(stride), cofactors)
-}
-
-// Returns the product of the gaps' sizes, and for each gap that of the others.
-fn gap_products(gaps: [Gap]) -> (Integer, List<Integer>) {
-  claim result.0.value() == product_of_sizes(gaps) and result.1.size == gaps.size
-  claim every i, gap in gaps { result.1[i].value() * gap.size.value() == result.0.value() }
-
-  var cofactors = List<Integer>(), before = Integer.from_int(1), after = Integer.from_int(1)
-  for i, gap in gaps {
-    invariant before.value() == product_of_sizes(gaps[..i]) and cofactors.size == i
-    invariant every j in 0..i { cofactors[j].value() == product_of_sizes(gaps[..j]) }
-
-    next = before.mul(gap.size)
-    cofactors.push(before)
-    before = next
-  }
-
-  // The last cofactor is finished already.
-  for i in reverse 1..gaps.size {
-    invariant cofactors.size == gaps.size
-    invariant product_of_sizes(gaps[..min(i, gaps.size)]) * after.value() == before.value()
-    invariant every j in 0..i - 1 { cofactors[j].value() == product_of_sizes(gaps[..j]) }
-    invariant every j in max(i - 1, 0)..gaps.size {
-      cofactors[j].value() * gaps[j].size.value() == before.value()
-    }
-
-    after = after.mul(gaps[i].size)
-    cofactors[i - 1] = cofactors[i - 1].mul(after)
-  }
-
-  (before, cofactors)
 }

@@ -1,6 +1,7 @@
 // One long number, in --at or in a position, makes every node of the grid long. But the other
 // sensors still lie a whole number of long strides apart, so their gaps can be short numbers.
 import big { Integer }
+import ./gaps { Gap }
 
 // The nodes origin + n * stride.
 pub data Lattice { origin: Integer, stride: Integer }
@@ -19,13 +20,6 @@ pub fn Lattice.locate(self, node: Integer) -> Point {
 
   division = node.sub(@origin).div_rem_floor(@stride) else panic("a stride is never zero")
   Point { node, strides: if division.remainder.is_zero() { division.quotient } else { none } }
-}
-
-// The way from one node to another.
-pub data Gap { size: Integer, is_in_strides: Bool }
-
-pub spec fn Gap.in_steps(self, stride: Integer) -> Int {
-  @size.value() * if @is_in_strides { stride.value() } else { 1 }
 }
 
 pub fn Lattice.gap(self, from: Point, to: Point) -> Gap {

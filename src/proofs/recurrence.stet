@@ -85,15 +85,9 @@ proof fn one_more_node(nodes: [Integer], x: Integer) {
   claim full_denominator(nodes + [x]) == full_denominator(nodes) * value_at(nodes, x)
 }
 
-spec fn product_of_sizes(gaps: [Gap]) -> Int {
-  gap = gaps.last() else return 1
-  product_of_sizes(gaps[..gaps.size - 1]) * gap.size.value()
-}
-
 proof fn gaps_multiply(gaps: [Gap], stride: Integer, nodes: [Integer], x: Integer) {
   require are_gaps(gaps, stride, nodes, x)
-  claim value_at(nodes, x)
-    == product_of_sizes(gaps) * power(stride.value(), gaps.count(gap => gap.is_in_strides))
+  claim value_at(nodes, x) == product_in_steps(gaps, stride)
 
   if gaps.size > 0 {
     gaps_multiply(gaps[..gaps.size - 1], stride, nodes[..nodes.size - 1], x)
