@@ -66,12 +66,10 @@ pub fn Grid.new(positions: [Fraction], at: Fraction, working: [Size]) -> Grid {
     positions[sensor].in_lowest_terms().denominator.magnitude.bit_length()
   })
 
-  lattice =
-    Lattice.through(simplest_first.map(sensor => node_at(positions[sensor], at, steps_per_unit)))
+  nodes = simplest_first.map(sensor => node_at(positions[sensor], at, steps_per_unit))
+  lattice = Lattice.through(nodes)
   var points: List<Point?> = List.filled(positions.size, none)
-  for sensor in working {
-    points[sensor] = lattice.locate(node_at(positions[sensor], at, steps_per_unit))
-  }
+  for i, sensor in simplest_first { points[sensor] = lattice.locate(nodes[i]) }
 
   Grid { positions, at, points, steps_per_unit, lattice }
 }

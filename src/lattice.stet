@@ -41,7 +41,11 @@ pub fn Lattice.through(nodes: [Integer]) -> Lattice {
   var best = Integer.from_int(1), most_saved = 0, stride = big.Nat.zero()
   for earlier, node in nodes {
     stride = stride.gcd(node.sub(origin).magnitude)
-    saved = (stride.bit_length() - 1) * earlier * (earlier + 1) / 2
+
+    // The nodes so far are all on this stride's lattice. So each pair of them has a gap that can be
+    // given in strides, which takes about log2(stride) bits off it.
+    pairs = earlier * (earlier + 1) / 2
+    saved = pairs * (stride.bit_length() - 1)
     if saved > most_saved { (best, most_saved) = (stride.to_integer(), saved) }
   }
 
