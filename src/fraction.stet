@@ -1,10 +1,10 @@
 // Exact fractions of multiword integers, and how they're read and written.
 import big { Integer, Nat, bit_size, power }
 import system
-import ./numeral { shows, spells, value_of, value_of_figure, value_of_input }
+import ./numeral { spells, value_of, value_of_input }
 import ./ratio { Ratio, over }
 
-part proofs/exponents, proofs/ordering, proofs/roots
+part proofs/ordering
 
 // A fraction isn't kept in lowest terms, because a gcd costs more than all the other work on a
 // subset of sensors. So use `compare`, and not `==`.
@@ -104,6 +104,20 @@ pub fn Fraction.midpoint(self, other: Fraction) -> Fraction {
   Fraction(sum, @denominator.mul(other.denominator).mul_int(2))
 }
 
+pub fn Fraction.times_ten_to(self, exponent: Int) -> Fraction {
+  if exponent >= 0 {
+    Fraction(@numerator.mul(power_of_ten(exponent)), @denominator)
+  } else {
+    Fraction(@numerator, @denominator.mul(power_of_ten(-exponent)))
+  }
+}
+
+pub fn power_of_ten(exponent: Size) -> Integer { Integer.from_int(10).pow(exponent) }
+
+pub fn Fraction.rounded(self, rounding: Round) -> Integer {
+  @numerator.div_rounded(@denominator, rounding) else panic("a denominator is never zero")
+}
+
 pub fn Fraction.in_lowest_terms(self) -> Fraction {
   claim result.equals(self)
 
@@ -141,7 +155,7 @@ pub Fraction is FromText {
   }
 }
 
-const max_exponent = 999
+pub const max_exponent = 999
 
 type Exponent = Int where -max_exponent <= it <= max_exponent
 
@@ -184,8 +198,6 @@ fn parse_plain(text: Str) -> Fraction? {
 
 fn parse_digits(text: Str) -> Nat? { Nat.parse_decimal(text, system.no_limit) }
 
-fn power_of_ten(exponent: Size) -> Integer { Integer.from_int(10).pow(exponent) }
-
 // Writes the exact value, as a decimal if it has one, and otherwise as a ratio.
 pub fn Fraction.decimal_or_ratio(self) -> Text {
   claim spells(result, @value())
@@ -196,133 +208,8 @@ pub fn Fraction.decimal_or_ratio(self) -> Text {
   if shifted.denominator.to_int() == 1 { with_point(shifted.numerator, places) } else { @text() }
 }
 
-const significant_digits = 4
-
-// Writes the value to four significant digits, as in 0.01235 or -1.5e-7. A float would overflow on
-// the gains of high derivatives.
-pub fn Fraction.approximate(self) -> Text {
-  find_figure(@lowest_exponent(), places => @times_ten_to(places).rounded(:half_even)).text()
-}
-
-// The same, but rounded up, so that a limit is never understated.
-pub fn Fraction.approximate_up(self) -> Text {
-  claim value_of_figure(result) is some(shown) and @value().is_at_most(shown)
-
-  @figure_up().text()
-}
-
-// The same figure, in a form that `parse` accepts. If need be, the point moves and not the
-// exponent.
-pub fn Fraction.approximate_up_as_input(self) -> Text {
-  claim value_of_input(result) is some(read) and @value().is_at_most(read)
-
-  figure = @figure_up()
-  figure.with_exponent(figure.exponent().clamp(-max_exponent, max_exponent))
-}
-
-fn Fraction.figure_up(self) -> Figure {
-  claim @value().is_at_most(result.value())
-
-  find_figure(@lowest_exponent(), places => @times_ten_to(places).rounded(:ceiling))
-}
-
-// Whether `root` is at least the square root.
-spec fn is_root_up(square: Ratio, root: Ratio) -> Bool {
-  root.numerator >= 0 and square.is_at_most(root.times(root))
-}
-
-// Writes the square root, rounded up to four significant digits.
-pub fn Fraction.approximate_root_up(self) -> Text {
-  require not @numerator.negative
-  claim value_of_figure(result) is some(shown) and is_root_up(@value(), shown)
-
-  figure = find_figure(@lowest_exponent().floor_div(2), places => @root_digits_up(places))
-  text = figure.text()
-  proof if value_of_figure(text) is some(shown) {
-    is_root_up_to_equal(@value(), figure.value(), shown)
-  }
-
-  text
-}
-
-// Returns the digits of the square root, when it's rounded up to this many places.
-fn Fraction.root_digits_up(self, places: Int) -> Integer {
-  claim is_root_up(@value(), with_places(result.value(), places))
-
-  square = @times_ten_to(2 * places).rounded(:ceiling)
-  var root = square.magnitude.sqrt().to_integer()
-  while root.mul(root).compare(square) < 0 { root = root.add_int(1) }
-
-  proof root_is_rounded_up(@value(), places, square.value(), root.value())
-  root
-}
-
-// Returns an exponent of ten that's at or below that of the leading digit.
-fn Fraction.lowest_exponent(self) -> Int {
-  @numerator.magnitude.decimal().size - @denominator.decimal().size - 1
-}
-
-// A number that's been rounded to this many decimal places, which may be negative.
-data Figure { digits: Integer, places: Int }
-
-spec fn Figure.value(self) -> Ratio { with_places(@digits.value(), @places) }
-
-// A power is 1 if its exponent is negative.
-spec fn with_places(digits: Int, places: Int) -> Ratio {
-  over(digits * power(10, -places), power(10, places))
-}
-
-// Rounds a number to four significant digits, given its digits to any number of places.
-fn find_figure(lowest_exponent: Int, digits_to: fn(Int) -> Integer) -> Figure {
-  var places = significant_digits - 1 - lowest_exponent
-  loop {
-    digits = digits_to(places)
-    if digits.magnitude.decimal().size <= significant_digits { return Figure { digits, places } }
-    places -= 1
-  }
-}
-
-// The power of ten that the leading digit stands for.
-fn Figure.exponent(self) -> Int { significant_digits - 1 - @places }
-
-fn Figure.text(self) -> Text {
-  claim shows(result, @value())
-
-  @with_exponent(@exponent())
-}
-
-// Writes the figure with this exponent, unless it's near enough to 1 to need none.
-fn Figure.with_exponent(self, exponent: Int) -> Text {
-  claim shows(result, @value())
-  claim if exponent.abs() <= 999 { value_of_input(result) == value_of_figure(result) }
-
-  if @digits.is_zero() { return "0" }
-  if -4 <= @exponent() < significant_digits { return with_point(@digits, @places) }
-
-  places = @places + exponent
-  significand = with_point(@digits.mul(power_of_ten(max(-places, 0))), max(places, 0))
-  proof {
-    numeral.exponent_is_shown(significand, with_places(@digits.value(), places), exponent)
-    point_is_moved(@digits.value(), @places, exponent)
-  }
-
-  "{significand}e{exponent}"
-}
-
-fn Fraction.times_ten_to(self, exponent: Int) -> Fraction {
-  if exponent >= 0 {
-    Fraction(@numerator.mul(power_of_ten(exponent)), @denominator)
-  } else {
-    Fraction(@numerator, @denominator.mul(power_of_ten(-exponent)))
-  }
-}
-
-fn Fraction.rounded(self, rounding: Round) -> Integer {
-  @numerator.div_rounded(@denominator, rounding) else panic("a denominator is never zero")
-}
-
 // Writes `digits` / 10^`places`, with no zeros at the end of its fractional part.
-fn with_point(digits: Integer, places: Size) -> Text {
+pub fn with_point(digits: Integer, places: Size) -> Text {
   claim spells(result, over(digits.value(), power(10, places))) and not result.bytes.has('/')
 
   sign = if digits.negative { "-" } else { "" }

@@ -1,3 +1,4 @@
+import big { Integer }
 import ./fraction { Fraction }
 import ./grid { Grid }
 
@@ -5,8 +6,13 @@ import ./grid { Grid }
 pub type Quarters = Int where -12 <= it <= 12
 pub type Layout = List<Quarters> where it.size <= 7
 pub type LowOrder = Int where 1 <= it <= 3
+pub type NotZero = i32 where it != 0
 
 pub fn number(text: Str) -> Fraction { fraction.parse(text) else panic("not a number") }
+
+pub fn quotient(numerator: Int, denominator: Int) -> Fraction {
+  Fraction(Integer.from_int(numerator), Integer.from_int(denominator))
+}
 
 fn whole_grid(positions: [Fraction], at: Fraction) -> Grid {
   Grid(positions, at, List.filled_by(positions.size, i => Size(i)))

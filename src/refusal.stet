@@ -1,6 +1,7 @@
 // Why the command prints no report for options that it has read, and how it says so.
 import big { Integer }
 import ./accuracy { Accuracy }
+import ./figure
 import ./fixed_point { BadShift }
 import ./fraction { Fraction }
 import ./numeral { value_of_input }
@@ -75,5 +76,6 @@ fn offer(nearest_miss: Fraction?) -> Text {
       and bias.value().is_at_most(limit)
   }
 
-  if nearest_miss is some(bias) { "; try --max-bias {bias.approximate_up_as_input()}" } else { "" }
+  least = nearest_miss else return ""
+  "; try --max-bias {figure.rounded_up_as_input(least)}"
 }

@@ -1,6 +1,7 @@
 // The text that the command prints.
 import unicode
 import ./answer { Answer, Summary }
+import ./figure
 import ./fraction { Fraction }
 import ./numeral { spells }
 
@@ -37,7 +38,7 @@ fn weight_row(answer: Answer, i: Size) -> List<Text> {
 
   position = answer.chosen.positions[i].decimal_or_ratio()
   weight = answer.weights[i]
-  [position, weight.text(), weight.approximate(), answer.fixed.integers[i].decimal()]
+  [position, weight.text(), figure.nearest(weight), answer.fixed.integers[i].decimal()]
 }
 
 fn properties(answer: Answer) -> Text {
@@ -47,10 +48,10 @@ fn properties(answer: Answer) -> Text {
   var rows: List<List<Text>> = [
     ["Exact to degree", "{chosen.degree}"],
     ["Leading error", leading_error(chosen)],
-    ["Noise gain", chosen.noise_gain.approximate()],
+    ["Noise gain", figure.nearest(chosen.noise_gain)],
   ]
 
-  for (name, figure) in real_errors(chosen) { rows.push([name, figure]) }
+  for (name, shown) in real_errors(chosen) { rows.push([name, shown]) }
 
   rows += [
     ["Fixed point", "sum(integer * sample) {scale}"],
@@ -64,9 +65,9 @@ fn properties(answer: Answer) -> Text {
 // The name and the figure of each error that the options ask for.
 fn real_errors(summary: Summary) -> List<(Text, Text)> {
   var errors = List<(Text, Text)>()
-  if summary.worst_bias is some(bias) { errors.push(("Worst bias", bias.approximate_up())) }
+  if summary.worst_bias is some(bias) { errors.push(("Worst bias", figure.rounded_up(bias))) }
   if summary.squared_error is some(square) {
-    errors.push(("Total error", square.approximate_root_up()))
+    errors.push(("Total error", figure.root_rounded_up(square)))
   }
 
   errors
@@ -123,10 +124,10 @@ fn comparison_header(label: Str, chosen: Summary) -> List<Text> {
 
 fn comparison_row(label: Str, summary: Summary) -> List<Text> {
   positions = summary.positions.map(position => position.decimal_or_ratio()).join(" ")
-  [label, summary.noise_gain.approximate(), "{summary.degree}", leading_error(summary)]
-    + real_errors(summary).map(((_, figure)) => figure)
+  [label, figure.nearest(summary.noise_gain), "{summary.degree}", leading_error(summary)]
+    + real_errors(summary).map(((_, shown)) => shown)
     + [positions]
 }
 
 // Writes a multiple of a derivative of the measured profile f.
-fn term(coefficient: Fraction, order: Int) -> Text { "{coefficient.approximate()} f^({order})" }
+fn term(coefficient: Fraction, order: Int) -> Text { "{figure.nearest(coefficient)} f^({order})" }

@@ -1,5 +1,5 @@
 // Why a figure keeps its value, whichever exponent it's written with.
-part of fraction
+part of figure
 
 // A power is 1 if its exponent is negative, so this is 10^n for any sign of n.
 spec fn ten_to(n: Int) -> Ratio { over(power(10, n), power(10, -n)) }

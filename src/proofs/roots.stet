@@ -1,5 +1,5 @@
 // Why a square root's figure is never too low.
-part of fraction
+part of figure
 
 proof fn root_is_rounded_up(value: Ratio, places: Int, square: Int, root: Int) {
   require value.numerator * power(10, 2 * places)
