@@ -36,7 +36,7 @@ pub fn Bound.new(size: NonNegative, max_bias: NonNegative?, noise: NonNegative?)
   Bound { size, max_bias, noise, costs }
 }
 
-fn squared(n: Integer) -> Fraction { Fraction(n.mul(n), Integer.from_int(1)) }
+fn squared(n: Integer) -> Fraction { Fraction.from_integer(n.mul(n)) }
 
 // The most that the weights can be off by, if they're exact below that degree.
 pub fn Bound.worst_bias(self, formula: Formula, degree: Size) -> Fraction {

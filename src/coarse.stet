@@ -55,7 +55,7 @@ pub fn is_too_coarse(errors: [Fraction], order: Int, positions: [Fraction], at: 
 fn find_reach(positions: [Fraction], at: Fraction) -> Fraction {
   claim result.value() == reach_of(positions, at)
 
-  var reach = Fraction(Integer.from_int(0), Integer.from_int(1))
+  var reach = Fraction.from_int(0)
   for done, position in positions {
     invariant reach.value() == reach_of(positions[..done], at)
 
@@ -70,7 +70,7 @@ fn find_reach(positions: [Fraction], at: Fraction) -> Fraction {
 fn raise(base: Fraction, exponent: Int) -> Fraction {
   claim result.value() == raised(base.value(), exponent)
 
-  var product = Fraction(Integer.from_int(1), Integer.from_int(1))
+  var product = Fraction.from_int(1)
   for done in 0..exponent {
     invariant product.value() == raised(base.value(), done)
 

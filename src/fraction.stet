@@ -28,6 +28,18 @@ pub fn Fraction.new(take numerator: Integer, take denominator: Integer) -> Fract
   }
 }
 
+pub fn Fraction.from_integer(take n: Integer) -> Fraction {
+  claim result.value() == ratio.whole((old n).value())
+
+  Fraction(n, Integer.from_int(1))
+}
+
+pub fn Fraction.from_int(n: Int) -> Fraction {
+  claim result.value() == ratio.whole(n)
+
+  Fraction.from_integer(Integer.from_int(n))
+}
+
 pub spec fn Fraction.is_at_most(self, other: Fraction) -> Bool {
   @value().is_at_most(other.value())
 }
@@ -100,8 +112,8 @@ pub fn Fraction.mul(self, other: Fraction) -> Fraction {
 pub fn Fraction.midpoint(self, other: Fraction) -> Fraction {
   claim result.value() == @value().plus(other.value()).times(over(1, 2))
 
-  sum = @numerator.mul(other.denominator).add(other.numerator.mul(@denominator))
-  Fraction(sum, @denominator.mul(other.denominator).mul_int(2))
+  sum = @add(other)
+  Fraction(sum.numerator, sum.denominator.mul_int(2))
 }
 
 pub fn Fraction.times_ten_to(self, exponent: Int) -> Fraction {
