@@ -3,7 +3,7 @@ import big { Integer, power }
 import ./accuracy { Accuracy }
 import ./coarse { has_large_term, is_too_coarse }
 import ./contest { Category }
-import ./fixed_point { BadShift, FixedPoint, Logger, are_usable, is_near }
+import ./fixed_point { BadShift, FixedPoint, Logger, are_usable, stands_for }
 import ./formula { Formula, Weights, is_ascending }
 import ./fraction { Fraction }
 import ./ratio { Ratio, over }
@@ -57,15 +57,6 @@ spec fn values(fractions: [Fraction]) -> [Ratio] { fractions.map(fraction => fra
 
 spec fn Summary.with_weights(self, weights: [Ratio], search: Search) -> Stencil {
   stencil_of(values(@positions), weights, search.grid.at.value(), search.order)
-}
-
-// Whether `integer` is less than 1 from weight * 2^shift.
-spec fn stands_for(integer: Integer, weight: Ratio, shift: Int) -> Bool {
-  is_near(
-    integer.value(),
-    weight.numerator * power(2, shift),
-    weight.denominator * power(2, -shift),
-  )
 }
 
 // Whether `error` is what using the rounded weights adds to the exact ones' error at this degree.

@@ -18,12 +18,13 @@ spec fn reach_of(positions: [Fraction], at: Fraction) -> Ratio {
   if distance(last, at).is_at_most(others) { others } else { distance(last, at) }
 }
 
-// Whether |coefficient| * reach^exponent is at most 1/100. A power is 1 if its exponent is
-// negative.
+// Whether |coefficient| * reach^exponent is at most 1/100.
 spec fn is_small(coefficient: Ratio, reach: Ratio, exponent: Int) -> Bool {
-  coefficient.abs()
-    .times(raised(reach, exponent))
-    .is_at_most(over(1, 100).times(raised(reach, -exponent)))
+  if exponent >= 0 {
+    coefficient.abs().times(raised(reach, exponent)).is_at_most(over(1, 100))
+  } else {
+    coefficient.abs().is_at_most(over(1, 100).times(raised(reach, -exponent)))
+  }
 }
 
 // `errors` has the rounding error's coefficients, from that of the first derivative up.
@@ -42,14 +43,24 @@ pub fn is_too_coarse(errors: [Fraction], order: Int, positions: [Fraction], at: 
   claim result == has_large_term(errors, order, positions, at)
 
   reach = find_reach(positions, at)
-  hundredth = Fraction(Integer.from_int(1), Integer.from_int(100))
   for i, error in errors {
-    exponent = order - (i + 1)
-    size = error.abs().mul(raise(reach, exponent))
-    if size.compare(hundredth.mul(raise(reach, -exponent))) > 0 { return true }
+    if is_large(error, reach, order - (i + 1)) { return true }
   }
 
   false
+}
+
+fn is_large(coefficient: Fraction, reach: Fraction, exponent: Int) -> Bool {
+  claim result == not is_small(coefficient.value(), reach.value(), exponent)
+
+  var size = coefficient.abs(), limit = Fraction(Integer.from_int(1), Integer.from_int(100))
+  if exponent >= 0 {
+    size = size.mul(raise(reach, exponent))
+  } else {
+    limit = limit.mul(raise(reach, -exponent))
+  }
+
+  size.compare(limit) > 0
 }
 
 fn find_reach(positions: [Fraction], at: Fraction) -> Fraction {
@@ -66,8 +77,7 @@ fn find_reach(positions: [Fraction], at: Fraction) -> Fraction {
   reach
 }
 
-// Returns 1 if the exponent is negative.
-fn raise(base: Fraction, exponent: Int) -> Fraction {
+fn raise(base: Fraction, exponent: Size) -> Fraction {
   claim result.value() == raised(base.value(), exponent)
 
   var product = Fraction.from_int(1)

@@ -2,7 +2,7 @@
 import big { Integer, power }
 import ./fraction { Fraction, max_exponent, power_of_ten, with_point }
 import ./numeral { shows, value_of_figure, value_of_input }
-import ./ratio { Ratio, over }
+import ./ratio { Ratio, whole }
 
 part proofs/exponents, proofs/roots
 
@@ -79,10 +79,7 @@ data Figure { digits: Integer, places: Int }
 
 spec fn Figure.value(self) -> Ratio { with_places(@digits.value(), @places) }
 
-// A power is 1 if its exponent is negative.
-spec fn with_places(digits: Int, places: Int) -> Ratio {
-  over(digits * power(10, -places), power(10, places))
-}
+spec fn with_places(digits: Int, places: Int) -> Ratio { whole(digits).times_power(10, -places) }
 
 // Rounds a number to four significant digits, given its digits to any number of places. `lowest` is
 // its `lowest_exponent`.

@@ -4,7 +4,7 @@
 import big { Integer, Nat, power }
 import ./formula { Weights }
 import ./polynomial { total }
-import ./ratio { Ratio, over }
+import ./ratio { Ratio, over, whole }
 
 part proofs/rounding
 
@@ -27,15 +27,27 @@ pub type Misfit = overflow | all_zero
 pub data BadShift { shift: Shift, bits: WeightBits, misfit: Misfit, own_shift: Int }
 
 // Whether `integer` is less than 1 from numerator / denominator.
-pub spec fn is_near(integer: Int, numerator: Int, denominator: Int) -> Bool {
+spec fn is_near(integer: Int, numerator: Int, denominator: Int) -> Bool {
   -denominator < numerator - integer * denominator < denominator
+}
+
+// Whether `integer` is less than 1 from weight * 2^shift.
+pub spec fn stands_for(integer: Integer, weight: Ratio, shift: Int) -> Bool {
+  scaled = weight.times_power(2, shift)
+  is_near(integer.value(), scaled.numerator, scaled.denominator)
+}
+
+spec fn weight_of(numerator: Integer, weights: Weights) -> Ratio {
+  Ratio { numerator: numerator.value(), denominator: weights.denominator.value() }
 }
 
 // Whether no weight, times 2^shift, is further from 0 than 2^(bits - 1) - 1.
 spec fn fits(weights: Weights, shift: Int, bits: Int) -> Bool {
   every numerator in weights.numerators {
-    numerator.value().abs() * power(2, shift)
-      <= weights.denominator.value() * power(2, -shift) * (power(2, bits - 1) - 1)
+    weight_of(numerator, weights)
+      .abs()
+      .times_power(2, shift)
+      .is_at_most(whole(power(2, bits - 1) - 1))
   }
 }
 
@@ -49,22 +61,17 @@ pub spec fn are_usable(integers: [Integer], bits: Int) -> Bool {
     and any integer in integers { integer.value() != 0 }
 }
 
-// Whether each integer is less than one step from its exact weight, on the scale 2^shift. `power`
-// is 1 for a negative exponent.
+// Whether each integer is less than one step from its exact weight, on the scale 2^shift.
 spec fn are_near(integers: [Integer], weights: Weights, shift: Int) -> Bool {
   integers.size == weights.numerators.size and every i, integer in integers {
-    is_near(
-      integer.value(),
-      weights.numerators[i].value() * power(2, shift),
-      weights.denominator.value() * power(2, -shift),
-    )
+    stands_for(integer, weight_of(weights.numerators[i], weights), shift)
   }
 }
 
 // Whether some weight, times 2^shift, is at least 1 in size.
 spec fn reaches_a_step(weights: Weights, shift: Int) -> Bool {
   any numerator in weights.numerators {
-    numerator.value().abs() * power(2, shift) >= weights.denominator.value() * power(2, -shift)
+    whole(1).is_at_most(weight_of(numerator, weights).abs().times_power(2, shift))
   }
 }
 
@@ -211,6 +218,8 @@ fn largest_shift(weights: Weights, bits: WeightBits) -> Int {
     shift -= 1
   }
 
+  proof fits_within_limit(weights, shift, bits, limit.value())
+  proof fits_within_limit(weights, shift + 1, bits, limit.value())
   shift
 }
 
@@ -278,7 +287,7 @@ fn all_ones(bits: Size) -> Integer { Integer.from_int(1).shl(bits).sub_int(1) }
 
 // The weights that the integers really stand for, which are each integer / 2^shift.
 pub spec fn FixedPoint.values(self) -> [Ratio] {
-  @integers.map(integer => over(integer.value() * power(2, -@shift), power(2, @shift)))
+  @integers.map(integer => whole(integer.value()).times_power(2, -@shift))
 }
 
 pub fn FixedPoint.weights(self) -> Weights {

@@ -38,9 +38,7 @@ pub spec fn value_of_input(text: [u8]) -> Ratio? {
   significand = try value_of(text[..mark])
   exponent = try parsed_int(text[mark + 1..])
   if text[..mark].has('/') or exponent.abs() > 999 { return none }
-
-  // A power is 1 if its exponent is negative.
-  significand.times(over(power(10, exponent), power(10, -exponent)))
+  significand.times_power(10, exponent)
 }
 
 pub spec fn spells(text: [u8], number: Ratio) -> Bool {
@@ -53,7 +51,7 @@ pub spec fn value_of_figure(text: [u8]) -> Ratio? {
   significand = try value_of(before)
   written = after else return significand
   exponent = try parsed_int(written)
-  significand.times(over(power(10, exponent), power(10, -exponent)))
+  significand.times_power(10, exponent)
 }
 
 pub spec fn shows(text: [u8], number: Ratio) -> Bool {

@@ -1,6 +1,7 @@
 // Rational numbers for claims. They share no code with Fraction, whose claims are stated in them.
 //
 // A Ratio isn't in lowest terms, so use `equals`, and not `==`.
+import big { power }
 
 pub spec data Ratio { numerator: Int, denominator: Int } where denominator > 0
 
@@ -41,6 +42,17 @@ pub spec fn Ratio.minus(self, other: Ratio) -> Ratio {
 
 pub spec fn Ratio.times(self, other: Ratio) -> Ratio {
   Ratio { numerator: @numerator * other.numerator, denominator: @denominator * other.denominator }
+}
+
+// Multiplies by base^exponent, for an exponent of either sign. `power` is 1 for a negative
+// exponent, so a positive one scales just the numerator, and a negative one just the denominator.
+pub spec fn Ratio.times_power(self, base: Int, exponent: Int) -> Ratio {
+  require base > 0
+
+  Ratio {
+    numerator: @numerator * power(base, exponent),
+    denominator: @denominator * power(base, -exponent),
+  }
 }
 
 pub proof fn equals_is_transitive(a: Ratio, b: Ratio, c: Ratio) {

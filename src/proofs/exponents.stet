@@ -1,8 +1,7 @@
 // Why a figure keeps its value, whichever exponent it's written with.
 part of figure
 
-// A power is 1 if its exponent is negative, so this is 10^n for any sign of n.
-spec fn ten_to(n: Int) -> Ratio { over(power(10, n), power(10, -n)) }
+spec fn ten_to(n: Int) -> Ratio { whole(1).times_power(10, n) }
 
 proof fn tens_multiply(a: Int, b: Int) {
   claim ten_to(a).times(ten_to(b)).equals(ten_to(a + b))
@@ -25,7 +24,7 @@ proof fn tens_multiply(a: Int, b: Int) {
 
 proof fn point_is_moved(digits: Int, places: Int, exponent: Int) {
   claim with_places(digits, places + exponent)
-    .times(ten_to(exponent))
+    .times_power(10, exponent)
     .equals(with_places(digits, places))
 
   tens_multiply(-places - exponent, exponent)

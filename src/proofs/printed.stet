@@ -81,4 +81,10 @@ proof fn holds_for_match(summary: Summary, search: Search, printed: Stencil) {
 proof fn stands_for_equal(integer: Integer, weight: Ratio, reduced: Ratio, shift: Int) {
   require stands_for(integer, weight, shift), reduced.equals(weight)
   claim stands_for(integer, reduced, shift)
+
+  fixed_point.near_to_equal(
+    integer.value(),
+    weight.times_power(2, shift),
+    reduced.times_power(2, shift),
+  )
 }

@@ -55,6 +55,11 @@ proof fn near_are_usable(integers: [Integer], weights: Weights, shift: Int, bits
   }
 }
 
+pub proof fn near_to_equal(integer: Int, a: Ratio, b: Ratio) {
+  require is_near(integer, a.numerator, a.denominator), b.equals(a)
+  claim is_near(integer, b.numerator, b.denominator)
+}
+
 proof fn longer_is_larger(a: Int, b: Int, shift: Int) {
   claim if a > 0 and b >= 0 and big.bit_size(a) + shift > big.bit_size(b) {
     a * power(2, shift) > b * power(2, -shift)
@@ -67,6 +72,13 @@ proof fn longer_is_larger(a: Int, b: Int, shift: Int) {
     right = big.bit_size(b) + max(-shift, 0)
     big.exponents_add(2, big.bit_size(b), max(-shift, 0))
     big.power_of_two_is_monotonic(right, left)
+  }
+}
+
+proof fn fits_within_limit(weights: Weights, shift: Int, bits: Int, limit: Int) {
+  require limit == weights.denominator.value() * (power(2, bits - 1) - 1)
+  claim fits(weights, shift, bits) == every numerator in weights.numerators {
+    numerator.value().abs() * power(2, shift) <= limit * power(2, -shift)
   }
 }
 

@@ -83,9 +83,8 @@ proof fn has_no_exponent(text: [u8]) {
 pub proof fn exponent_is_shown(text: [u8], significand: Ratio, exponent: Int) {
   require spells(text, significand)
 
-  scale = over(power(10, exponent), power(10, -exponent))
   figure = text + "e" + signed_decimal(exponent)
-  claim shows(figure, significand.times(scale))
+  claim shows(figure, significand.times_power(10, exponent))
   claim if exponent.abs() <= 999 and not text.has('/') {
     value_of_input(figure) == value_of_figure(figure)
   }
