@@ -1,10 +1,72 @@
 // These tests run the real main on a simulated machine.
 import server/scenarios { CommandResult, run_command }
 
+const seven_sensors = "0.5 2.3 7.85 16.2 24.75 33.1 41.6"
+const tower_at_30 = "{seven_sensors} --at 30"
+const by_total_error = "--bound 0.008 --noise 0.05"
+const warning = "weights: warning: the integers are too coarse; see Rounding error\n"
+
 fn with_tool(scene: fn()) { scenarios.run(main, autostart: false, scene) }
 
 fn refused(exit_code: u8, message: Str) -> CommandResult {
   CommandResult { exit_code, stderr: "weights: {message}\n" }
+}
+
+fn too_long(subsets: Str, max_sensors: Int) -> CommandResult {
+  refused(2, "this would test {subsets} subsets; give --max-sensors {max_sensors} to go ahead")
+}
+
+fn expect_invalid(arguments: Str, message: Str) {
+  outcome = run_command(arguments)
+  expect outcome.exit_code == 2 and outcome.stdout == ""
+  expect outcome.stderr.contains(message)
+}
+
+// Returns the positions in the table of weights.
+fn chosen(arguments: Str) -> Text {
+  output = run_command(arguments).stdout
+  table = output.split_text("\n\n").get(1) else panic("there's no table")
+  table.lines()[1..].map(line => line.trim().cut(' ').0).join(" ")
+}
+
+fn evenly_spaced(sensors: Size) -> Text { List.filled_by(sensors, i => "{i + 1}").join(" ") }
+
+// The report for `tower_at_30` and `by_total_error`, given all that a shift changes in it.
+fn report_at_30(integers: [Int], shift: Int, rounding_error: Str, accumulator_bits: Int) -> Text {
+  cells = integers.map(integer => "{integer}".pad_start("integer".size))
+  """
+    Derivative 1 at 30, from 3 of 7 sensors
+
+    position  exact weight  roughly  integer
+       24.75   -5880/56279  -0.1045  {cells[0]}
+        33.1      254/2839  0.08947  {cells[1]}
+        41.6       86/5729  0.01501  {cells[2]}
+
+    Exact to degree  2
+    Leading error    6.869 f^(3)
+    Noise gain       0.01915
+    Worst bias       0.05496
+    Total error      0.05539
+    Fixed point      sum(integer * sample) / 2^{shift}
+    Rounding error   {rounding_error}
+    Accumulator      {accumulator_bits} bits, signed, for 16-bit weights and 16-bit samples
+
+    Tested 120 subsets of 2 to 7 sensors, and found 99 accurate enough.
+    The best of each size:
+    sensors  noise gain  degree  leading error  worst bias  total error  positions
+    3        0.01915     2       6.869 f^(3)    0.05496     0.05539      24.75 33.1 41.6
+    4        0.03472     3       15.83 f^(4)    0.07871     0.07925      16.2 24.75 33.1 41.6
+    5        0.04119     4       71.7 f^(5)     0.125       0.1254       0.5 16.2 24.75 33.1 41.6
+    6        0.05025     5       157.9 f^(6)    0.3587      0.3589       0.5 7.85 16.2 24.75 33.1 41.6
+    7        0.05854     6       287.3 f^(7)    2.083       2.083        0.5 2.3 7.85 16.2 24.75 33.1 41.6
+
+    The best if a chosen sensor fails (--failed gives its weights):
+    failed  noise gain  degree  leading error  worst bias  total error  positions
+    24.75   0.003863    2       27.82 f^(3)    0.2238      0.2238       16.2 33.1 41.6
+    33.1    0.003069    2       24.76 f^(3)    0.1981      0.1981       16.2 24.75 41.6
+    41.6    0.04091     2       -2.232 f^(3)   0.08642     0.08701      16.2 24.75 33.1
+
+    """
 }
 
 test "two sensors give the slope midway between them" with scenarios {
@@ -71,13 +133,6 @@ test "a layout that has no weights is refused" with scenarios {
   })
 }
 
-// Returns the positions in the table of weights.
-fn chosen(arguments: Str) -> Text {
-  output = run_command(arguments).stdout
-  table = output.split_text("\n\n").get(1) else panic("there's no table")
-  table.lines()[1..].map(line => line.trim().cut(' ').0).join(" ")
-}
-
 test "the accuracy that's asked for decides which sensors are chosen" with scenarios {
   with_tool(() => {
     expect chosen("0 1 2 3 4") == "0 4"
@@ -112,15 +167,14 @@ test "a subset of a higher degree meets a --max-error of zero" with scenarios {
 }
 
 test "--failed gives the subset that was offered for that failure" with scenarios {
-  tower = "0.5 2.3 7.85 16.2 24.75 33.1 41.6"
   with_tool(() => {
-    output = run_command(tower).stdout
+    output = run_command(seven_sensors).stdout
     table = output.split_text("\n\n").last() else panic("there's no output")
     rows = table.lines()[2..].map(line => line.words().list())
-    expect rows.map(row => row[0]).join(" ") == chosen(tower)
+    expect rows.map(row => row[0]).join(" ") == chosen(seven_sensors)
     for row in rows {
       expect not row[5..].has(row[0])
-      expect chosen("{tower} --failed {row[0]}") == row[5..].join(" ")
+      expect chosen("{seven_sensors} --failed {row[0]}") == row[5..].join(" ")
     }
   })
 }
@@ -174,7 +228,7 @@ test "a refusal says so if larger subsets weren't tested" with scenarios {
 }
 
 test "it doesn't advise larger subsets if there are too few sensors for the degree" with scenarios {
-  tower = "0.5 2.3 7.85 16.2 24.75 33.1 41.6 --max-sensors 4"
+  tower = "{seven_sensors} --max-sensors 4"
   reason = "no subset of up to 4 sensors is exact to --degree 7"
   with_tool(() => {
     expect run_command("{tower} --degree 8")
@@ -324,45 +378,15 @@ test "the report's own figures keep their exponents" with scenarios {
   })
 }
 
-const tower_at_30 = "0.5 2.3 7.85 16.2 24.75 33.1 41.6 --at 30"
-
 test "with --noise, the least total error wins" with scenarios {
-  expected = """
-    Derivative 1 at 30, from 3 of 7 sensors
-
-    position  exact weight  roughly  integer
-       24.75   -5880/56279  -0.1045   -27389
-        33.1      254/2839  0.08947    23454
-        41.6       86/5729  0.01501     3935
-
-    Exact to degree  2
-    Leading error    6.869 f^(3)
-    Noise gain       0.01915
-    Worst bias       0.05496
-    Total error      0.05539
-    Fixed point      sum(integer * sample) / 2^18
-    Rounding error   6.294e-6 f^(1) - 4.344e-5 f^(2) - 9.358e-5 f^(3)
-    Accumulator      32 bits, signed, for 16-bit weights and 16-bit samples
-
-    Tested 120 subsets of 2 to 7 sensors, and found 99 accurate enough.
-    The best of each size:
-    sensors  noise gain  degree  leading error  worst bias  total error  positions
-    3        0.01915     2       6.869 f^(3)    0.05496     0.05539      24.75 33.1 41.6
-    4        0.03472     3       15.83 f^(4)    0.07871     0.07925      16.2 24.75 33.1 41.6
-    5        0.04119     4       71.7 f^(5)     0.125       0.1254       0.5 16.2 24.75 33.1 41.6
-    6        0.05025     5       157.9 f^(6)    0.3587      0.3589       0.5 7.85 16.2 24.75 33.1 41.6
-    7        0.05854     6       287.3 f^(7)    2.083       2.083        0.5 2.3 7.85 16.2 24.75 33.1 41.6
-
-    The best if a chosen sensor fails (--failed gives its weights):
-    failed  noise gain  degree  leading error  worst bias  total error  positions
-    24.75   0.003863    2       27.82 f^(3)    0.2238      0.2238       16.2 33.1 41.6
-    33.1    0.003069    2       24.76 f^(3)    0.1981      0.1981       16.2 24.75 41.6
-    41.6    0.04091     2       -2.232 f^(3)   0.08642     0.08701      16.2 24.75 33.1
-
-    """
+  expected = report_at_30(
+    integers: [-27389, 23454, 3935],
+    shift: 18,
+    rounding_error: "6.294e-6 f^(1) - 4.344e-5 f^(2) - 9.358e-5 f^(3)",
+    accumulator_bits: 32,
+  )
   with_tool(() => {
-    expect run_command("{tower_at_30} --bound 0.008 --noise 0.05")
-      == CommandResult { stdout: expected }
+    expect run_command("{tower_at_30} {by_total_error}") == CommandResult { stdout: expected }
   })
 }
 
@@ -618,44 +642,16 @@ test "at a given shift, the weights are still rounded together" with scenarios {
   })
 }
 
-const on_one_scale = "--bound 0.008 --noise 0.05 --shift 16"
-
 test "the tower at 30 m takes the logger's shift" with scenarios {
-  expected = """
-    Derivative 1 at 30, from 3 of 7 sensors
-
-    position  exact weight  roughly  integer
-       24.75   -5880/56279  -0.1045    -6847
-        33.1      254/2839  0.08947     5863
-        41.6       86/5729  0.01501      984
-
-    Exact to degree  2
-    Leading error    6.869 f^(3)
-    Noise gain       0.01915
-    Worst bias       0.05496
-    Total error      0.05539
-    Fixed point      sum(integer * sample) / 2^16
-    Rounding error   6.866e-6 f^(1) + 0.0002291 f^(2) + 0.0007689 f^(3)
-    Accumulator      30 bits, signed, for 16-bit weights and 16-bit samples
-
-    Tested 120 subsets of 2 to 7 sensors, and found 99 accurate enough.
-    The best of each size:
-    sensors  noise gain  degree  leading error  worst bias  total error  positions
-    3        0.01915     2       6.869 f^(3)    0.05496     0.05539      24.75 33.1 41.6
-    4        0.03472     3       15.83 f^(4)    0.07871     0.07925      16.2 24.75 33.1 41.6
-    5        0.04119     4       71.7 f^(5)     0.125       0.1254       0.5 16.2 24.75 33.1 41.6
-    6        0.05025     5       157.9 f^(6)    0.3587      0.3589       0.5 7.85 16.2 24.75 33.1 41.6
-    7        0.05854     6       287.3 f^(7)    2.083       2.083        0.5 2.3 7.85 16.2 24.75 33.1 41.6
-
-    The best if a chosen sensor fails (--failed gives its weights):
-    failed  noise gain  degree  leading error  worst bias  total error  positions
-    24.75   0.003863    2       27.82 f^(3)    0.2238      0.2238       16.2 33.1 41.6
-    33.1    0.003069    2       24.76 f^(3)    0.1981      0.1981       16.2 24.75 41.6
-    41.6    0.04091     2       -2.232 f^(3)   0.08642     0.08701      16.2 24.75 33.1
-
-    """
+  expected = report_at_30(
+    integers: [-6847, 5863, 984],
+    shift: 16,
+    rounding_error: "6.866e-6 f^(1) + 0.0002291 f^(2) + 0.0007689 f^(3)",
+    accumulator_bits: 30,
+  )
   with_tool(() => {
-    expect run_command("{tower_at_30} {on_one_scale}") == CommandResult { stdout: expected }
+    expect run_command("{tower_at_30} {by_total_error} --shift 16")
+      == CommandResult { stdout: expected }
   })
 }
 
@@ -693,7 +689,7 @@ test "its fallback is on the same scale" with scenarios {
 
     """
   with_tool(() => {
-    expect run_command("{tower_at_30} {on_one_scale} --failed 24.75")
+    expect run_command("{tower_at_30} {by_total_error} --shift 16 --failed 24.75")
       == CommandResult { stdout: expected }
   })
 }
@@ -733,13 +729,13 @@ test "so is the tower at 2 m" with scenarios {
 
     """
   with_tool(() => {
-    expect run_command("0.5 2.3 7.85 16.2 24.75 33.1 41.6 --at 2 {on_one_scale}")
+    expect run_command("{seven_sensors} --at 2 {by_total_error} --shift 16")
       == CommandResult { stdout: expected }
   })
 }
 
 test "the program's own shift prints the same report, and the next overflows" with scenarios {
-  tower = "{tower_at_30} --bound 0.008 --noise 0.05"
+  tower = "{tower_at_30} {by_total_error}"
   reason = "makes an integer too large for --weight-bits 16; without it, the scale is 2^18"
   with_tool(() => {
     expect run_command("{tower} --shift 18") == run_command(tower)
@@ -784,8 +780,6 @@ test "every other refusal comes before that of a shift" with scenarios {
   })
 }
 
-const warning = "weights: warning: the integers are too coarse; see Rounding error\n"
-
 test "integers that would double the slope come with a warning" with scenarios {
   with_tool(() => {
     outcome = run_command("2 1 0 --shift 0")
@@ -795,41 +789,14 @@ test "integers that would double the slope come with a warning" with scenarios {
 }
 
 test "so do integers whose error dwarfs the total error" with scenarios {
-  expected = """
-    Derivative 1 at 30, from 3 of 7 sensors
-
-    position  exact weight  roughly  integer
-       24.75   -5880/56279  -0.1045       -1
-        33.1      254/2839  0.08947        1
-        41.6       86/5729  0.01501        0
-
-    Exact to degree  2
-    Leading error    6.869 f^(3)
-    Noise gain       0.01915
-    Worst bias       0.05496
-    Total error      0.05539
-    Fixed point      sum(integer * sample) / 2^3
-    Rounding error   0.04375 f^(1) - 1.122 f^(2) - 3.234 f^(3)
-    Accumulator      17 bits, signed, for 16-bit weights and 16-bit samples
-
-    Tested 120 subsets of 2 to 7 sensors, and found 99 accurate enough.
-    The best of each size:
-    sensors  noise gain  degree  leading error  worst bias  total error  positions
-    3        0.01915     2       6.869 f^(3)    0.05496     0.05539      24.75 33.1 41.6
-    4        0.03472     3       15.83 f^(4)    0.07871     0.07925      16.2 24.75 33.1 41.6
-    5        0.04119     4       71.7 f^(5)     0.125       0.1254       0.5 16.2 24.75 33.1 41.6
-    6        0.05025     5       157.9 f^(6)    0.3587      0.3589       0.5 7.85 16.2 24.75 33.1 41.6
-    7        0.05854     6       287.3 f^(7)    2.083       2.083        0.5 2.3 7.85 16.2 24.75 33.1 41.6
-
-    The best if a chosen sensor fails (--failed gives its weights):
-    failed  noise gain  degree  leading error  worst bias  total error  positions
-    24.75   0.003863    2       27.82 f^(3)    0.2238      0.2238       16.2 33.1 41.6
-    33.1    0.003069    2       24.76 f^(3)    0.1981      0.1981       16.2 24.75 41.6
-    41.6    0.04091     2       -2.232 f^(3)   0.08642     0.08701      16.2 24.75 33.1
-
-    """
+  expected = report_at_30(
+    integers: [-1, 1, 0],
+    shift: 3,
+    rounding_error: "0.04375 f^(1) - 1.122 f^(2) - 3.234 f^(3)",
+    accumulator_bits: 17,
+  )
   with_tool(() => {
-    expect run_command("{tower_at_30} --bound 0.008 --noise 0.05 --shift 3")
+    expect run_command("{tower_at_30} {by_total_error} --shift 3")
       == CommandResult { stdout: expected, stderr: warning }
   })
 }
@@ -1025,7 +992,7 @@ test "a second number after --failed is one more sensor" with scenarios {
 
     """
   with_tool(() => {
-    expect run_command("0.5 2.3 7.85 16.2 24.75 33.1 41.6 --at 20 --failed 0.5 33.2")
+    expect run_command("{seven_sensors} --at 20 --failed 0.5 33.2")
       == CommandResult { stdout: expected }
   })
 }
@@ -1149,15 +1116,9 @@ test "long positions are used with all of their digits, beside one that has fail
 test "a fallback that was offered may not fit the shift" with scenarios {
   reason = "makes an integer too large for --weight-bits 16; without it, the scale is 2^15"
   with_tool(() => {
-    expect run_command("0.5 2.3 7.85 16.2 24.75 33.1 41.6 --at 2 {on_one_scale} --failed 7.85")
+    expect run_command("{seven_sensors} --at 2 {by_total_error} --shift 16 --failed 7.85")
       == refused(1, "--shift 16 {reason}")
   })
-}
-
-fn evenly_spaced(sensors: Size) -> Text { List.filled_by(sensors, i => "{i + 1}").join(" ") }
-
-fn too_long(subsets: Str, max_sensors: Int) -> CommandResult {
-  refused(2, "this would test {subsets} subsets; give --max-sensors {max_sensors} to go ahead")
 }
 
 test "a default search that would take days is refused" with scenarios {
@@ -1202,12 +1163,6 @@ test "a bad argument or layout is refused before a search's length" with scenari
     expect_invalid("{tower} 7 --max-bias 1", "--max-bias needs --bound")
     expect_invalid("{tower} 7 --noise 0", "--noise needs --bound")
   })
-}
-
-fn expect_invalid(arguments: Str, message: Str) {
-  outcome = run_command(arguments)
-  expect outcome.exit_code == 2 and outcome.stdout == ""
-  expect outcome.stderr.contains(message)
 }
 
 test "help goes to standard output" with scenarios {
