@@ -1,38 +1,38 @@
-// These tests run the real main on a simulated machine.
+// What the tests in command/ share. They run the real main on a simulated machine, and each file
+// there has the tests of one subject.
 import server/scenarios { CommandResult, run_command }
 
-const seven_sensors = "0.5 2.3 7.85 16.2 24.75 33.1 41.6"
-const tower_at_30 = "{seven_sensors} --at 30"
-const by_total_error = "--bound 0.008 --noise 0.05"
-const warning = "weights: warning: the integers are too coarse; see Rounding error\n"
+pub const seven_sensors = "0.5 2.3 7.85 16.2 24.75 33.1 41.6"
+pub const tower_at_30 = "{seven_sensors} --at 30"
+pub const by_total_error = "--bound 0.008 --noise 0.05"
+pub const warning = "weights: warning: the integers are too coarse; see Rounding error\n"
 
-fn with_tool(scene: fn()) { scenarios.run(main, autostart: false, scene) }
+pub fn with_tool(scene: fn()) { scenarios.run(main, autostart: false, scene) }
 
-fn refused(exit_code: u8, message: Str) -> CommandResult {
+pub fn refused(exit_code: u8, message: Str) -> CommandResult {
   CommandResult { exit_code, stderr: "weights: {message}\n" }
 }
 
-fn too_long(subsets: Str, max_sensors: Int) -> CommandResult {
-  refused(2, "this would test {subsets} subsets; give --max-sensors {max_sensors} to go ahead")
-}
-
-fn expect_invalid(arguments: Str, message: Str) {
+pub fn expect_invalid(arguments: Str, message: Str) {
   outcome = run_command(arguments)
   expect outcome.exit_code == 2 and outcome.stdout == ""
   expect outcome.stderr.contains(message)
 }
 
 // Returns the positions in the table of weights.
-fn chosen(arguments: Str) -> Text {
+pub fn chosen(arguments: Str) -> Text {
   output = run_command(arguments).stdout
   table = output.split_text("\n\n").get(1) else panic("there's no table")
   table.lines()[1..].map(line => line.trim().cut(' ').0).join(" ")
 }
 
-fn evenly_spaced(sensors: Size) -> Text { List.filled_by(sensors, i => "{i + 1}").join(" ") }
-
 // The report for `tower_at_30` and `by_total_error`, given all that a shift changes in it.
-fn report_at_30(integers: [Int], shift: Int, rounding_error: Str, accumulator_bits: Int) -> Text {
+pub fn report_at_30(
+  integers: [Int],
+  shift: Int,
+  rounding_error: Str,
+  accumulator_bits: Int,
+) -> Text {
   cells = integers.map(integer => "{integer}".pad_start("integer".size))
   """
     Derivative 1 at 30, from 3 of 7 sensors
@@ -120,34 +120,12 @@ test "the rounding error goes as far as the leading error's derivative" with sce
   })
 }
 
-test "a layout that has no weights is refused" with scenarios {
-  too_few = refused(1, "a derivative needs more working sensors than its order")
-  with_tool(() => {
-    expect run_command("0.5 3 1/2") == refused(2, "two sensors are at 0.5")
-    expect run_command("1 3 2 3 1") == refused(2, "two sensors are at 3")
-    expect run_command("1 2 --failed 3") == refused(2, "--failed: there's no sensor at 3")
-    expect run_command("1 2 --failed 2") == too_few
-    expect run_command("1 2 -d 2") == too_few
-    expect run_command("1 2 3 --derivative 2 --failed 2") == too_few
-    expect run_command("1 2 -d {Int.max_value()}") == too_few
-  })
-}
-
 test "the accuracy that's asked for decides which sensors are chosen" with scenarios {
   with_tool(() => {
     expect chosen("0 1 2 3 4") == "0 4"
     expect chosen("0 1 2 3 4 --max-error 1/6") == "1 3"
     expect chosen("0 1 2 3 4 --max-error 0.16") == "0 1 3 4"
     expect chosen("4 3 2 1 0 --degree 4 --max-sensors {Int.max_value()}") == "4 3 1 0"
-  })
-}
-
-test "the default tests every size if that makes few subsets, even above 20 sensors"
-    with scenarios {
-  tower = List.filled_by(21, i => "{i * i}").join(" ")
-  with_tool(() => {
-    expect run_command("{tower} --degree 18 --max-error 0").stdout
-      .contains("Tested 1,562 subsets of 18 to 21 sensors")
   })
 }
 
@@ -163,48 +141,6 @@ test "a subset of a higher degree meets a --max-error of zero" with scenarios {
   with_tool(() => {
     expect chosen("0 2 3 --at 1 --degree 1") == "0 3"
     expect chosen("0 2 3 --at 1 --degree 1 --max-error 0") == "0 2"
-  })
-}
-
-test "--failed gives the subset that was offered for that failure" with scenarios {
-  with_tool(() => {
-    output = run_command(seven_sensors).stdout
-    table = output.split_text("\n\n").last() else panic("there's no output")
-    rows = table.lines()[2..].map(line => line.words().list())
-    expect rows.map(row => row[0]).join(" ") == chosen(seven_sensors)
-    for row in rows {
-      expect not row[5..].has(row[0])
-      expect chosen("{seven_sensors} --failed {row[0]}") == row[5..].join(" ")
-    }
-  })
-}
-
-test "several sensors may fail, and each is known by its value" with scenarios {
-  with_tool(() => {
-    expect chosen("0 1 2 3 4 5 6 --failed 6.0 --failed 2/2 --failed 1") == "0 2 5"
-  })
-}
-
-test "a failed sensor is in no table, however its position is written" with scenarios {
-  failed = each("-0.25", "-1/4", "-.250", "-25/100")
-  with_tool(() => {
-    output = run_command("3 -1/4 0.25 -2 7 --failed {failed}").stdout
-    expect output.words().has("0.25") and not output.words().has("-0.25")
-    expect run_command("3 -1/4 0.25 --failed -0.25{"0".repeat(30)}1").exit_code == 2
-  })
-}
-
-test "an exponent is read wherever a decimal is, and changes nothing that's printed"
-    with scenarios {
-  with_tool(() => {
-    tower = "-1.5e1 2.5e-1 785E-2 16.2e0 3e+1 --at 1e1 --failed 1/4"
-    expect chosen(tower) == "-15 7.85 30"
-    expect run_command(tower) == run_command("-15 0.25 7.85 16.2 30 --at 10 --failed 0.25")
-
-    // The error of these two sensors is just the limit.
-    expect chosen("0 0.03 0.06 0.09 0.12 --max-error 1.5e-4 --failed 6e-2") == "0.03 0.09"
-    expect run_command("0 0.25 1 2.5e-1") == refused(2, "two sensors are at 0.25")
-    expect chosen("-1e999 1e-999") == "-1{"0".repeat(999)} 0.{"0".repeat(998)}1"
   })
 }
 
@@ -872,51 +808,6 @@ test "the warning starts just above a hundredth" with scenarios {
   })
 }
 
-test "a long --at is used with all of its digits" with scenarios {
-  tower = "-0.6 -0.5 -0.4 -0.3 -0.2 -0.1 0.0 0.1 0.2 0.3 0.4 0.5 --bound 0.008 --noise 0.05"
-  expected = """
-    Derivative 1 at -0.0000000000000002220446049250313, from 3 of 12 sensors
-
-    position                                                    exact weight  roughly  integer
-        -0.6   -45454545454545656404186295483/100000000000000000000000000000  -0.4545    -7447
-        -0.4  -166666666666665926517983583229/300000000000000000000000000000  -0.5556    -9102
-         0.5   151515151515151447865271234839/150000000000000000000000000000     1.01    16549
-
-    Exact to degree  2
-    Leading error    0.04333 f^(3)
-    Noise gain       1.536
-    Worst bias       0.0003467
-    Total error      0.06196
-    Fixed point      sum(integer * sample) / 2^14
-    Rounding error   -3.052e-5 f^(1) + 3.052e-7 f^(2) - 1.373e-6 f^(3)
-    Accumulator      32 bits, signed, for 16-bit weights and 16-bit samples
-
-    Tested 4,083 subsets of 2 to 12 sensors, and found 4,017 accurate enough.
-    The best of each size:
-    sensors  noise gain  degree  leading error      worst bias  total error  positions
-    3        1.536       2       0.04333 f^(3)      0.0003467   0.06196      -0.6 -0.4 0.5
-    4        9.983       3       0.001667 f^(4)     0.0003601   0.158        -0.6 -0.4 -0.2 0.2
-    5        10.4        4       -0.000255 f^(5)    0.000498    0.1613       -0.6 -0.3 0.3 0.4 0.5
-    6        22.21       5       -5.889e-6 f^(6)    0.0003458   0.2357       -0.6 -0.5 -0.2 0.1 0.2 0.4
-    7        27.23       6       4.365e-7 f^(7)     0.000373    0.261        -0.6 -0.5 -0.2 -0.1 0.2 0.4 0.5
-    8        48.95       7       1.984e-8 f^(8)     0.0007928   0.3499       -0.6 -0.5 -0.4 -0.2 0.1 0.2 0.4 0.5
-    9        62.08       8       -2.646e-10 f^(9)   0.0002572   0.394        -0.6 -0.5 -0.4 -0.1 0.1 0.2 0.3 0.4 0.5
-    10       77.73       9       -7.937e-12 f^(10)  0.0003962   0.4409       -0.6 -0.5 -0.4 -0.3 -0.2 -0.1 0.1 0.3 0.4 0.5
-    11       147.6       10      5.411e-14 f^(11)   0.0001196   0.6075       -0.6 -0.5 -0.3 -0.2 -0.1 0 0.1 0.2 0.3 0.4 0.5
-    12       171.4       11      1.804e-15 f^(12)   0.0001774   0.6547       -0.6 -0.5 -0.4 -0.3 -0.2 -0.1 0 0.1 0.2 0.3 0.4 0.5
-
-    The best if a chosen sensor fails (--failed gives its weights):
-    failed  noise gain  degree  leading error  worst bias  total error  positions
-    -0.6    2           2       0.04167 f^(3)  0.0003334   0.07072      -0.5 0.4 0.5
-    -0.4    1.587       2       0.045 f^(3)    0.0003601   0.06299      -0.6 -0.3 0.5
-    0.5     2.431       2       0.02833 f^(3)  0.0002267   0.07797      -0.5 -0.3 0.4
-
-    """
-  with_tool(() => {
-    expect run_command("{tower} --at -2.220446049250313e-16") == CommandResult { stdout: expected }
-  })
-}
-
 test "a tighter --max-error can give a larger worst bias" with scenarios {
   expected = """
     Derivative 1 at 30, from 4 of 7 sensors
@@ -956,44 +847,6 @@ test "a tighter --max-error can give a larger worst bias" with scenarios {
     expect run_command("{tower_at_30} --bound 0.008 --max-error 7")
       == CommandResult { stdout: expected }
     expect run_command("{tower_at_30} --bound 0.008").stdout.contains("Worst bias       0.1981\n")
-  })
-}
-
-test "a second number after --failed is one more sensor" with scenarios {
-  expected = """
-    Derivative 1 at 20, from 3 of 8 sensors
-
-    position  exact weight   roughly  integer
-         2.3   -1160/40479  -0.02866   -30049
-        41.6       25/1834   0.01363    14294
-        33.2       65/4326   0.01503    15755
-
-    Exact to degree  2
-    Leading error    55.14 f^(3)
-    Noise gain       0.001233
-    Fixed point      sum(integer * sample) / 2^20
-    Rounding error   7.343e-6 f^(1) + 5.18e-5 f^(2) + 0.0007002 f^(3)
-    Accumulator      32 bits, signed, for 16-bit weights and 16-bit samples
-
-    Tested 120 subsets of 2 to 7 sensors, and found 99 accurate enough.
-    The quietest of each size:
-    sensors  noise gain  degree  leading error  positions
-    3        0.001233    2       55.14 f^(3)    2.3 41.6 33.2
-    4        0.009212    3       -121.3 f^(4)   7.85 16.2 33.1 41.6
-    5        0.01019     4       -468.2 f^(5)   2.3 7.85 24.75 33.1 41.6
-    6        0.03746     5       106.6 f^(6)    2.3 7.85 16.2 24.75 41.6 33.2
-    7        1.363       6       20.01 f^(7)    2.3 7.85 16.2 24.75 33.1 41.6 33.2
-
-    The quietest if a chosen sensor fails (--failed gives its weights):
-    failed  noise gain  degree  leading error  positions
-    2.3     0.003003    2       25.9 f^(3)     7.85 24.75 33.2
-    41.6    0.002513    2       29.83 f^(3)    2.3 7.85 33.2
-    33.2    0.001233    2       55.2 f^(3)     2.3 33.1 41.6
-
-    """
-  with_tool(() => {
-    expect run_command("{seven_sensors} --at 20 --failed 0.5 33.2")
-      == CommandResult { stdout: expected }
   })
 }
 
@@ -1071,129 +924,10 @@ test "a shift may take an integer to the word's most negative value" with scenar
   })
 }
 
-test "long positions are used with all of their digits, beside one that has failed" with scenarios {
-  almost_zero = "-2.220446049250313e-16"
-  positions = "-0.2 -0.1 0.30000000000000004 0.1 {almost_zero} 0.2 0.4"
-  expected = """
-    Derivative 1 at 0.25, from 3 of 7 sensors
-
-               position                                                        exact weight  roughly  integer
-    0.30000000000000004  125000000000000000000000000000000/12500000000000007500000000000001       10    20480
-                    0.1                                                -10/5000000000000001   -2e-15        0
-                    0.2                                 -24999999999999990/2500000000000001      -10   -20480
-
-    Exact to degree  2
-    Leading error    0.0004167 f^(3)
-    Noise gain       200
-    Worst bias       0.1251
-    Total error      0.7181
-    Fixed point      sum(integer * sample) / 2^11
-    Rounding error   4e-16 f^(1) + 2e-17 f^(2) - 8.333e-19 f^(3)
-    Accumulator      32 bits, signed, for 16-bit weights and 16-bit samples
-
-    Tested 57 subsets of 2 to 6 sensors, and found 43 accurate enough.
-    The best of each size:
-    sensors  noise gain  degree  leading error    worst bias  total error  positions
-    2        22.22       2       0.00375 f^(3)    1.125       1.15         0.1 0.4
-    3        200         2       0.0004167 f^(3)  0.1251      0.7181       0.30000000000000004 0.1 0.2
-    4        183.1       3       6.25e-5 f^(4)    0.3797      0.7759       -0.2 0.30000000000000004 0.1 0.2
-    5        253.5       4       -4.688e-7 f^(5)  0.2813      0.8443       -0.1 0.30000000000000004 0.1 0.2 0.4
-    6        245         5       -6.25e-8 f^(6)   0.419       0.8877       -0.2 -0.1 0.30000000000000004 0.1 0.2 0.4
-
-    The best if a chosen sensor fails (--failed gives its weights):
-    failed               noise gain  degree  leading error    worst bias  total error  positions
-    0.30000000000000004  22.22       2       0.00375 f^(3)    1.125       1.15         0.1 0.4
-    0.1                  200         2       0.0004167 f^(3)  0.1251      0.7181       -0.1 0.30000000000000004 0.2
-    0.2                  22.22       2       0.00375 f^(3)    1.125       1.15         0.1 0.4
-
-    """
-  with_tool(() => {
-    expect run_command("{positions} --at 0.25 --failed {almost_zero} --bound 300 --noise 0.05")
-      == CommandResult { stdout: expected }
-  })
-}
-
 test "a fallback that was offered may not fit the shift" with scenarios {
   reason = "makes an integer too large for --weight-bits 16; without it, the scale is 2^15"
   with_tool(() => {
     expect run_command("{seven_sensors} --at 2 {by_total_error} --shift 16 --failed 7.85")
       == refused(1, "--shift 16 {reason}")
-  })
-}
-
-test "a default search that would take days is refused" with scenarios {
-  with_tool(() => {
-    expect run_command("{evenly_spaced(60)} --degree 10") == too_long("418,094,152,866", 11)
-  })
-}
-
-test "a search with nothing to test is refused at once" with scenarios {
-  most = each(7, 8)
-  reason = "no subset of up to {most} sensors is exact to --degree 10"
-  with_tool(() => {
-    expect run_command("{evenly_spaced(60)} --degree 10 --max-sensors {most}")
-      == refused(1, "{reason}; raise --max-sensors to test larger ones")
-  })
-}
-
-test "a search's length leaves out the failed sensors" with scenarios {
-  failures = List.filled_by(48, i => "--failed {i + 13}").join(" ")
-  with_tool(() => {
-    expect run_command("{evenly_spaced(845)} --failed 400") == too_long("100,201,790", 3)
-
-    output = run_command("{evenly_spaced(60)} --degree 10 {failures} --at 6").stdout
-    expect output.starts_with("Derivative 1 at 6, from 11 of 60 sensors\n")
-    expect output.contains("Tested 78 subsets of 10 to 11 sensors, and found 13 accurate enough.")
-  })
-}
-
-test "a search's length is exact, even if it doesn't fit in a word" with scenarios {
-  with_tool(() => {
-    expect run_command("{evenly_spaced(100)} --degree 50")
-      == too_long("199,804,427,433,372,226,016,001,220,056", 51)
-  })
-}
-
-test "a bad argument or layout is refused before a search's length" with scenarios {
-  tower = "{evenly_spaced(60)} --degree 10"
-  with_tool(() => {
-    expect run_command("{tower} 7") == refused(2, "two sensors are at 7")
-    expect run_command("{tower} --failed 0") == refused(2, "--failed: there's no sensor at 0")
-    expect_invalid("{tower} --weight-bits 2", "--weight-bits")
-    expect_invalid("{tower} 7 --max-bias 1", "--max-bias needs --bound")
-    expect_invalid("{tower} 7 --noise 0", "--noise needs --bound")
-  })
-}
-
-test "help goes to standard output" with scenarios {
-  with_tool(() => {
-    outcome = run_command(each("--help", "-h"))
-    expect outcome.exit_code == 0 and outcome.stderr == ""
-    expect outcome.stdout.starts_with("usage: weights [options] [POSITION...]\nDerives exact")
-    expect outcome.stdout.ends_with("\n  -h, --help\n")
-    for name in ["bound", "max-bias", "noise"] { expect outcome.stdout.contains("--{name} NUMBER") }
-    expect outcome.stdout.contains("--shift N")
-  })
-}
-
-test "an invalid argument is named" with scenarios {
-  with_tool(() => {
-    expect_invalid("1", "POSITION: give at least two")
-    expect_invalid("1 2m", "has to be a number")
-    expect_invalid("1 2 --at 1/0", "--at has to be a number")
-    expect_invalid("0 1 2 --at 1/2e1", "--at has to be a number")
-    expect_invalid("0 1 2 --max-error 1e-1000", "--max-error has to be a number")
-    expect_invalid("0 1 2 --degree 2e0", "--degree has to be an integer")
-    expect_invalid("1 2 --derivative 0", "--derivative")
-    expect_invalid("1 2 3 -d 2 --degree 1", "--degree is below --derivative")
-    expect_invalid("1 2 --max-error -1", "can't be negative")
-    expect_invalid("1 2 --bound -1e-9", "--bound: can't be negative")
-    expect_invalid("1 2 --bound 1 --max-bias -1/3", "--max-bias: can't be negative")
-    expect_invalid("1 2 --max-bias 0", "--max-bias needs --bound")
-    expect_invalid("1 2 --bound 1 --noise -0.05", "--noise: can't be negative")
-    expect_invalid("0 1 2 --noise 0.05", "--noise needs --bound")
-    expect_invalid("1 2 --max-sensors 1", "--max-sensors")
-    expect_invalid("1 2 --weight-bits 2", "--weight-bits")
-    expect_invalid("1 2 --sample-bits 65", "--sample-bits")
   })
 }
