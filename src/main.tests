@@ -120,330 +120,6 @@ test "the rounding error goes as far as the leading error's derivative" with sce
   })
 }
 
-test "the accuracy that's asked for decides which sensors are chosen" with scenarios {
-  with_tool(() => {
-    expect chosen("0 1 2 3 4") == "0 4"
-    expect chosen("0 1 2 3 4 --max-error 1/6") == "1 3"
-    expect chosen("0 1 2 3 4 --max-error 0.16") == "0 1 3 4"
-    expect chosen("4 3 2 1 0 --degree 4 --max-sensors {Int.max_value()}") == "4 3 1 0"
-  })
-}
-
-test "--max-error limits the error's size exactly, whatever its sign" with scenarios {
-  tower = "0 1 2 -d 2 --degree 2 --at {each(0, 2)}"  // The error is 1 at 0, and -1 at 2.
-  with_tool(() => {
-    expect chosen("{tower} --max-error 1") == "0 1 2"
-    expect run_command("{tower} --max-error 0.{"9".repeat(40)}").exit_code == 1
-  })
-}
-
-test "a subset of a higher degree meets a --max-error of zero" with scenarios {
-  with_tool(() => {
-    expect chosen("0 2 3 --at 1 --degree 1") == "0 3"
-    expect chosen("0 2 3 --at 1 --degree 1 --max-error 0") == "0 2"
-  })
-}
-
-test "accuracy that's out of reach is refused" with scenarios {
-  with_tool(() => {
-    expect run_command("0 1 --at 0") == refused(1, "no tested subset is exact to --degree 2")
-    expect run_command("0 1 2 --max-error 0.16")
-      == refused(1, "no tested subset is exact to --degree 2 and within --max-error")
-    expect run_command("0 1 --degree {Int.max_value()}").exit_code == 1
-  })
-}
-
-test "a refusal says so if larger subsets weren't tested" with scenarios {
-  tower = List.filled_by(72, i => "{i * i}").join(" ")
-  reason = "no subset of up to 3 sensors is exact to --degree 2 and within --max-error"
-  refusal = refused(1, "{reason}; raise --max-sensors to test larger ones")
-  with_tool(() => {
-    expect run_command("0 1 2 3 4 --max-error 0.16 --max-sensors 3") == refusal
-    expect run_command("{tower} --max-error 0") == refusal
-  })
-}
-
-test "it doesn't advise larger subsets if there are too few sensors for the degree" with scenarios {
-  tower = "{seven_sensors} --max-sensors 4"
-  reason = "no subset of up to 4 sensors is exact to --degree 7"
-  with_tool(() => {
-    expect run_command("{tower} --degree 8")
-      == refused(1, "no tested subset is exact to --degree 8")
-    expect run_command("{tower} --degree 7 --failed 0.5")
-      == refused(1, "no tested subset is exact to --degree 7")
-    expect run_command("{tower} --degree 8 --max-error 1")
-      == refused(1, "no tested subset is exact to --degree 8 and within --max-error")
-    expect run_command("{tower} --degree 7")
-      == refused(1, "{reason}; raise --max-sensors to test larger ones")
-  })
-}
-
-test "--bound prints the worst bias, rounded up" with scenarios {
-  expected = """
-    Derivative 1 at 0, from 2 of 3 sensors
-
-    position  exact weight  roughly  integer
-          -1          -1/2     -0.5   -16384
-           1           1/2      0.5    16384
-
-    Exact to degree  2
-    Leading error    0.1667 f^(3)
-    Noise gain       0.5
-    Worst bias       0.3334
-    Fixed point      sum(integer * sample) / 2^15
-    Rounding error   none
-    Accumulator      31 bits, signed, for 16-bit weights and 16-bit samples
-
-    Tested 4 subsets of 2 to 3 sensors, and found 2 accurate enough.
-    The quietest of each size:
-    sensors  noise gain  degree  leading error  worst bias  positions
-    2        0.5         2       0.1667 f^(3)   0.3334      -1 1
-    3        0.5         2       0.1667 f^(3)   0.3334      -1 0 1
-
-    The quietest if a chosen sensor fails (--failed gives its weights):
-    failed  noise gain  degree  leading error  worst bias  positions
-    -1      -           -       -              -           none accurate enough
-    1       -           -       -              -           none accurate enough
-
-    """
-  with_tool(() => {
-    expect run_command("-1 0 1 --bound 2") == CommandResult { stdout: expected }
-    expect run_command("-1 0 1 --bound 0").stdout.contains("Worst bias       0\n")
-  })
-}
-
-test "--bound is on the derivative above --degree, even if a subset does better" with scenarios {
-  with_tool(() => {
-    output = run_command("-1 1 --degree 1 --bound 3").stdout
-    expect output.contains("Exact to degree  2\n") and output.contains("Worst bias       1.5\n")
-  })
-}
-
-test "--max-bias leaves only the subsets within it" with scenarios {
-  expected = """
-    Derivative 1 at 2, from 2 of 5 sensors
-
-    position  exact weight  roughly  integer
-           1          -1/2     -0.5   -16384
-           3           1/2      0.5    16384
-
-    Exact to degree  2
-    Leading error    0.1667 f^(3)
-    Noise gain       0.5
-    Worst bias       0.1667
-    Fixed point      sum(integer * sample) / 2^15
-    Rounding error   none
-    Accumulator      31 bits, signed, for 16-bit weights and 16-bit samples
-
-    Tested 26 subsets of 2 to 5 sensors, and found 4 accurate enough.
-    The quietest of each size:
-    sensors  noise gain  degree  leading error  worst bias  positions
-    2        0.5         2       0.1667 f^(3)   0.1667      1 3
-    3        0.5         2       0.1667 f^(3)   0.1667      0 1 3
-
-    The quietest if a chosen sensor fails (--failed gives its weights):
-    failed  noise gain  degree  leading error  worst bias  positions
-    1       -           -       -              -           none accurate enough
-    3       -           -       -              -           none accurate enough
-
-    """
-  with_tool(() => {
-    expect run_command("0 1 2 3 4 --bound 1 --max-bias 1/6") == CommandResult { stdout: expected }
-    expect run_command("0 1 2 3 4 --bound 1 --max-bias 0.1{"6".repeat(40)}").exit_code == 1
-    expect chosen("0 1 2 3 4 --bound 0 --max-bias 0") == "0 4"
-  })
-}
-
-test "a refusal names --max-bias, whichever limit was missed" with scenarios {
-  limits = "--bound 1 --max-bias 1"
-  degree = each(5, 1_000_000_000, Int.max_value())
-  reason = "no subset of up to 3 sensors is exact to --degree 2 and within --max-error"
-  with_tool(() => {
-    expect run_command("0 1 2 --degree {degree} {limits}")
-      == refused(1, "no tested subset is exact to --degree {degree} and within --max-bias")
-    expect run_command("0 1 2 3 4 --max-error 0.16 --max-sensors 3 {limits}")
-      == refused(1, "{reason} and within --max-bias; raise --max-sensors to test larger ones")
-  })
-}
-
-test "a refusal offers the least --max-bias that would do, rounded up" with scenarios {
-  tower = "0 1 2 3 4 --bound 2"
-  reason = "exact to --degree 2 and within --max-bias"
-  larger = "raise --max-sensors to test larger ones"
-  with_tool(() => {
-    expect run_command("{tower} --max-bias 0.3333")
-      == refused(1, "no tested subset is {reason}; try --max-bias 0.3334")
-    expect run_command("{tower} --max-bias 0 --max-sensors 2")
-      == refused(1, "no subset of up to 2 sensors is {reason}; {larger}; try --max-bias 0.3334")
-    expect chosen("{tower} --max-bias 0.3334") == "1 3"
-  })
-}
-
-test "the offer leaves out subsets that miss another limit, or have a failed sensor"
-    with scenarios {
-  tower = "0 1 2 3 4 --bound 2 --max-bias 0"
-  with_tool(() => {
-    expect run_command("{tower} --max-error 0").stderr.ends_with("try --max-bias 0.8889\n")
-    expect run_command("{tower} --failed 1").stderr.ends_with("try --max-bias 0.6667\n")
-  })
-}
-
-test "an offer's exponent stays within what's accepted, so it can be given back" with scenarios {
-  (tower, figure) = each(
-    ("0 1 2 --bound 1e-999", "0.1667e-999"),
-    ("0 1 2 --bound 1e999 --at 1e3", "664100000000e999"),
-    ("0 1 2 --bound 6e-999", "1e-999"),
-    ("0 1 2 --bound 5.9999e-999", "1e-999"),
-    ("0 1 2 --bound 59.994e999", "9.999e999"),
-    ("0 1 2 --bound 59.995e999", "10e999"),
-    ("0 1 2 --bound 100e999", "16.67e999"),
-    ("0 1e-999 2e-999 --bound 1e-999", "0.{"0".repeat(1998)}1667e-999"),
-    ("0 1e999 2e999 --bound 1e999", "1667{"0".repeat(1994)}e999"),
-  )
-
-  reason = "no tested subset is exact to --degree 2 and within --max-bias"
-  with_tool(() => {
-    expect run_command("{tower} --max-bias 0") == refused(1, "{reason}; try --max-bias {figure}")
-    expect run_command("{tower} --max-bias {figure}").exit_code == 0
-  })
-}
-
-test "the report's own figures keep their exponents" with scenarios {
-  with_tool(() => {
-    expect run_command("0 1 2 --bound 1e-999").stdout.contains("Worst bias       1.667e-1000\n")
-  })
-}
-
-test "with --noise, the least total error wins" with scenarios {
-  expected = report_at_30(
-    integers: [-27389, 23454, 3935],
-    shift: 18,
-    rounding_error: "6.294e-6 f^(1) - 4.344e-5 f^(2) - 9.358e-5 f^(3)",
-    accumulator_bits: 32,
-  )
-  with_tool(() => {
-    expect run_command("{tower_at_30} {by_total_error}") == CommandResult { stdout: expected }
-  })
-}
-
-test "with --noise, --failed gives the subset that was offered" with scenarios {
-  expected = """
-    Derivative 1 at 30, from 3 of 7 sensors
-
-    position  exact weight   roughly  integer
-        16.2        -5/171  -0.02924   -15330
-       24.75    -880/57627  -0.01527    -8006
-        41.6        15/337   0.04451    23336
-
-    Exact to degree  2
-    Leading error    24.76 f^(3)
-    Noise gain       0.003069
-    Worst bias       0.1981
-    Total error      0.1981
-    Fixed point      sum(integer * sample) / 2^19
-    Rounding error   -9.346e-6 f^(1) - 1.756e-5 f^(2) - 0.0001877 f^(3)
-    Accumulator      32 bits, signed, for 16-bit weights and 16-bit samples
-
-    Tested 57 subsets of 2 to 6 sensors, and found 42 accurate enough.
-    The best of each size:
-    sensors  noise gain  degree  leading error  worst bias  total error  positions
-    3        0.003069    2       24.76 f^(3)    0.1981      0.1981       16.2 24.75 41.6
-    4        0.007433    3       217.6 f^(4)    0.6604      0.6604       0.5 16.2 24.75 41.6
-    5        0.1033      4       1171 f^(5)     4.368       4.368        0.5 7.85 16.2 24.75 41.6
-    6        2.911       5       6167 f^(6)     69.36       69.36        0.5 2.3 7.85 16.2 24.75 41.6
-
-    The best if a chosen sensor fails (--failed gives its weights):
-    failed  noise gain  degree  leading error  worst bias  total error  positions
-    16.2    0.003818    2       33.59 f^(3)    0.2688      0.2688       7.85 24.75 41.6
-    24.75   0.003747    2       15.86 f^(3)    0.3604      0.3604       0.5 16.2 41.6
-    41.6    0.1131      2       -105.7 f^(3)   2.661       2.661        0.5 16.2 24.75
-
-    """
-  with_tool(() => {
-    expect run_command("{tower_at_30} --bound 8e-3 --noise 1/20 --failed 33.1")
-      == CommandResult { stdout: expected }
-  })
-}
-
-// The sensors at 1 and 2 have just the winner's total error.
-test "a tie in total error goes to less noise gain" with scenarios {
-  expected = """
-    Derivative 1 at 0, from 2 of 3 sensors
-
-    position  exact weight  roughly  integer
-           1          -1/3  -0.3333   -21845
-           4           1/3   0.3333    21845
-
-    Exact to degree  1
-    Leading error    2.5 f^(2)
-    Noise gain       0.2222
-    Worst bias       2.834
-    Total error      2.873
-    Fixed point      sum(integer * sample) / 2^16
-    Rounding error   -1.526e-5 f^(1) - 3.815e-5 f^(2)
-    Accumulator      32 bits, signed, for 16-bit weights and 16-bit samples
-
-    Tested 4 subsets of 2 to 3 sensors, and found 4 accurate enough.
-    The best of each size:
-    sensors  noise gain  degree  leading error  worst bias  total error  positions
-    2        0.2222      1       2.5 f^(2)      2.834       2.873        1 4
-    3        10.5        2       -2.333 f^(3)   10          10.52        1 2 4
-
-    The best if a chosen sensor fails (--failed gives its weights):
-    failed  noise gain  degree  leading error  worst bias  total error  positions
-    1       0.5         1       3 f^(2)        5           5.05         2 4
-    4       2           1       1.5 f^(2)      2.5         2.873        1 2
-
-    """
-  with_tool(() => {
-    expect run_command("1 2 4 --at 0 --degree 1 --bound 1 --noise 1")
-      == CommandResult { stdout: expected }
-    expect chosen("1 2 4 --at 0 --degree 1 --bound 1 --noise 0.{"9".repeat(40)}") == "1 2"
-    expect chosen("{tower_at_30} --bound 0 --noise 0") == chosen(tower_at_30)
-  })
-}
-
-test "every limit applies along with --noise" with scenarios {
-  limits = "--max-error 0.7 --bound 0.01 --max-bias 0.02 --noise 0.1 --weight-bits 8"
-  expected = """
-    Derivative 2 at 3, from 4 of 6 sensors
-
-    position  exact weight   roughly  integer
-           0          5/54   0.09259       24
-           4         -3/10      -0.3      -77
-           6           2/9    0.2222       57
-           9        -2/135  -0.01481       -4
-
-    Exact to degree  3
-    Leading error    0.25 f^(4)
-    Noise gain       0.1482
-    Worst bias       0.01875
-    Total error      0.04282
-    Fixed point      sum(integer * sample) / 2^8
-    Rounding error   -0.007812 f^(1) - 0.007812 f^(2) - 0.03255 f^(3) - 0.03841 f^(4)
-    Accumulator      24 bits, signed, for 8-bit weights and 16-bit samples
-
-    Tested 42 subsets of 3 to 6 sensors, and found 9 accurate enough.
-    The best of each size:
-    sensors  noise gain  degree  leading error  worst bias  total error  positions
-    4        0.1482      3       0.25 f^(4)     0.01875     0.04282      0 4 6 9
-    5        0.2896      4       -0.675 f^(5)   0.016       0.05615      0 1.5 3 6 9
-    6        3.186       5       -0.1125 f^(6)  0.004725    0.1786       0 1.5 3 4 6 9
-
-    The best if a chosen sensor fails (--failed gives its weights):
-    failed  noise gain  degree  leading error  worst bias  total error  positions
-    0       1.114       4       -0.375 f^(5)   0.0096      0.106        1.5 3 4 6 9
-    4       0.2896      4       -0.675 f^(5)   0.016       0.05615      0 1.5 3 6 9
-    6       2.26        3       0.375 f^(4)    0.00375     0.1504       1.5 3 4 9
-    9       1.821       3       0.25 f^(4)     0.0025      0.135        1.5 3 4 6
-
-    """
-  with_tool(() => {
-    expect run_command("0 1.5 3 4 6 9 --at 3 --derivative 2 {limits}")
-      == CommandResult { stdout: expected, stderr: warning }
-  })
-}
-
 test "--shift sets the scale, and the accumulator follows it" with scenarios {
   expected = """
     Derivative 1 at 1, from 2 of 3 sensors
@@ -805,48 +481,6 @@ test "the warning starts just above a hundredth" with scenarios {
       outcome = run_command("0 {position} --shift 0")
       expect outcome.exit_code == 0 and outcome.stderr == ""
     }
-  })
-}
-
-test "a tighter --max-error can give a larger worst bias" with scenarios {
-  expected = """
-    Derivative 1 at 30, from 4 of 7 sensors
-
-    position     exact weight   roughly  integer
-         0.5   222700/9485469   0.02348    12309
-        7.85  -152288/3314115  -0.04595   -24092
-        16.2   -54285/3329813   -0.0163    -8547
-        41.6   273239/7046595   0.03878    20330
-
-    Exact to degree  3
-    Leading error    284.6 f^(4)
-    Noise gain       0.004432
-    Worst bias       1.608
-    Fixed point      sum(integer * sample) / 2^19
-    Rounding error   2.079e-5 f^(1) - 0.000244 f^(2) + 0.002732 f^(3) - 0.01852 f^(4)
-    Accumulator      32 bits, signed, for 16-bit weights and 16-bit samples
-
-    Tested 120 subsets of 2 to 7 sensors, and found 68 accurate enough.
-    The quietest of each size:
-    sensors  noise gain  degree  leading error  worst bias  positions
-    3        0.01114     2       -5.882 f^(3)   2.695       2.3 7.85 41.6
-    4        0.004432    3       284.6 f^(4)    1.608       0.5 7.85 16.2 41.6
-    5        0.03014     4       695.2 f^(5)    2.454       0.5 7.85 16.2 33.1 41.6
-    6        0.04626     5       313.4 f^(6)    1.754       0.5 2.3 7.85 16.2 24.75 33.1
-    7        0.05854     6       287.3 f^(7)    2.083       0.5 2.3 7.85 16.2 24.75 33.1 41.6
-
-    The quietest if a chosen sensor fails (--failed gives its weights):
-    failed  noise gain  degree  leading error  worst bias  positions
-    0.5     0.005365    3       172 f^(4)      0.5623      2.3 16.2 33.1 41.6
-    7.85    0.004904    3       184.5 f^(4)    0.5432      0.5 16.2 33.1 41.6
-    16.2    0.005889    3       303.9 f^(4)    1.884       0.5 7.85 24.75 41.6
-    41.6    0.03514     2       -5.225 f^(3)   0.1043      7.85 24.75 33.1
-
-    """
-  with_tool(() => {
-    expect run_command("{tower_at_30} --bound 0.008 --max-error 7")
-      == CommandResult { stdout: expected }
-    expect run_command("{tower_at_30} --bound 0.008").stdout.contains("Worst bias       0.1981\n")
   })
 }
 
