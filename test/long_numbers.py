@@ -1,21 +1,18 @@
 #!/usr/bin/env python3
 """Checks what one long number adds to a search, against the same search with short numbers."""
-import os
-import resource
-import subprocess
+from program import timed_run
 
 
-def processor_seconds(arguments):
-    before = resource.getrusage(resource.RUSAGE_CHILDREN)
-    subprocess.check_output([os.environ["PROGRAM"], *arguments], stderr=subprocess.DEVNULL)
-    after = resource.getrusage(resource.RUSAGE_CHILDREN)
-    return after.ru_utime + after.ru_stime - before.ru_utime - before.ru_stime
+def seconds_to_answer(arguments):
+    finished, seconds = timed_run(*arguments)
+    assert finished.returncode == 0, finished
+    return seconds
 
 
 def check(short, long, limit):
     """Tries again if it's over the limit, as the scripts that run beside this one can slow a run."""
     for _ in range(3):
-        cost = processor_seconds(long) / processor_seconds(short)
+        cost = seconds_to_answer(long) / seconds_to_answer(short)
         if cost < limit or cost > 3 * limit:
             break
     assert cost < limit, f"{' '.join(long)} takes {cost:.1f} times as long"

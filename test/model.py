@@ -7,13 +7,14 @@ fractions, so it shares no arithmetic or formatting with the program.
 import functools
 import itertools
 import math
-import os
 import random
 import re
-import subprocess
 from collections import Counter
 from decimal import ROUND_CEILING, ROUND_FLOOR, ROUND_HALF_EVEN, Context
 from fractions import Fraction
+
+import program
+from program import Report, cells_of
 
 WARNING = "weights: warning: the integers are too coarse; see Rounding error\n"
 
@@ -167,34 +168,23 @@ def expected(positions, failed, at, order, degree, limit, most, logger, real):
     return lines, WARNING * is_coarse, []
 
 
-def run_program(arguments):
-    run = subprocess.run([os.environ["PROGRAM"], *arguments], capture_output=True, text=True)
-    return run, [re.split("  +", line.strip()) for line in run.stdout.splitlines() if line]
-
-
-def shift_in(report):
-    operator, size = re.search(r"sample\) ([*/]) 2\^(\d+)", report).groups()
-    return int(size) if operator == "/" else -int(size)
-
-
 warned = Counter()
 
 
 def check_logger(run):
     """Unless the user is warned, the logger shows a steady derivative to within 1%. This goes by
     the printed integers, and not by the rule for the warning."""
-    order = int(run.stdout.split()[1])
-    at = Fraction(run.stdout.split()[3].rstrip(","))
-    rows = [line.split() for line in run.stdout.split("\n\n")[1].splitlines()[1:]]
-    total = sum(int(row[3]) * (Fraction(row[0]) - at) ** order for row in rows)
-    shown = total / math.factorial(order) / Fraction(2) ** shift_in(run.stdout)
+    report = Report(run)
+    terms = zip(report.integers, report.positions)
+    total = sum(integer * (x - report.at) ** report.order for integer, x in terms)
+    shown = total / math.factorial(report.order) / Fraction(2) ** report.shift
     assert run.stderr or abs(shown - 1) <= Fraction(1, 100), (shown, run)
     warned[bool(run.stderr)] += 1
 
 
 def check_shift(arguments, shift, own, model):
     """Runs a tower again with --shift. Without it, the tower's scale is 2^own."""
-    run, printed = run_program([*arguments, "--shift", str(shift)])
+    run = program.run(*arguments, "--shift", shift)
     try:
         lines, warning, _ = model(shift)
     except BadShift as reason:
@@ -202,6 +192,7 @@ def check_shift(arguments, shift, own, model):
         assert (run.returncode, run.stdout, run.stderr) == (1, "", message), (message, run)
         return "all zero" if shift < own else "overflow"
 
+    printed = cells_of(run.stdout)
     assert (run.returncode, printed, run.stderr) == (0, lines, warning), (lines, warning, run)
     check_logger(run)
     return "smaller" if shift < own else "larger" if shift > own else "own"
@@ -267,7 +258,8 @@ def check(seed, has_long_numbers=False):
         return expected(positions, failed, at, order, degree, limit, most, logger, real)
 
     lines, warning, offers = model(None)
-    run, printed = run_program(arguments)
+    run = program.run(*arguments)
+    printed = cells_of(run.stdout)
     assert (run.returncode, printed) == ((0, lines) if lines else (1, [])), (arguments, lines, run)
 
     # A refusal names the limit on sizes just when that left some subsets untested.
@@ -286,7 +278,7 @@ def check(seed, has_long_numbers=False):
     check_logger(run)
 
     # Most of these shifts are near an end of the range that the word allows.
-    own = shift_in(run.stdout)
+    own = Report(run).shift
     near = [0, 1, 1, 1, -rng.randint(1, weight_bits), rng.randint(-1, 1) - weight_bits]
     shift = rng.choice([own + change for change in near] + [rng.randint(-255, 255)])
     return check_shift(arguments, shift, own, model)

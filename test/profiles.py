@@ -4,26 +4,15 @@
 It also checks that the program's offers can be taken up: a --max-bias, and a subset for a failure.
 """
 import math
-import os
 import random
-import re
-import subprocess
 from collections import Counter
 from fractions import Fraction
 
-
-def run(*arguments):
-    command = [os.environ["PROGRAM"], *map(str, arguments)]
-    return subprocess.run(command, capture_output=True, text=True)
-
-
-def weights_in(report):
-    rows = [line.split() for line in report.split("\n\n")[1].splitlines()[1:]]
-    return {Fraction(row[0]): Fraction(row[1]) for row in rows}
+from program import Report, offer_in, run
 
 
 def worst_bias_in(report):
-    return Fraction(re.search(r"Worst bias +(\S+)", report)[1])
+    return Fraction(report.properties["Worst bias"])
 
 
 def draw_profile(rng, bound, p, knots):
@@ -52,24 +41,24 @@ def check(seed):
     command += rng.choice([[], ["--noise", Fraction(rng.randint(0, 30), 10)]])
 
     if rng.random() < 0.5:
-        offer = re.search(r"try --max-bias (\S+)", run(*command, "--max-bias", 0).stderr)[1]
+        offer = offer_in(run(*command, "--max-bias", 0))
         command += ["--max-bias", offer]
-        assert worst_bias_in(run(*command).stdout) == Fraction(offer), command
+        assert worst_bias_in(Report(run(*command))) == Fraction(offer), command
 
-    report = run(*command).stdout
-    weights, closest = weights_in(report), 0
+    report, closest = Report(run(*command)), 0
     for _ in range(20):
         profile = draw_profile(rng, bound, degree + 1, [at, *rng.sample(positions, 2)])
-        error = sum(w * profile(x, 0) for x, w in weights.items()) - profile(at, order)
+        estimate = sum(w * profile(x, 0) for x, w in zip(report.positions, report.weights))
+        error = estimate - profile(at, order)
         assert abs(error) <= worst_bias_in(report), command
         closest = max(closest, abs(error) / worst_bias_in(report))
 
-    failed, *row = re.split("  +", report.splitlines()[-1])
+    failed, offered = report.fallbacks[-1]
     fallback = run(*command, "--failed", failed)
-    if row[-1] == "none accurate enough":
+    if offered == "none accurate enough":
         assert fallback.returncode == 1, command
     else:
-        assert list(weights_in(fallback.stdout)) == list(map(Fraction, row[-1].split())), command
+        assert Report(fallback).positions == list(map(Fraction, offered.split())), command
     return closest > 0.999
 
 
@@ -80,12 +69,13 @@ def check_offer(seed):
     at, *positions = (f"{n}e{unit}" for n in rng.sample(range(-9, 9), 5))
     bound = f"{rng.randint(1, 9999) / 100}e{rng.choice([-1, 1]) * rng.randint(995, 999)}"
     command = [*positions, "--at", at, "--bound", bound]
-    offer = re.search(r"try --max-bias (\S+)", run(*command, "--max-bias", 0).stderr)[1]
+    offer = offer_in(run(*command, "--max-bias", 0))
     taken = run(*command, "--max-bias", offer)
-    assert taken.returncode == 0 and worst_bias_in(taken.stdout) == Fraction(offer), taken
+    report = Report(taken)
+    assert worst_bias_in(report) == Fraction(offer), taken
 
     # It's spelled as in the report, unless that exponent is out of range.
-    figure = re.search(r"Worst bias +(\S+)", taken.stdout)[1]
+    figure = report.properties["Worst bias"]
     exponent = int(figure.partition("e")[2] or 0)
     is_held = abs(exponent) > 999
     assert offer.endswith("e999" if exponent > 0 else "e-999") if is_held else offer == figure, taken

@@ -6,24 +6,14 @@ average, so a subset of two or three has to cost less, on any machine and any to
 bounds the time to refuse a search that's too long or empty, and what --max-bias and --noise add to a subset.
 """
 import math
-import os
 import random
-import re
-import resource
-import subprocess
 
-
-def processor_seconds():
-    usage = resource.getrusage(resource.RUSAGE_CHILDREN)
-    return usage.ru_utime + usage.ru_stime
+from program import Report, timed_run
 
 
 def seconds_per_subset(eighths, *options):
-    command = [os.environ["PROGRAM"], *(str(n / 8) for n in eighths), *options]
-    start = processor_seconds()
-    output = subprocess.check_output(command, text=True)
-    tested = int(re.search(r"Tested ([\d,]+)", output)[1].replace(",", ""))
-    return (processor_seconds() - start) / tested
+    finished, seconds = timed_run(*(n / 8 for n in eighths), *options)
+    return seconds / Report(finished).tested
 
 
 yardstick = seconds_per_subset(n * n for n in range(18))
@@ -57,11 +47,9 @@ check_real_error("1e-999", "1e999")
 def check_refusal(positions, options, exit_code, reason):
     """A search that's too long, or has nothing to test, is refused in about the time that it takes
     to read the positions."""
-    command = [os.environ["PROGRAM"], *positions, *options.split()]
-    start = processor_seconds()
-    run = subprocess.run(command, capture_output=True, text=True, timeout=60)
-    cost = (processor_seconds() - start) / len(positions) / yardstick
-    assert run.returncode == exit_code and reason in run.stderr, run.stderr
+    finished, seconds = timed_run(*positions, *options.split(), timeout=60)
+    cost = seconds / len(positions) / yardstick
+    assert finished.returncode == exit_code and reason in finished.stderr, finished.stderr
     assert cost < 20, f"refusing {len(positions)} sensors costs {cost:.0f} yardsticks for each"
 
 
